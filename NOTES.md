@@ -1,0 +1,12 @@
+# Open questions
+- **Does a participant that can't write a format hold up the upgrade to it?** No. The spec refuses it write turns, so reading is enough to "cope". The report names those who are left read-only.
+- **Should an upgrade that can't reach its goal go part of the way?** Yes, since the report "says how far it got". That can leave an old release read-only while the newcomer still can't join.
+- **May an upgrade jump over a format that someone can't read?** No. Every step is published, so a participant that reads 1 and 3 keeps the folder at 1.
+
+# Rules that must always hold
+1. The folder never moves to a format that a living participant can't read, and nobody joins a folder that they can't read.
+2. A participant gets a write turn only if it can write the format that the folder has during that turn.
+3. Each upgrade step takes effect once and in order, however many newcomers race or die.
+4. Nobody sees or loses data to half an upgrade: whatever fails, the folder has the old format and the old data, or the new format and the step's whole result.
+5. A write or an upgrade never overlaps another turn.
+6. A dead participant holds nobody up, and an upgrade that stops short says where it got to and who or what stopped it.
