@@ -10,3 +10,8 @@
 4. Nobody sees or loses data to half an upgrade: whatever fails, the folder has the old format and the old data, or the new format and the step's whole result.
 5. A write or an upgrade never overlaps another turn.
 6. A dead participant holds nobody up, and an upgrade that stops short says where it got to and who or what stopped it.
+
+# Other rules
+- A command gets its lock as descriptor 10. It inherits those above that, but not 3 to 9.
+- SIGTERM, SIGHUP, SIGINT, SIGQUIT, SIGUSR1 and SIGUSR2 are passed on to the command. At a terminal, `join` doesn't pass on SIGINT and SIGQUIT, since the terminal sends them to both.
+- A locked registration that can't be understood is an error, and isn't skipped.

@@ -1,21 +1,34 @@
 // formatgate: reads the command line, runs the command and reports a failure.
 import cli
+import exec
 import io
 import system
+import ./commands { Words }
 import ./failure { Failure }
-import ./formats { Format }
+import ./formats { Format, Formats }
+import ./participant { Name, Participant }
+import ./report
+import ./roster { Roster }
 import ./shared_folder { SharedFolder }
 
 // Lets old and new programs share a data folder, and upgrades its format when all can read it.
 type Request =
-  | init(folder: cli.File, Init)  // set up a shared folder, unless that's been done
-  | status(folder: cli.File)      // show the format
+  | init(folder: cli.File, Init)                  // set up a shared folder, unless that's been done
+  | join(folder: cli.File, command: Words, Join)  // run a command as a participant
+  | status(folder: cli.File)                      // show the format and the living participants
 
 data Init {
   format: Format,  // the format that its data starts in
 }
 
+data Join {
+  name: Name,                         // what reports call it, such as "notes 2.1"
+  reads: Formats,                     // the formats that it can read, such as 1-3,5
+  writes: Formats = Formats.empty(),  // the formats that it can write
+}
+
 Request is cli.Cli
+Join is cli.Cli
 Init is cli.Cli
 
 fn init(path: Path, options: Init) -> u8 {
@@ -25,14 +38,32 @@ fn init(path: Path, options: Init) -> u8 {
   0
 }
 
+fn join(folder: SharedFolder, command: Words, options: Join) -> u8 {
+  joiner = Participant { name: options.name, reads: options.reads, writes: options.writes }
+  badge = roster.join(folder, joiner)
+  commands.run_participant(command, badge.file.handle, [
+    exec.any_env("FORMATGATE_PARTICIPANT", badge.id),
+  ])
+}
+
 fn status(folder: SharedFolder) -> u8 {
-  Console.print("format {folder.format()}")
+  locked = Roster.lock(folder)
+  format = folder.format()
+  living = locked.living()
+  _ = take locked  // A slow reader of the output mustn't hold anyone up.
+
+  Console.print("format {format}")
+  for member in living {
+    Console.print("participant: {report.describe_member(member)}")
+  }
+
   0
 }
 
 fn run(request: Request) -> u8 {
   match request {
     :init(folder, options) => init(folder.path(), options)
+    :join(folder, command, options) => join(SharedFolder.open(folder.path()), command, options)
     :status(folder) => status(SharedFolder.open(folder.path()))
   }
 }

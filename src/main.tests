@@ -1,10 +1,41 @@
 // These tests run the real main, as several processes, on a simulated machine.
+import tasks
 import server/scenarios {
-  CommandResult, check_all_or_nothing, check_concurrent, main_host, read_file, run_command,
-  write_file,
+  CommandResult, HostProcess, start_command, wait, check_all_or_nothing, check_concurrent,
+  main_host, read_file, run_command, write_file,
 }
 
-fn on_machine(scene: fn()) { scenarios.run(main, autostart: false, scene) }
+// Stands in for the users' own programs.
+fn user_program(name: Str) -> u8 {
+  match name {
+    "stay" => _ = tasks.sleep(forever)
+    "exit-7" => return 7
+    else => panic("no program is called {name}")
+  }
+
+  0
+}
+
+fn on_machine(scene: fn()) {
+  scenarios.run(main, autostart: false, other_programs: user_program, scene)
+}
+
+fn with_folder(scene: fn()) {
+  on_machine(() => {
+    expect run_command("init shared --format 1").exit_code == 0
+    scene()
+  })
+}
+
+fn pid(process: HostProcess) -> Int { 4_000_000 + process.n }  // As the simulator numbers them.
+
+// Starts a participant that lives until it's killed.
+fn start_member(options: Str) -> HostProcess {
+  process = start_command("join shared {options} -- stay")
+  wait(1s)
+  expect process.exit_code() is none
+  process
+}
 
 fn printed(stdout: Str) -> CommandResult { CommandResult { stdout } }
 
@@ -54,5 +85,25 @@ test "whatever fails, a folder is set up or it isn't" with scenarios {
   on_machine(() => {
     main_host().run_function(() => io.make_folders("shared"))
     check_all_or_nothing("init shared --format 1", reads: ["status shared"])
+  })
+}
+
+test "a participant is listed until it ends, however it ends" with scenarios {
+  with_folder(() => {
+    member = start_member("--name old --reads 1-2 --writes 1")
+    expect run_command("status shared").stdout
+      == "format 1\nparticipant: old (pid {pid(member)}) reads 1-2 and writes 1\n"
+
+    member.signal(each(:term, :int, :kill))
+    expect member.wait_for_exit(1s) is not none
+    expect run_command("status shared") == printed("format 1\n")
+  })
+}
+
+test "join runs its command only if it can read the folder" with scenarios {
+  with_folder(() => {
+    expect run_command("join shared --name old --reads 1 -- exit-7").exit_code == 7
+    expect run_command("join shared --name new --reads 2-3 -- exit-7")
+      == failed(120, "new reads 2-3, and the folder is at format 1")
   })
 }

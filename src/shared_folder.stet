@@ -2,12 +2,14 @@
 //
 //   current/format   the number of the format that the data is in
 //   current/data/    the participants' own files
+//   participants/    a badge for each participant. A lock on this folder is the roster's lock
 import io
 import ./failure { Failure }
 import ./formats { Format }
 
-pub type SharedFolder { root: io.Folder }
+pub type SharedFolder { pub readonly root: io.Folder }
 
+const layout: List<Text> = ["current/data", "participants"]
 const format_file = "current/format"
 
 // Sets the folder up, unless that's been done. Returns whether this call did it.
@@ -23,7 +25,7 @@ pub fn create(path: Path, format: Format) -> Bool {
     fail Failure { kind: :broken, message }
   }
 
-  root.make_folders("current/data")
+  for name in layout { root.make_folders(name) }
 
   // The format comes last, since a folder that has one is taken to be ready.
   root.save_new(format_file, "{format}\n") catch io.Error { reason: :exists, .. } {

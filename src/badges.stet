@@ -1,0 +1,50 @@
+// A badge is a small file that its owner keeps locked. The kernel lets go of a lock when its last
+// holder ends, however that happens, so a locked badge stands for a living process, and no process
+// ID or clock has to be trusted. Nobody outlives a power cut, so badges aren't synced.
+//
+// Callers hold the roster's lock, or they could see a new badge before it's locked and filled in.
+import io
+import json { Json }
+import uuid
+import ./failure { Failure }
+
+// It lasts until this is dropped, and every child that was given the file has closed it.
+pub type Badge { pub readonly id: Text, pub readonly file: io.File }
+
+pub fn new_id() -> Text { "{uuid.v4(Random.bytes(16))}" }
+
+// Adds a badge to the rack, and clears away those of the dead.
+pub fn issue(rack: io.Folder, contents: Str) -> Badge {
+  for stale in rack.list_names() {
+    if not is_held(rack, stale) { rack.remove(stale, durable: false) }
+  }
+
+  id = new_id()
+  file = rack.create_new(id, replacing: none)
+  file.lock(0s)
+  file.add(contents)
+  Badge { id, file }
+}
+
+pub fn is_held(rack: io.Folder, id: Str) -> Bool {
+  file = rack.open(id) catch io.Error { reason: :missing, .. } { return false }
+  file.lock(0s, shared: true) catch io.Error { reason: :busy, .. } { return true }
+  false
+}
+
+// Fails at a badge that it can't understand, since its owner may be the one to stop an upgrade.
+pub fn read<T: Json + Owned>(rack: io.Folder, id: Str) -> T {
+  json.decode<T>(rack.read(id)) catch json.Error(cause) {
+    fail Failure { kind: :broken, message: "{rack.name_of(id)} is in use, but damaged: {cause}" }
+  }
+}
+
+// Returns what the living owners wrote on their badges.
+pub fn read_held<T: Json + Owned>(rack: io.Folder) -> List<T> {
+  var held = List<T>()
+  for id in rack.list_names() {
+    if is_held(rack, id) { held.push(read<T>(rack, id)) }
+  }
+
+  held
+}

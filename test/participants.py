@@ -1,0 +1,54 @@
+#!/usr/bin/env python3
+"""Participants as real processes: their arguments, streams, signals and locks."""
+import os
+import signal
+from pathlib import Path
+
+from harness import PATIENCE, gate, hold, release, run_tests, start, until, until_exists
+
+JOIN = "join shared --name old --reads 1 --writes 1"
+
+
+def test_the_command_runs_as_it_would_from_a_shell():
+    assert gate(JOIN, "cat; exit 7", code=7, input="hello").stdout == "hello"
+    assert gate(f"{JOIN} -- printf '%s|' --help '' 'a b' --").stdout == "--help||a b|--|"
+    gate(f"{JOIN} -- touch caf\udce9")
+    assert b"caf\xe9" in os.listdir(b".")
+    with open("extra", "w") as extra:
+        os.dup2(extra.fileno(), 63)  # Where bash puts <(command).
+        gate(JOIN, "echo hi > /dev/fd/63", pass_fds=[63])
+    assert Path("extra").read_text() == "hi\n"
+    gate(JOIN, "kill -9 $$", code=137)
+    gate(f"{JOIN} -- ./missing", code=127)
+    gate(f"{JOIN} -- ./extra", code=126)
+    gate(JOIN, code=2)
+
+
+def test_a_signal_reaches_the_participant_which_may_finish_in_its_own_time():
+    member = start(JOIN, f"trap '{hold('closing')}; exit 3' TERM; {hold('up')}")
+    until_exists("up")
+    member.send_signal(signal.SIGTERM)
+    until_exists("closing")
+    assert f"old (pid {member.pid})" in gate("status shared").stdout
+    release("closing")
+    assert member.wait(PATIENCE) == 3
+    assert gate("status shared").stdout == "format 1\n"
+
+
+def test_a_participant_lives_on_in_what_it_started_when_the_gate_is_killed():
+    member = start(JOIN, f"({hold('up')}) & wait")
+    until_exists("up")
+    member.kill()
+    member.wait()
+    assert f"old (left running by pid {member.pid})" in gate("status shared").stdout
+    release("up")
+    until(lambda: gate("status shared").stdout == "format 1\n")
+
+
+def test_the_dead_leave_no_pile_of_files():
+    for _ in range(5):
+        gate(f"{JOIN} -- true")
+    assert len(os.listdir("shared/participants")) == 1
+
+
+run_tests(globals())
