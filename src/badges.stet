@@ -26,11 +26,15 @@ pub fn issue(rack: io.Folder, contents: Str) -> Badge {
   Badge { id, file }
 }
 
-pub fn is_held(rack: io.Folder, id: Str) -> Bool {
-  file = rack.open(id) catch io.Error { reason: :missing, .. } { return false }
-  file.lock(0s, shared: true) catch io.Error { reason: :busy, .. } { return true }
-  false
+// Returns false if the badge is still held after `wait`. This one call needs no roster lock, since
+// a badge that has been released is never held again.
+pub fn wait_for_release(rack: io.Folder, id: Str, wait: Duration) -> Bool {
+  file = rack.open(id) catch io.Error { reason: :missing, .. } { return true }
+  file.lock(wait, shared: true) catch io.Error { reason: :busy, .. } { return false }
+  true
 }
+
+pub fn is_held(rack: io.Folder, id: Str) -> Bool { not wait_for_release(rack, id, 0s) }
 
 // Fails at a badge that it can't understand, since its owner may be the one to stop an upgrade.
 pub fn read<T: Json + Owned>(rack: io.Folder, id: Str) -> T {
@@ -39,11 +43,11 @@ pub fn read<T: Json + Owned>(rack: io.Folder, id: Str) -> T {
   }
 }
 
-// Returns what the living owners wrote on their badges.
-pub fn read_held<T: Json + Owned>(rack: io.Folder) -> List<T> {
-  var held = List<T>()
+// Returns what the living owners wrote on their badges, each with its ID.
+pub fn read_held<T: Json + Owned>(rack: io.Folder) -> List<(Text, T)> {
+  var held = List<(Text, T)>()
   for id in rack.list_names() {
-    if is_held(rack, id) { held.push(read<T>(rack, id)) }
+    if is_held(rack, id) { held.push((id, read<T>(rack, id))) }
   }
 
   held

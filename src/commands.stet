@@ -14,40 +14,80 @@ pub type Words = List<Text> where it.size > 0, "a command is needed, after --"
 // no inherited ones below this, so it's no higher: the shell's <(command) has to get through.
 const lock_descriptor = 10
 
-const stop_signals: List<SignalKind> = [:term, :hup, :int, :quit, :usr1, :usr2]
+const passed_signals: List<SignalKind> = [:term, :hup, :int, :quit, :usr1, :usr2]
+
+// Whatever a command in a turn leaves running gets this long to end, and is then killed, so that
+// nothing can touch the data once the turn is over.
+const leftover_time = 1s
 
 // Runs a participant as a shell would, and returns its exit code.
 pub fn run_participant(words: Words, badge: system.OpenFile, variables: [exec.EnvVar]) -> u8 {
+  supervise(words, :inherit, badge, variables)
+}
+
+// Returns the command's exit code, once it and all that it started have ended.
+pub fn run_transaction(words: Words, badge: system.OpenFile, variables: [exec.EnvVar]) -> u8 {
+  supervise(words, :tree(leftover_time), badge, variables)
+}
+
+fn supervise(
+  words: Words,
+  group: exec.ProcessGroup,
+  badge: system.OpenFile,
+  variables: [exec.EnvVar],
+) -> u8 {
   lent = lend(badge)
   options = exec.Start {
     input: :inherit,
     output: :inherit,
     error: :inherit,
-    group: :inherit,
+    group,
     passes_inherited_fds: true,
     extra_fds: [lent.id()],
     first_extra_fd: lock_descriptor,
     settings: variables,
   }
 
-  // A terminal sends these to the whole group, so passing them on would deliver them twice.
-  has_terminal = Terminal.is_terminal(:input) or Terminal.is_terminal(:error)
-  sockets.receive_signals(stop_signals, signals => {
+  sockets.receive_signals(passed_signals, signals => {
     child = start(words, options)
-    loop {
-      (end, signal) = tasks.race(() => exec.wait_for_end(child), () => signals.next())
-      match end {
-        :exited(code) => return u8(code)
-        :killed(number) => return u8(128 + number)
-        :gone => panic("only this loop waits for the child")
-        :timed_out => {}
-      }
-
-      if signal is some(kind) and not (has_terminal and kind is :int | :quit) {
-        _ = Exec.signal(child, kind, false)  // If it has just ended, the next round sees that.
+    Exec.defer_reaping(child, true)  // So that we can ask about leftovers after it has ended.
+    code = wait_for_exit(child, is_tree: group is :tree(_), signals: signals)
+    if code == 0 and Exec.killed_leftovers(child) {
+      fail Failure {
+        kind: :cut_short,
+        message: "{words[0]} left processes running, which were killed",
       }
     }
+
+    code
   })
+}
+
+// Passes signals on to the child meanwhile.
+fn wait_for_exit(child: exec.Child, is_tree: Bool, signals: sockets.SignalQueue) -> u8 {
+  // A terminal sends Ctrl-C to our whole group, so passing it on there would deliver it twice.
+  shares_terminal = not is_tree and (Terminal.is_terminal(:input) or Terminal.is_terminal(:error))
+  loop {
+    (state, signal) = tasks.race(() => Exec.wait(child), () => signals.next())
+    match state {
+      :exited(code) => return u8(code)
+      :killed(number) => return u8(128 + number)
+
+      // A tree runs in the terminal's background, and would stay stopped with everyone behind it.
+      :stopped(_) => if is_tree {
+        fail Failure {
+          kind: :cut_short,
+          message: "a command in a turn can't use the terminal for input",
+        }
+      }
+      :timed_out | :canceled => {}
+      :closed | :malformed => panic("the child was lost")
+    }
+
+    if signal is some(kind) and not (shares_terminal and kind is :int | :quit) {
+      _ = Exec.signal(child, kind, is_tree)  // If it has just ended, the next round sees that.
+    }
+  }
 }
 
 fn lend(lock: system.OpenFile) -> net.Conn {

@@ -3,6 +3,8 @@
 // The gate passes on the exit code of a command that it runs, so its own are ones that few use.
 pub table Kind | exit_code: u8 {
   refused      | 120
+  busy         | 121
+  cut_short    | 122
   broken       | 125
   not_runnable | 126
   not_found    | 127

@@ -6,16 +6,19 @@ import system
 import ./commands { Words }
 import ./failure { Failure }
 import ./formats { Format, Formats }
-import ./participant { Name, Participant }
+import ./participant { Access, Name, Participant }
 import ./report
 import ./roster { Roster }
 import ./shared_folder { SharedFolder }
+import ./turns
 
 // Lets old and new programs share a data folder, and upgrades its format when all can read it.
 type Request =
-  | init(folder: cli.File, Init)                  // set up a shared folder, unless that's been done
+  | init(folder: cli.File, Init)  // set up a shared folder, unless that's been done
   | join(folder: cli.File, command: Words, Join)  // run a command as a participant
-  | status(folder: cli.File)                      // show the format and the living participants
+  | read(folder: cli.File, command: Words, Transaction)  // run a command in a read turn
+  | write(folder: cli.File, command: Words, Transaction)  // run a command in a write turn
+  | status(folder: cli.File)  // show the format, participants and turns
 
 data Init {
   format: Format,  // the format that its data starts in
@@ -27,7 +30,12 @@ data Join {
   writes: Formats = Formats.empty(),  // the formats that it can write
 }
 
+data Transaction {
+  wait: Duration?,  // give up if the turn hasn't come after this long
+}
+
 Request is cli.Cli
+Transaction is cli.Cli
 Join is cli.Cli
 Init is cli.Cli
 
@@ -46,15 +54,34 @@ fn join(folder: SharedFolder, command: Words, options: Join) -> u8 {
   ])
 }
 
+fn transact(folder: SharedFolder, access: Access, command: Words, options: Transaction) -> u8 {
+  id = Env.get("FORMATGATE_PARTICIPANT") else fail Failure {
+    kind: :refused,
+    message: "turns are for participants. Run this under formatgate join",
+  }
+
+  member = Roster.lock(folder).find(id) else fail Failure {
+    kind: :refused,
+    message: "its participant has ended, or joined another folder",
+  }
+
+  turns.transact(folder, member.participant, access, command, options.wait else forever)
+}
+
 fn status(folder: SharedFolder) -> u8 {
   locked = Roster.lock(folder)
   format = folder.format()
   living = locked.living()
+  queue = locked.queue()
   _ = take locked  // A slow reader of the output mustn't hold anyone up.
 
   Console.print("format {format}")
   for member in living {
     Console.print("participant: {report.describe_member(member)}")
+  }
+
+  for ticket in queue {
+    Console.print("turn: {report.describe_ticket(ticket, queue)}")
   }
 
   0
@@ -64,6 +91,10 @@ fn run(request: Request) -> u8 {
   match request {
     :init(folder, options) => init(folder.path(), options)
     :join(folder, command, options) => join(SharedFolder.open(folder.path()), command, options)
+    :read(folder, command, options) =>
+      transact(SharedFolder.open(folder.path()), :reading, command, options)
+    :write(folder, command, options) =>
+      transact(SharedFolder.open(folder.path()), :writing, command, options)
     :status(folder) => status(SharedFolder.open(folder.path()))
   }
 }

@@ -5,11 +5,26 @@ import server/scenarios {
   main_host, read_file, run_command, write_file,
 }
 
+fn variable(name: Literal) -> Text { copy Str(Env.get(name) else panic("{name} isn't set")) }
+
+fn work_on_data(name: Str) {
+  notes = system.any_path("{variable("FORMATGATE_DATA")}/notes")
+  text = io.read_text(notes)
+  if name == "show" {
+    return Console.print("{variable("FORMATGATE_FORMAT")}: {text}")
+  }
+
+  _ = tasks.sleep(10ms)  // Two of these at once would lose a write.
+  io.save(notes, "{text}w")
+}
+
 // Stands in for the users' own programs.
 fn user_program(name: Str) -> u8 {
   match name {
     "stay" => _ = tasks.sleep(forever)
     "exit-7" => return 7
+    "formatgate" => return main()
+    "show" | "append" => work_on_data(name) catch e { return io.report(1, "{name}: {e}") }
     else => panic("no program is called {name}")
   }
 
@@ -23,11 +38,19 @@ fn on_machine(scene: fn()) {
 fn with_folder(scene: fn()) {
   on_machine(() => {
     expect run_command("init shared --format 1").exit_code == 0
+    write_file("shared/current/data/notes", "n")
     scene()
   })
 }
 
 fn pid(process: HostProcess) -> Int { 4_000_000 + process.n }  // As the simulator numbers them.
+
+// The command line of a participant that takes one turn.
+fn in_turn(options: Str, turn: Str, program: Str) -> Text {
+  "join shared {options} -- formatgate {turn} shared -- {program}"
+}
+
+const any_release = "--name any --reads 0-9 --writes 0-9"
 
 // Starts a participant that lives until it's killed.
 fn start_member(options: Str) -> HostProcess {
@@ -105,5 +128,57 @@ test "join runs its command only if it can read the folder" with scenarios {
     expect run_command("join shared --name old --reads 1 -- exit-7").exit_code == 7
     expect run_command("join shared --name new --reads 2-3 -- exit-7")
       == failed(120, "new reads 2-3, and the folder is at format 1")
+  })
+}
+
+test "one who can read the format but not write it gets only read turns" with scenarios {
+  with_folder(() => {
+    viewer = "--name viewer --reads 1-2 --writes 2"
+    expect run_command(in_turn(viewer, "write", "append"))
+      == failed(120, "viewer reads 1-2 and writes 2, and the folder is at format 1")
+    expect run_command(in_turn(any_release, "write", "append")) == printed("")
+    expect run_command(in_turn(viewer, "read", "show")) == printed("1: nw\n")
+  })
+}
+
+test "there are no turns for strangers, or inside a turn" with scenarios {
+  with_folder(() => {
+    expect run_command("read shared -- show")
+      == failed(120, "turns are for participants. Run this under formatgate join")
+    expect run_command("FORMATGATE_PARTICIPANT=gone read shared -- show")
+      == failed(120, "its participant has ended, or joined another folder")
+    expect run_command(in_turn(any_release, "read", "formatgate write shared -- append"))
+      == failed(120, "a turn inside a turn could wait for itself forever")
+  })
+}
+
+test "readers share a turn, and don't overtake a writer who is waiting" with scenarios {
+  with_folder(() => {
+    reader = start_command(in_turn("--name reader --reads 1", "read", "stay"))
+    wait(1s)
+    expect run_command(in_turn(any_release, "read --wait 0s", "show")) == printed("1: n\n")
+
+    writer = start_command(in_turn(any_release, "write", "append"))
+    wait(1s)
+    late = run_command(in_turn(any_release, "read --wait 2s", "show"))
+    expect late.exit_code == 121
+    expect late.stderr.starts_with("formatgate: no turn after 2s: reader (pid ")
+    expect late.stderr.contains(") is reading, any (pid ")
+    expect late.stderr.ends_with(") is waiting to start writing\n")
+
+    reader.signal(each(:term, :kill))
+    expect writer.wait_for_exit(1m) == 0
+    expect run_command(in_turn(any_release, "read", "show")) == printed("1: nw\n")
+  })
+}
+
+test "writers at the same time lose nothing" with scenarios {
+  with_folder(() => {
+    results = simulate(
+      only: [],
+      () => tasks.map_index(3, _ => run_command(in_turn(any_release, "write", "append"))),
+    )
+    expect results.all(result => result == printed(""))
+    expect read_file("shared/current/data/notes") == "nwww"
   })
 }

@@ -9,11 +9,16 @@ fn is_name(text: Str) -> Bool {
   not text.is_empty() and text.char_list().all(c => not c.is_unsafe_to_print() and c >= ' ')
 }
 
+// A process ID is only for reports. It's a badge that says who's alive.
+pub type Pid = Int where it > 0
+
 pub data Participant { name: Name, reads: Formats, writes: Formats }
 
 pub Participant is Json
 
 pub type Access = reading | writing
+
+pub Access is Json
 
 pub fn Participant.may(self, access: Access, format: Format) -> Bool {
   claim if access is :reading { result == @reads.has(format) }

@@ -5,27 +5,31 @@ import json { Json }
 import unix { Process }
 import ./badges { Badge }
 import ./failure { Failure }
-import ./participant { Participant }
+import ./participant { Access, Name, Participant, Pid }
 import ./shared_folder { SharedFolder }
-
-// A process ID is only for reports. It's a badge that says who's alive.
-pub type Pid = Int where it > 0
+import ./tickets { Ticket }
 
 pub data Member { pid: Pid, participant: Participant }
 
 pub Member is Json { is_saved = true }
 
 // Holds the lock until it's dropped. Keep it for a moment, and never while waiting for another.
-pub type Roster { participants: io.Folder, held: io.Lock }
+pub type Roster { participants: io.Folder, turns: io.Folder, held: io.Lock }
 
 pub fn Roster.lock(folder: SharedFolder) -> Roster {
   participants = folder.root.subfolder("participants")
   held = participants.lock()
-  Roster { participants, held }
+  Roster { participants, turns: folder.root.subfolder("turns"), held }
 }
 
 pub fn Roster.living(self) -> List<Member> {
-  badges.read_held<Member>(@participants).sorted_by(member => member.pid)
+  badges.read_held<Member>(@participants)
+    .map(((_, member)) => member)
+    .sorted_by(member => member.pid)
+}
+
+pub fn Roster.find(self, id: Str) -> Member? {
+  if badges.is_held(@participants, id) { badges.read<Member>(@participants, id) } else { none }
 }
 
 fn Roster.enroll(self, joiner: Participant) -> Badge {
@@ -46,4 +50,24 @@ pub fn join(folder: SharedFolder, joiner: Participant) -> Badge {
   }
 
   roster.enroll(joiner)
+}
+
+// A place in the queue for turns. `waits_for` has the badges that have to be released first.
+pub data Place { badge: Badge, ticket: Ticket, waits_for: List<Text> }
+
+fn Roster.queued(self) -> List<(Text, Ticket)> {
+  badges.read_held<Ticket>(@turns).sorted_by(((_, ticket)) => ticket.number)
+}
+
+// Returns the tickets of those who have a turn or want one, earliest first.
+pub fn Roster.queue(self) -> List<Ticket> { @queued().map(((_, ticket)) => ticket) }
+
+pub fn Roster.is_queued(self, id: Str) -> Bool { badges.is_held(@turns, id) }
+
+pub fn Roster.enqueue(self, name: Name, access: Access) -> Place {
+  earlier = @queued()
+  number = tickets.next_number(earlier.map(((_, other)) => other))
+  ticket = Ticket { number, access, name, pid: Process.pid() }
+  waits_for = earlier.filter(((_, other)) => ticket.waits_for(other)).map(((id, _)) => id)
+  Place { badge: badges.issue(@turns, json.encode(ticket)), ticket, waits_for }
 }

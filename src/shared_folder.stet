@@ -3,13 +3,14 @@
 //   current/format   the number of the format that the data is in
 //   current/data/    the participants' own files
 //   participants/    a badge for each participant. A lock on this folder is the roster's lock
+//   turns/           a badge for each process that has a turn, or is waiting for one
 import io
 import ./failure { Failure }
 import ./formats { Format }
 
-pub type SharedFolder { pub readonly root: io.Folder }
+pub type SharedFolder { pub readonly root: io.Folder, full_path: Text }
 
-const layout: List<Text> = ["current/data", "participants"]
+const layout: List<Text> = ["current/data", "participants", "turns"]
 const format_file = "current/format"
 
 // Sets the folder up, unless that's been done. Returns whether this call did it.
@@ -42,7 +43,7 @@ pub fn SharedFolder.open(path: Path) -> SharedFolder {
     fail Failure { kind: :broken, message: "{root.name} isn't set up. Run formatgate init first" }
   }
 
-  SharedFolder { root }
+  SharedFolder { root, full_path: io.real_path(path) }
 }
 
 pub fn SharedFolder.format(self) -> Format {
@@ -51,3 +52,5 @@ pub fn SharedFolder.format(self) -> Format {
     message: "{@root.name_of(format_file)} isn't a format number",
   }
 }
+
+pub fn SharedFolder.data_path(self) -> Text { "{@full_path}/current/data" }

@@ -1,0 +1,58 @@
+#!/usr/bin/env python3
+"""Turns between real processes."""
+import os
+import pty
+import signal
+from pathlib import Path
+
+from harness import PATIENCE, gate, hold, release, run_tests, start, until, until_exists, words
+
+JOIN = 'join shared --name old --reads 1 --writes 1'
+WRITE = f"{JOIN} -- {os.environ['GATE']} write shared"
+COUNT = Path("shared/current/data/count")
+
+
+def test_writers_lose_nothing_and_readers_see_no_half_write():
+    COUNT.write_text("0\n")
+    Path("add").write_text('cd "$FORMATGATE_DATA"; n=$(cat count); : > count; echo $((n + 1)) > count')
+    turns = '$GATE write shared -- sh -e add; $GATE read shared -- grep -q . shared/current/data/count'
+    members = [start(JOIN, f"for _ in $(seq 20); do {turns}; done") for _ in range(8)]
+    assert [member.wait(PATIENCE) for member in members] == [0] * 8
+    assert COUNT.read_text() == "160\n"
+
+
+def test_nothing_that_a_command_started_outlives_its_turn():
+    result = gate(WRITE, "setsid sh -c 'echo $$ > pid; exec sleep 60' &", code=122)
+    assert "left processes running" in result.stderr
+    assert not Path("/proc", Path("pid").read_text().strip()).exists()
+    gate(WRITE, "sleep 60 & exit 7", code=7)
+
+
+def test_a_killed_gate_takes_its_transaction_with_it_before_the_next_begins():
+    # This process has left the group and closed the lock, as one from Python's subprocess would.
+    member = start(WRITE, "setsid bash -c 'exec 10>&-; echo $$ > pid; touch up; sleep 60' & wait")
+    until_exists("up")
+    member.kill()
+    gate(WRITE, '[ ! -e /proc/$(cat pid) ]')
+
+
+def test_a_signal_lets_a_transaction_finish_inside_its_turn():
+    member = start(WRITE, f"trap '{hold('closing')}; exit 3' TERM; {hold('up')}")
+    until_exists("up")
+    member.send_signal(signal.SIGTERM)
+    until_exists("closing")
+    assert "is writing" in gate(f"{WRITE} --wait 50ms -- true", code=121).stderr
+    release("closing")
+    assert member.wait(PATIENCE) == 3
+
+
+def test_a_transaction_that_asks_the_terminal_gives_up_its_turn():
+    pid, terminal = pty.fork()
+    if pid == 0:
+        os.execv(os.environ["GATE"], words(WRITE, "read answer"))
+    assert os.waitstatus_to_exitcode(os.waitpid(pid, 0)[1]) == 122
+    assert b"terminal" in os.read(terminal, 1000)
+    until(lambda: gate("status shared").stdout == "format 1\n")
+
+
+run_tests(globals())
