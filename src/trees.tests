@@ -1,0 +1,58 @@
+import system { FakeDisk }
+
+with Fs, Disk, FileInfo, FileControl = FakeDisk.new()
+
+fn copy_a_to_b() {
+  copy_into(io.Folder.open_or_create("a"), io.Folder.open_or_create("b"))
+}
+
+fn details_of(path: Path) -> Metadata {
+  file_details.metadata(path, false) else panic("the file is missing")
+}
+
+test "a copy has the same bytes" (start: List<u8>, has_gap: Bool, end: List<u8>, clones: Bool) {
+  Fs.supports_clones = clones
+  contents = concat([start, List.filled(if has_gap { 200_000 } else { 0 }, u8(0)), end])
+  Fs.files["a/deep/down/file"] = contents
+  copy_a_to_b()
+  expect io.read("b/deep/down/file") == contents
+}
+
+test "a copy keeps modes, times and links, and shares no file with the original" {
+  Fs.files["a/locked/file"] = copy "x".bytes
+  io.make_folders("a/empty")
+  file_details.make_hard_link("a/locked/file", "a/twin")
+  file_details.make_symlink("../twin", "a/locked/link")
+  file_details.set_times("a/twin", system.FileTime.from_seconds(5), system.FileTime.from_seconds(6))
+  file_details.chmod("a/twin", 0o440)
+  file_details.chmod("a/locked", 0o2550)
+  copy_a_to_b()
+
+  expect io.list_names("b") == ["empty", "locked", "twin"]
+  expect details_of("b/twin").mode == 0o440 and details_of("b/locked").mode == 0o2550
+  expect details_of("b/twin").modified == system.FileTime.from_seconds(5)
+  expect io.is_same_file("b/twin", "b/locked/file") and not io.is_same_file("b/twin", "a/twin")
+  expect file_details.link_target("b/locked/link") == "../twin".bytes
+
+  remove(io.Folder.open_to_edit("."), "b")
+  expect not io.exists("b") and io.read_text("a/locked/file") == "x"
+}
+
+test "what can't be kept inside the copy is refused" {
+  io.make_folders("a/odd")
+  match each(0..4) {
+    0 => file_details.make_symlink("../../a/file", "a/odd/link")
+    1 => file_details.make_symlink("/here/a/file", "a/odd/link")
+    2 => file_details.make_pipe("a/odd/pipe", 0o600)
+    else => Fs.mount("a/odd")
+  }
+
+  message = {
+    copy_a_to_b()
+    ""
+  } catch Failure(refusal) {
+    refusal.message
+  }
+
+  expect message.starts_with("can't copy a/odd")
+}
