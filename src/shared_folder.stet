@@ -4,11 +4,12 @@
 //   current/data/    the participants' own files
 //   participants/    a badge for each participant. A lock on this folder is the roster's lock
 //   turns/           a badge for each process that has a turn, or is waiting for one
+//   draft-ID/        an upgrade's copy of current/
 import io
 import ./failure { Failure }
 import ./formats { Format }
 
-pub type SharedFolder { pub readonly root: io.Folder, full_path: Text }
+pub type SharedFolder { pub readonly root: io.Folder, pub readonly full_path: Text }
 
 const layout: List<Text> = ["current/data", "participants", "turns"]
 const format_file = "current/format"

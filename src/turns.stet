@@ -2,6 +2,7 @@
 import exec
 import ./badges { Badge }
 import ./commands { Words }
+import ./drafts
 import ./failure { Failure }
 import ./formats { Format }
 import ./participant { Access, Name, Participant }
@@ -66,6 +67,7 @@ pub fn transact(
     fail Failure { kind: :refused, message }
   }
 
+  if access is :writing { drafts.settle(folder) }
   commands.run_transaction(
     command,
     turn.badge.file.handle,

@@ -1,0 +1,69 @@
+// A draft is a copy of current/, on which one upgrade step runs. The format's number is inside it,
+// so one swap of the two names changes the data and its format together. Until then the step has
+// had no effect, and afterward the draft's name holds the old data. Either way, a draft that's
+// found at the start of a turn is of no use to anyone.
+import io
+import ./badges
+import ./failure { Failure }
+import ./formats { Format }
+import ./shared_folder { SharedFolder }
+import ./trees
+
+const prefix = "draft-"
+
+pub type Draft { name: Text }
+
+// A draft that's on the disk in full, and says that it has this format.
+pub type Sealed { name: Text, pub readonly format: Format }
+
+pub fn begin(folder: SharedFolder) -> Draft {
+  // No name is used twice, so a stray process from a dead upgrade can't reach a later one's draft.
+  name = "{prefix}{badges.new_id()}"
+  folder.root.make_folders(name, mode: 0o700)
+  trees.copy_into(folder.root.subfolder("current"), folder.root.subfolder(name))
+  Draft { name }
+}
+
+pub fn Draft.data_path(self, folder: SharedFolder) -> Text { "{folder.full_path}/{@name}/data" }
+
+pub fn Draft.seal(self, folder: SharedFolder, format: Format) -> Sealed {
+  claim if succeeds { result.format == format and io.Folder.sync_tree returned _ }
+
+  if folder.root.stat("{@name}/data")?.kind != :folder {
+    fail Failure { kind: :cut_short, message: "the step left no data folder" }
+  }
+
+  folder.root.save("{@name}/format", "{format}\n")
+  folder.root.sync_tree(@name)
+  Sealed { name: @name, format }
+}
+
+// The caller has to `settle` before it relies on this.
+pub fn Sealed.swap_in(self, folder: SharedFolder) {
+  if not folder.root.swap(@name, "current", durable: false) {
+    fail Failure {
+      kind: :broken,
+      message: "{folder.root.name} is on a disk that can't swap two folders",
+    }
+  }
+}
+
+fn names(folder: SharedFolder) -> List<Text> {
+  folder.root.list_names().filter(name => name.starts_with(prefix))
+}
+
+pub fn exist(folder: SharedFolder) -> Bool { not names(folder).is_empty() }
+
+// Makes the last swap durable. If its upgrade died first, a power cut could undo it, along with all
+// that has been written since. A draft is only removed after this, so with none there's no need.
+pub fn settle(folder: SharedFolder) {
+  if exist(folder) { folder.root.sync() }
+}
+
+// Only for the holder of a write turn, since otherwise a draft may be in use.
+pub fn discard_all(folder: SharedFolder) {
+  claim before trees.remove(_, _) { settle returned _ }
+
+  settle(folder)
+  for name in names(folder) { trees.remove(folder.root, name) }
+}

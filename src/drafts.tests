@@ -1,0 +1,52 @@
+import system { FakeDisk }
+import unix { FileControl, FileInfo }
+
+with Fs, Disk, FileInfo, FileControl = FakeDisk.new()
+
+fn folder_with_notes() -> SharedFolder {
+  _ = shared_folder.create("shared", 1)
+  io.save("shared/current/data/notes", "old")
+  SharedFolder.open("shared")
+}
+
+fn publish_new_notes(folder: SharedFolder) {
+  draft = begin(folder)
+  folder.root.save("{draft.name}/data/notes", "new", durable: false)
+  draft.seal(folder, 2).swap_in(folder)
+  discard_all(folder)
+}
+
+fn state() -> Text {
+  "{SharedFolder.open("shared").format()} {io.read_text("shared/current/data/notes")}"
+}
+
+test "the format and the data change together, wherever the power fails" {
+  folder = folder_with_notes()
+  changes = each(0..=60)
+  Disk.power_loss_after = changes
+  finished = {
+    publish_new_notes(folder)
+    true
+  } catch _ {
+    false
+  }
+
+  if changes == 60 { expect finished }  // So no change was left out.
+
+  Disk.restart(each(0..4))
+  expect state() == "2 new" or (state() == "1 old" and not finished)
+}
+
+test "a disk that can't swap is left as it was" {
+  folder = folder_with_notes()
+  Fs.supports_swaps = false
+  expect publish_new_notes(folder) fails Failure { kind: :broken, .. }
+  expect state() == "1 old"
+}
+
+test "a draft without its data can't be sealed" {
+  folder = folder_with_notes()
+  draft = begin(folder)
+  folder.root.remove_tree("{draft.name}/data")
+  expect draft.seal(folder, 2) fails Failure { kind: :cut_short, .. }
+}
