@@ -5,7 +5,7 @@ import net
 import sockets
 import system
 import tasks
-import unix { SignalKind, Terminal }
+import unix { SignalKind, Stderr, Terminal }
 import ./failure { Failure }
 
 pub type Words = List<Text> where it.size > 0, "a command is needed, after --"
@@ -28,6 +28,44 @@ pub fn run_participant(words: Words, badge: system.OpenFile, variables: [exec.En
 // Returns the command's exit code, once it and all that it started have ended.
 pub fn run_transaction(words: Words, badge: system.OpenFile, variables: [exec.EnvVar]) -> u8 {
   supervise(words, :tree(leftover_time), badge, variables)
+}
+
+// Runs an upgrade step in the folder `data`, and fails unless it did all of its work. Its output
+// goes to standard error, to keep it out of the report. A signal ends both it and the gate.
+pub fn run_step(program: Str, data: Str, badge: system.OpenFile, variables: [exec.EnvVar]) {
+  claim if succeeds {
+    last exec.run_streaming returned ran and ran.status == :exited(0) and ran.complete
+  }
+
+  lent = lend(badge)
+  options = exec.Start {
+    error: :inherit,
+    folder: system.any_path(data),
+    group: :tree(leftover_time),
+    extra_fds: [lent.id()],
+    first_extra_fd: lock_descriptor,
+    settings: variables,
+  }
+
+  // Nobody may be reading standard error, and that's no reason to give up.
+  ran = exec.run_streaming(exec.any_program(program), options, on_output: chunk => {
+    _ = Stderr.write(chunk)
+  }) catch e {
+    fail step_failure(program, "didn't finish: {e.reason}")
+  }
+
+  match ran.status {
+    :exited(0) => if not ran.complete {
+      fail step_failure(program, "left processes running, which were killed")
+    }
+    :exited(code) => fail step_failure(program, "exited with {code}")
+    :killed(signal) => fail step_failure(program, "was killed by signal {signal}")
+    else => panic("a run fails unless the child ended by itself")
+  }
+}
+
+fn step_failure(program: Str, what: Str) -> Failure {
+  Failure { kind: :cut_short, message: "the step {program} {what}" }
 }
 
 fn supervise(

@@ -1,4 +1,5 @@
 // The ways in which the gate itself gives up.
+import io
 
 // The gate passes on the exit code of a command that it runs, so its own are ones that few use.
 pub table Kind | exit_code: u8 {
@@ -11,3 +12,5 @@ pub table Kind | exit_code: u8 {
 }
 
 pub data Failure { kind: Kind, message: Text }
+
+pub fn of(cause: io.Error) -> Failure { Failure { kind: :broken, message: cause.unquoted() } }

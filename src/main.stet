@@ -2,6 +2,7 @@
 import cli
 import exec
 import io
+import printf
 import system
 import ./commands { Words }
 import ./failure { Failure }
@@ -11,6 +12,7 @@ import ./report
 import ./roster { Roster }
 import ./shared_folder { SharedFolder }
 import ./turns
+import ./upgrades { Goal }
 
 // Lets old and new programs share a data folder, and upgrades its format when all can read it.
 type Request =
@@ -18,6 +20,7 @@ type Request =
   | join(folder: cli.File, command: Words, Join)  // run a command as a participant
   | read(folder: cli.File, command: Words, Transaction)  // run a command in a read turn
   | write(folder: cli.File, command: Words, Transaction)  // run a command in a write turn
+  | upgrade(folder: cli.File, Upgrade)  // go as far toward a format as is safe
   | status(folder: cli.File)  // show the format, participants and turns
 
 data Init {
@@ -34,7 +37,17 @@ data Transaction {
   wait: Duration?,  // give up if the turn hasn't come after this long
 }
 
+// Turns queue up behind an upgrade that's waiting, so by default it doesn't wait for long.
+const upgrade_wait = 30s
+
+data Upgrade {
+  to: Format,                     // the format to reach
+  steps: cli.File,                // a folder of programs called 1-to-2, 2-to-3 and so on
+  wait: Duration = upgrade_wait,  // give up if there's no quiet turn after this long
+}
+
 Request is cli.Cli
+Upgrade is cli.Cli
 Transaction is cli.Cli
 Join is cli.Cli
 Init is cli.Cli
@@ -68,6 +81,19 @@ fn transact(folder: SharedFolder, access: Access, command: Words, options: Trans
   turns.transact(folder, member.participant, access, command, options.wait else forever)
 }
 
+fn upgrade(folder: SharedFolder, goal: Goal) -> u8 {
+  outcome = upgrades.upgrade(folder, goal)
+  for line in report.describe_upgrade(outcome, goal.format) {
+    Console.print(printf.replace_control_chars(line))
+  }
+
+  match outcome.obstacle {
+    some(:blocked(_)) => failure.Kind.refused.exit_code
+    some(:failed(problem)) => problem.kind.exit_code
+    none => 0
+  }
+}
+
 fn status(folder: SharedFolder) -> u8 {
   locked = Roster.lock(folder)
   format = folder.format()
@@ -95,6 +121,11 @@ fn run(request: Request) -> u8 {
       transact(SharedFolder.open(folder.path()), :reading, command, options)
     :write(folder, command, options) =>
       transact(SharedFolder.open(folder.path()), :writing, command, options)
+    :upgrade(folder, options) => upgrade(SharedFolder.open(folder.path()), Goal {
+      format: options.to,
+      steps: options.steps.path(),
+      wait: options.wait,
+    })
     :status(folder) => status(SharedFolder.open(folder.path()))
   }
 }
@@ -104,7 +135,7 @@ fn main() -> u8 {
   run(request) catch e {
     problem = match e {
       Failure(known) => known
-      io.Error(cause) => Failure { kind: :broken, message: cause.unquoted() }
+      io.Error(cause) => failure.of(cause)
     }
 
     io.report(problem.kind.exit_code, "formatgate: {system.unquoted_line(problem.message)}")

@@ -18,6 +18,21 @@ fn work_on_data(name: Str) {
   io.save(notes, "{text}w")
 }
 
+// A step adds its number to the notes, so one that took effect twice would show. It then does what
+// its file says.
+fn step(program: Str) -> u8 {
+  (_, some(to)) = program.cut_text("-to-") else panic("no program is called {program}")
+  notes = system.any_path("{variable("FORMATGATE_DATA")}/notes")
+  io.save(notes, "{io.read_text(notes)}{to}", durable: false)
+  match io.read_text(system.any_path(program)) {
+    "fail" => return 9
+    "slow" => _ = tasks.sleep(10s)
+    else => {}
+  }
+
+  0
+}
+
 // Stands in for the users' own programs.
 fn user_program(name: Str) -> u8 {
   match name {
@@ -25,7 +40,7 @@ fn user_program(name: Str) -> u8 {
     "exit-7" => return 7
     "formatgate" => return main()
     "show" | "append" => work_on_data(name) catch e { return io.report(1, "{name}: {e}") }
-    else => panic("no program is called {name}")
+    else => return step(name) catch e { io.report(1, "{name}: {e}") }
   }
 
   0
@@ -39,6 +54,7 @@ fn with_folder(scene: fn()) {
   on_machine(() => {
     expect run_command("init shared --format 1").exit_code == 0
     write_file("shared/current/data/notes", "n")
+    for name in ["1-to-2", "2-to-3"] { write_file("steps/{name}", "") }
     scene()
   })
 }
@@ -180,5 +196,76 @@ test "writers at the same time lose nothing" with scenarios {
     )
     expect results.all(result => result == printed(""))
     expect read_file("shared/current/data/notes") == "nwww"
+  })
+}
+
+fn upgrade_to(format: Int) -> Text { "upgrade shared --steps steps --to {format}" }
+
+// The format and the notes, as a participant sees them.
+fn shown() -> Text {
+  copy run_command(in_turn(any_release, "read", "show")).stdout.trim()
+}
+
+fn has_drafts() -> Bool {
+  main_host().run_function(() => io.list_names("shared")) != ["current", "participants", "turns"]
+}
+
+test "an upgrade takes each step once, and never goes back" with scenarios {
+  with_folder(() => {
+    expect run_command(upgrade_to(3))
+      == printed("upgraded from format 1 to 2\nupgraded from format 2 to 3\nat format 3\n")
+    expect run_command(upgrade_to(each(2, 3))) == printed("at format 3\n")
+    expect shown() == "3: n23" and not has_drafts()
+  })
+}
+
+test "an upgrade goes as far as the living can read, and names who stops it" with scenarios {
+  with_folder(() => {
+    old_one = start_member("--name old --reads 1-2 --writes 1")
+    _ = start_member(any_release)
+    line = "old (pid {pid(old_one)}) reads 1-2 and writes 1\n"
+    expect run_command(upgrade_to(3)) == CommandResult {
+      exit_code: 120,
+      stdout: "upgraded from format 1 to 2\nstopped at format 2, short of 3\nblocked: {line}read-only: {line}",
+    }
+
+    expect shown() == "2: n2"
+
+    old_one.signal(:kill)
+    wait(1s)
+    expect run_command(upgrade_to(3)) == printed("upgraded from format 2 to 3\nat format 3\n")
+  })
+}
+
+test "a step that fails or is missing leaves the format before it" with scenarios {
+  with_folder(() => {
+    write_file("steps/2-to-3", "fail")
+    expect run_command(upgrade_to(4)) == CommandResult {
+      exit_code: 122,
+      stdout: "upgraded from format 1 to 2\nstopped at format 2, short of 4\nfailed: the step /here/steps/2-to-3 exited with 9\n",
+    }
+
+    expect shown() == "2: n2" and not has_drafts()
+
+    write_file("steps/2-to-3", "")
+    expect run_command(upgrade_to(4)) == CommandResult {
+      exit_code: 127,
+      stdout: "upgraded from format 2 to 3\nstopped at format 3, short of 4\nfailed: there's no step 3-to-4 in /here/steps\n",
+    }
+
+    expect shown() == "3: n23"
+  })
+}
+
+test "an upgrade that gets no quiet turn says who has it" with scenarios {
+  with_folder(() => {
+    _ = start_command(in_turn("--name reader --reads 1-3 --writes 1", "read", "stay"))
+    wait(1s)
+    result = run_command(upgrade_to(3))
+    expect result.exit_code == 121
+    expect result.stdout.starts_with(
+      "stopped at format 1, short of 3\nfailed: no turn after 30s: reader (pid "
+    )
+    expect shown() == "1: n"
   })
 }

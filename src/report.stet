@@ -1,8 +1,10 @@
 // The words of the gate's reports.
 import unix { Process }
+import ./formats { Format }
 import ./participant { Pid }
 import ./roster { Member }
 import ./tickets { Ticket }
+import ./upgrades { Outcome }
 
 // A badge can outlast the process that took it, in a process that it started.
 fn describe_process(name: Str, pid: Pid) -> Text {
@@ -25,4 +27,27 @@ pub fn describe_wait(ticket: Ticket, queue: [Ticket]) -> Text {
     .filter(other => other.number < ticket.number)
     .map(other => describe_ticket(other, queue))
     .join(", ")
+}
+
+// Says how far an upgrade got, what stopped it, and who can no longer write.
+pub fn describe_upgrade(outcome: Outcome, goal: Format) -> List<Text> {
+  var lines = outcome.made.map(format => "upgraded from format {format - 1} to {format}")
+  lines.push(
+    if outcome.format < goal {
+      "stopped at format {outcome.format}, short of {goal}"
+    } else {
+      "at format {outcome.format}"
+    }
+  )
+
+  match outcome.obstacle {
+    some(:blocked(blocked)) => for member in blocked.by {
+      lines.push("blocked: {describe_member(member)}")
+    }
+    some(:failed(problem)) => lines.push("failed: {problem.message}")
+    none => {}
+  }
+
+  for member in outcome.read_only { lines.push("read-only: {describe_member(member)}") }
+  lines
 }

@@ -1,0 +1,119 @@
+// Takes a folder toward a newer format, a step at a time, for as long as everyone can read it.
+import io
+import ./commands
+import ./drafts { Sealed }
+import ./failure { Failure }
+import ./formats { Format }
+import ./roster { Member, Roster }
+import ./shared_folder { SharedFolder }
+import ./turns { Turn }
+
+// `steps` is a folder of programs with names such as 1-to-2. `wait` is for the turn to come.
+pub data Goal { format: Format, steps: Path, wait: Duration }
+
+pub data Blocked { format: Format, by: List<Member> }
+
+pub type Obstacle = blocked(Blocked) | failed(Failure)
+
+// `made` has the formats that this run moved the folder to, and `format` is where it is now.
+pub data Outcome {
+  made: List<Format>,
+  format: Format,
+  obstacle: Obstacle?,
+  read_only: List<Member>,
+}
+
+pub fn upgrade(folder: SharedFolder, goal: Goal) -> Outcome {
+  var made = List<Format>()
+  var obstacle: Obstacle? = none
+  advance(folder, goal, edit made) catch e {
+    obstacle = match e {
+      Blocked(blocked) => :blocked(blocked)
+      Failure(known) => :failed(known)
+      io.Error(cause) => :failed(failure.of(cause))
+    }
+  }
+
+  locked = Roster.lock(folder)
+  format = folder.format()
+  read_only = locked.living().filter(member => not member.participant.may(:writing, format))
+  _ = take locked
+  drafts.settle(folder)
+
+  // A rival may have done the work while we waited, and then kept the turn to go further.
+  if format >= goal.format and obstacle is some(:failed(Failure { kind: :busy, .. })) {
+    obstacle = none
+  }
+
+  Outcome { made, format, obstacle, read_only }
+}
+
+fn advance(folder: SharedFolder, goal: Goal, edit made: List<Format>) {
+  // Nobody is made to pause if there's nothing to do, or if the first step is bound to be refused.
+  if not drafts.exist(folder) and next_step(folder, goal) is none { return }
+
+  turn = turns.obtain(folder, "upgrade to format {goal.format}", :writing, goal.wait)
+  drafts.discard_all(folder)
+  while next_step(folder, goal) is some(step) {
+    take_step(folder, turn, step, edit made) catch e {
+      drafts.discard_all(folder) catch cause { Log.line("formatgate: a draft is left: {cause}") }
+      fail e
+    }
+
+    drafts.discard_all(folder)
+  }
+}
+
+data Step { from: Format, to: Format, program: Text }
+
+// Returns none if the folder has reached the goal, and fails if it can't go on.
+fn next_step(folder: SharedFolder, goal: Goal) -> Step? {
+  claim if succeeds {
+    last SharedFolder.format returned now and match result {
+      some(step) => step.from == now and step.to == now + 1 and step.to <= goal.format
+      none => now >= goal.format
+    }
+  }
+
+  locked = Roster.lock(folder)
+  from = folder.format()
+  if from >= goal.format { return none }
+  to = from + 1
+  check_readers(locked.living(), to)
+
+  name = "{from}-to-{to}"
+  steps = io.real_path(goal.steps)
+  if not io.exists("{goal.steps}/{name}") {
+    fail Failure { kind: :not_found, message: "there's no step {name} in {steps}" }
+  }
+
+  Step { from, to, program: "{steps}/{name}" }
+}
+
+fn check_readers(living: [Member], format: Format) {
+  claim succeeds == every member in living { member.participant.reads.has(format) }
+
+  blockers = living.filter(member => not member.participant.may(:reading, format))
+  if not blockers.is_empty() { fail Blocked { format, by: blockers } }
+}
+
+fn take_step(folder: SharedFolder, turn: Turn, step: Step, edit made: List<Format>) {
+  // Only the whole result of one good run of the step is published.
+  claim before publish(_, sealed) { sealed.format == step.to and commands.run_step returned _ }
+  claim commands.run_step.calls.size <= 1
+
+  draft = drafts.begin(folder)
+  data = draft.data_path(folder)
+  commands.run_step(step.program, data, turn.badge.file.handle, turn.variables(data, step.from))
+  publish(folder, draft.seal(folder, step.to))
+  made.push(step.to)
+}
+
+// Participants may have joined while the step ran, so they're checked again, and nobody can join
+// between that and the swap.
+fn publish(folder: SharedFolder, sealed: Sealed) {
+  locked = Roster.lock(folder)
+  check_readers(locked.living(), sealed.format)
+  sealed.swap_in(folder)
+  _ = take locked
+}
