@@ -1,8 +1,9 @@
 // These tests run the real main, as several processes, on a simulated machine.
+import sim
 import tasks
 import server/scenarios {
   CommandResult, HostProcess, start_command, wait, check_all_or_nothing, check_concurrent,
-  main_host, read_file, run_command, write_file,
+  main_host, power_loss, read_file, run_command, write_file,
 }
 
 fn variable(name: Literal) -> Text { copy Str(Env.get(name) else panic("{name} isn't set")) }
@@ -267,5 +268,100 @@ test "an upgrade that gets no quiet turn says who has it" with scenarios {
       "stopped at format 1, short of 3\nfailed: no turn after 30s: reader (pid "
     )
     expect shown() == "1: n"
+  })
+}
+
+test "someone who joins while a step runs can still stop it" with scenarios {
+  with_folder(() => {
+    write_file("steps/1-to-2", "slow")
+    newcomer = start_command(upgrade_to(2))
+    wait(1s)
+    late = start_member("--name late --reads 1 --writes 1")
+    expect newcomer.wait_for_exit(1m) == 120
+    expect newcomer.stdout()
+      == "stopped at format 1, short of 2\nblocked: late (pid {pid(late)}) reads 1 and writes 1\n"
+    expect shown() == "1: n" and not has_drafts()
+  })
+}
+
+test "wherever a join falls in an upgrade, exactly one of the two gives way" with scenarios {
+  with_folder(() => {
+    operation = each(1..=last_operation)
+    (upgraded, joined) = sim.pause_at_file_operation(
+      operation,
+      2s,
+      () => run_command(upgrade_to(2)),
+      _ => {
+        member = start_command("join shared --name old --reads 1 -- stay")
+        wait(1s)
+        member
+      },
+    )
+
+    if operation == last_operation { expect joined is none }  // So no operation was left out.
+    member = joined else return
+    wait(1s)
+    expect (upgraded.exit_code, member.exit_code(), shown()) is (0, some(120), "2: n2")
+      | (120, none, "1: n")
+  })
+}
+
+const last_operation = 300
+
+test "a write that waited behind an upgrade is judged by the new format" with scenarios {
+  with_folder(() => {
+    write_file("steps/1-to-2", "slow")
+    _ = start_command(upgrade_to(2))
+    wait(1s)
+    expect run_command(in_turn("--name old --reads 1-2 --writes 1", "write", "append"))
+      == failed(120, "old reads 1-2 and writes 1, and the folder is at format 2")
+    expect shown() == "2: n2"
+  })
+}
+
+test "a newcomer needn't wait out a rival who has passed its goal" with scenarios {
+  with_folder(() => {
+    write_file("steps/2-to-3", "slow")
+    _ = start_command(upgrade_to(3))
+    wait(1s)
+    expect run_command("{upgrade_to(2)} --wait 1s") == printed("at format 2\n")
+  })
+}
+
+test "racing newcomers take each step once between them, and lose no write" with scenarios {
+  with_folder(() => {
+    lines = [upgrade_to(3), upgrade_to(2), upgrade_to(3), in_turn(any_release, "write", "append")]
+    results = simulate(only: [], () => tasks.map(lines, line => run_command(line)))
+    expect results.all(result => result.exit_code == 0)
+    expect results.sum(result => result.stdout.count("upgraded")) == 2
+    expect shown() is "3: nw23" | "3: n2w3" | "3: n23w"
+  })
+}
+
+test "whatever fails, a step has happened or it hasn't" with scenarios {
+  set_time_limit(300s)
+  with_folder(() => {
+    check_all_or_nothing(upgrade_to(2), reads: [in_turn(any_release, "read", "show")])
+  })
+}
+
+test "whatever fails, later writes last, and the next newcomer finishes the job" with scenarios {
+  set_time_limit(300s)
+  with_folder(() => {
+    _ = simulate(() => run_command(upgrade_to(3)))
+    expect run_command(in_turn(any_release, "write", "append")) == printed("")
+    before = shown()
+    expect before is "1: nw" | "2: n2w" | "3: n23w"
+
+    power_loss()
+    expect shown() == before
+    expect run_command(upgrade_to(3)).exit_code == 0
+    expect shown() == match before {
+      "1: nw" => "3: nw23"
+      "2: n2w" => "3: n2w3"
+      else => before
+    }
+
+    expect not has_drafts()
   })
 }

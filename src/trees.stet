@@ -108,16 +108,28 @@ fn keep_details(from: system.OpenFile, to: system.OpenFile, details: Metadata, n
   file_details.set_metadata(to, mode: mode, modified: details.modified, accessed: details.accessed)
 }
 
-// The system gives a new file its own security label, and `copy_permissions` copies the ACL.
+// The ACL that a folder gives to new files. `copy_permissions` copies only the folder's own.
+const default_acl = "system.posix_acl_default"
+
+// Security labels are left out, since the system gives each new file its own.
 fn copy_attributes(from: system.OpenFile, to: system.OpenFile, name: Str) {
+  // A new folder inherits a default ACL, which an empty value removes.
+  if file_details.attributes(to).any(raw => raw == default_acl.bytes) {
+    set_attribute(to, default_acl, [], name)
+  }
+
   for raw in file_details.attributes(from) {
-    if not raw.starts_with("user.") { continue }
+    if not raw.starts_with("user.") and raw != default_acl.bytes { continue }
     key = raw.utf8() else fail cannot_copy(name, "an attribute's name isn't UTF-8")
     :ok(value) =
       FileInfo.get_attribute(from, key) else fail cannot_copy(name, "{key} can't be read")
-    if FileControl.set_attribute(to, key, value) is :failed(reason) {
-      fail cannot_copy(name, "{key}: {reason}")
-    }
+    set_attribute(to, key, value, name)
+  }
+}
+
+fn set_attribute(file: system.OpenFile, key: Str, value: [u8], name: Str) {
+  if FileControl.set_attribute(file, key, value) is :failed(reason) {
+    fail cannot_copy(name, "{key}: {reason}")
   }
 }
 

@@ -1,0 +1,143 @@
+#!/usr/bin/env python3
+"""Upgrades with real steps, real kills and a real disk."""
+import os
+import random
+import struct
+import time
+from pathlib import Path
+from subprocess import DEVNULL
+
+from harness import PATIENCE, gate, hold, release, run_tests, start, until_exists
+
+UPGRADE = "upgrade shared --steps steps --to"
+ANY = "join shared --name any --reads 1-99 --writes 1-99"
+DATA = Path("shared/current/data")
+
+
+def add_step(to, shell):
+    path = Path(f"steps/{to - 1}-to-{to}")
+    path.parent.mkdir(exist_ok=True)
+    path.write_text(f"#!/bin/sh -e\n{shell}\n")
+    path.chmod(0o755)
+
+
+def test_a_step_runs_in_a_copy_and_its_output_stays_out_of_the_report():
+    (DATA / "notes").write_text("old")
+    live = os.path.abspath(DATA / "notes")
+    add_step(2, f'[ . -ef "$FORMATGATE_DATA" ]; printf new > notes; echo $FORMATGATE_FORMAT; cat {live}')
+    result = gate(f"{UPGRADE} 2")
+    assert (result.stdout, result.stderr) == ("upgraded from format 1 to 2\nat format 2\n", "1\nold")
+    assert (DATA / "notes").read_text() == "new"
+
+
+def test_a_step_that_does_not_end_well_has_no_effect():
+    for ending in ["exit 1", "kill -9 $$", "sleep 60 &", "sleep 60 > /dev/null &", "rm -r ../data"]:
+        add_step(2, f"touch made; {ending}")
+        assert gate(f"{UPGRADE} 2", code=122).stdout.startswith("stopped at format 1, short of 2")
+    os.chmod("steps/1-to-2", 0o644)
+    gate(f"{UPGRADE} 2", code=122)
+    assert os.listdir(DATA) == []
+    assert sorted(os.listdir("shared")) == ["current", "participants", "turns"]
+
+
+def test_the_step_of_a_killed_newcomer_is_gone_before_the_next_one_runs():
+    pid = os.path.abspath("pid")
+    add_step(2, f"echo dead >> log; setsid sh -c 'echo $$ > {pid}; {hold('up')}' & wait")
+    first = start(f"{UPGRADE} 2")
+    until_exists("up")
+    first.kill()
+    add_step(2, f"[ ! -e /proc/$(cat {pid}) ]; echo 2 >> log")
+    gate(f"{UPGRADE} 2")
+    assert (DATA / "log").read_text() == "2\n"
+
+
+def test_each_step_takes_effect_once_as_newcomers_race_and_die_among_writers():
+    last = 25
+    for to in range(2, last + 1):
+        add_step(to, f"printf 'step ' >> log; sleep 0.01; echo {to} >> log")
+    Path("note").write_text('echo "write $FORMATGATE_FORMAT" >> "$FORMATGATE_DATA/log"')
+    writers = [start(ANY, "for _ in $(seq 30); do $GATE write shared -- sh -e note; done") for _ in range(3)]
+
+    dice = random.Random(1)
+    for _ in range(30):
+        newcomers = [start(f"{UPGRADE} {last}", stdout=DEVNULL) for _ in range(3)]
+        for newcomer in newcomers:
+            time.sleep(dice.uniform(0, 0.02))
+            newcomer.kill()
+    survivors = [start(f"{UPGRADE} {last}", stdout=DEVNULL) for _ in range(5)]
+    assert [process.wait(PATIENCE) for process in survivors + writers] == [0] * 8
+
+    lines = (DATA / "log").read_text().splitlines()
+    current = 1
+    for line in lines:
+        current += line.startswith("step")
+        assert line in (f"step {current}", f"write {current}"), lines
+    assert current == last and len(lines) == last - 1 + 90
+    assert sorted(os.listdir("shared")) == ["current", "participants", "turns"]
+
+
+def test_readers_who_always_overlap_do_not_keep_an_upgrade_out():
+    add_step(2, "true")
+    loop = "touch up; until [ -e done ]; do $GATE read shared -- sleep 0.2; done"
+    readers = [start(ANY, f"sleep 0.{index}; {loop}") for index in range(4)]
+    until_exists("up")
+    time.sleep(0.5)
+    gate(f"{UPGRADE} 2")
+    Path("done").touch()
+    assert [reader.wait(PATIENCE) for reader in readers] == [0] * 4
+
+
+def test_a_damaged_registration_stops_an_upgrade_only_while_it_is_alive():
+    add_step(2, "true")
+    member = start(ANY, hold("up"))
+    until_exists("up")
+    next(Path("shared/participants").iterdir()).write_text("{")
+    assert "damaged" in gate(f"{UPGRADE} 2", code=125).stderr
+    release("up")
+    member.wait(PATIENCE)
+    gate(f"{UPGRADE} 2")
+
+
+def describe(path):
+    stat = path.lstat()
+    if path.is_symlink():
+        return os.readlink(path)
+    attributes = {name: os.getxattr(path, name) for name in os.listxattr(path)}
+    contents = path.read_bytes() if path.is_file() else None
+    return stat.st_mode, stat.st_uid, stat.st_gid, stat.st_nlink, stat.st_mtime_ns, attributes, contents
+
+
+def test_what_a_step_leaves_alone_comes_through_unchanged():
+    (DATA / "folder").mkdir()
+    for name in ["caf\udce9", "-dash", "two\nlines", "folder/tool", "folder/plain"]:
+        (DATA / name).write_bytes(os.urandom(100_000))
+    os.link(DATA / "-dash", DATA / "folder/twin")
+    os.symlink("../caf\udce9", DATA / "folder/link")
+    os.symlink("./nowhere", DATA / "dangling")
+    os.symlink("folder/", DATA / "to-folder")
+    with open(DATA / "sparse", "wb") as sparse:
+        sparse.truncate(50_000_000)
+    if os.geteuid() == 0:
+        os.chown(DATA / "folder/tool", 1234, 5678)
+    os.chmod(DATA / "folder/tool", 0o4750)
+
+    # The owner, user 1234, the group, the mask and others, as the kernel stores an ACL.
+    entries = [(1, 7, -1), (2, 5, 1234), (4, 5, -1), (16, 5, -1), (32, 0, -1)]
+    acl = struct.pack("<I", 2) + b"".join(struct.pack("<HHi", *entry) for entry in entries)
+    for name in ["folder", "-dash"]:
+        os.setxattr(DATA / name, "user.tag", b"kept")
+        os.setxattr(DATA / name, "system.posix_acl_access", acl)
+    os.setxattr(DATA / "folder", "system.posix_acl_default", acl)
+    os.setxattr("shared", "system.posix_acl_default", acl)  # The copy mustn't inherit this one.
+
+    before = {path: describe(path) for path in [DATA, *DATA.rglob("*")]}
+    add_step(2, "true")
+    gate(f"{UPGRADE} 2")
+    after = {path: describe(path) for path in [DATA, *DATA.rglob("*")]}
+    assert after.keys() == before.keys()
+    for path in before:
+        assert after[path] == before[path], (path, before[path][:6], after[path][:6])
+    assert (DATA / "sparse").stat().st_blocks < 1000
+
+
+run_tests(globals())
