@@ -14,6 +14,9 @@ import ./shared_folder { SharedFolder }
 import ./turns
 import ./upgrades { Goal }
 
+// Turns queue up behind an upgrade that's waiting, so by default it doesn't wait for long.
+const upgrade_wait = 30s
+
 // Lets old and new programs share a data folder, and upgrades its format when all can read it.
 type Request =
   | init(folder: cli.File, Init)  // set up a shared folder, unless that's been done
@@ -31,14 +34,16 @@ data Join {
   name: Name,                         // what reports call it, such as "notes 2.1"
   reads: Formats,                     // the formats that it can read, such as 1-3,5
   writes: Formats = Formats.empty(),  // the formats that it can write
+  want: Format?,                      // first upgrade toward this format
+  steps: cli.File?,                   // the steps for that, as for upgrade
+  wait: Duration = upgrade_wait,      // how long that waits for a quiet turn
 }
+  where (want is none) == (steps is none), "--want and --steps go together",
+    if want is some(format) { reads.has(format) } else { true }, "--want isn't among --reads"
 
 data Transaction {
   wait: Duration?,  // give up if the turn hasn't come after this long
 }
-
-// Turns queue up behind an upgrade that's waiting, so by default it doesn't wait for long.
-const upgrade_wait = 30s
 
 data Upgrade {
   to: Format,                     // the format to reach
@@ -60,6 +65,17 @@ fn init(path: Path, options: Init) -> u8 {
 }
 
 fn join(folder: SharedFolder, command: Words, options: Join) -> u8 {
+  // However far this gets, the newcomer carries on if it can read the folder. Standard output is
+  // the command's.
+  if options.want is some(format) and options.steps is some(steps) {
+    outcome = upgrades.upgrade(folder, Goal { format, steps: steps.path(), wait: options.wait })
+    if not outcome.made.is_empty() or outcome.obstacle is not none {
+      for line in report.describe_upgrade(outcome, format) {
+        Log.line("formatgate: {system.unquoted_line(line)}")
+      }
+    }
+  }
+
   joiner = Participant { name: options.name, reads: options.reads, writes: options.writes }
   badge = roster.join(folder, joiner)
   commands.run_participant(command, badge.file.handle, [

@@ -365,3 +365,31 @@ test "whatever fails, later writes last, and the next newcomer finishes the job"
     expect not has_drafts()
   })
 }
+
+test "a newcomer upgrades as it joins, and makes do with an older format if it can" with scenarios {
+  with_folder(() => {
+    old_one = start_member("--name old --reads 1 --writes 1")
+    stopped = "formatgate: stopped at format 1, short of 3\nformatgate: blocked: old (pid {pid(old_one)}) reads 1 and writes 1\n"
+    patient = in_turn("--name new --reads 1-3 --want 3 --steps steps", "read", "show")
+    strict = in_turn("--name new --reads 3 --want 3 --steps steps", "read", "show")
+    expect run_command(patient) == CommandResult { stdout: "1: n\n", stderr: stopped }
+    expect run_command(strict) == CommandResult {
+      exit_code: 120,
+      stderr: "{stopped}formatgate: new reads 3, and the folder is at format 1\n",
+    }
+
+    old_one.signal(:term)
+    wait(1s)
+    result = run_command(strict)
+    expect result.stdout == "3: n23\n" and result.stderr.ends_with("formatgate: at format 3\n")
+    expect run_command(patient) == printed("3: n23\n")
+  })
+}
+
+test "a newcomer can't want a format without steps, or one that it can't read" with scenarios {
+  with_folder(() => {
+    options = each("--want 2", "--steps steps", "--want 3 --steps steps")
+    expect run_command("join shared --name new --reads 1-2 {options} -- exit-7").exit_code == 2
+    expect shown() == "1: n"
+  })
+}
