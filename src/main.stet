@@ -14,6 +14,11 @@ import ./shared_folder { SharedFolder }
 import ./turns
 import ./upgrades { Goal }
 
+// Each of these has one caller, whose claims say when it's safe.
+claim never uses io.Folder.swap except [upgrades.publish]
+claim never uses commands.run_transaction except [turns.transact]
+claim never uses commands.run_step except [upgrades.take_step]
+
 // Turns queue up behind an upgrade that's waiting, so by default it doesn't wait for long.
 const upgrade_wait = 30s
 

@@ -65,6 +65,14 @@ pub fn Roster.queue(self) -> List<Ticket> { @queued().map(((_, ticket)) => ticke
 pub fn Roster.is_queued(self, id: Str) -> Bool { badges.is_held(@turns, id) }
 
 pub fn Roster.enqueue(self, name: Name, access: Access) -> Place {
+  // It goes behind everyone who was found, and waits for each of them unless both only read.
+  claim if succeeds {
+    result.ticket.access == access and last Roster.queued returned found and every entry in found {
+      entry.1.number < result.ticket.number
+        and (result.waits_for.has(entry.0) or (access is :reading and entry.1.access is :reading))
+    }
+  }
+
   earlier = @queued()
   number = tickets.next_number(earlier.map(((_, other)) => other))
   ticket = Ticket { number, access, name, pid: Process.pid() }

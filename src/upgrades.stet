@@ -49,6 +49,9 @@ pub fn upgrade(folder: SharedFolder, goal: Goal) -> Outcome {
 }
 
 fn advance(folder: SharedFolder, goal: Goal, edit made: List<Format>) {
+  claim before take_step(_, _, _, _) { turns.obtain(access: :writing) returned _ }
+  claim before drafts.discard_all(_) { turns.obtain(access: :writing) returned _ }
+
   // Nobody is made to pause if there's nothing to do, or if the first step is bound to be refused.
   if not drafts.exist(folder) and next_step(folder, goal) is none { return }
 
@@ -112,6 +115,11 @@ fn take_step(folder: SharedFolder, turn: Turn, step: Step, edit made: List<Forma
 // Participants may have joined while the step ran, so they're checked again, and nobody can join
 // between that and the swap.
 fn publish(folder: SharedFolder, sealed: Sealed) {
+  claim before Sealed.swap_in(swapped, _) {
+    last Roster.living returned living
+      and every member in living { member.participant.reads.has(swapped.format) }
+  }
+
   locked = Roster.lock(folder)
   check_readers(locked.living(), sealed.format)
   sealed.swap_in(folder)
