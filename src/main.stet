@@ -63,9 +63,11 @@ Join is cli.Cli
 Init is cli.Cli
 
 fn init(path: Path, options: Init) -> u8 {
-  is_new = shared_folder.create(path, options.format)
-  format = SharedFolder.open(path).format()
-  Console.print("{if is_new { "set up" } else { "already set up, and" }} at format {format}")
+  match shared_folder.create(path, options.format) {
+    some(format) => Console.print("already set up, and at format {format}")
+    none => Console.print("set up at format {options.format}")
+  }
+
   0
 }
 

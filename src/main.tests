@@ -393,3 +393,11 @@ test "a newcomer can't want a format without steps, or one that it can't read" w
     expect shown() == "1: n"
   })
 }
+
+// A release may well run init each time that it starts.
+test "commands that take no turn aren't upset by an upgrade beside them" with scenarios {
+  with_folder(() => {
+    line = each("init shared --format 1", "status shared")
+    check_concurrent(line, upgrade_to(2), reads: [in_turn(any_release, "read", "show")])
+  })
+}

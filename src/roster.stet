@@ -17,9 +17,12 @@ pub Member is Json { is_saved = true }
 pub type Roster { participants: io.Folder, turns: io.Folder, held: io.Lock }
 
 pub fn Roster.lock(folder: SharedFolder) -> Roster {
-  participants = folder.root.subfolder("participants")
-  held = participants.lock()
-  Roster { participants, turns: folder.root.subfolder("turns"), held }
+  held = folder.lock_roster()
+  Roster {
+    participants: folder.root.subfolder("participants"),
+    turns: folder.root.subfolder("turns"),
+    held,
+  }
 }
 
 pub fn Roster.living(self) -> List<Member> {

@@ -11,44 +11,54 @@ import ./formats { Format }
 
 pub type SharedFolder { pub readonly root: io.Folder, pub readonly full_path: Text }
 
-const layout: List<Text> = ["current/data", "participants", "turns"]
 const format_file = "current/format"
 
-// Sets the folder up, unless that's been done. Returns whether this call did it.
-pub fn create(path: Path, format: Format) -> Bool {
+// Sets the folder up, unless that's been done. Returns the format that it had, or none if it's new.
+pub fn create(path: Path, format: Format) -> Format? {
   io.make_folders(path)
-  root = io.Folder.open_to_edit(path)
-  _lock = root.lock()
+  folder = SharedFolder.at(path)
+  root = folder.root
 
   // Data that's lying at the top would be left out of every turn and every upgrade.
   names = root.list_names()
-  if not names.is_empty() and not names.has("current") {
+  if not names.is_empty() and not names.has("current") and not names.has("participants") {
     message = "{root.name} isn't empty. To share data that's there, move it to current/data first"
     fail Failure { kind: :broken, message }
   }
 
-  for name in layout { root.make_folders(name) }
-
-  // The format comes last, since a folder that has one is taken to be ready.
-  root.save_new(format_file, "{format}\n") catch io.Error { reason: :exists, .. } {
+  for name in ["participants", "turns"] { root.make_folders(name) }
+  _lock = folder.lock_roster()
+  if root.exists(format_file) {
     root.sync("current")  // Whoever saved it may have died before doing so.
-    return false
+    return folder.format()
   }
 
-  true
+  // The format comes last, since a folder that has one is taken to be ready.
+  root.make_folders("current/data")
+  root.save(format_file, "{format}\n")
+  none
+}
+
+fn SharedFolder.at(path: Path) -> SharedFolder {
+  SharedFolder { root: io.Folder.open_to_edit(path), full_path: io.real_path(path) }
 }
 
 pub fn SharedFolder.open(path: Path) -> SharedFolder {
-  root = io.Folder.open_to_edit(path)
-  if not root.exists(format_file) {
-    fail Failure { kind: :broken, message: "{root.name} isn't set up. Run formatgate init first" }
-  }
-
-  SharedFolder { root, full_path: io.real_path(path) }
+  folder = SharedFolder.at(path)
+  if not folder.root.exists("turns") { fail folder.not_set_up() }
+  folder
 }
 
+fn SharedFolder.not_set_up(self) -> Failure {
+  Failure { kind: :broken, message: "{@root.name} isn't set up. Run formatgate init first" }
+}
+
+pub fn SharedFolder.lock_roster(self) -> io.Lock { @root.subfolder("participants").lock() }
+
+// The caller has a turn or the roster's lock, or current/ could be swapped out as it's read.
 pub fn SharedFolder.format(self) -> Format {
-  formats.parse_format(@root.read_text(format_file).trim()) else fail Failure {
+  text = @root.read_text(format_file) catch io.Error { reason: :missing, .. } { fail @not_set_up() }
+  formats.parse_format(text.trim()) else fail Failure {
     kind: :broken,
     message: "{@root.name_of(format_file)} isn't a format number",
   }
