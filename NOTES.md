@@ -19,6 +19,9 @@
 - A turn or an upgrade inside a turn on the same folder is refused.
 - An upgrade refuses data that has a pipe, a socket, a device or a mount in it, or a link that's absolute, climbs out, or has `.` or `..` after a name.
 - The copy keeps modes, times, ACLs, `user.` attributes, hard links and holes. It keeps another user's ownership only if root upgrades.
+- A sparse file takes as long to copy as if it were full, unless the disk can clone it.
 - An upgrade to a format that the folder has reached or passed succeeds, and does nothing.
 - The copy that a killed upgrade leaves stays until the next upgrade. The old data is deleted once a step is published.
 - Joining and taking a turn each write a small file, so both can fail on a full disk.
+- A report's pid is that of the `formatgate` process, which passes signals on. If that has ended and something still holds its lock, the report says "left running by" it.
+- A process that's suspended keeps its place in the queue. If it's suspended in the moment that it holds the roster's lock, everyone waits for it, whatever their `--wait`.
