@@ -13,11 +13,15 @@ import ./roster { Roster }
 import ./shared_folder { SharedFolder }
 import ./turns
 import ./upgrades { Goal }
+import ./drafts
 
 // Each of these has one caller, whose claims say when it's safe.
 claim never uses io.Folder.swap except [upgrades.publish]
 claim never uses commands.run_transaction except [turns.transact]
 claim never uses commands.run_step except [upgrades.take_step]
+claim never uses upgrades.take_step except [upgrades.advance]
+claim never uses drafts.discard_all except [upgrades.advance]
+claim never uses roster.Roster.enroll except [roster.join]
 
 // Turns queue up behind an upgrade that's waiting, so by default it doesn't wait for long.
 const upgrade_wait = 30s

@@ -102,7 +102,10 @@ fn check_readers(living: [Member], format: Format) {
 
 fn take_step(folder: SharedFolder, turn: Turn, step: Step, edit made: List<Format>) {
   // Only the whole result of one good run of the step is published.
-  claim before publish(_, sealed) { sealed.format == step.to and commands.run_step returned _ }
+  claim before publish(_, sealed) {
+    sealed.format == step.to and commands.run_step(program: step.program) returned _
+  }
+
   claim commands.run_step.calls.size <= 1
 
   draft = drafts.begin(folder)
