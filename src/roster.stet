@@ -82,3 +82,12 @@ pub fn Roster.enqueue(self, name: Name, access: Access) -> Place {
   waits_for = earlier.filter(((_, other)) => ticket.waits_for(other)).map(((id, _)) => id)
   Place { badge: badges.issue(@turns, json.encode(ticket)), ticket, waits_for }
 }
+
+// What a participant wrote on its badge is what the others read there.
+pub proof fn a_member_reads_back(member: Member) {
+  claim json.try_decode<Member>(json.encode(member)) == member
+}
+
+pub proof fn a_ticket_reads_back(ticket: Ticket) {
+  claim json.try_decode<Ticket>(json.encode(ticket)) == ticket
+}
