@@ -15,29 +15,80 @@ pub fn new_id() -> Text { "{uuid.v4(Random.bytes(16))}" }
 
 // Adds a badge to the rack, and clears away those of the dead.
 pub fn issue(rack: io.Folder, contents: Str) -> Badge {
+  claim never uses files except [
+    files.read,
+    is_held,
+    io.Folder.remove,
+    io.Folder.create_new,
+    io.File.add,
+    io.File.lock,
+  ]
+  claim before io.Folder.remove(from, name) {
+    from == rack and last is_held(rack, name) returned false
+  }
+
+  // A badge is whole from the moment that it's locked, so an owner who dies here can't be seen
+  // holding a damaged one.
+  claim before io.File.lock(file, _, is_shared) {
+    is_shared or io.File.add(file, contents) returned _
+  }
+
+  claim if succeeds {
+    io.File.lock(result.file, shared: false) returned _
+      and any io.Folder.create_new(within, name) returned file {
+        within == rack and name == result.id and file == result.file
+      }
+  }
+
   for stale in rack.list_names() {
     if not is_held(rack, stale) { rack.remove(stale, durable: false) }
   }
 
   id = new_id()
   file = rack.create_new(id, replacing: none)
-  file.lock(0s)
   file.add(contents)
+  file.lock(0s)
   Badge { id, file }
 }
 
 // Returns false if the badge is still held after `wait`. This one call needs no roster lock, since
 // a badge that has been released is never held again.
 pub fn wait_for_release(rack: io.Folder, id: Str, wait: Duration) -> Bool {
+  claim if succeeds {
+    result
+      == (io.Folder.open(rack, id) failed io.Error { reason: :missing, .. }
+        or io.File.lock returned _)
+  }
+
+  claim before io.File.lock(file, limit, is_shared) {
+    limit == wait and is_shared and any io.Folder.open(within, name) returned opened {
+      within == rack and name == id and opened == file
+    }
+  }
+
+  claim if succeeds and not result { io.File.lock failed io.Error { reason: :busy, .. } }
+
   file = rack.open(id) catch io.Error { reason: :missing, .. } { return true }
   file.lock(wait, shared: true) catch io.Error { reason: :busy, .. } { return false }
   true
 }
 
-pub fn is_held(rack: io.Folder, id: Str) -> Bool { not wait_for_release(rack, id, 0s) }
+pub fn is_held(rack: io.Folder, id: Str) -> Bool {
+  claim if succeeds {
+    last wait_for_release(rack, id) returned released and result == not released
+  }
+
+  not wait_for_release(rack, id, 0s)
+}
 
 // Fails at a badge that it can't understand, since its owner may be the one to stop an upgrade.
 pub fn read<T: Json + Owned>(rack: io.Folder, id: Str) -> T {
+  claim if succeeds {
+    last io.Folder.read(rack, id) returned written
+      and json.decode<T>(written) returns value
+      and identical(result, value)
+  }
+
   json.decode<T>(rack.read(id)) catch json.Error(cause) {
     fail Failure { kind: :broken, message: "{rack.name_of(id)} is in use, but damaged: {cause}" }
   }
@@ -45,6 +96,21 @@ pub fn read<T: Json + Owned>(rack: io.Folder, id: Str) -> T {
 
 // Returns what the living owners wrote on their badges, each with its ID.
 pub fn read_held<T: Json + Owned>(rack: io.Folder) -> List<(Text, T)> {
+  // Every badge in the rack is there, unless it was seen to be released.
+  claim if succeeds {
+    last io.Folder.list_names(rack, "") returned ids and every id in ids {
+      is_held(rack, id) returned false or any entry in result { entry.0 == id }
+    }
+  }
+
+  claim if succeeds {
+    every entry in result {
+      is_held(rack, entry.0) returned true and any read<T>(from, id) returned written {
+        from == rack and id == entry.0 and identical(written, entry.1)
+      }
+    }
+  }
+
   var held = List<(Text, T)>()
   for id in rack.list_names() {
     if is_held(rack, id) { held.push((id, read<T>(rack, id))) }

@@ -26,12 +26,25 @@ pub fn Roster.lock(folder: SharedFolder) -> Roster {
 }
 
 pub fn Roster.living(self) -> List<Member> {
+  claim if succeeds {
+    last badges.read_held<Member>(@participants) returned held
+      and is_permutation(result, held.map(entry => entry.1))
+  }
+
   badges.read_held<Member>(@participants)
     .map(((_, member)) => member)
     .sorted_by(member => member.pid)
 }
 
 pub fn Roster.find(self, id: Str) -> Member? {
+  claim if succeeds {
+    match result {
+      some(member) => badges.is_held(@participants, id) returned true
+        and badges.read<Member>(@participants, id) returned member
+      none => badges.is_held(@participants, id) returned false
+    }
+  }
+
   if badges.is_held(@participants, id) { badges.read<Member>(@participants, id) } else { none }
 }
 
@@ -59,6 +72,10 @@ pub fn join(folder: SharedFolder, joiner: Participant) -> Badge {
 pub data Place { badge: Badge, ticket: Ticket, waits_for: List<Text> }
 
 fn Roster.queued(self) -> List<(Text, Ticket)> {
+  claim if succeeds {
+    last badges.read_held<Ticket>(@turns) returned held and is_permutation(result, held)
+  }
+
   badges.read_held<Ticket>(@turns).sorted_by(((_, ticket)) => ticket.number)
 }
 
