@@ -6,6 +6,7 @@ import io
 import ./badges
 import ./failure { Failure }
 import ./formats { Format }
+import ./roster { Roster }
 import ./shared_folder { SharedFolder }
 import ./trees
 
@@ -39,7 +40,8 @@ pub fn Draft.seal(self, folder: SharedFolder, format: Format) -> Sealed {
 }
 
 // The caller has to `settle` before it relies on this.
-pub fn Sealed.swap_in(self, folder: SharedFolder) {
+pub fn Sealed.swap_in(self, locked: Roster) {
+  folder = locked.folder
   if not folder.root.swap(@name, "current", durable: false) {
     fail Failure {
       kind: :broken,

@@ -4,6 +4,7 @@ import exec
 import io
 import printf
 import system
+import ./badges
 import ./commands { Words }
 import ./failure { Failure }
 import ./formats { Format, Formats }
@@ -22,6 +23,7 @@ claim never uses commands.run_step except [upgrades.take_step]
 claim never uses upgrades.take_step except [upgrades.advance]
 claim never uses drafts.discard_all except [upgrades.advance]
 claim never uses roster.Roster.enroll except [roster.join]
+claim never uses badges.issue except [roster.Roster.enroll, roster.Roster.enqueue]
 
 // Turns queue up behind an upgrade that's waiting, so by default it doesn't wait for long.
 const upgrade_wait = 30s
@@ -123,7 +125,7 @@ fn upgrade(folder: SharedFolder, goal: Goal) -> u8 {
 
 fn status(folder: SharedFolder) -> u8 {
   locked = Roster.lock(folder)
-  format = folder.format()
+  format = locked.format()
   living = locked.living()
   queue = locked.queue()
   _ = take locked  // A slow reader of the output mustn't hold anyone up.

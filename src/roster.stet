@@ -5,6 +5,7 @@ import json { Json }
 import unix { Process }
 import ./badges { Badge }
 import ./failure { Failure }
+import ./formats { Format }
 import ./participant { Access, Name, Participant, Pid }
 import ./shared_folder { SharedFolder }
 import ./tickets { Ticket }
@@ -14,15 +15,38 @@ pub data Member { pid: Pid, participant: Participant }
 pub Member is Json { is_saved = true }
 
 // Holds the lock until it's dropped. Keep it for a moment, and never while waiting for another.
-pub type Roster { participants: io.Folder, turns: io.Folder, held: io.Lock }
+// It can't be copied, so if two calls are given the same Roster, the lock is held between them.
+pub type Roster {
+  pub readonly folder: read SharedFolder,
+  participants: io.Folder,
+  turns: io.Folder,
+  held: io.Lock,
+}
 
 pub fn Roster.lock(folder: SharedFolder) -> Roster {
+  claim if succeeds {
+    result.folder == folder
+      and SharedFolder.lock_roster(folder) returned _
+      and (any SharedFolder.lock_roster(_) returned lock { lock == result.held })
+      and folder.has_opened("participants", result.participants)
+      and folder.has_opened("turns", result.turns)
+  }
+
   held = folder.lock_roster()
   Roster {
+    folder,
     participants: folder.root.subfolder("participants"),
     turns: folder.root.subfolder("turns"),
     held,
   }
+}
+
+pub fn Roster.format(self) -> Format {
+  claim if succeeds {
+    last SharedFolder.format(@folder) returned now and result == now
+  }
+
+  @folder.format()
 }
 
 pub fn Roster.living(self) -> List<Member> {
@@ -49,17 +73,39 @@ pub fn Roster.find(self, id: Str) -> Member? {
 }
 
 fn Roster.enroll(self, joiner: Participant) -> Badge {
+  claim before badges.issue(rack, contents) {
+    rack == @participants and any member: Member {
+      json.spells(contents, member) and member.participant == joiner
+    }
+  }
+
+  claim if succeeds {
+    any badges.issue(_, _) returned badge { badge == result }
+  }
+
   badges.issue(@participants, json.encode(Member { pid: Process.pid(), participant: joiner }))
 }
 
 // Registers a participant, who lives for as long as the badge does.
 pub fn join(folder: SharedFolder, joiner: Participant) -> Badge {
-  claim before Roster.enroll(_, enrolled) {
-    last SharedFolder.format returned format and enrolled.reads.has(format)
+  // The format is read under the same lock as the badge is issued under.
+  claim before Roster.enroll(locked, enrolled) {
+    locked.folder == folder
+      and enrolled == joiner
+      and last Roster.format(locked) returned format
+      and joiner.reads.has(format)
   }
 
+  claim if succeeds {
+    any Roster.enroll(_, _) returned badge { badge == result }
+  }
+
+  // Whoever can read the format is enrolled.
+  claim Roster.enroll called
+    or every Roster.format(_) returned format { not joiner.reads.has(format) }
+
   roster = Roster.lock(folder)
-  format = folder.format()
+  format = roster.format()
   if not joiner.may(:reading, format) {
     message = "{joiner.name} reads {joiner.reads}, and the folder is at format {format}"
     fail Failure { kind: :refused, message }

@@ -15,6 +15,18 @@ const format_file = "current/format"
 
 // Sets the folder up, unless that's been done. Returns the format that it had, or none if it's new.
 pub fn create(path: Path, format: Format) -> Format? {
+  claim never uses files except [
+    files.read,
+    io.make_folders,
+    io.Folder.make_folders,
+    SharedFolder.at,
+    SharedFolder.lock_roster,
+    SharedFolder.set_first_format,
+  ]
+  claim before SharedFolder.set_first_format(set_up, held, _) {
+    any SharedFolder.lock_roster(locked) returned lock { locked == set_up and lock == held }
+  }
+
   io.make_folders(path)
   folder = SharedFolder.at(path)
   root = folder.root
@@ -27,15 +39,23 @@ pub fn create(path: Path, format: Format) -> Format? {
   }
 
   for name in ["participants", "turns"] { root.make_folders(name) }
-  _lock = folder.lock_roster()
-  if root.exists(format_file) {
-    root.sync("current")  // Whoever saved it may have died before doing so.
-    return folder.format()
+  folder.set_first_format(folder.lock_roster(), format)
+}
+
+// It borrows the roster's lock, so no other init or swap comes between its test and its save.
+fn SharedFolder.set_first_format(self, _held: io.Lock, format: Format) -> Format? {
+  // A format that's there is left alone, or the steps that led to it could be taken again.
+  claim never uses files except [files.read, io.Folder.sync, io.Folder.make_folders, io.Folder.save]
+  claim before io.Folder.save(_, _, _) { last io.Folder.exists(@root, format_file) returned false }
+
+  if @root.exists(format_file) {
+    @root.sync("current")  // Whoever saved it may have died before doing so.
+    return @format()
   }
 
   // The format comes last, since a folder that has one is taken to be ready.
-  root.make_folders("current/data")
-  root.save(format_file, "{format}\n")
+  @root.make_folders("current/data")
+  @root.save(format_file, "{format}\n")
   none
 }
 
@@ -53,10 +73,31 @@ fn SharedFolder.not_set_up(self) -> Failure {
   Failure { kind: :broken, message: "{@root.name} isn't set up. Run formatgate init first" }
 }
 
-pub fn SharedFolder.lock_roster(self) -> io.Lock { @root.subfolder("participants").lock() }
+// Whether `opened` is the folder that has this name at the top of the shared one.
+pub spec fn SharedFolder.has_opened(self, name: Str, opened: io.Folder) -> Bool {
+  any io.Folder.subfolder(parent, path) returned found {
+    parent == @root and path == name and found == opened
+  }
+}
+
+pub fn SharedFolder.lock_roster(self) -> io.Lock {
+  claim never uses files except [files.read, io.Folder.lock]
+  claim if succeeds {
+    any io.Folder.lock(locked, _, is_shared) returned lock {
+      lock == result and not is_shared and @has_opened("participants", locked)
+    }
+  }
+
+  @root.subfolder("participants").lock()
+}
 
 // The caller has a turn or the roster's lock, or current/ could be swapped out as it's read.
 pub fn SharedFolder.format(self) -> Format {
+  claim if succeeds {
+    last io.Folder.read_text(@root, format_file) returned text
+      and text.bytes.trim().parse_digits(10) == result
+  }
+
   text = @root.read_text(format_file) catch io.Error { reason: :missing, .. } { fail @not_set_up() }
   formats.parse_format(text.trim()) else fail Failure {
     kind: :broken,

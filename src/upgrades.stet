@@ -35,7 +35,7 @@ pub fn upgrade(folder: SharedFolder, goal: Goal) -> Outcome {
   }
 
   locked = Roster.lock(folder)
-  format = folder.format()
+  format = locked.format()
   read_only = locked.living().filter(member => not member.participant.may(:writing, format))
   _ = take locked
   drafts.settle(folder)
@@ -79,7 +79,7 @@ fn next_step(folder: SharedFolder, goal: Goal) -> Step? {
   }
 
   locked = Roster.lock(folder)
-  from = folder.format()
+  from = locked.format()
   if from >= goal.format { return none }
   to = from + 1
   check_readers(locked.living(), to)
@@ -118,13 +118,13 @@ fn take_step(folder: SharedFolder, turn: Turn, step: Step, edit made: List<Forma
 // Participants may have joined while the step ran, so they're checked again, and nobody can join
 // between that and the swap.
 fn publish(folder: SharedFolder, sealed: Sealed) {
-  claim before Sealed.swap_in(swapped, _) {
-    last Roster.living returned living
+  claim before Sealed.swap_in(swapped, locked) {
+    locked.folder == folder
+      and last Roster.living(locked) returned living
       and every member in living { member.participant.reads.has(swapped.format) }
   }
 
   locked = Roster.lock(folder)
   check_readers(locked.living(), sealed.format)
-  sealed.swap_in(folder)
-  _ = take locked
+  sealed.swap_in(locked)
 }
