@@ -6,6 +6,7 @@ import sockets
 import system
 import tasks
 import unix { SignalKind, Stderr, Terminal }
+import ./badges { Badge }
 import ./failure { Failure }
 
 pub type Words = List<Text> where it.size > 0, "a command is needed, after --"
@@ -20,19 +21,43 @@ const passed_signals: List<SignalKind> = [:term, :hup, :int, :quit, :usr1, :usr2
 // nothing can touch the data once the turn is over.
 const leftover_time = 1s
 
+// Whether a child that's started with these options gets a copy of this badge.
+spec fn passes_on(options: exec.Start, badge: Badge) -> Bool {
+  any Exec.from_file(file, _) returned :ok(lent) {
+    file == badge.file.handle and options.extra_fds == [lent.id()]
+  }
+}
+
 // Runs a participant as a shell would, and returns its exit code.
-pub fn run_participant(words: Words, badge: system.OpenFile, variables: [exec.EnvVar]) -> u8 {
+pub fn run_participant(words: Words, badge: Badge, variables: [exec.EnvVar]) -> u8 {
+  claim before exec.start(_, options) {
+    passes_on(options, badge) and options.settings == variables
+  }
+
   supervise(words, :inherit, badge, variables)
 }
 
 // Returns the command's exit code, once it and all that it started have ended.
-pub fn run_transaction(words: Words, badge: system.OpenFile, variables: [exec.EnvVar]) -> u8 {
+pub fn run_transaction(words: Words, badge: Badge, variables: [exec.EnvVar]) -> u8 {
+  claim before exec.start(_, options) {
+    passes_on(options, badge) and options.settings == variables and options.group is :tree(_)
+  }
+
+  claim if succeeds {
+    last Exec.wait returned state and state is :exited(_) | :killed(_)
+  }
+
   supervise(words, :tree(leftover_time), badge, variables)
 }
 
 // Runs an upgrade step in the folder `data`, and fails unless it did all of its work. Its output
 // goes to standard error, to keep it out of the report. A signal ends both it and the gate.
-pub fn run_step(program: Str, data: Str, badge: system.OpenFile, variables: [exec.EnvVar]) {
+pub fn run_step(program: Str, data: Str, badge: Badge, variables: [exec.EnvVar]) {
+  claim before exec.run_streaming(_, options) {
+    passes_on(options, badge) and options.settings == variables and options.group is :tree(_)
+  }
+
+  claim exec.run_streaming.calls.size <= 1
   claim if succeeds {
     last exec.run_streaming returned ran and ran.status == :exited(0) and ran.complete
   }
@@ -68,12 +93,7 @@ fn step_failure(program: Str, what: Str) -> Failure {
   Failure { kind: :cut_short, message: "the step {program} {what}" }
 }
 
-fn supervise(
-  words: Words,
-  group: exec.ProcessGroup,
-  badge: system.OpenFile,
-  variables: [exec.EnvVar],
-) -> u8 {
+fn supervise(words: Words, group: exec.ProcessGroup, badge: Badge, variables: [exec.EnvVar]) -> u8 {
   lent = lend(badge)
   options = exec.Start {
     input: :inherit,
@@ -128,8 +148,8 @@ fn wait_for_exit(child: exec.Child, is_tree: Bool, signals: sockets.SignalQueue)
   }
 }
 
-fn lend(lock: system.OpenFile) -> net.Conn {
-  match Exec.from_file(lock, 0) {
+fn lend(badge: Badge) -> net.Conn {
+  match Exec.from_file(badge.file.handle, 0) {
     :ok(copied) => copied
     :failed(cause) => fail Failure { kind: :broken, message: "can't pass on a lock: {cause}" }
   }

@@ -23,6 +23,14 @@ claim never uses commands.run_step except [upgrades.take_step]
 claim never uses upgrades.take_step except [upgrades.advance]
 claim never uses drafts.discard_all except [upgrades.advance]
 claim never uses roster.Roster.enroll except [roster.join]
+
+claim never uses shared_folder.SharedFolder.format except [
+  roster.Roster.format,
+  turns.Turn.format,
+  shared_folder.SharedFolder.set_first_format,
+]
+
+claim never uses roster.Roster.enqueue except [turns.obtain]
 claim never uses badges.issue except [roster.Roster.enroll, roster.Roster.enqueue]
 
 // Turns queue up behind an upgrade that's waiting, so by default it doesn't wait for long.
@@ -91,9 +99,7 @@ fn join(folder: SharedFolder, command: Words, options: Join) -> u8 {
 
   joiner = Participant { name: options.name, reads: options.reads, writes: options.writes }
   badge = roster.join(folder, joiner)
-  commands.run_participant(command, badge.file.handle, [
-    exec.any_env("FORMATGATE_PARTICIPANT", badge.id),
-  ])
+  commands.run_participant(command, badge, [exec.any_env("FORMATGATE_PARTICIPANT", badge.id)])
 }
 
 fn transact(folder: SharedFolder, access: Access, command: Words, options: Transaction) -> u8 {

@@ -189,6 +189,53 @@ test "readers share a turn, and don't overtake a writer who is waiting" with sce
   })
 }
 
+test "when one who is waiting gives up or dies, the next still waits for the turn ahead"
+    with scenarios {
+  with_folder(() => {
+    (held, wanted) = each(("write", "read"), ("read", "write"), ("write", "write"))
+    holder = start_command(in_turn("--name holder --reads 1 --writes 1", held, "stay"))
+    wait(1s)
+    quitter = start_command(in_turn(any_release, "write --wait 3s", "append"))
+    wait(1s)
+    next = start_command(in_turn(any_release, wanted, "exit-7"))
+    wait(1s)
+    if each(true, false) { quitter.signal(:term) }
+    wait(10s)
+    expect quitter.exit_code() is not none and next.exit_code() is none
+
+    holder.signal(:term)
+    expect next.wait_for_exit(1m) == 7
+    expect read_file("shared/current/data/notes") == "n"
+  })
+}
+
+test "a turn is listed for as long as its command or its step runs" with scenarios {
+  with_folder(() => {
+    write_file("steps/1-to-2", "slow")
+    upgrader = start_command(upgrade_to(2))
+    wait(1s)
+    writer = start_command(in_turn(any_release, "write", "stay"))
+    wait(8s)
+    expect listed_turns() == ["upgrade to format 2 is writing", "any is waiting to start writing"]
+
+    expect upgrader.wait_for_exit(1m) == 0
+    wait(1h)
+    expect listed_turns() == ["any is writing"]
+
+    writer.signal(:term)
+    wait(1s)
+    expect listed_turns().is_empty()
+  })
+}
+
+// The turns that status shows, without their process IDs.
+fn listed_turns() -> List<Text> {
+  run_command("status shared").stdout.lines().filter_map(line => {
+    (name, rest) = (try line.strip_prefix("turn: ")).cut_text(" (pid ")
+    "{name}{try (try rest).cut(')').1}"
+  })
+}
+
 test "writers at the same time lose nothing" with scenarios {
   with_folder(() => {
     results = simulate(

@@ -126,16 +126,31 @@ fn Roster.queued(self) -> List<(Text, Ticket)> {
 }
 
 // Returns the tickets of those who have a turn or want one, earliest first.
-pub fn Roster.queue(self) -> List<Ticket> { @queued().map(((_, ticket)) => ticket) }
+pub fn Roster.queue(self) -> List<Ticket> {
+  claim if succeeds {
+    last Roster.queued(self) returned found and result == found.map(entry => entry.1)
+  }
+
+  @queued().map(((_, ticket)) => ticket)
+}
 
 pub fn Roster.is_queued(self, id: Str) -> Bool { badges.is_held(@turns, id) }
 
 pub fn Roster.enqueue(self, name: Name, access: Access) -> Place {
   // It goes behind everyone who was found, and waits for each of them unless both only read.
   claim if succeeds {
-    result.ticket.access == access and last Roster.queued returned found and every entry in found {
-      entry.1.number < result.ticket.number
-        and (result.waits_for.has(entry.0) or (access is :reading and entry.1.access is :reading))
+    result.ticket.access == access
+      and last Roster.queued(self) returned found
+      and every entry in found {
+        entry.1.number < result.ticket.number
+          and (result.waits_for.has(entry.0) or (access is :reading and entry.1.access is :reading))
+      }
+  }
+
+  // Those who come later will find this very ticket.
+  claim if succeeds {
+    any badges.issue(rack, contents) returned badge {
+      rack == @turns and badge == result.badge and json.spells(contents, result.ticket)
     }
   }
 

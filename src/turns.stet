@@ -9,19 +9,52 @@ import ./participant { Access, Name, Participant }
 import ./report
 import ./roster { Roster }
 import ./shared_folder { SharedFolder }
+import ./tickets { Ticket }
 
-// Only `obtain` makes one. It lasts as long as its badge.
-pub type Turn { pub readonly badge: Badge }
+// Only `obtain` makes one. It can't be copied, and lasts as long as its badge, so a call that
+// borrows a Turn or its badge runs entirely within that turn.
+pub type Turn {
+  pub readonly folder: read SharedFolder,
+  pub readonly access: Access,
+  pub readonly badge: Badge,
+}
+
+spec fn saw_released(folder: SharedFolder, id: Str) -> Bool {
+  any badges.wait_for_release(rack, awaited, _) returned true {
+    awaited == id and folder.has_opened("turns", rack)
+  }
+}
+
+// Whether the queue, when it was last read, had no earlier ticket but readers ahead of a reader.
+spec fn saw_way_clear(ticket: Ticket) -> Bool {
+  last Roster.queue returned queue and every other in queue {
+    other.number >= ticket.number or (other.access is :reading and ticket.access is :reading)
+  }
+}
 
 // Fails as `busy`, and names those who are in the way, if they take longer than `wait`.
 pub fn obtain(folder: SharedFolder, name: Name, access: Access, wait: Duration) -> Turn {
+  claim before Roster.lock(locked) { locked == folder }
+  claim if succeeds {
+    result.folder == folder
+      and result.access == access
+      and any Roster.enqueue(_, _, _) returned place {
+        place.badge == result.badge
+          and place.ticket.access == access
+          and (saw_way_clear(place.ticket)
+            or every id in place.waits_for { saw_released(folder, id) })
+      }
+  }
+
   if Env.get("FORMATGATE_TURN") is some(id) and Roster.lock(folder).is_queued(id) {
     fail Failure { kind: :refused, message: "a turn inside a turn could wait for itself forever" }
   }
 
   began = Clock.monotonic()
   place = Roster.lock(folder).enqueue(name, access)
-  for id in place.waits_for {
+  for at, id in place.waits_for {
+    invariant every earlier in place.waits_for[..at] { saw_released(folder, earlier) }
+
     left = max(wait - (Clock.monotonic() - began), 0s)
     if not badges.wait_for_release(folder.root.subfolder("turns"), id, left) {
       queue = Roster.lock(folder).queue()
@@ -31,7 +64,15 @@ pub fn obtain(folder: SharedFolder, name: Name, access: Access, wait: Duration) 
     }
   }
 
-  Turn { badge: place.badge }
+  Turn { folder, access, badge: place.badge }
+}
+
+pub fn Turn.format(self) -> Format {
+  claim if succeeds {
+    last SharedFolder.format(@folder) returned now and result == now
+  }
+
+  @folder.format()
 }
 
 // What a command needs to know in this turn, when `data` is the folder that it's to work on.
@@ -51,16 +92,33 @@ pub fn transact(
   command: Words,
   wait: Duration,
 ) -> u8 {
-  // The format is read during the turn, since an upgrade may come first in the queue.
-  claim before SharedFolder.format(_) { obtain(access: access) returned _ }
+  // The command runs in the turn that was asked for, and it's in that same turn that the format is
+  // read, since an upgrade may come first in the queue.
+  claim before commands.run_transaction(words, badge, _) {
+    words == command and any obtain(_, _, _, _) returned turn {
+      turn.badge == badge
+        and turn.folder == folder
+        and turn.access == access
+        and last Turn.format(turn) returned now
+        and who.reads.has(now)
+        and (access is :reading or who.writes.has(now))
+    }
+  }
+
+  // Whoever may have the turn has the command run, unless the disk fails first.
+  claim commands.run_transaction called
+    or drafts.settle failed _
+    or every Turn.format(_) returned now {
+      not who.reads.has(now) or (access is :writing and not who.writes.has(now))
+    }
+
+  // A power cut can't take a write away by undoing the swap before it.
   claim before commands.run_transaction(_, _, _) {
-    last SharedFolder.format returned now
-      and who.reads.has(now)
-      and (access is :reading or who.writes.has(now))
+    access is :reading or drafts.settle(folder) returned _
   }
 
   turn = obtain(folder, who.name, access, wait)
-  format = folder.format()
+  format = turn.format()
   if not who.may(access, format) {
     message =
       "{who.name} reads {who.reads} and writes {who.writes}, and the folder is at format {format}"
@@ -68,9 +126,5 @@ pub fn transact(
   }
 
   if access is :writing { drafts.settle(folder) }
-  commands.run_transaction(
-    command,
-    turn.badge.file.handle,
-    turn.variables(folder.data_path(), format),
-  )
+  commands.run_transaction(command, turn.badge, turn.variables(folder.data_path(), format))
 }

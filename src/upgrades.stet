@@ -110,7 +110,7 @@ fn take_step(folder: SharedFolder, turn: Turn, step: Step, edit made: List<Forma
 
   draft = drafts.begin(folder)
   data = draft.data_path(folder)
-  commands.run_step(step.program, data, turn.badge.file.handle, turn.variables(data, step.from))
+  commands.run_step(step.program, data, turn.badge, turn.variables(data, step.from))
   publish(folder, draft.seal(folder, step.to))
   made.push(step.to)
 }
