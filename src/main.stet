@@ -30,6 +30,10 @@ claim never uses shared_folder.SharedFolder.format except [
   shared_folder.SharedFolder.set_first_format,
 ]
 
+claim never uses turns.transact except [transact]
+claim never uses roster.join except [join]
+claim never uses transact except [run]
+claim never uses commands.run_participant except [join]
 claim never uses roster.Roster.enqueue except [turns.obtain]
 claim never uses badges.issue except [roster.Roster.enroll, roster.Roster.enqueue]
 
@@ -86,6 +90,20 @@ fn init(path: Path, options: Init) -> u8 {
 }
 
 fn join(folder: SharedFolder, command: Words, options: Join) -> u8 {
+  // The command runs with the badge on which its own formats were registered, and is told its ID.
+  claim before commands.run_participant(words, badge, variables) {
+    words == command
+      and (any variable in variables {
+        variable.name == "FORMATGATE_PARTICIPANT" and variable.value == badge.id
+      })
+      and any roster.join(joined, joiner) returned issued {
+        joined == folder
+          and issued == badge
+          and joiner.reads == options.reads
+          and joiner.writes == options.writes
+      }
+  }
+
   // However far this gets, the newcomer carries on if it can read the folder. Standard output is
   // the command's.
   if options.want is some(format) and options.steps is some(steps) {
@@ -103,6 +121,15 @@ fn join(folder: SharedFolder, command: Words, options: Join) -> u8 {
 }
 
 fn transact(folder: SharedFolder, access: Access, command: Words, options: Transaction) -> u8 {
+  // A turn is judged by the living registration that the caller's environment names.
+  claim before turns.transact(within, who, _, _, _) {
+    within == folder
+      and last Env.get("FORMATGATE_PARTICIPANT") returned some(id)
+      and any Roster.find(locked, asked) returned some(member) {
+        locked.folder == folder and asked == id and member.participant == who
+      }
+  }
+
   id = Env.get("FORMATGATE_PARTICIPANT") else fail Failure {
     kind: :refused,
     message: "turns are for participants. Run this under formatgate join",
@@ -149,6 +176,29 @@ fn status(folder: SharedFolder) -> u8 {
 }
 
 fn run(request: Request) -> u8 {
+  claim SharedFolder.open.calls.size <= 1
+  claim before turns.transact(_, _, access, words, _) {
+    match request {
+      :read(_, command, _) => access is :reading and words == command
+      :write(_, command, _) => access is :writing and words == command
+      else => false
+    }
+  }
+
+  claim before roster.join(_, joiner) {
+    request is :join(_, _, options)
+      and joiner.reads == options.reads
+      and joiner.writes == options.writes
+  }
+
+  claim before upgrades.upgrade(_, goal) {
+    match request {
+      :upgrade(_, options) => goal.format == options.to
+      :join(_, _, options) => options.want == goal.format
+      else => false
+    }
+  }
+
   match request {
     :init(folder, options) => init(folder.path(), options)
     :join(folder, command, options) => join(SharedFolder.open(folder.path()), command, options)
@@ -166,6 +216,10 @@ fn run(request: Request) -> u8 {
 }
 
 fn main() -> u8 {
+  claim before run(request) {
+    any cli.read<Request>(_, _, _, _, _) returned asked { asked == request }
+  }
+
   request = cli.read<Request>("formatgate") catch e { return cli.report(e) }
   run(request) catch e {
     problem = match e {

@@ -158,6 +158,23 @@ test "one who can read the format but not write it gets only read turns" with sc
   })
 }
 
+test "a turn is judged by the caller's own registration, whoever else has joined" with scenarios {
+  with_folder(() => {
+    _ = start_member("--name same --reads 1 --writes 1")
+    expect run_command(in_turn("--name same --reads 1", "write", "append"))
+      == failed(120, "same reads 1 and writes none, and the folder is at format 1")
+
+    _ = start_member("--name same --reads 1")
+    expect run_command(in_turn("--name same --reads 1 --writes 1", "write", "append"))
+      == printed("")
+
+    expect run_command("init other --format 1").exit_code == 0
+    expect run_command("join other {any_release} -- formatgate write shared -- append")
+      == failed(120, "its participant has ended, or joined another folder")
+    expect shown() == "1: nw"
+  })
+}
+
 test "there are no turns for strangers, or inside a turn" with scenarios {
   with_folder(() => {
     expect run_command("read shared -- show")

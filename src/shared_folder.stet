@@ -105,4 +105,8 @@ pub fn SharedFolder.format(self) -> Format {
   }
 }
 
-pub fn SharedFolder.data_path(self) -> Text { "{@full_path}/current/data" }
+pub fn SharedFolder.data_path(self) -> Text {
+  claim result == @full_path + "/current/data"
+
+  "{@full_path}/current/data"
+}

@@ -75,8 +75,19 @@ pub fn Turn.format(self) -> Format {
   @folder.format()
 }
 
+pub spec fn points_to(variables: [exec.EnvVar], data: Str, format: Int) -> Bool {
+  (any variable in variables {
+    variable.name == "FORMATGATE_DATA" and variable.value == data
+  })
+    and any variable in variables {
+      variable.name == "FORMATGATE_FORMAT" and variable.value == signed_decimal(format)
+    }
+}
+
 // What a command needs to know in this turn, when `data` is the folder that it's to work on.
 pub fn Turn.variables(self, data: Str, format: Format) -> List<exec.EnvVar> {
+  claim points_to(result, data, format)
+
   [
     exec.any_env("FORMATGATE_TURN", @badge.id),
     exec.any_env("FORMATGATE_DATA", data),
@@ -103,6 +114,10 @@ pub fn transact(
         and who.reads.has(now)
         and (access is :reading or who.writes.has(now))
     }
+  }
+
+  claim before commands.run_transaction(_, _, variables) {
+    last Turn.format returned now and points_to(variables, folder.data_path(), now)
   }
 
   // Whoever may have the turn has the command run, unless the disk fails first.
