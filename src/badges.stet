@@ -54,6 +54,7 @@ pub fn issue(rack: io.Folder, contents: Str) -> Badge {
 // Returns false if the badge is still held after `wait`. This one call needs no roster lock, since
 // a badge that has been released is never held again.
 pub fn wait_for_release(rack: io.Folder, id: Str, wait: Duration) -> Bool {
+  claim never uses files except [files.read, io.File.lock]
   claim if succeeds {
     result
       == (io.Folder.open(rack, id) failed io.Error { reason: :missing, .. }

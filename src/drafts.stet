@@ -18,6 +18,13 @@ pub type Draft { name: Text }
 pub type Sealed { name: Text, pub readonly format: Format }
 
 pub fn begin(folder: SharedFolder) -> Draft {
+  claim never uses files except [files.read, io.Folder.make_folders, trees.copy_into]
+  claim if succeeds {
+    result.name.starts_with(prefix) and any trees.copy_into(source, target) returned _ {
+      folder.has_opened("current", source) and folder.has_opened(result.name, target)
+    }
+  }
+
   // No name is used twice, so a stray process from a dead upgrade can't reach a later one's draft.
   name = "{prefix}{badges.new_id()}"
   folder.root.make_folders(name, mode: 0o700)
@@ -25,10 +32,24 @@ pub fn begin(folder: SharedFolder) -> Draft {
   Draft { name }
 }
 
-pub fn Draft.data_path(self, folder: SharedFolder) -> Text { "{folder.full_path}/{@name}/data" }
+pub fn Draft.data_path(self, folder: SharedFolder) -> Text {
+  claim result == folder.full_path + "/" + @name + "/data"
+
+  "{folder.full_path}/{@name}/data"
+}
 
 pub fn Draft.seal(self, folder: SharedFolder, format: Format) -> Sealed {
-  claim if succeeds { result.format == format and io.Folder.sync_tree returned _ }
+  claim never uses files except [files.read, io.Folder.save, io.Folder.sync_tree]
+  claim before io.Folder.save(within, path, text) {
+    within == folder.root and path == @name + "/format" and shared_folder.format_in(text) == format
+  }
+
+  claim before io.Folder.sync_tree(_, _) { io.Folder.save returned _ }
+  claim if succeeds {
+    result.name == @name
+      and result.format == format
+      and io.Folder.sync_tree(folder.root, @name) returned _
+  }
 
   if folder.root.stat("{@name}/data")?.kind != :folder {
     fail Failure { kind: :cut_short, message: "the step left no data folder" }
@@ -41,6 +62,10 @@ pub fn Draft.seal(self, folder: SharedFolder, format: Format) -> Sealed {
 
 // The caller has to `settle` before it relies on this.
 pub fn Sealed.swap_in(self, locked: Roster) {
+  claim never uses files except [io.Folder.swap]
+  claim io.Folder.swap.calls.size <= 1
+  claim succeeds == io.Folder.swap(locked.folder.root, @name, "current") returned true
+
   folder = locked.folder
   if not folder.root.swap(@name, "current", durable: false) {
     fail Failure {
@@ -59,12 +84,20 @@ pub fn exist(folder: SharedFolder) -> Bool { not names(folder).is_empty() }
 // Makes the last swap durable. If its upgrade died first, a power cut could undo it, along with all
 // that has been written since. A draft is only removed after this, so with none there's no need.
 pub fn settle(folder: SharedFolder) {
+  claim never uses files except [files.read, io.Folder.sync]
+  claim if succeeds {
+    io.Folder.sync(folder.root, "") returned _
+      or last io.Folder.list_names(folder.root, "") returned found
+        and every name in found { not name.starts_with(prefix) }
+  }
+
   if exist(folder) { folder.root.sync() }
 }
 
 // Only for the holder of a write turn, since otherwise a draft may be in use.
 pub fn discard_all(folder: SharedFolder) {
-  claim before trees.remove(_, _) { settle returned _ }
+  claim never uses files except [files.read, settle, trees.remove]
+  claim before trees.remove(_, name) { name.starts_with(prefix) and settle(folder) returned _ }
 
   settle(folder)
   for name in names(folder) { trees.remove(folder.root, name) }

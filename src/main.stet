@@ -16,12 +16,38 @@ import ./turns
 import ./upgrades { Goal }
 import ./drafts
 
+// Nothing else in the gate changes a file or a lock, so nothing else moves the format or unlocks.
+claim never uses files except [
+  files.read,
+  exec.Exec.spawn,
+  io.Folder.open_to_edit,
+  shared_folder.create,
+  shared_folder.SharedFolder.lock_roster,
+  badges.issue,
+  badges.wait_for_release,
+  drafts.begin,
+  drafts.Draft.seal,
+  drafts.Sealed.swap_in,
+  drafts.settle,
+  drafts.discard_all,
+]
+
 // Each of these has one caller, whose claims say when it's safe.
-claim never uses io.Folder.swap except [upgrades.publish]
+claim never uses io.Folder.swap except [drafts.Sealed.swap_in]
+claim never uses drafts.Sealed.swap_in except [upgrades.publish]
+claim never uses upgrades.publish except [upgrades.take_step]
+
+claim never uses exec.Exec.spawn except [
+  commands.run_participant,
+  commands.run_transaction,
+  commands.run_step,
+]
+
 claim never uses commands.run_transaction except [turns.transact]
 claim never uses commands.run_step except [upgrades.take_step]
-claim never uses upgrades.take_step except [upgrades.advance]
-claim never uses drafts.discard_all except [upgrades.advance]
+claim never uses upgrades.take_step except [upgrades.take_steps]
+claim never uses upgrades.take_steps except [upgrades.advance]
+claim never uses drafts.discard_all except [upgrades.take_steps]
 claim never uses roster.Roster.enroll except [roster.join]
 
 claim never uses shared_folder.SharedFolder.format except [

@@ -13,13 +13,16 @@ pub type SharedFolder { pub readonly root: io.Folder, pub readonly full_path: Te
 
 const format_file = "current/format"
 
+// The number in a format file that has this text.
+pub spec fn format_in(text: [u8]) -> Int? { text.trim().parse_digits(10) }
+
 // Sets the folder up, unless that's been done. Returns the format that it had, or none if it's new.
 pub fn create(path: Path, format: Format) -> Format? {
   claim never uses files except [
     files.read,
     io.make_folders,
     io.Folder.make_folders,
-    SharedFolder.at,
+    io.Folder.open_to_edit,
     SharedFolder.lock_roster,
     SharedFolder.set_first_format,
   ]
@@ -94,8 +97,7 @@ pub fn SharedFolder.lock_roster(self) -> io.Lock {
 // The caller has a turn or the roster's lock, or current/ could be swapped out as it's read.
 pub fn SharedFolder.format(self) -> Format {
   claim if succeeds {
-    last io.Folder.read_text(@root, format_file) returned text
-      and text.bytes.trim().parse_digits(10) == result
+    last io.Folder.read_text(@root, format_file) returned text and format_in(text) == result
   }
 
   text = @root.read_text(format_file) catch io.Error { reason: :missing, .. } { fail @not_set_up() }

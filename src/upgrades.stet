@@ -1,7 +1,7 @@
 // Takes a folder toward a newer format, a step at a time, for as long as everyone can read it.
 import io
 import ./commands
-import ./drafts { Sealed }
+import ./drafts { Draft, Sealed }
 import ./failure { Failure }
 import ./formats { Format }
 import ./roster { Member, Roster }
@@ -49,16 +49,37 @@ pub fn upgrade(folder: SharedFolder, goal: Goal) -> Outcome {
 }
 
 fn advance(folder: SharedFolder, goal: Goal, edit made: List<Format>) {
-  claim before take_step(_, _, _, _) { turns.obtain(access: :writing) returned _ }
-  claim before drafts.discard_all(_) { turns.obtain(access: :writing) returned _ }
+  claim before take_steps(turn, toward, _) {
+    turn.folder == folder and turn.access is :writing and toward.format == goal.format
+  }
 
   // Nobody is made to pause if there's nothing to do, or if the first step is bound to be refused.
   if not drafts.exist(folder) and next_step(folder, goal) is none { return }
 
   turn = turns.obtain(folder, "upgrade to format {goal.format}", :writing, goal.wait)
+  take_steps(turn, goal, edit made)
+}
+
+// It borrows the turn, so that's held from the choice of each step until its swap.
+fn take_steps(turn: Turn, goal: Goal, edit made: List<Format>) {
+  // Each step is chosen afresh, after the one before it. None follows a step that failed.
+  claim before take_step(held, step, _) {
+    held == turn
+      and last next_step(turn.folder, goal) returned some(chosen)
+      and chosen == step
+      and take_step never failed
+      and after take_step(_, _, _) returned _ { next_step returned _ }
+  }
+
+  claim before drafts.discard_all(within) { within == turn.folder }
+
+  // It stops without a failure only at the goal.
+  claim if succeeds { last next_step returned none }
+
+  folder = turn.folder
   drafts.discard_all(folder)
   while next_step(folder, goal) is some(step) {
-    take_step(folder, turn, step, edit made) catch e {
+    take_step(turn, step, edit made) catch e {
       drafts.discard_all(folder) catch cause { Log.line("formatgate: a draft is left: {cause}") }
       fail e
     }
@@ -72,10 +93,15 @@ data Step { from: Format, to: Format, program: Text }
 // Returns none if the folder has reached the goal, and fails if it can't go on.
 fn next_step(folder: SharedFolder, goal: Goal) -> Step? {
   claim if succeeds {
-    last SharedFolder.format returned now and match result {
+    last SharedFolder.format(folder) returned now and match result {
       some(step) => step.from == now and step.to == now + 1 and step.to <= goal.format
       none => now >= goal.format
     }
+  }
+
+  claim if succeeds and result is some(step) {
+    last io.real_path(goal.steps) returned steps
+      and step.program == steps + "/" + signed_decimal(step.from) + "-to-" + signed_decimal(step.to)
   }
 
   locked = Roster.lock(folder)
@@ -100,14 +126,33 @@ fn check_readers(living: [Member], format: Format) {
   if not blockers.is_empty() { fail Blocked { format, by: blockers } }
 }
 
-fn take_step(folder: SharedFolder, turn: Turn, step: Step, edit made: List<Format>) {
-  // Only the whole result of one good run of the step is published.
-  claim before publish(_, sealed) {
-    sealed.format == step.to and commands.run_step(program: step.program) returned _
+fn take_step(turn: Turn, step: Step, edit made: List<Format>) {
+  // The step runs once, on a copy that was made in this turn.
+  claim commands.run_step.calls.size <= 1 and drafts.begin.calls.size <= 1
+  claim before commands.run_step(program, data, badge, variables) {
+    program == step.program
+      and badge == turn.badge
+      and turns.points_to(variables, data, step.from)
+      and last drafts.begin(turn.folder) returned draft
+      and data == draft.data_path(turn.folder)
   }
 
-  claim commands.run_step.calls.size <= 1
+  // Only the whole result of that run is published, with the next number, and only once.
+  claim before Draft.seal(draft, within, _) {
+    within == turn.folder and drafts.begin returned draft and commands.run_step returned _
+  }
 
+  claim before Sealed.swap_in(sealed, locked) {
+    locked.folder == turn.folder and Draft.seal returned sealed and sealed.format == step.to
+  }
+
+  claim Sealed.swap_in.calls.size <= 1
+
+  // The report has the step just if it was published.
+  claim succeeds == Sealed.swap_in returned _
+  claim made == if succeeds { old made + [step.to] } else { old made }
+
+  folder = turn.folder
   draft = drafts.begin(folder)
   data = draft.data_path(folder)
   commands.run_step(step.program, data, turn.badge, turn.variables(data, step.from))
