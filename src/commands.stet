@@ -57,6 +57,10 @@ pub fn run_step(program: Str, data: Str, badge: Badge, variables: [exec.EnvVar])
     passes_on(options, badge) and options.settings == variables and options.group is :tree(_)
   }
 
+  claim before exec.run_streaming(command, options) {
+    command == exec.any_program(program) and options.folder == system.any_path(data)
+  }
+
   claim exec.run_streaming.calls.size <= 1
   claim if succeeds {
     last exec.run_streaming returned ran and ran.status == :exited(0) and ran.complete

@@ -32,6 +32,16 @@ claim never uses files except [
   drafts.discard_all,
 ]
 
+// Closing a file would unlock it too, and doesn't count as a change.
+claim never uses system.Disk.close except [
+  shared_folder.create,
+  io.Folder.remove,
+  io.Folder.swap,
+  drafts.begin,
+  drafts.Draft.seal,
+  drafts.discard_all,
+]
+
 // Each of these has one caller, whose claims say when it's safe.
 claim never uses io.Folder.swap except [drafts.Sealed.swap_in]
 claim never uses drafts.Sealed.swap_in except [upgrades.publish]
