@@ -335,6 +335,28 @@ test "an upgrade that gets no quiet turn says who has it" with scenarios {
   })
 }
 
+test "an upgrade that's stopped by a damaged registration still says how far it got"
+    with scenarios {
+  with_folder(() => {
+    _ = start_member(any_release)
+    write_file("steps/2-to-3", "slow")
+    newcomer = start_command(upgrade_to(3))
+    wait(1s)
+    id = main_host().run_function(() => io.list_names("shared/participants"))[0]
+    main_host().run_function(() => io.open_to_write("shared/participants/{id}").resize(1))
+
+    expect newcomer.wait_for_exit(1m) == 125
+    expect newcomer.stdout().starts_with(
+      "upgraded from format 1 to 2\nstopped at format 2, short of 3\nfailed: shared/participants/{id} is in use, but damaged: "
+    )
+    expect shown() == "2: n2" and not has_drafts()
+
+    // Nor does it keep out a newcomer who can make do.
+    patient = in_turn("--name new --reads 1-3 --want 3 --steps steps", "read", "show")
+    expect run_command(patient).stdout == "2: n2\n"
+  })
+}
+
 test "someone who joins while a step runs can still stop it" with scenarios {
   with_folder(() => {
     write_file("steps/1-to-2", "slow")

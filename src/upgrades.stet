@@ -24,6 +24,15 @@ pub data Outcome {
 }
 
 pub fn upgrade(folder: SharedFolder, goal: Goal) -> Outcome {
+  // There's a report unless the format can't be read, and it has an obstacle if the work failed
+  // short of the goal.
+  claim if succeeds { last Roster.format returned now and result.format == now }
+  claim if succeeds and result.obstacle is none {
+    result.format >= goal.format or advance returned _
+  }
+
+  claim if fails { Roster.lock failed _ or Roster.format failed _ }
+
   var made = List<Format>()
   var obstacle: Obstacle? = none
   advance(folder, goal, edit made) catch e {
@@ -36,13 +45,25 @@ pub fn upgrade(folder: SharedFolder, goal: Goal) -> Outcome {
 
   locked = Roster.lock(folder)
   format = locked.format()
-  read_only = locked.living().filter(member => not member.participant.may(:writing, format))
-  _ = take locked
-  drafts.settle(folder)
 
   // A rival may have done the work while we waited, and then kept the turn to go further.
   if format >= goal.format and obstacle is some(:failed(Failure { kind: :busy, .. })) {
     obstacle = none
+  }
+
+  // Whatever else fails now, the report has to say how far the upgrade got.
+  var read_only = List<Member>()
+  {
+    read_only = locked.living().filter(member => not member.participant.may(:writing, format))
+    _ = take locked
+    drafts.settle(folder)
+  } catch e {
+    if obstacle is none {
+      obstacle = :failed(match e {
+        Failure(known) => known
+        io.Error(cause) => failure.of(cause)
+      })
+    }
   }
 
   Outcome { made, format, obstacle, read_only }

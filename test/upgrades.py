@@ -92,7 +92,8 @@ def test_a_damaged_registration_stops_an_upgrade_only_while_it_is_alive():
     member = start(ANY, hold("up"))
     until_exists("up")
     next(Path("shared/participants").iterdir()).write_text("{")
-    assert "damaged" in gate(f"{UPGRADE} 2", code=125).stderr
+    stopped, cause = gate(f"{UPGRADE} 2", code=125).stdout.splitlines()
+    assert stopped == "stopped at format 1, short of 2" and "damaged" in cause
     release("up")
     member.wait(PATIENCE)
     gate(f"{UPGRADE} 2")
