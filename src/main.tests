@@ -186,6 +186,18 @@ test "there are no turns for strangers, or inside a turn" with scenarios {
   })
 }
 
+test "a turn on another folder in between doesn't hide a turn inside a turn" with scenarios {
+  with_folder(() => {
+    expect run_command("init other --format 1").exit_code == 0
+    other_turn = "formatgate join other {any_release} -- formatgate write other --"
+    expect run_command(in_turn(any_release, "write", "{other_turn} exit-7")).exit_code == 7
+
+    inner = in_turn(any_release, "write --wait 1s", "append")
+    expect run_command(in_turn(any_release, "write", "{other_turn} formatgate {inner}"))
+      == failed(120, "a turn inside a turn could wait for itself forever")
+  })
+}
+
 test "readers share a turn, and don't overtake a writer who is waiting" with scenarios {
   with_folder(() => {
     reader = start_command(in_turn("--name reader --reads 1", "read", "stay"))

@@ -32,6 +32,16 @@ spec fn saw_way_clear(ticket: Ticket) -> Bool {
   }
 }
 
+// The badges of the turns that this process was started in, on any folder.
+fn enclosing_turns() -> List<Text> {
+  ids = Env.get("FORMATGATE_TURN") else return []
+  Str(ids).words().map(id => copy id)
+}
+
+fn is_inside_turn(folder: SharedFolder) -> Bool {
+  enclosing_turns().any(id => Roster.lock(folder).is_queued(id))
+}
+
 // Fails as `busy`, and names those who are in the way, if they take longer than `wait`.
 pub fn obtain(folder: SharedFolder, name: Name, access: Access, wait: Duration) -> Turn {
   claim before Roster.lock(locked) { locked == folder }
@@ -46,7 +56,7 @@ pub fn obtain(folder: SharedFolder, name: Name, access: Access, wait: Duration) 
       }
   }
 
-  if Env.get("FORMATGATE_TURN") is some(id) and Roster.lock(folder).is_queued(id) {
+  if is_inside_turn(folder) {
     fail Failure { kind: :refused, message: "a turn inside a turn could wait for itself forever" }
   }
 
@@ -88,8 +98,10 @@ pub spec fn points_to(variables: [exec.EnvVar], data: Str, format: Int) -> Bool 
 pub fn Turn.variables(self, data: Str, format: Format) -> List<exec.EnvVar> {
   claim points_to(result, data, format)
 
+  var ids = enclosing_turns()
+  ids.push(@badge.id)
   [
-    exec.any_env("FORMATGATE_TURN", @badge.id),
+    exec.any_env("FORMATGATE_TURN", ids.join(" ")),
     exec.any_env("FORMATGATE_DATA", data),
     exec.any_env("FORMATGATE_FORMAT", "{format}"),
   ]
