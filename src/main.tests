@@ -499,3 +499,89 @@ test "commands that take no turn aren't upset by an upgrade beside them" with sc
     check_concurrent(line, upgrade_to(2), reads: [in_turn(any_release, "read", "show")])
   })
 }
+
+test "newcomers who race take each step once, whichever process is killed and when" with scenarios {
+  set_time_limit(300s)
+  with_folder(() => {
+    results =
+      simulate(only: [:process_crash], () => tasks.map_index(2, _ => run_command(upgrade_to(3))))
+    expect results.sum(result => result.stdout.count("upgraded from format 1")) <= 1
+    expect results.sum(result => result.stdout.count("upgraded from format 2")) <= 1
+    expect shown() is "1: n" | "2: n2" | "3: n23"
+    if results.any(result => result.exit_code == 0) { expect shown() == "3: n23" }
+
+    expect run_command(upgrade_to(3)).exit_code == 0
+    expect shown() == "3: n23" and not has_drafts()
+  })
+}
+
+// Which of the formats 1, 2 and 3 a release can handle, so that every kind of gap comes up.
+type Abilities = [Bool; 3]
+type Target = Int where 1 <= it <= 3
+
+type Event =
+  | arrive(reads: Abilities)
+  | kill_oldest
+  | upgrade(to: Target)
+  | read(reads: Abilities)
+  | write(reads: Abilities, writes: Abilities)
+  | cut_power
+
+type Events = List<Event> where it.size <= 12
+
+fn spelled(abilities: Abilities) -> Text {
+  listed = [1, 2, 3].filter(format => abilities[format - 1]).map(format => "{format}")
+  if listed.is_empty() { "none" } else { listed.join(",") }
+}
+
+test "the gate agrees with a plain reading of the spec" (events: Events) with scenarios {
+  set_time_limit(300s)
+  with_folder(() => {
+    var format = 1, notes = "n", living = List<(HostProcess, Abilities)>()
+    for event in events {
+      match event {
+        :arrive(reads) => {
+          process = start_command("join shared --name member --reads {spelled(reads)} -- stay")
+          wait(1s)
+          expect process.exit_code() == if reads[format - 1] { none } else { 120 }
+          if reads[format - 1] { living.push((process, reads)) }
+        }
+        :kill_oldest => if not living.is_empty() {
+          living.remove(0).0.signal(:kill)
+          wait(1s)
+        }
+        :upgrade(to) => {
+          while format < to and living.all(((_, reads)) => reads[format]) {
+            format += 1
+            notes.add("{format}")
+          }
+
+          result = run_command(upgrade_to(to))
+          expect result.exit_code == if format < to { 120 } else { 0 }
+          expect result.stdout.contains("at format {format}")
+          for (process, reads) in living {
+            is_blamed = result.stdout.contains("blocked: member (pid {pid(process)})")
+            expect is_blamed == (format < to and not reads[format])
+          }
+        }
+        :read(reads) => {
+          result = run_command(in_turn("--name reader --reads {spelled(reads)}", "read", "exit-7"))
+          expect result.exit_code == if reads[format - 1] { 7 } else { 120 }
+        }
+        :write(reads, writes) => {
+          options = "--name writer --reads {spelled(reads)} --writes {spelled(writes)}"
+          may_write = reads[format - 1] and writes[format - 1]
+          result = run_command(in_turn(options, "write", "append"))
+          expect result.exit_code == if may_write { 0 } else { 120 }
+          if may_write { notes.add("w") }
+        }
+        :cut_power => {
+          power_loss()
+          living.clear()
+        }
+      }
+
+      expect shown() == "{format}: {notes}"
+    }
+  })
+}
