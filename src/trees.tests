@@ -56,3 +56,29 @@ test "what can't be kept inside the copy is refused" {
 
   expect message.starts_with("can't copy a/odd")
 }
+
+// The original is deleted once its copy is published, so a part that's skipped is lost.
+test "whichever call fails, a copy that says it succeeded is whole" {
+  paths = ["first", "one/inner", "one/two/deep", "one/z-last", "z-last"]
+  for path in paths { Fs.files["a/{path}"] = copy "{path}".repeat(9000).bytes }
+  file_details.make_hard_link("a/first", "a/one/twin")
+  file_details.make_symlink("../first", "a/one/link")
+  Fs.supports_clones = each(true, false)
+
+  is_copied = simulate(() => {
+    {
+      copy_a_to_b()
+      true
+    } catch _ {
+      false
+    }
+  })
+
+  if not is_copied { return }
+  for path in paths {
+    expect io.Folder.open_to_read("b").read_text(path) == path.repeat(9000)
+  }
+
+  expect io.is_same_file("b/first", "b/one/twin")
+  expect file_details.link_target("b/one/link") == "../first".bytes
+}
