@@ -227,7 +227,7 @@ fn run(request: Request) -> u8 {
       and joiner.writes == options.writes
   }
 
-  claim before upgrades.upgrade(_, goal) {
+  claim before upgrades.next_step(_, goal) {
     match request {
       :upgrade(_, options) => goal.format == options.to
       :join(_, _, options) => options.want == goal.format

@@ -71,7 +71,10 @@ pub fn upgrade(folder: SharedFolder, goal: Goal) -> Outcome {
 
 fn advance(folder: SharedFolder, goal: Goal, edit made: List<Format>) {
   claim before take_steps(turn, toward, _) {
-    turn.folder == folder and turn.access is :writing and toward.format == goal.format
+    turn.folder == folder
+      and turn.access is :writing
+      and toward.format == goal.format
+      and any turns.obtain(_, _, _, _) returned obtained { obtained == turn }
   }
 
   // Nobody is made to pause if there's nothing to do, or if the first step is bound to be refused.
@@ -142,6 +145,10 @@ fn next_step(folder: SharedFolder, goal: Goal) -> Step? {
 
 fn check_readers(living: [Member], format: Format) {
   claim succeeds == every member in living { member.participant.reads.has(format) }
+  claim if fails Blocked(blocked) {
+    blocked.format == format
+      and blocked.by == living.filter(member => not member.participant.reads.has(format))
+  }
 
   blockers = living.filter(member => not member.participant.may(:reading, format))
   if not blockers.is_empty() { fail Blocked { format, by: blockers } }
