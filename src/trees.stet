@@ -56,6 +56,12 @@ fn Copier.copy_file(edit self, path: Str, details: Metadata) {
 
   from = @source.open(path)
   to = @target.create_new(path, replacing: none, mode: 0o600)
+
+  // On an overlay, files may have another device than their folders, but then so does a new one.
+  if details.device != @device and details.device != file_details.metadata_of(to).device {
+    fail @refusal(path, "another disk is mounted there")
+  }
+
   copy_bytes(from, to)
   keep_details(from.handle, to.handle, details, from.name)
   to.close()

@@ -40,10 +40,14 @@ test "a copy keeps modes, times and links, and shares no file with the original"
 
 test "what can't be kept inside the copy is refused" {
   io.make_folders("a/odd")
-  match each(0..4) {
+  match each(0..5) {
     0 => file_details.make_symlink("../../a/file", "a/odd/link")
     1 => file_details.make_symlink("/here/a/file", "a/odd/link")
     2 => file_details.make_pipe("a/odd/pipe", 0o600)
+    3 => {
+      io.save("a/odd/file", "x")
+      Fs.mount("a/odd/file")
+    }
     else => Fs.mount("a/odd")
   }
 
