@@ -14,10 +14,10 @@
 # Other rules
 - A command gets its lock as descriptor 10. It inherits those above that, but not 3 to 9.
 - SIGTERM, SIGHUP, SIGINT, SIGQUIT, SIGUSR1 and SIGUSR2 are passed on to the command. At a terminal, `join` doesn't pass on SIGINT and SIGQUIT, since the terminal sends them to both.
-- A locked registration that can't be understood is an error, and isn't skipped.
+- A locked registration that can't be understood is an error, and isn't skipped. An upgrade that it stops still reports how far it got, and a newcomer who can read the folder still joins.
 - A command in a turn can't read from the terminal. What it leaves running is killed a second after it ends, and the turn then counts as failed. So does a step.
-- A turn or an upgrade inside a turn on the same folder is refused.
-- An upgrade refuses data that has a pipe, a socket, a device or a mount in it, or a link that's absolute, climbs out, or has `.` or `..` after a name.
+- A turn or an upgrade inside a turn on the same folder is refused, even with a turn on another folder in between.
+- An upgrade refuses data that has a pipe, a socket, a device or a mount from another disk in it, or a link that's absolute, climbs out, or has `.` or `..` after a name. It can't recognize a bind mount from the same disk, so the data mustn't have one.
 - The copy keeps modes, times, ACLs, `user.` attributes, hard links and holes. It keeps another user's ownership only if root upgrades.
 - A sparse file takes as long to copy as if it were full, unless the disk can clone it.
 - An upgrade to a format that the folder has reached or passed succeeds, and does nothing.

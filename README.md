@@ -60,11 +60,21 @@ A step is a program called `1-to-2`, `2-to-3` and so on. It starts in a full cop
 
 ## What's proved, and what's tested
 
-Proved:
-- A copy is swapped in only if every participant that was just found alive can read its format, and one is registered only if it can read the format that was just read.
-- A transaction runs only if its participant can read the format that was read once its turn had come, and for a write, write it too.
-- The step that's chosen goes from the format that was just read to the next, and never past the goal. Its copy is published only if the step exited with 0 and was seen to end completely.
-- Steps are taken, and leftover copies discarded, only after a write turn was obtained.
-- A new ticket goes behind all that were found, and is told to wait for each of them unless both only read. By the tickets' rule only readers have turns together, and the earliest always has its turn.
+These are proved of each `formatgate` process, whatever its files and the system's calls return:
+- **Formats.** A set such as `1-3,5` is accepted just if it's well formed, and has just the formats that it names. A registration or a ticket reads back as it was written.
+- **Who is alive.** The roster lists the owner of every registration that it finds locked, and nobody else. One that can't be read is never skipped, and only unlocked ones are cleared away.
+- **Joining.** A command is registered with the formats that its command line gave, and only if it can read the folder. The roster's lock is held from that check until it's registered.
+- **Upgrading.** A copy is swapped in only if everyone on the roster can read its format, and the roster's lock is held from that check until the swap. Those who block it are just those who can't.
+- **Turns.** A new ticket goes behind all that are in the queue. Its turn begins only once each of those has been seen to go, unless both only read. The turn is held while the command or the step runs, and that's started with a copy of its lock.
+- **Transactions.** `write` asks for a write turn and `read` for a read turn. The command runs only if the living registration that `$FORMATGATE_PARTICIPANT` names can read the format that the folder has in that turn, and for a write, write it too.
+- **Steps.** Within one write turn, the format N is read, the data is copied, `N-to-N+1` runs once in that copy, and if it exits with 0 and leaves nothing running, the copy is numbered N+1, synced and swapped in once. The format is read afresh for the next step, which never passes the goal.
+- **Nothing else** in the gate swaps the data or saves a format, except `init` where there's none.
 
-Only tested: finding who is alive, reading and looking up sets of formats, that the locks are held for long enough, the waiting itself, the copy, the reports, and so that a step takes effect just once among races and deaths. The tests run the whole program on a simulated machine, with kills, power cuts and disk errors at its file operations. The scripts in test/ use real processes, locks and signals. They don't cover several users sharing a folder.
+That **each step takes effect once and in order**, that everyone alive can read the folder, and that a write overlaps no other turn, are proved of a model, src/protocol.stet. In it any number of processes follow the rules above, in any order, and may die or lose power at any point. That the model's moves match those rules has been checked only by reading, so the real program is tested for these too.
+
+Where the proofs stop:
+- They take it on trust that `flock` excludes and lasts as long as its holder, that the swap is atomic, that a listing is complete, and that nothing but the gate changes the folder outside the data.
+- They start from the parsed command line, and believe `$FORMATGATE_PARTICIPANT`, which anyone can set to another participant's ID.
+- They mostly say what can't happen. That a fair request succeeds, and that a turn comes at all, is only tested.
+
+Only tested: that the copy is faithful, the removal of old copies, what survives a power cut, the reports' words and the exit codes, refusing a turn inside a turn, passing on signals, and ending what a command leaves running. The tests run the whole program on a simulated machine, against a plain model of the spec, and with races, kills, power cuts and disk errors at its file operations. The scripts in test/ use real processes, locks and signals. Nothing covers several users sharing a folder, and mounts are only simulated.
