@@ -68,7 +68,7 @@ These are proved of each `formatgate` process, whatever its files and the system
 - **Turns.** A new ticket goes behind all that are in the queue. Its turn begins only once each of those has been seen to go, unless both only read. The turn is held while the command or the step runs, and that's started with a copy of its lock.
 - **Transactions.** `write` asks for a write turn and `read` for a read turn. The command runs only if the living registration that `$FORMATGATE_PARTICIPANT` names can read the format that the folder has in that turn, and for a write, write it too.
 - **Steps.** Within one write turn, the format N is read, the data is copied, `N-to-N+1` runs once in that copy, and if it exits with 0 and leaves nothing running, the copy is numbered N+1, synced and swapped in once. The format is read afresh for the next step, which never passes the goal.
-- **Nothing else** in the gate swaps the data or saves a format, except `init` where there's none.
+- **Nothing else** in the gate swaps the data or saves a format, except `init` where there's none. This leaves out the code that copies and removes folders, which is only tested.
 
 That **each step takes effect once and in order**, that everyone alive can read the folder, and that a write overlaps no other turn, are proved of a model, src/protocol.stet. In it any number of processes follow the rules above, in any order, and may die or lose power at any point. That the model's moves match those rules has been checked only by reading, so the real program is tested for these too.
 
