@@ -106,6 +106,43 @@ test "init takes existing data only from current/data" with scenarios {
   )
 }
 
+const some_id = "733dede8-2536-4196-a1e4-359c380bf600"
+
+test "a folder of someone's own, that looks like a shared one, is left alone" with scenarios {
+  on_machine(() => {
+    name = each(
+      "participants/alice.csv",
+      "participants/{some_id}",
+      "turns/{some_id}",
+      "draft-{some_id}/chapter",
+    )
+    write_file("shared/{name}", "mine")
+    main_host().run_function(() => {
+      io.make_folders("shared/participants")
+      io.make_folders("shared/turns")
+    })
+
+    expect run_command(upgrade_to(2))
+      == failed(125, "shared isn't set up. Run formatgate init first")
+    expect run_command("init shared --format 1") == failed(
+      125,
+      "shared isn't empty. To share data that's there, move it to current/data first",
+    )
+    expect run_command(in_turn(any_release, "read", "exit-7")).exit_code == 125
+    expect read_file("shared/{name}") == "mine"
+  })
+}
+
+test "what someone has put beside the gate's files isn't cleared away with them" with scenarios {
+  with_folder(() => {
+    name = each("draft-notes.txt", "draft-plan/a", "participants/README", "turns/old/1.json")
+    write_file("shared/{name}", "mine")
+    expect run_command(upgrade_to(2)).exit_code == 0
+    expect shown() == "2: n2"
+    expect read_file("shared/{name}") == "mine"
+  })
+}
+
 test "a damaged format isn't guessed at" with scenarios {
   on_machine(() => {
     _ = run_command("init shared --format 1")
