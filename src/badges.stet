@@ -11,7 +11,14 @@ import ./failure { Failure }
 // It lasts until this is dropped, and every child that was given the file has closed it.
 pub type Badge { pub readonly id: Text, pub readonly file: io.File }
 
-pub fn new_id() -> Text { "{uuid.v4(Random.bytes(16))}" }
+pub fn new_id() -> Text {
+  claim is_id(result)
+
+  "{uuid.v4(Random.bytes(16))}"
+}
+
+// Whether `new_id` could have made this. A file with any other name is someone else's.
+pub fn is_id(name: Str) -> Bool { uuid.parse(name) is not none }
 
 // Adds a badge to the rack, and clears away those of the dead.
 pub fn issue(rack: io.Folder, contents: Str) -> Badge {
@@ -24,7 +31,7 @@ pub fn issue(rack: io.Folder, contents: Str) -> Badge {
     io.File.lock,
   ]
   claim before io.Folder.remove(from, name) {
-    from == rack and last is_held(rack, name) returned false
+    from == rack and is_id(name) and last is_held(rack, name) returned false
   }
 
   // A badge is whole from the moment that it's locked, so an owner who dies here can't be seen

@@ -12,6 +12,8 @@ import ./trees
 
 const prefix = "draft-"
 
+fn is_draft(name: Str) -> Bool { name.strip_prefix(prefix) is some(id) and badges.is_id(id) }
+
 pub type Draft { name: Text }
 
 // A draft that's on the disk in full, and says that it has this format.
@@ -20,7 +22,7 @@ pub type Sealed { name: Text, pub readonly format: Format }
 pub fn begin(folder: SharedFolder) -> Draft {
   claim never uses files except [files.read, io.Folder.make_folders, trees.copy_into]
   claim if succeeds {
-    result.name.starts_with(prefix) and any trees.copy_into(source, target) returned _ {
+    is_draft(result.name) and any trees.copy_into(source, target) returned _ {
       folder.has_opened("current", source) and folder.has_opened(result.name, target)
     }
   }
@@ -97,7 +99,7 @@ pub fn settle(folder: SharedFolder) {
 // Only for the holder of a write turn, since otherwise a draft may be in use.
 pub fn discard_all(folder: SharedFolder) {
   claim never uses files except [files.read, settle, trees.remove]
-  claim before trees.remove(_, name) { name.starts_with(prefix) and settle(folder) returned _ }
+  claim before trees.remove(_, name) { is_draft(name) and settle(folder) returned _ }
 
   settle(folder)
   for name in names(folder) { trees.remove(folder.root, name) }

@@ -6,6 +6,7 @@
 //   turns/           a badge for each process that has a turn, or is waiting for one
 //   draft-ID/        an upgrade's copy of current/
 import io
+import ./drafts
 import ./failure { Failure }
 import ./formats { Format }
 
@@ -45,11 +46,22 @@ pub fn create(path: Path, format: Format) -> Format? {
   folder.set_first_format(folder.lock_roster(), format)
 }
 
+spec fn SharedFolder.saw_empty(self, name: Str) -> Bool {
+  any io.Folder.list_names(parent, path) returned found {
+    parent == @root and path == name and found.size == 0
+  }
+}
+
 // It borrows the roster's lock, so no other init or swap comes between its test and its save.
 fn SharedFolder.set_first_format(self, _held: io.Lock, format: Format) -> Format? {
   // A format that's there is left alone, or the steps that led to it could be taken again.
   claim never uses files except [files.read, io.Folder.sync, io.Folder.make_folders, io.Folder.save]
   claim before io.Folder.save(_, _, _) { last io.Folder.exists(@root, format_file) returned false }
+
+  // The gate clears these places out, so it doesn't take them over with anything in them.
+  claim before io.Folder.save(_, _, _) {
+    @saw_empty("participants") and @saw_empty("turns") and drafts.exist(self) returned false
+  }
 
   if @root.exists(format_file) {
     @root.sync("current")  // Whoever saved it may have died before doing so.
@@ -67,6 +79,9 @@ fn SharedFolder.at(path: Path) -> SharedFolder {
 }
 
 pub fn SharedFolder.open(path: Path) -> SharedFolder {
+  // No other module gets hold of a folder that `create` hasn't finished with.
+  claim if succeeds { SharedFolder.format(result) returned _ }
+
   folder = SharedFolder.at(path)
   if not folder.root.exists("turns") { fail folder.not_set_up() }
   folder
