@@ -10,8 +10,10 @@
 4. Nobody sees or loses data to half an upgrade: whatever fails, the folder has the old format and the old data, or the new format and the step's whole result.
 5. A write or an upgrade never overlaps another turn.
 6. A dead participant holds nobody up, and an upgrade that stops short says where it got to and who or what stopped it.
+7. The gate deletes nothing but its own files, and data that a step has replaced.
 
 # Other rules
+- `init` refuses a folder that has no format, but has something in participants/ or turns/. Afterward, the gate ignores what others put beside its own files.
 - A command gets its lock as descriptor 10. It inherits those above that, but not 3 to 9.
 - SIGTERM, SIGHUP, SIGINT, SIGQUIT, SIGUSR1 and SIGUSR2 are passed on to the command. At a terminal, `join` doesn't pass on SIGINT and SIGQUIT, since the terminal sends them to both.
 - A locked registration that can't be understood is an error, and isn't skipped. An upgrade that it stops still reports how far it got, and a newcomer who can read the folder still joins.

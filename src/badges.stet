@@ -45,10 +45,11 @@ pub fn issue(rack: io.Folder, contents: Str) -> Badge {
       and any io.Folder.create_new(within, name) returned file {
         within == rack and name == result.id and file == result.file
       }
+      and is_id(result.id)
   }
 
   for stale in rack.list_names() {
-    if not is_held(rack, stale) { rack.remove(stale, durable: false) }
+    if is_id(stale) and not is_held(rack, stale) { rack.remove(stale, durable: false) }
   }
 
   id = new_id()
@@ -107,7 +108,7 @@ pub fn read_held<T: Json + Owned>(rack: io.Folder) -> List<(Text, T)> {
   // Every badge in the rack is there, unless it was seen to be released.
   claim if succeeds {
     last io.Folder.list_names(rack, "") returned ids and every id in ids {
-      is_held(rack, id) returned false or any entry in result { entry.0 == id }
+      not is_id(id) or is_held(rack, id) returned false or any entry in result { entry.0 == id }
     }
   }
 
@@ -121,7 +122,7 @@ pub fn read_held<T: Json + Owned>(rack: io.Folder) -> List<(Text, T)> {
 
   var held = List<(Text, T)>()
   for id in rack.list_names() {
-    if is_held(rack, id) { held.push((id, read<T>(rack, id))) }
+    if is_id(id) and is_held(rack, id) { held.push((id, read<T>(rack, id))) }
   }
 
   held

@@ -78,7 +78,7 @@ pub fn Sealed.swap_in(self, locked: Roster) {
 }
 
 fn names(folder: SharedFolder) -> List<Text> {
-  folder.root.list_names().filter(name => name.starts_with(prefix))
+  folder.root.list_names().filter(name => is_draft(name))
 }
 
 pub fn exist(folder: SharedFolder) -> Bool { not names(folder).is_empty() }
@@ -90,7 +90,7 @@ pub fn settle(folder: SharedFolder) {
   claim if succeeds {
     io.Folder.sync(folder.root, "") returned _
       or last io.Folder.list_names(folder.root, "") returned found
-        and every name in found { not name.starts_with(prefix) }
+        and every name in found { not is_draft(name) }
   }
 
   if exist(folder) { folder.root.sync() }

@@ -63,6 +63,7 @@ claim never uses roster.Roster.enroll except [roster.join]
 claim never uses shared_folder.SharedFolder.format except [
   roster.Roster.format,
   turns.Turn.format,
+  shared_folder.SharedFolder.open,
   shared_folder.SharedFolder.set_first_format,
 ]
 

@@ -38,8 +38,7 @@ pub fn create(path: Path, format: Format) -> Format? {
   // Data that's lying at the top would be left out of every turn and every upgrade.
   names = root.list_names()
   if not names.is_empty() and not names.has("current") and not names.has("participants") {
-    message = "{root.name} isn't empty. To share data that's there, move it to current/data first"
-    fail Failure { kind: :broken, message }
+    fail folder.not_empty()
   }
 
   for name in ["participants", "turns"] { root.make_folders(name) }
@@ -68,6 +67,12 @@ fn SharedFolder.set_first_format(self, _held: io.Lock, format: Format) -> Format
     return @format()
   }
 
+  if not @root.list_names("participants").is_empty()
+      or not @root.list_names("turns").is_empty()
+      or drafts.exist(self) {
+    fail @not_empty()
+  }
+
   // The format comes last, since a folder that has one is taken to be ready.
   @root.make_folders("current/data")
   @root.save(format_file, "{format}\n")
@@ -84,7 +89,15 @@ pub fn SharedFolder.open(path: Path) -> SharedFolder {
 
   folder = SharedFolder.at(path)
   if not folder.root.exists("turns") { fail folder.not_set_up() }
+  held = folder.lock_roster()
+  _ = folder.format()  // It fails if there's none.
+  _ = take held
   folder
+}
+
+fn SharedFolder.not_empty(self) -> Failure {
+  message = "{@root.name} isn't empty. To share data that's there, move it to current/data first"
+  Failure { kind: :broken, message }
 }
 
 fn SharedFolder.not_set_up(self) -> Failure {
