@@ -99,6 +99,12 @@ def test_a_damaged_registration_stops_an_upgrade_only_while_it_is_alive():
     gate(f"{UPGRADE} 2")
 
 
+def test_an_upgrade_with_a_strict_umask_leaves_a_ticket_that_other_users_can_open():
+    add_step(2, "true")
+    gate(f"{UPGRADE} 2", umask=0o077)
+    assert [ticket.stat().st_mode & 0o777 for ticket in Path("shared/turns").iterdir()] == [0o644]
+
+
 def describe(path):
     stat = path.lstat()
     if path.is_symlink():
