@@ -1,3 +1,4 @@
+import file_details
 import system { FakeDisk }
 import unix { FileControl, FileInfo }
 
@@ -30,5 +31,28 @@ test "a damaged badge is an error while it's held, and is cleared away once it i
   _ = take damaged
   expect numbers_in(rack).is_empty()
   next = issue(rack, "1")
+  expect rack.list_names() == [next.id]
+}
+
+// One that can't be opened can't be seen to be released, so it would hold everyone up for good.
+test "anyone may read a badge, whatever its owner's umask and wherever that owner stops" {
+  rack = io.Folder.open_or_create("rack")
+  Fs.default_umask = each(0o000, 0o022, 0o027, 0o077)
+  changes = each(0..=12)
+  Fs.failing_changes = [changes]
+  is_issued = {
+    _ = issue(rack, "1")
+    true
+  } catch _ {
+    false
+  }
+
+  if changes == 12 { expect is_issued }  // So no change was left out.
+  for id in rack.list_names().filter(name => is_id(name)) {
+    expect file_details.metadata_in(rack, id)?.mode == 0o644
+  }
+
+  Fs.failing_changes = []
+  next = issue(rack, "2")
   expect rack.list_names() == [next.id]
 }
