@@ -24,6 +24,6 @@
 - A sparse file takes as long to copy as if it were full, unless the disk can clone it.
 - An upgrade to a format that the folder has reached or passed succeeds, and does nothing.
 - The copy that a killed upgrade leaves stays until the next upgrade. The old data is deleted once a step is published.
-- Joining and taking a turn each write a small file, so both can fail on a full disk.
+- Joining and taking a turn each write a small file, so both can fail on a full disk. Anyone who may enter participants/ or turns/ can read it, whatever the umask.
 - A report's pid is that of the `formatgate` process, which passes signals on. If that has ended and something still holds its lock, the report says "left running by" it.
 - A process that's suspended keeps its place in the queue. If it's suspended in the moment that it holds the roster's lock, everyone waits for it, whatever their `--wait`.

@@ -3,8 +3,10 @@
 // ID or clock has to be trusted. Nobody outlives a power cut, so badges aren't synced.
 //
 // Callers hold the roster's lock, or they could see a new badge before it's locked and filled in.
+import file_details
 import io
 import json { Json }
+import unix { FileControl }
 import uuid
 import ./failure { Failure }
 
@@ -20,6 +22,9 @@ pub fn new_id() -> Text {
 // Whether `new_id` could have made this. A file with any other name is someone else's.
 pub fn is_id(name: Str) -> Bool { uuid.parse(name) is not none }
 
+// A badge has this name until it's ready, so one whose owner stops halfway is in nobody's way.
+const unfinished = "unfinished-badge"
+
 // Adds a badge to the rack, and clears away those of the dead.
 pub fn issue(rack: io.Folder, contents: Str) -> Badge {
   claim never uses files except [
@@ -27,11 +32,14 @@ pub fn issue(rack: io.Folder, contents: Str) -> Badge {
     is_held,
     io.Folder.remove,
     io.Folder.create_new,
+    FileControl.rename_new_in,
+    file_details.set_metadata,
     io.File.add,
     io.File.lock,
   ]
   claim before io.Folder.remove(from, name) {
-    from == rack and is_id(name) and last is_held(rack, name) returned false
+    from == rack
+      and (name == unfinished or (is_id(name) and last is_held(rack, name) returned false))
   }
 
   // A badge is whole from the moment that it's locked, so an owner who dies here can't be seen
@@ -43,8 +51,9 @@ pub fn issue(rack: io.Folder, contents: Str) -> Badge {
   claim if succeeds {
     io.File.lock(result.file, shared: false) returned _
       and any io.Folder.create_new(within, name) returned file {
-        within == rack and name == result.id and file == result.file
+        within == rack and name == unfinished and file == result.file
       }
+      and FileControl.rename_new_in(rack.handle, unfinished, rack.handle, result.id) returned :done
       and is_id(result.id)
   }
 
@@ -52,10 +61,19 @@ pub fn issue(rack: io.Folder, contents: Str) -> Badge {
     if is_id(stale) and not is_held(rack, stale) { rack.remove(stale, durable: false) }
   }
 
-  id = new_id()
-  file = rack.create_new(id, replacing: none)
+  rack.remove(unfinished, durable: false)
+  file = rack.create_new(unfinished, replacing: none)
+
+  // Whoever may use the rack has to open it, whatever this user's umask, to see if it's held.
+  file_details.set_metadata(file, mode: 0o644)
   file.add(contents)
   file.lock(0s)
+
+  id = new_id()
+  if FileControl.rename_new_in(rack.handle, unfinished, rack.handle, id) is :failed(reason) {
+    fail rack.error(id, reason)
+  }
+
   Badge { id, file }
 }
 
