@@ -4,7 +4,7 @@ import os
 import signal
 from pathlib import Path
 
-from harness import PATIENCE, gate, hold, release, run_tests, start, until, until_exists
+from harness import PATIENCE, PROGRAM, gate, hold, release, run_tests, start, until, until_exists
 
 JOIN = "join shared --name old --reads 1 --writes 1"
 
@@ -43,6 +43,13 @@ def test_a_participant_lives_on_in_what_it_started_when_the_gate_is_killed():
     assert f"old (left running by pid {member.pid})" in gate("status shared").stdout
     release("up")
     until(lambda: gate("status shared").stdout == "format 1\n")
+
+
+def test_a_command_that_writes_to_descriptor_10_does_not_damage_its_lock():
+    # That's the number which bash gives to the first `exec {log}> file`.
+    script = "bash -c '! echo hello >&10'; $GATE status shared"
+    assert "participant: old" in gate(JOIN, script).stdout
+    assert "is writing" in gate(f"{JOIN} -- {PROGRAM} write shared", script).stdout
 
 
 def test_the_dead_leave_no_pile_of_files():
