@@ -57,6 +57,11 @@ pub fn issue(rack: io.Folder, contents: Str) -> Badge {
       and is_id(result.id)
   }
 
+  // Commands are given this file, so it's open only to read.
+  claim if succeeds {
+    any io.Folder.open(_, _) returned opened { opened == result.file }
+  }
+
   for stale in rack.list_names() {
     if is_id(stale) and not is_held(rack, stale) { rack.remove(stale, durable: false) }
   }
