@@ -14,7 +14,7 @@
 
 # Other rules
 - `init` refuses a folder that has no format, but has something in participants/ or turns/. Afterward, the gate ignores what others put beside its own files.
-- A command gets its lock as descriptor 10. It inherits those above that, but not 3 to 9.
+- A command gets its lock as descriptor 10, which it can't write to. It inherits those above that, but not 3 to 10.
 - SIGTERM, SIGHUP, SIGINT, SIGQUIT, SIGUSR1 and SIGUSR2 are passed on to the command. At a terminal, `join` doesn't pass on SIGINT and SIGQUIT, since the terminal sends them to both.
 - A locked registration that can't be understood is an error, and isn't skipped. An upgrade that it stops still reports how far it got, and a newcomer who can read the folder still joins.
 - A command in a turn can't read from the terminal. What it leaves running is killed a second after it ends, and the turn then counts as failed. So does a step.

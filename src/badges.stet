@@ -44,22 +44,20 @@ pub fn issue(rack: io.Folder, contents: Str) -> Badge {
 
   // A badge is whole from the moment that it's locked, so an owner who dies here can't be seen
   // holding a damaged one.
-  claim before io.File.lock(file, _, is_shared) {
-    is_shared or io.File.add(file, contents) returned _
+  claim before io.File.lock(_, _, is_shared) {
+    is_shared or any io.Folder.create_new(within, name) returned blank {
+      within == rack and name == unfinished and io.File.add(blank, contents) returned _
+    }
   }
 
+  // Commands are given its file, so that's open only to read.
   claim if succeeds {
-    io.File.lock(result.file, shared: false) returned _
-      and any io.Folder.create_new(within, name) returned file {
-        within == rack and name == unfinished and file == result.file
-      }
+    is_id(result.id)
       and FileControl.rename_new_in(rack.handle, unfinished, rack.handle, result.id) returned :done
-      and is_id(result.id)
-  }
-
-  // Commands are given this file, so it's open only to read.
-  claim if succeeds {
-    any io.Folder.open(_, _) returned opened { opened == result.file }
+      and io.File.lock(result.file, shared: false) returned _
+      and any io.Folder.open(within, name) returned file {
+        within == rack and name == result.id and file == result.file
+      }
   }
 
   for stale in rack.list_names() {
@@ -67,18 +65,19 @@ pub fn issue(rack: io.Folder, contents: Str) -> Badge {
   }
 
   rack.remove(unfinished, durable: false)
-  file = rack.create_new(unfinished, replacing: none)
+  blank = rack.create_new(unfinished, replacing: none)
 
   // Whoever may use the rack has to open it, whatever this user's umask, to see if it's held.
-  file_details.set_metadata(file, mode: 0o644)
-  file.add(contents)
-  file.lock(0s)
+  file_details.set_metadata(blank, mode: 0o644)
+  blank.add(contents)
 
   id = new_id()
   if FileControl.rename_new_in(rack.handle, unfinished, rack.handle, id) is :failed(reason) {
     fail rack.error(id, reason)
   }
 
+  file = rack.open(id)
+  file.lock(0s)
   Badge { id, file }
 }
 
