@@ -275,6 +275,23 @@ test "when one who is waiting gives up or dies, the next still waits for the tur
   })
 }
 
+test "a turn that was waited for isn't used on a folder that has replaced its own" with scenarios {
+  with_folder(() => {
+    holder = start_command(in_turn(any_release, "write", "stay"))
+    wait(1s)
+    waiter = start_command(in_turn("--name old --reads 1 --writes 1", "write", "append"))
+    wait(1s)
+    main_host().run_function(() => io.rename("shared", "aside"))
+    expect run_command("init shared --format 7").exit_code == 0
+    write_file("shared/current/data/notes", "restored")
+
+    holder.signal(:term)
+    expect waiter.wait_for_exit(1m) == 125
+    expect "{waiter.stdout()}{waiter.stderr()}".contains("shared was moved or replaced")
+    expect shown() == "7: restored" and read_file("aside/current/data/notes") == "n"
+  })
+}
+
 test "a turn is listed for as long as its command or its step runs" with scenarios {
   with_folder(() => {
     write_file("steps/1-to-2", "slow")
