@@ -275,20 +275,27 @@ test "when one who is waiting gives up or dies, the next still waits for the tur
   })
 }
 
-test "a turn that was waited for isn't used on a folder that has replaced its own" with scenarios {
+test "nobody who waited for a turn uses it once the folder has left its path" with scenarios {
   with_folder(() => {
     holder = start_command(in_turn(any_release, "write", "stay"))
     wait(1s)
-    waiter = start_command(in_turn("--name old --reads 1 --writes 1", "write", "append"))
+    old_one = "--name old --reads 1 --writes 1"
+    waiter = start_command(
+      each(in_turn(old_one, "write", "append"), in_turn(old_one, "read", "show"), upgrade_to(2))
+    )
     wait(1s)
     main_host().run_function(() => io.rename("shared", "aside"))
-    expect run_command("init shared --format 7").exit_code == 0
-    write_file("shared/current/data/notes", "restored")
+    is_replaced = each(true, false)
+    if is_replaced {
+      expect run_command("init shared --format 7").exit_code == 0
+      write_file("shared/current/data/notes", "restored")
+    }
 
     holder.signal(:term)
     expect waiter.wait_for_exit(1m) == 125
     expect "{waiter.stdout()}{waiter.stderr()}".contains("shared was moved or replaced")
-    expect shown() == "7: restored" and read_file("aside/current/data/notes") == "n"
+    expect read_file("aside/current/data/notes") == "n"
+    if is_replaced { expect shown() == "7: restored" }
   })
 }
 
