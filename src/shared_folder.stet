@@ -5,7 +5,9 @@
 //   participants/    a badge for each participant. A lock on this folder is the roster's lock
 //   turns/           a badge for each process that has a turn, or is waiting for one
 //   draft-ID/        an upgrade's copy of current/
+import file_details
 import io
+import system
 import ./drafts
 import ./failure { Failure }
 import ./formats { Format }
@@ -133,6 +135,13 @@ pub fn SharedFolder.format(self) -> Format {
     kind: :broken,
     message: "{@root.name_of(format_file)} isn't a format number",
   }
+}
+
+// Locks and the format go by the open folder, but commands find the data by its path.
+pub fn SharedFolder.check_in_place(self) {
+  there = file_details.metadata(system.any_path(@full_path), true)
+  if there is some(found) and found.is_same_file(file_details.metadata_of(@root)) { return }
+  fail Failure { kind: :broken, message: "{@root.name} was moved or replaced" }
 }
 
 pub fn SharedFolder.data_path(self) -> Text {

@@ -74,6 +74,7 @@ pub fn obtain(folder: SharedFolder, name: Name, access: Access, wait: Duration) 
     }
   }
 
+  folder.check_in_place()
   Turn { folder, access, badge: place.badge }
 }
 
