@@ -6,6 +6,11 @@ fn copy_a_to_b() {
   copy_into(io.Folder.open_or_create("a"), io.Folder.open_or_create("b"))
 }
 
+fn refusal_to_copy() -> Text {
+  copy_a_to_b() catch Failure(refusal) { return refusal.message }
+  ""
+}
+
 fn details_of(path: Path) -> Metadata {
   file_details.metadata(path, false) else panic("the file is missing")
 }
@@ -51,14 +56,20 @@ test "what can't be kept inside the copy is refused" {
     else => Fs.mount("a/odd")
   }
 
-  message = {
-    copy_a_to_b()
-    ""
-  } catch Failure(refusal) {
-    refusal.message
+  expect refusal_to_copy().starts_with("can't copy a/odd")
+}
+
+// The fake disk has no bind mounts, so the answers are scripted, in the order that a copy asks.
+test "a folder or a file that's mounted from the same disk is refused" {
+  Fs.files["a/folder/file"] = copy "x".bytes
+  file_details.make_hard_link("a/folder/file", "a/folder/twin")
+  mounted = each("a/folder", "a/folder/file", "a/folder/twin")
+  for path in ["a", "a/folder", "a/folder/file", "a/folder/twin"] {
+    mount = if path == mounted { 2 } else { 1 }
+    FileInfo.id_of.answer_next(:ok(unix.FileIdentity { mount, created: none }))
   }
 
-  expect message.starts_with("can't copy a/odd")
+  expect refusal_to_copy() == "can't copy {mounted}: something is mounted there"
 }
 
 // The original is deleted once its copy is published, so a part that's skipped is lost.
