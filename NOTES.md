@@ -20,7 +20,7 @@
 - A command in a turn can't read from the terminal. What it leaves running is killed a second after it ends, and the turn then counts as failed. So does a step.
 - A turn or an upgrade inside a turn on the same folder is refused, even with a turn on another folder in between.
 - A turn is refused if the folder was moved or replaced while it was waited for. A move during a turn isn't noticed.
-- An upgrade refuses data that has a pipe, a socket, a device or a mount from another disk in it, or a link that's absolute, climbs out, or has `.` or `..` after a name. It can't recognize a bind mount from the same disk, so the data mustn't have one.
+- An upgrade refuses data that has a pipe, a socket, a device or a mount in it, or a link that's absolute, climbs out of current/, or has `/./` or `..` after a name. Before Linux 5.8 it can't recognize a bind mount from the same disk, so there the data mustn't have one.
 - The copy keeps modes, times, ACLs, `user.` attributes, hard links and holes. It keeps another user's ownership only if root upgrades.
 - A sparse file takes as long to copy as if it were full, unless the disk can clone it.
 - An upgrade to a format that the folder has reached or passed succeeds, and does nothing.

@@ -6,23 +6,27 @@ import system
 import unix { FileControl, FileInfo, Metadata }
 import ./failure { Failure }
 
+const mounted = "something is mounted there"
+
 // `first_names` says where each file with several names was first copied to, by its inode.
 type Copier {
   source: read io.Folder,
   target: read io.Folder,
   device: Int,
+  mount: Int?,
   first_names: Map<Int, Text> = Map(),
 }
 
 // Copies all of `source` into the empty folder `target`, and syncs nothing.
 pub fn copy_into(source: io.Folder, target: io.Folder) {
-  var copier = Copier { source, target, device: file_details.metadata_of(source).device }
+  device = file_details.metadata_of(source).device
+  var copier = Copier { source, target, device, mount: mount_of(source.handle, source.name) }
   copier.fill_folder("", source, target)
 }
 
 fn Copier.fill_folder(edit self, path: Str, from: io.Folder, to: io.Folder) {
   details = file_details.metadata_of(from)
-  if details.device != @device { fail @refusal(path, "another disk is mounted there") }
+  if details.device != @device { fail @refusal(path, mounted) }
   for name in from.list_names() {
     @copy_entry(if path == "" { name } else { "{path}/{name}" })
   }
@@ -35,8 +39,10 @@ fn Copier.copy_entry(edit self, path: Str) {
   details = file_details.metadata_in(@source, path) else fail @source.error(path, :changed)
   match details.kind {
     :folder => {
+      from = @source.subfolder(path)
+      @check_mount(path, from.handle)
       @target.make_folders(path, mode: 0o700, durable: false)
-      @fill_folder(path, @source.subfolder(path), @target.subfolder(path))
+      @fill_folder(path, from, @target.subfolder(path))
     }
     :file => @copy_file(path, details)
     :link => @copy_link(path)
@@ -46,6 +52,8 @@ fn Copier.copy_entry(edit self, path: Str) {
 }
 
 fn Copier.copy_file(edit self, path: Str, details: Metadata) {
+  from = @source.open(path)
+  @check_mount(path, from.handle)
   if details.links > 1 {
     if @first_names.get(details.inode) is some(first) {
       return file_details.make_hard_link_in(@target, first, path)
@@ -54,12 +62,11 @@ fn Copier.copy_file(edit self, path: Str, details: Metadata) {
     @first_names[details.inode] = path
   }
 
-  from = @source.open(path)
   to = @target.create_new(path, replacing: none, mode: 0o600)
 
   // On an overlay, files may have another device than their folders, but then so does a new one.
   if details.device != @device and details.device != file_details.metadata_of(to).device {
-    fail @refusal(path, "another disk is mounted there")
+    fail @refusal(path, mounted)
   }
 
   copy_bytes(from, to)
@@ -75,6 +82,20 @@ fn Copier.copy_link(self, path: Str) {
     ..,
   } {
     fail @refusal(path, "it's a link that may lead out of the data")
+  }
+}
+
+// A bind mount can have the same device as the folder that it's in.
+fn Copier.check_mount(self, path: Str, file: system.OpenFile) {
+  if mount_of(file, @source.name_of(path)) != @mount { fail @refusal(path, mounted) }
+}
+
+// Returns none before Linux 5.8.
+fn mount_of(file: system.OpenFile, name: Str) -> Int? {
+  match FileInfo.id_of(file) {
+    :ok(identity) => identity.mount
+    :unsupported => none
+    :failed(reason) => fail cannot_copy(name, "{reason}")
   }
 }
 
