@@ -108,9 +108,10 @@ def test_an_upgrade_with_a_strict_umask_leaves_a_ticket_that_other_users_can_ope
 def describe(path):
     stat = path.lstat()
     if path.is_symlink():
-        return os.readlink(path)
-    attributes = {name: os.getxattr(path, name) for name in os.listxattr(path)}
-    contents = path.read_bytes() if path.is_file() else None
+        attributes, contents = {}, os.readlink(path)
+    else:
+        attributes = {name: os.getxattr(path, name) for name in os.listxattr(path)}
+        contents = path.read_bytes() if path.is_file() else None
     return stat.st_mode, stat.st_uid, stat.st_gid, stat.st_nlink, stat.st_mtime_ns, attributes, contents
 
 
@@ -122,10 +123,13 @@ def test_what_a_step_leaves_alone_comes_through_unchanged():
     os.symlink("../caf\udce9", DATA / "folder/link")
     os.symlink("./nowhere", DATA / "dangling")
     os.symlink("folder/", DATA / "to-folder")
+    os.link(DATA / "dangling", DATA / "dangling-twin", follow_symlinks=False)
+    os.utime(DATA / "to-folder", (5, 6), follow_symlinks=False)
     with open(DATA / "sparse", "wb") as sparse:
         sparse.truncate(50_000_000)
     if os.geteuid() == 0:
         os.chown(DATA / "folder/tool", 1234, 5678)
+        os.lchown(DATA / "folder/link", 1234, 5678)
     os.chmod(DATA / "folder/tool", 0o4750)
 
     # The owner, user 1234, the group, the mask and others, as the kernel stores an ACL.
