@@ -45,22 +45,28 @@ fn Copier.copy_entry(edit self, path: Str) {
       @fill_folder(path, from, @target.subfolder(path))
     }
     :file => @copy_file(path, details)
-    :link => @copy_link(path)
+    :link => @copy_link(path, details)
     :pipe | :socket | :char_device | :block_device | :unknown =>
       fail @refusal(path, "it isn't a file, a folder or a link")
   }
 }
 
+// Returns false if this is the first of the file's names to be copied.
+fn Copier.link_to_earlier_name(edit self, path: Str, details: Metadata) -> Bool {
+  if details.links <= 1 { return false }
+  if @first_names.get(details.inode) is some(first) {
+    file_details.make_hard_link_in(@target, first, path)
+    return true
+  }
+
+  @first_names[details.inode] = path
+  false
+}
+
 fn Copier.copy_file(edit self, path: Str, details: Metadata) {
   from = @source.open(path)
   @check_mount(path, from.handle)
-  if details.links > 1 {
-    if @first_names.get(details.inode) is some(first) {
-      return file_details.make_hard_link_in(@target, first, path)
-    }
-
-    @first_names[details.inode] = path
-  }
+  if @link_to_earlier_name(path, details) { return }
 
   to = @target.create_new(path, replacing: none, mode: 0o600)
 
@@ -75,7 +81,9 @@ fn Copier.copy_file(edit self, path: Str, details: Metadata) {
 }
 
 // Through a link that leads out, a step would change something that isn't the copy.
-fn Copier.copy_link(self, path: Str) {
+fn Copier.copy_link(edit self, path: Str, details: Metadata) {
+  if @link_to_earlier_name(path, details) { return }
+
   leads_to = system.decode_file_name(file_details.link_target_in(@source, path))
   file_details.make_symlink_below(@target, path, leads_to) catch io.Error {
     reason: :invalid | :denied,
@@ -83,6 +91,15 @@ fn Copier.copy_link(self, path: Str) {
   } {
     fail @refusal(path, "it's a link that may lead out of the data")
   }
+
+  // Only root can keep another user's ownership, and only a member can keep a group. In a
+  // container, an ID from outside it is invalid.
+  {
+    file_details.set_metadata(@target, path, group: details.group)
+    file_details.set_metadata(@target, path, user: details.user)
+  } catch io.Error { reason: :denied | :invalid, .. } {}
+
+  file_details.set_metadata(@target, path, modified: details.modified, accessed: details.accessed)
 }
 
 // A bind mount can have the same device as the folder that it's in.
