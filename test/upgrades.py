@@ -3,6 +3,8 @@
 import os
 import random
 import struct
+import subprocess
+import sys
 import time
 from pathlib import Path
 from subprocess import DEVNULL
@@ -103,6 +105,17 @@ def test_an_upgrade_with_a_strict_umask_leaves_a_ticket_that_other_users_can_ope
     add_step(2, "true")
     gate(f"{UPGRADE} 2", umask=0o077)
     assert [ticket.stat().st_mode & 0o777 for ticket in Path("shared/turns").iterdir()] == [0o644]
+
+
+def test_folders_that_are_nested_past_the_longest_path_are_copied_in_good_time():
+    descend = "import os\nfor _ in range(900): os.makedirs('a-folder', exist_ok=True); os.chdir('a-folder')\n"
+    subprocess.run([sys.executable, "-c", f"{descend}open('leaf', 'w')"], cwd=DATA, check=True)
+    add_step(2, "true")
+    try:
+        gate(f"{UPGRADE} 2")
+        subprocess.run([sys.executable, "-c", f"{descend}open('leaf')"], cwd=DATA, check=True)
+    finally:
+        subprocess.run(["rm", "-rf", "shared"])
 
 
 def describe(path):
