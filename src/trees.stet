@@ -28,21 +28,22 @@ fn Copier.fill_folder(edit self, path: Str, from: io.Folder, to: io.Folder) {
   details = file_details.metadata_of(from)
   if details.device != @device { fail @refusal(path, mounted) }
   for name in from.list_names() {
-    @copy_entry(if path == "" { name } else { "{path}/{name}" })
+    @copy_entry(if path == "" { name } else { "{path}/{name}" }, name, from, to)
   }
 
   // This comes last, since the folder may be read-only, and filling it changes its time.
   keep_details(from.handle, to.handle, details, from.name)
 }
 
-fn Copier.copy_entry(edit self, path: Str) {
-  details = file_details.metadata_in(@source, path) else fail @source.error(path, :changed)
+// The entry is `name` in the folder `from`, and `path` in the whole source.
+fn Copier.copy_entry(edit self, path: Str, name: Str, from: io.Folder, to: io.Folder) {
+  details = file_details.metadata_in(from, name) else fail from.error(name, :changed)
   match details.kind {
     :folder => {
-      from = @source.subfolder(path)
-      @check_mount(path, from.handle)
-      @target.make_folders(path, mode: 0o700, durable: false)
-      @fill_folder(path, from, @target.subfolder(path))
+      inner = from.subfolder(name)
+      @check_mount(path, inner.handle)
+      to.make_folders(name, mode: 0o700, durable: false)
+      @fill_folder(path, inner, to.subfolder(name))
     }
     :file => @copy_file(path, details)
     :link => @copy_link(path, details)
