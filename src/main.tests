@@ -395,6 +395,15 @@ test "a step that fails or is missing leaves the format before it" with scenario
   })
 }
 
+test "a step is missing too if its whole folder is" with scenarios {
+  with_folder(() => {
+    expect run_command("upgrade shared --steps stpes --to 2") == CommandResult {
+      exit_code: 127,
+      stdout: "stopped at format 1, short of 2\nfailed: there's no step 1-to-2 in stpes\n",
+    }
+  })
+}
+
 test "an upgrade that gets no quiet turn says who has it" with scenarios {
   with_folder(() => {
     _ = start_command(in_turn("--name reader --reads 1-3 --writes 1", "read", "stay"))
