@@ -135,12 +135,16 @@ fn next_step(folder: SharedFolder, goal: Goal) -> Step? {
   check_readers(locked.living(), to)
 
   name = "{from}-to-{to}"
-  steps = io.real_path(goal.steps)
-  if not io.exists("{goal.steps}/{name}") {
-    fail Failure { kind: :not_found, message: "there's no step {name} in {steps}" }
+  steps = io.real_path(goal.steps) catch io.Error { reason: :missing, path, .. } {
+    fail no_step(name, path)
   }
 
+  if not io.exists("{goal.steps}/{name}") { fail no_step(name, steps) }
   Step { from, to, program: "{steps}/{name}" }
+}
+
+fn no_step(name: Str, folder: Str) -> Failure {
+  Failure { kind: :not_found, message: "there's no step {name} in {folder}" }
 }
 
 fn check_readers(living: [Member], format: Format) {
