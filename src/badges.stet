@@ -42,6 +42,12 @@ pub fn issue(rack: io.Folder, contents: Str) -> Badge {
       and (name == unfinished or (is_id(name) and last is_held(rack, name) returned false))
   }
 
+  // The new badge isn't cleared away before it's locked, and nothing else is renamed.
+  claim before io.Folder.remove(_, _) { io.Folder.create_new never called }
+  claim before FileControl.rename_new_in(from_folder, from, to_folder, _) {
+    from_folder == rack.handle and from == unfinished and to_folder == rack.handle
+  }
+
   // A badge is whole from the moment that it's locked, so an owner who dies here can't be seen
   // holding a damaged one.
   claim before io.File.lock(_, _, is_shared) {

@@ -45,6 +45,9 @@ fn is_inside_turn(folder: SharedFolder) -> Bool {
 // Fails as `busy`, and names those who are in the way, if they take longer than `wait`.
 pub fn obtain(folder: SharedFolder, name: Name, access: Access, wait: Duration) -> Turn {
   claim before Roster.lock(locked) { locked == folder }
+
+  // A look at the queue from before the ticket was taken would miss those who came in between.
+  claim before Roster.queue(_) { Roster.enqueue returned _ }
   claim if succeeds {
     result.folder == folder
       and result.access == access
@@ -144,6 +147,8 @@ pub fn transact(
   claim before commands.run_transaction(_, _, _) {
     access is :reading or drafts.settle(folder) returned _
   }
+
+  claim before drafts.settle(_) { obtain returned _ }
 
   turn = obtain(folder, who.name, access, wait)
   format = turn.format()
