@@ -1,7 +1,14 @@
 # Open questions
 - **Does a participant that can't write a format hold up the upgrade to it?** No. The spec refuses it write turns, so reading is enough to "cope". The report names those who are left read-only.
 - **Should an upgrade that can't reach its goal go part of the way?** Yes, since the report "says how far it got". That can leave an old release read-only while the newcomer still can't join.
-- **May an upgrade jump over a format that someone can't read?** No. Every step is published, so a participant that reads 1 and 3 keeps the folder at 1.
+- **May an upgrade jump over a format that someone can't read?** No. Every step is published, so a participant that reads 1 and 3 keeps the folder at 1. A newcomer's own formats aren't counted, so one that reads 1 and 3 can be stopped at 2, and then can't join.
+- **Should old data that can't be deleted hold up later steps?** It does, until someone removes the draft-ID folder that the report names. That happens if the data has an immutable file, or a folder that the upgrading user can't write. Carrying on would leave a full copy behind for each step.
+- **May one program take turns on two folders?** Only on the one that it joined last, unless it saves `$FORMATGATE_PARTICIPANT` and sets it again. The variable could list them all, but older gates couldn't read that.
+- **Should a command inherit descriptors 3 to 10?** It doesn't, so socket activation and make's jobserver don't get through `join`. The lock could go on a free number, but scripts might then close it by accident.
+- **Should `--wait` cover the roster's lock?** It doesn't, so a process that's suspended in the moment that it holds that lock makes everyone wait. Giving up would mean a report that can't say where the folder is.
+- **Are large sparse files expected?** One takes as long to copy as if it were full, unless the disk can clone it: 15 s for 20 GB of holes, while turns wait. Stet's library has no call to find holes.
+- **Should a step's result be refused if no later upgrade could copy it?** It isn't. A step that leaves a pipe or an absolute link is published, and the next is refused until that's removed.
+- **Should an upgrade that's ended by a signal report?** It doesn't, and `status` shows how far it got.
 
 # Rules that must always hold
 1. The folder never moves to a format that a living participant can't read, and nobody joins a folder that they can't read.
@@ -14,17 +21,16 @@
 
 # Other rules
 - `init` refuses a folder that has no format, but has something in participants/ or turns/. Afterward, the gate ignores what others put beside its own files.
-- A command gets its lock as descriptor 10, which it can't write to. It inherits those above that, but not 3 to 10.
+- A command gets its lock as descriptor 10, which it can't write to. It inherits those above that.
 - SIGTERM, SIGHUP, SIGINT, SIGQUIT, SIGUSR1 and SIGUSR2 are passed on to the command. At a terminal, `join` doesn't pass on SIGINT and SIGQUIT, since the terminal sends them to both.
 - A locked registration that can't be understood is an error, and isn't skipped. An upgrade that it stops still reports how far it got, and a newcomer who can read the folder still joins.
 - A command in a turn can't read from the terminal. What it leaves running is killed a second after it ends, and the turn then counts as failed. So does a step.
 - A turn or an upgrade inside a turn on the same folder is refused, even with a turn on another folder in between.
 - A turn is refused if the folder was moved or replaced while it was waited for. A move during a turn isn't noticed.
 - An upgrade refuses data that has a pipe, a socket, a device or a mount in it, or a link that's absolute, climbs out of current/, or has `/./` or `..` after a name. Before Linux 5.8 it can't recognize a bind mount from the same disk, so there the data mustn't have one.
-- The copy keeps modes, times, ACLs, `user.` attributes, hard links and holes. It keeps another user's ownership only if root upgrades.
-- A sparse file takes as long to copy as if it were full, unless the disk can clone it.
-- An upgrade to a format that the folder has reached or passed succeeds, and does nothing.
+- The copy keeps modes, times, ACLs, `user.` attributes, hard links and holes. It keeps another user's ownership only if root upgrades. It drops file capabilities, security labels and `chattr` flags without a warning.
+- An upgrade to a format that the folder has reached or passed succeeds, and changes no data. But if it finds a copy left over, it first waits for a turn to remove that, and fails if it's inside a turn or can't delete it.
 - The copy that a killed upgrade leaves stays until the next upgrade. The old data is deleted once a step is published.
 - Joining and taking a turn each write a small file, so both can fail on a full disk. Anyone who may enter participants/ or turns/ can read it, whatever the umask.
 - A report's pid is that of the `formatgate` process, which passes signals on. If that has ended and something still holds its lock, the report says "left running by" it.
-- A process that's suspended keeps its place in the queue. If it's suspended in the moment that it holds the roster's lock, everyone waits for it, whatever their `--wait`.
+- A process that's suspended keeps its place in the queue.

@@ -45,7 +45,7 @@ formatgate join shared --name "notes 3.0" --reads 3 --writes 3 --want 3 --steps 
 
 A transaction finds the data in `$FORMATGATE_DATA` and its format in `$FORMATGATE_FORMAT`. The gate relies on programs to touch the data only in a turn, to change it only in a write turn, and to open its files afresh in each, since an upgrade replaces them all. It doesn't undo a transaction that fails. `join` tells the turns who is asking by `$FORMATGATE_PARTICIPANT`.
 
-A step is a program called `1-to-2`, `2-to-3` and so on. It starts in a full copy of the data, with the same two variables. If it exits with 0, the copy and the new format number replace the old ones in one atomic swap. Otherwise the copy is thrown away, so a step may run again, and should change nothing outside it. The folder needs room for that copy, and a local disk with `flock` and `RENAME_EXCHANGE`. Turns wait meanwhile: on one ext4 disk, a step cost 2 s for a file of 2 GB, and 9 s for 100,000 small ones.
+A step is a program called `1-to-2`, `2-to-3` and so on. It starts in a full copy of the data, with the same two variables. If it exits with 0, the copy and the new format number replace the old ones in one atomic swap. Otherwise the copy is thrown away, so a step may run again, and should change nothing outside it. The copy's path is temporary, so a step mustn't put that in a link or a file. The folder needs room for that copy, and a local disk with `flock` and `RENAME_EXCHANGE`. Turns wait meanwhile: on one ext4 disk, a step cost 2 s for a file of 2 GB, and 9 s for 100,000 small ones.
 
 `join`, `read` and `write` exit with their command's code. The gate's own are:
 
@@ -63,9 +63,10 @@ A step is a program called `1-to-2`, `2-to-3` and so on. It starts in a full cop
 These are proved of each `formatgate` process, whatever its files and the system's calls return:
 - **Formats.** A set such as `1-3,5` is accepted just if it's well formed, and has just the formats that it names. A registration or a ticket reads back as it was written.
 - **Who is alive.** The roster lists the owner of every registration that it finds locked, and nobody else. One that can't be read is never skipped, and only unlocked ones are cleared away.
+- **Other people's files.** The gate clears away only registrations, tickets and copies that have names of its own making. `init` refuses a new folder that already has anything in participants/ or turns/, or a name like a copy's, and no other command works on a folder that isn't set up.
 - **Joining.** A command is registered with the formats that its command line gave, and only if it can read the folder. The roster's lock is held from that check until it's registered.
 - **Upgrading.** A copy is swapped in only if everyone on the roster can read its format, and the roster's lock is held from that check until the swap. Those who block it are just those who can't.
-- **Turns.** A new ticket goes behind all that are in the queue. Its turn begins only once each of those has been seen to go, unless both only read. The turn is held while the command or the step runs, and that's started with a copy of its lock.
+- **Turns.** A new ticket goes behind all that are in the queue. Its turn begins only once each of those has been seen to go, unless both only read. The turn is held while the command or the step runs, and that's started with a read-only copy of its lock.
 - **Transactions.** `write` asks for a write turn and `read` for a read turn. The command runs only if the living registration that `$FORMATGATE_PARTICIPANT` names can read the format that the folder has in that turn, and for a write, write it too.
 - **Steps.** Within one write turn, the format N is read, the data is copied, `N-to-N+1` runs once in that copy, and if it exits with 0 and leaves nothing running, the copy is numbered N+1, synced and swapped in once. The format is read afresh for the next step, which never passes the goal.
 - **Nothing else** in the gate swaps the data or saves a format, except `init` where there's none. This leaves out the code that copies and removes folders, which is only tested.
@@ -77,4 +78,4 @@ Where the proofs stop:
 - They start from the parsed command line, and believe `$FORMATGATE_PARTICIPANT`, which anyone can set to another participant's ID.
 - They mostly say what can't happen. That a fair request succeeds, and that a turn comes at all, is only tested.
 
-Only tested: that the copy is faithful, the removal of old copies, what survives a power cut, the reports' words and the exit codes, refusing a turn inside a turn, passing on signals, and ending what a command leaves running. The tests run the whole program on a simulated machine, against a plain model of the spec, and with races, kills, power cuts and disk errors at its file operations. The scripts in test/ use real processes, locks and signals. Nothing covers several users sharing a folder, and mounts are only simulated.
+Only tested: that the copy is faithful, the removal of old copies, what survives a power cut, the reports' words and the exit codes, refusing a turn inside a turn or on a folder that was moved, passing on signals, and ending what a command leaves running. The tests run the whole program on a simulated machine, against a plain model of the spec, and with races, kills, power cuts and disk errors at its file operations. The scripts in test/ use real processes, locks and signals. No test has several users sharing a folder, beyond checking modes and owners, and mounts are only simulated.
