@@ -554,6 +554,74 @@ test "a newcomer upgrades as it joins, and makes do with an older format if it c
   })
 }
 
+fn newcomer(reads: Str, want: Int) -> Text {
+  "join shared --name new --reads {reads} --writes {reads} --want {want} --steps steps -- exit-7"
+}
+
+test "a newcomer who would be stuck halfway leaves the folder to those who write it"
+    with scenarios {
+  with_folder(() => {
+    old_one = start_member("--name old --reads 1-2 --writes 1")
+    expect run_command(newcomer("3", 3)) == CommandResult {
+      exit_code: 120,
+      stderr: """
+        formatgate: stopped at format 1, short of 3
+        formatgate: blocked: old (pid {pid(old_one)}) reads 1-2 and writes 1
+        formatgate: new reads 3, and the folder is at format 1
+
+        """,
+    }
+
+    expect shown() == "1: n"
+  })
+}
+
+test "a newcomer stays at a format that it reads if a step to the next one is missing"
+    with scenarios {
+  with_folder(() => {
+    expect run_command(newcomer("1,5", 5)) == CommandResult {
+      exit_code: 7,
+      stderr: """
+        formatgate: stopped at format 1, short of 5
+        formatgate: failed: there's no step 3-to-4 in /here/steps
+
+        """,
+    }
+
+    expect shown() == "1: n"
+  })
+}
+
+test "a newcomer goes as far as the last format that it reads and can reach" with scenarios {
+  with_folder(() => {
+    write_file("steps/3-to-4", "")
+    middle = start_member("--name mid --reads 1-3 --writes 1-3")
+    expect run_command(newcomer("2,4", 4)) == CommandResult {
+      exit_code: 7,
+      stderr: """
+        formatgate: upgraded from format 1 to 2
+        formatgate: stopped at format 2, short of 4
+        formatgate: blocked: mid (pid {pid(middle)}) reads 1-3 and writes 1-3
+
+        """,
+    }
+
+    expect shown() == "2: n2"
+  })
+}
+
+test "a newcomer drops a step if someone who joined during it bars the way on" with scenarios {
+  with_folder(() => {
+    write_file("steps/1-to-2", "slow")
+    arriving = start_command(newcomer("3", 3))
+    wait(1s)
+    late = start_member("--name late --reads 1-2 --writes 1")
+    expect arriving.wait_for_exit(1m) == 120
+    expect arriving.stderr().contains("blocked: late (pid {pid(late)})")
+    expect shown() == "1: n" and not has_drafts()
+  })
+}
+
 test "a newcomer can't want a format without steps, or one that it can't read" with scenarios {
   with_folder(() => {
     options = each("--want 2", "--steps steps", "--want 3 --steps steps")
