@@ -141,6 +141,17 @@ fn join(folder: SharedFolder, command: Words, options: Join) -> u8 {
       }
   }
 
+  // A newcomer moves the folder only toward a format that it reads, by a way that nobody bars.
+  claim before drafts.Sealed.swap_in(sealed, locked) {
+    last Roster.living(locked) returned living and any landing: Format {
+      options.reads.has(landing)
+        and sealed.format <= landing
+        and every format in sealed.format..=landing {
+          every member in living { member.participant.reads.has(format) }
+        }
+    }
+  }
+
   // However far this gets, the newcomer carries on if it can read the folder. Standard output is
   // the command's.
   if options.want is some(format) and options.steps is some(steps) {

@@ -667,8 +667,11 @@ type Event =
 
 type Events = List<Event> where it.size <= 12
 
-fn spelled(abilities: Abilities) -> Text {
-  listed = [1, 2, 3].filter(format => abilities[format - 1]).map(format => "{format}")
+fn spelled(abilities: [Bool]) -> Text {
+  listed = List
+    .filled_by(abilities.size, at => at + 1)
+    .filter(format => abilities[format - 1])
+    .map(format => "{format}")
   if listed.is_empty() { "none" } else { listed.join(",") }
 }
 
@@ -721,5 +724,32 @@ test "the gate agrees with a plain reading of the spec" (events: Events) with sc
 
       expect shown() == "{format}: {notes}"
     }
+  })
+}
+
+test "a newcomer leaves the folder at the furthest format that it reads and can reach"
+    with scenarios {
+  with_folder(() => {
+    for name in ["3-to-4", "4-to-5"] { write_file("steps/{name}", "") }
+    want = each(3, 4)
+    reads = [each(true, false), each(true, false), want == 3 or each(true, false), true]
+
+    // 5 is past the goal, so it's in nobody's way.
+    unreadable = each(2..=5)
+    missing = each(2..=5)
+    _ = start_member("--name old --reads 1-{unreadable - 1},{unreadable + 1}-9")
+    main_host().run_function(() => io.remove("steps/{missing - 1}-to-{missing}"))
+
+    var reached = 1
+    for format in 2..=want {
+      if format < unreadable and format < missing and reads[format - 1] { reached = format }
+    }
+
+    result = run_command(newcomer(spelled(reads), want))
+    expect shown() == ["1: n", "2: n2", "3: n23", "4: n234"][reached - 1]
+    expect result.exit_code == if reads[reached - 1] { 7 } else { 120 }
+    expect result.stderr.contains("blocked: old") == (unreadable <= min(want, missing))
+    expect result.stderr.contains("there's no step {missing - 1}-to-{missing}")
+      == (missing <= want and missing < unreadable)
   })
 }
