@@ -1,7 +1,7 @@
 # Open questions
+- **Should a newcomer foresee that a step can't be run?** It only looks for the step's name, as the ticket says "present". One that isn't executable counts as a step that fails, and can leave the folder partway.
 - **Does a participant that can't write a format hold up the upgrade to it?** No. The spec refuses it write turns, so reading is enough to "cope". The report names those who are left read-only.
-- **Should an upgrade that can't reach its goal go part of the way?** Yes, since the report "says how far it got". That can leave an old release read-only while the newcomer still can't join.
-- **May an upgrade jump over a format that someone can't read?** No. Every step is published, so a participant that reads 1 and 3 keeps the folder at 1. A newcomer's own formats aren't counted, so one that reads 1 and 3 can be stopped at 2, and then can't join.
+- **May an upgrade jump over a format that someone can't read?** No. Every step is published, so a participant that reads 1 and 3 keeps the folder at 1.
 - **Should old data that can't be deleted hold up later steps?** It does, until someone removes the draft-ID folder that the report names. That happens if the data has an immutable file, or a folder that the upgrading user can't write. Carrying on would leave a full copy behind for each step.
 - **May one program take turns on two folders?** Only on the one that it joined last, unless it saves `$FORMATGATE_PARTICIPANT` and sets it again. The variable could list them all, but older gates couldn't read that.
 - **Should a command inherit descriptors 3 to 10?** It doesn't, so socket activation and make's jobserver don't get through `join`. The lock could go on a free number, but scripts might then close it by accident.
@@ -18,8 +18,10 @@
 5. A write or an upgrade never overlaps another turn.
 6. A dead participant holds nobody up, and an upgrade that stops short says where it got to and who or what stopped it.
 7. The gate deletes nothing but its own files, and data that a step has replaced.
+8. A newcomer never moves the folder to a format that it can't read, when it could have seen that it would be stuck there.
 
 # Other rules
+- A newcomer looks ahead again just before it publishes a step, and throws the step's result away if someone who joined during it bars the way on.
 - `init` refuses a folder that has no format, but has something in participants/ or turns/. Afterward, the gate ignores what others put beside its own files.
 - A command gets its lock as descriptor 10, which it can't write to. It inherits those above that.
 - SIGTERM, SIGHUP, SIGINT, SIGQUIT, SIGUSR1 and SIGUSR2 are passed on to the command. At a terminal, `join` doesn't pass on SIGINT and SIGQUIT, since the terminal sends them to both.

@@ -47,6 +47,8 @@ A transaction finds the data in `$FORMATGATE_DATA` and its format in `$FORMATGAT
 
 A step is a program called `1-to-2`, `2-to-3` and so on. It starts in a full copy of the data, with the same two variables. If it exits with 0, the copy and the new format number replace the old ones in one atomic swap. Otherwise the copy is thrown away, so a step may run again, and should change nothing outside it. The copy's path is temporary, so a step mustn't put that in a link or a file. The folder needs room for that copy, and a local disk with `flock` and `RENAME_EXCHANGE`. Turns wait meanwhile: on one ext4 disk, a step cost 2 s for a file of 2 GB, and 9 s for 100,000 small ones.
 
+`join --want` looks ahead, so that a newcomer doesn't leave the folder at a format that it can't read. It takes a step only if that leads on to a format that it reads, no further than the one wanted, with every step on the way present and every format on the way read by all living participants. Otherwise it stops where it is, reports the first obstacle ahead, and joins if it can read the folder. It can't foresee a step that fails or someone who joins meanwhile, so those can still leave the folder partway.
+
 `join`, `read` and `write` exit with their command's code. The gate's own are:
 
 | Code | Meaning |
@@ -66,6 +68,7 @@ These are proved of each `formatgate` process, whatever its files and the system
 - **Other people's files.** The gate clears away only registrations, tickets and copies that have names of its own making. `init` refuses a new folder that already has anything in participants/ or turns/, or a name like a copy's, and no other command works on a folder that isn't set up.
 - **Joining.** A command is registered with the formats that its command line gave, and only if it can read the folder. The roster's lock is held from that check until it's registered.
 - **Upgrading.** A copy is swapped in only if everyone on the roster can read its format, and the roster's lock is held from that check until the swap. Those who block it are just those who can't.
+- **Newcomers.** Under `join`, a copy is swapped in only if, as the roster stands at the swap, everyone on it reads each format from that one up to one that the newcomer reads, and a step was found for each. Finding a step's file is only tested.
 - **Turns.** A new ticket goes behind all that are in the queue. Its turn begins only once each of those has been seen to go, unless both only read. The turn is held while the command or the step runs, and that's started with a read-only copy of its lock.
 - **Transactions.** `write` asks for a write turn and `read` for a read turn. The command runs only if the living registration that `$FORMATGATE_PARTICIPANT` names can read the format that the folder has in that turn, and for a write, write it too.
 - **Steps.** Within one write turn, the format N is read, the data is copied, `N-to-N+1` runs once in that copy, and if it exits with 0 and leaves nothing running, the copy is numbered N+1, synced and swapped in once. The format is read afresh for the next step, which never passes the goal.

@@ -147,7 +147,8 @@ fn join(folder: SharedFolder, command: Words, options: Join) -> u8 {
       options.reads.has(landing)
         and sealed.format <= landing
         and every format in sealed.format..=landing {
-          every member in living { member.participant.reads.has(format) }
+          (every member in living { member.participant.reads.has(format) })
+            and any upgrades.find_step(_, to) returned _ { to == format }
         }
     }
   }
@@ -155,7 +156,8 @@ fn join(folder: SharedFolder, command: Words, options: Join) -> u8 {
   // However far this gets, the newcomer carries on if it can read the folder. Standard output is
   // the command's.
   if options.want is some(format) and options.steps is some(steps) {
-    outcome = upgrades.upgrade(folder, Goal { format, steps: steps.path(), wait: options.wait })
+    goal = Goal { format, steps: steps.path(), wait: options.wait, newcomer_reads: options.reads }
+    outcome = upgrades.upgrade(folder, goal)
     if not outcome.made.is_empty() or outcome.obstacle is not none {
       for line in report.describe_upgrade(outcome, format) {
         Log.line("formatgate: {system.unquoted_line(line)}")

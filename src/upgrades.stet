@@ -3,13 +3,19 @@ import io
 import ./commands
 import ./drafts { Draft, Sealed }
 import ./failure { Failure }
-import ./formats { Format }
+import ./formats { Format, Formats }
 import ./roster { Member, Roster }
 import ./shared_folder { SharedFolder }
 import ./turns { Turn }
 
 // `steps` is a folder of programs with names such as 1-to-2. `wait` is for the turn to come.
-pub data Goal { format: Format, steps: Path, wait: Duration }
+// `newcomer_reads` has the formats of whoever is going to join afterward, if anyone is.
+pub data Goal { format: Format, steps: Path, wait: Duration, newcomer_reads: Formats? = none }
+  where if newcomer_reads is some(reads) { reads.has(format) } else { true }
+
+fn Goal.may_stop_at(self, format: Format) -> Bool {
+  if @newcomer_reads is some(reads) { reads.has(format) } else { true }
+}
 
 pub data Blocked { format: Format, by: List<Member> }
 
@@ -74,6 +80,7 @@ fn advance(folder: SharedFolder, goal: Goal, edit made: List<Format>) {
     turn.folder == folder
       and turn.access is :writing
       and toward.format == goal.format
+      and toward.newcomer_reads == goal.newcomer_reads
       and any turns.obtain(_, _, _, _) returned obtained { obtained == turn }
   }
 
@@ -87,12 +94,12 @@ fn advance(folder: SharedFolder, goal: Goal, edit made: List<Format>) {
 // It borrows the turn, so that's held from the choice of each step until its swap.
 fn take_steps(turn: Turn, goal: Goal, edit made: List<Format>) {
   // Each step is chosen afresh, after the one before it. None follows a step that failed.
-  claim before take_step(held, step, _) {
+  claim before take_step(held, step, _, _) {
     held == turn
       and last next_step(turn.folder, goal) returned some(chosen)
       and chosen == step
       and take_step never failed
-      and after take_step(_, _, _) returned _ { next_step returned _ }
+      and after take_step(_, _, _, _) returned _ { next_step returned _ }
   }
 
   claim before drafts.discard_all(within) { within == turn.folder }
@@ -103,7 +110,7 @@ fn take_steps(turn: Turn, goal: Goal, edit made: List<Format>) {
   folder = turn.folder
   drafts.discard_all(folder)
   while next_step(folder, goal) is some(step) {
-    take_step(turn, step, edit made) catch e {
+    take_step(turn, step, goal, edit made) catch e {
       drafts.discard_all(folder) catch cause { Log.line("formatgate: a draft is left: {cause}") }
       fail e
     }
@@ -124,23 +131,59 @@ fn next_step(folder: SharedFolder, goal: Goal) -> Step? {
   }
 
   claim if succeeds and result is some(step) {
-    last io.real_path(goal.steps) returned steps
-      and step.program == steps + "/" + signed_decimal(step.from) + "-to-" + signed_decimal(step.to)
+    any io.real_path(path) returned steps {
+      path == goal.steps
+        and step.program
+          == steps + "/" + signed_decimal(step.from) + "-to-" + signed_decimal(step.to)
+    }
   }
 
   locked = Roster.lock(folder)
   from = locked.format()
   if from >= goal.format { return none }
   to = from + 1
-  check_readers(locked.living(), to)
+  living = locked.living()
+  check_readers(living, to)
+  program = find_step(goal, to)
+  look_ahead(living, goal, to)
+  Step { from, to, program }
+}
 
-  name = "{from}-to-{to}"
+// Fails at the first obstacle between `start` and a format at which the upgrade may stop.
+fn look_ahead(living: [Member], goal: Goal, start: Format) {
+  require start <= goal.format
+  claim if succeeds {
+    any landing in start..=goal.format {
+      goal.may_stop_at(landing) and every format in start + 1..=landing {
+        find_step(goal, format) returned _
+          and every member in living { member.participant.reads.has(format) }
+      }
+    }
+  }
+
+  var format = start
+  while not goal.may_stop_at(format) {
+    invariant start <= format <= goal.format
+    invariant every passed in start + 1..=format {
+      find_step(goal, passed) returned _
+        and every member in living { member.participant.reads.has(passed) }
+    }
+
+    format += 1
+    check_readers(living, format)
+    _ = find_step(goal, format)
+  }
+}
+
+// Returns the path of the step that leads to this format.
+fn find_step(goal: Goal, to: Format) -> Text {
+  name = "{to - 1}-to-{to}"
   steps = io.real_path(goal.steps) catch io.Error { reason: :missing, path, .. } {
     fail no_step(name, path)
   }
 
   if not io.exists("{goal.steps}/{name}") { fail no_step(name, steps) }
-  Step { from, to, program: "{steps}/{name}" }
+  "{steps}/{name}"
 }
 
 fn no_step(name: Str, folder: Str) -> Failure {
@@ -158,7 +201,7 @@ fn check_readers(living: [Member], format: Format) {
   if not blockers.is_empty() { fail Blocked { format, by: blockers } }
 }
 
-fn take_step(turn: Turn, step: Step, edit made: List<Format>) {
+fn take_step(turn: Turn, step: Step, goal: Goal, edit made: List<Format>) {
   // The step runs once, on a copy that was made in this turn.
   claim commands.run_step.calls.size <= 1 and drafts.begin.calls.size <= 1
   claim before commands.run_step(program, data, badge, variables) {
@@ -188,13 +231,13 @@ fn take_step(turn: Turn, step: Step, edit made: List<Format>) {
   draft = drafts.begin(folder)
   data = draft.data_path(folder)
   commands.run_step(step.program, data, turn.badge, turn.variables(data, step.from))
-  publish(folder, draft.seal(folder, step.to))
+  publish(folder, draft.seal(folder, step.to), goal)
   made.push(step.to)
 }
 
 // Participants may have joined while the step ran, so they're checked again, and nobody can join
 // between that and the swap.
-fn publish(folder: SharedFolder, sealed: Sealed) {
+fn publish(folder: SharedFolder, sealed: Sealed, goal: Goal) {
   claim before Sealed.swap_in(swapped, locked) {
     locked.folder == folder
       and last Roster.living(locked) returned living
@@ -202,6 +245,8 @@ fn publish(folder: SharedFolder, sealed: Sealed) {
   }
 
   locked = Roster.lock(folder)
-  check_readers(locked.living(), sealed.format)
+  living = locked.living()
+  check_readers(living, sealed.format)
+  look_ahead(living, goal, sealed.format)
   sealed.swap_in(locked)
 }
