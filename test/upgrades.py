@@ -42,6 +42,30 @@ def test_a_step_that_does_not_end_well_has_no_effect():
     assert sorted(os.listdir("shared")) == ["current", "participants", "turns"]
 
 
+def test_a_result_that_no_later_upgrade_could_copy_is_a_failed_step():
+    (DATA / "f").write_text("old")
+    bind = f"""{sys.executable} -c 'import socket; socket.socket(socket.AF_UNIX).bind("odd")'"""
+    for entry, shell in [
+        ("data/latest", 'ln -s "$FORMATGATE_DATA/f" latest'),
+        ("data/a/b/up", "mkdir -p a/b; ln -s ../../../../turns a/b/up"),
+        ("data/odd", "mkfifo odd"),
+        ("data/odd", bind),
+        ("beside", "mkfifo ../beside"),
+    ]:
+        add_step(2, f"echo new > f; {shell}")
+        stopped, cause = gate(f"{UPGRADE} 2", code=122).stdout.splitlines()
+        assert stopped == "stopped at format 1, short of 2"
+        assert cause.startswith(f"failed: the step {os.path.realpath('steps/1-to-2')} left {entry},"), cause
+        assert os.listdir(DATA) == ["f"] and (DATA / "f").read_text() == "old"
+        assert sorted(os.listdir("shared")) == ["current", "participants", "turns"]
+
+    add_step(2, "mkdir a; ln -s f latest; ln -s ../f a/up; ln -s nowhere a/dangling; chmod 555 a")
+    add_step(3, "true")
+    gate(f"{UPGRADE} 3")
+    assert (DATA / "latest").read_text() == (DATA / "a/up").read_text() == "old"
+    (DATA / "a").chmod(0o755)
+
+
 def test_the_step_of_a_killed_newcomer_is_gone_before_the_next_one_runs():
     pid = os.path.abspath("pid")
     add_step(2, f"echo dead >> log; setsid sh -c 'echo $$ > {pid}; {hold('up')}' & wait")
