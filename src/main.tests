@@ -1,4 +1,5 @@
 // These tests run the real main, as several processes, on a simulated machine.
+import file_details
 import sim
 import tasks
 import server/scenarios {
@@ -25,13 +26,26 @@ fn step(program: Str) -> u8 {
   (_, some(to)) = program.cut_text("-to-") else panic("no program is called {program}")
   notes = system.any_path("{variable("FORMATGATE_DATA")}/notes")
   io.save(notes, "{io.read_text(notes)}{to}", durable: false)
-  match io.read_text(system.any_path(program)) {
+  orders = io.read_text(system.any_path(program))
+  if orders.strip_prefix("make ") is some(entry) { make_entry(variable("FORMATGATE_DATA"), entry) }
+  match orders {
     "fail" => return 9
     "slow" => _ = tasks.sleep(10s)
     else => {}
   }
 
   0
+}
+
+// Makes a pipe, or for "PATH -> TARGET" a link, in the folder `data` or beside it.
+fn make_entry(data: Str, entry: Str) {
+  (path, target) = entry.cut_text(" -> ")
+  io.make_folders(system.any_path("{data}/deep"))
+  at = system.any_path("{data}/{path}")
+  match target {
+    some(text) => file_details.make_symlink(system.any_path(text), at)
+    none => file_details.make_pipe(at, 0o600)
+  }
 }
 
 // Stands in for the users' own programs.
@@ -392,6 +406,35 @@ test "a step that fails or is missing leaves the format before it" with scenario
     }
 
     expect shown() == "3: n23"
+  })
+}
+
+test "a step's result is published just if a later upgrade could copy it" with scenarios {
+  with_folder(() => {
+    path = each("odd", "deep/odd", "../odd")
+    start = each("", "/", "./", "../", "../../", "../../../")
+    entry = each(path, "{path} -> {start}{each("notes", "deep/", "deep/../notes", "deep/./x")}")
+
+    // Another folder shows what an upgrade makes of that entry.
+    expect run_command("init other --format 2").exit_code == 0
+    write_file("other/current/data/notes", "n")
+    main_host().run_function(() => make_entry("other/current/data", entry))
+    trial = run_command("upgrade other --steps steps --to 3")
+
+    write_file("steps/1-to-2", "make {entry}")
+    result = run_command(upgrade_to(3))
+    expect not has_drafts()
+    if trial.exit_code == 0 {
+      expect result.exit_code == 0 and shown() == "3: n23"
+      return
+    }
+
+    name = path.strip_prefix("../") else "data/{path}"
+    expect trial.stdout.contains("failed: can't copy other/current/{name}: ")
+    expect result.exit_code == 122 and shown() == "1: n"
+    expect result.stdout.starts_with(
+      "stopped at format 1, short of 3\nfailed: the step /here/steps/1-to-2 left {name}, "
+    )
   })
 }
 
