@@ -7,7 +7,6 @@
 - **Should a command inherit descriptors 3 to 10?** It doesn't, so socket activation and make's jobserver don't get through `join`. The lock could go on a free number, but scripts might then close it by accident.
 - **Should `--wait` cover the roster's lock?** It doesn't, so a process that's suspended in the moment that it holds that lock makes everyone wait. Giving up would mean a report that can't say where the folder is.
 - **Are large sparse files expected?** One takes as long to copy as if it were full, unless the disk can clone it: 15 s for 20 GB of holes, while turns wait. Stet's library has no call to find holes.
-- **Should a step's result be refused if no later upgrade could copy it?** It isn't. A step that leaves a pipe or an absolute link is published, and the next is refused until that's removed.
 - **Should an upgrade that's ended by a signal report?** It doesn't, and `status` shows how far it got.
 
 # Rules that must always hold
@@ -30,6 +29,7 @@
 - A turn or an upgrade inside a turn on the same folder is refused, even with a turn on another folder in between.
 - A turn is refused if the folder was moved or replaced while it was waited for. A move during a turn isn't noticed.
 - An upgrade refuses data that has a pipe, a socket, a device or a mount in it, or a link that's absolute, climbs out of current/, or has `/./` or `..` after a name. Before Linux 5.8 it can't recognize a bind mount from the same disk, so there the data mustn't have one.
+- A step that leaves any of those, in the data or beside it, has failed, and so has one that leaves an entry which the upgrading user can't read. That includes a link such as `a/../b`, though it may stay inside. The `failed:` line names the entry as `data/PATH`.
 - The copy keeps modes, times, ACLs, `user.` attributes, hard links and holes. It keeps another user's ownership only if root upgrades. It drops file capabilities, security labels and `chattr` flags without a warning.
 - An upgrade to a format that the folder has reached or passed succeeds, and changes no data. But if it finds a copy left over, it first waits for a turn to remove that, and fails if it's inside a turn or can't delete it.
 - The copy that a killed upgrade leaves stays until the next upgrade. The old data is deleted once a step is published.

@@ -45,7 +45,7 @@ formatgate join shared --name "notes 3.0" --reads 3 --writes 3 --want 3 --steps 
 
 A transaction finds the data in `$FORMATGATE_DATA` and its format in `$FORMATGATE_FORMAT`. The gate relies on programs to touch the data only in a turn, to change it only in a write turn, and to open its files afresh in each, since an upgrade replaces them all. It doesn't undo a transaction that fails. `join` tells the turns who is asking by `$FORMATGATE_PARTICIPANT`.
 
-A step is a program called `1-to-2`, `2-to-3` and so on. It starts in a full copy of the data, with the same two variables. If it exits with 0, the copy and the new format number replace the old ones in one atomic swap. Otherwise the copy is thrown away, so a step may run again, and should change nothing outside it. The copy's path is temporary, so a step mustn't put that in a link or a file. The folder needs room for that copy, and a local disk with `flock` and `RENAME_EXCHANGE`. Turns wait meanwhile: on one ext4 disk, a step cost 2 s for a file of 2 GB, and 9 s for 100,000 small ones.
+A step is a program called `1-to-2`, `2-to-3` and so on. It starts in a full copy of the data, with the same two variables. If it exits with 0, and leaves nothing that a later upgrade would refuse to copy, such as a pipe or an absolute link, the copy and the new format number replace the old ones in one atomic swap. Otherwise the copy is thrown away, so a step may run again, and should change nothing outside it. The copy's path is temporary, so a step mustn't put that in a link or a file. The folder needs room for that copy, and a local disk with `flock` and `RENAME_EXCHANGE`. Turns wait meanwhile: on one ext4 disk, a step cost 2 s for a file of 2 GB, and 9 s for 100,000 small ones.
 
 `join --want` looks ahead, so that a newcomer doesn't leave the folder at a format that it can't read. It takes a step only if that leads on to a format that it reads, no further than the one wanted, with every step on the way present and every format on the way read by all living participants. Otherwise it stops where it is, reports the first obstacle ahead, and joins if it can read the folder. It can't foresee a step that fails or someone who joins meanwhile, so those can still leave the folder partway.
 
@@ -71,8 +71,8 @@ These are proved of each `formatgate` process, whatever its files and the system
 - **Newcomers.** Under `join`, a copy is swapped in only if, as the roster stands at the swap, everyone on it reads each format from that one up to one that the newcomer reads, and a step was found for each. Finding a step's file is only tested.
 - **Turns.** A new ticket goes behind all that are in the queue. Its turn begins only once each of those has been seen to go, unless both only read. The turn is held while the command or the step runs, and that's started with a read-only copy of its lock.
 - **Transactions.** `write` asks for a write turn and `read` for a read turn. The command runs only if the living registration that `$FORMATGATE_PARTICIPANT` names can read the format that the folder has in that turn, and for a write, write it too.
-- **Steps.** Within one write turn, the format N is read, the data is copied, `N-to-N+1` runs once in that copy, and if it exits with 0 and leaves nothing running, the copy is numbered N+1, synced and swapped in once. The format is read afresh for the next step, which never passes the goal.
-- **Nothing else** in the gate swaps the data or saves a format, except `init` where there's none. This leaves out the code that copies and removes folders, which is only tested.
+- **Steps.** Within one write turn, the format N is read, the data is copied, `N-to-N+1` runs once in that copy, and if it exits with 0 and leaves nothing running, the copy is checked, numbered N+1, synced and swapped in once. The format is read afresh for the next step, which never passes the goal.
+- **Nothing else** in the gate swaps the data or saves a format, except `init` where there's none. This leaves out the code that copies, checks and removes folders, which is only tested.
 
 That **each step takes effect once and in order**, that everyone alive can read the folder, and that a write overlaps no other turn, are proved of a model, src/protocol.stet. In it any number of processes follow the rules above, in any order, and may die or lose power at any point. That the model's moves match those rules has been checked only by reading, so the real program is tested for these too.
 
@@ -81,4 +81,4 @@ Where the proofs stop:
 - They start from the parsed command line, and believe `$FORMATGATE_PARTICIPANT`, which anyone can set to another participant's ID.
 - They mostly say what can't happen. That a fair request succeeds, and that a turn comes at all, is only tested.
 
-Only tested: that the copy is faithful, the removal of old copies, what survives a power cut, the reports' words and the exit codes, refusing a turn inside a turn or on a folder that was moved, passing on signals, and ending what a command leaves running. The tests run the whole program on a simulated machine, against a plain model of the spec, and with races, kills, power cuts and disk errors at its file operations. The scripts in test/ use real processes, locks and signals. No test has several users sharing a folder, beyond checking modes and owners, and mounts are only simulated.
+Only tested: that the copy is faithful, that the check of a step's result refuses just what a copy would, the removal of old copies, what survives a power cut, the reports' words and the exit codes, refusing a turn inside a turn or on a folder that was moved, passing on signals, and ending what a command leaves running. The tests run the whole program on a simulated machine, against a plain model of the spec, and with races, kills, power cuts and disk errors at its file operations. The scripts in test/ use real processes, locks and signals. No test has several users sharing a folder, beyond checking modes and owners, and mounts are only simulated.

@@ -3,7 +3,7 @@
 // had no effect, and afterward the draft's name holds the old data. Either way, a draft that's
 // found at the start of a turn is of no use to anyone.
 import io
-import ./badges
+import ./badges { Badge }
 import ./failure { Failure }
 import ./formats { Format }
 import ./roster { Roster }
@@ -38,6 +38,21 @@ pub fn Draft.data_path(self, folder: SharedFolder) -> Text {
   claim result == folder.full_path + "/" + @name + "/data"
 
   "{folder.full_path}/{@name}/data"
+}
+
+// Fails unless a later upgrade could copy what the step `program` has left in the draft.
+pub fn Draft.check_result(self, folder: SharedFolder, program: Str, ticket: Badge) {
+  claim never uses files except [files.read, trees.check_copyable]
+  claim if succeeds {
+    any trees.check_copyable(top, _) returned _ { folder.has_opened(@name, top) }
+  }
+
+  top = folder.root.subfolder(@name)
+  trees.check_copyable(top, new_file: ticket.file) catch trees.Refusal(refusal) {
+    entry = refusal.name.trim_prefix("{top.name}/")
+    message = "the step {program} left {entry}, which no upgrade could copy: {refusal.why}"
+    fail Failure { kind: :cut_short, message }
+  }
 }
 
 pub fn Draft.seal(self, folder: SharedFolder, format: Format) -> Sealed {

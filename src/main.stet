@@ -26,6 +26,7 @@ claim never uses files except [
   badges.issue,
   badges.wait_for_release,
   drafts.begin,
+  drafts.Draft.check_result,
   drafts.Draft.seal,
   drafts.Sealed.swap_in,
   drafts.settle,

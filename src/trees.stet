@@ -8,47 +8,139 @@ import ./failure { Failure }
 
 const mounted = "something is mounted there"
 
-// `first_names` says where each file with several names was first copied to, by its inode.
-type Copier {
-  source: read io.Folder,
-  target: read io.Folder,
-  device: Int,
-  mount: Int?,
-  first_names: Map<Int, Text> = Map(),
+// An entry that a copy can't keep, by its full name.
+pub data Refusal { name: Text, why: Text }
+
+// A folder that's being copied, or checked for whether it could be.
+type Source { top: read io.Folder, device: Int, mount: Int? }
+
+fn Source.new(top: io.Folder) -> Source {
+  Source {
+    top,
+    device: file_details.metadata_of(top).device,
+    mount: mount_of(top.handle, top.name),
+  }
 }
+
+type Entry = folder(io.Folder) | file(io.File) | link
+
+// Opens the entry that's `name` in the folder `from`, and `path` in the whole source.
+fn Source.admit(self, path: Str, name: Str, from: io.Folder) -> (Entry, Metadata) {
+  details = file_details.metadata_in(from, name) else fail from.error(name, :changed)
+  match details.kind {
+    :folder => {
+      inner = from.subfolder(name)
+      if details.device != @device { fail @refusal(path, mounted) }
+      @check_mount(path, inner.handle)
+      (:folder(inner), details)
+    }
+    :file => {
+      file = from.open(name)
+      @check_mount(path, file.handle)
+      (:file(file), details)
+    }
+    :link => (:link, details)
+    :pipe | :socket | :char_device | :block_device | :unknown =>
+      fail @refusal(path, "it isn't a file, a folder or a link")
+  }
+}
+
+// On an overlay, files may have another device than their folders, but then so does a new one.
+fn Source.check_device(self, path: Str, details: Metadata, new_file: io.File) {
+  if details.device != @device and details.device != file_details.metadata_of(new_file).device {
+    fail @refusal(path, mounted)
+  }
+}
+
+// A bind mount can have the same device as the folder that it's in.
+fn Source.check_mount(self, path: Str, file: system.OpenFile) {
+  if mount_of(file, @top.name_of(path)) != @mount { fail @refusal(path, mounted) }
+}
+
+// Returns none before Linux 5.8.
+fn mount_of(file: system.OpenFile, name: Str) -> Int? {
+  match FileInfo.id_of(file) {
+    :ok(identity) => identity.mount
+    :unsupported => none
+    :failed(reason) => fail Refusal { name, why: "{reason}" }
+  }
+}
+
+fn Source.refusal(self, path: Str, why: Str) -> Refusal {
+  Refusal { name: @top.name_of(path), why }
+}
+
+// Through a link that leads out, a step would change something that isn't the copy.
+fn Source.make_link_in(self, target: io.Folder, path: Str) {
+  leads_to = system.decode_file_name(file_details.link_target_in(@top, path))
+  file_details.make_symlink_below(target, path, leads_to) catch io.Error {
+    reason: :invalid | :denied,
+    ..,
+  } {
+    fail @refusal(path, "it's a link that may lead out of the data")
+  }
+}
+
+fn path_of(folder: Str, name: Str) -> Text {
+  if folder == "" { name } else { "{folder}/{name}" }
+}
+
+// Fails with a Refusal at the first entry that `copy_into` would refuse, and changes nothing.
+// `new_file` is any that has just been made on the same disk.
+pub fn check_copyable(top: io.Folder, new_file: io.File) {
+  Source(top).check_folder("", top, new_file) catch io.Error { reason: :denied, path, .. } {
+    fail Refusal { name: path, why: "it can't be read" }
+  }
+}
+
+fn Source.check_folder(self, folder: Str, from: io.Folder, new_file: io.File) {
+  _ = attributes_to_keep(from.handle, from.name)
+  for name in from.list_names() {
+    path = path_of(folder, name)
+    (entry, details) = @admit(path, name, from)
+    match entry {
+      :folder(inner) => @check_folder(path, inner, new_file)
+      :file(file) => {
+        @check_device(path, details, new_file)
+        _ = attributes_to_keep(file.handle, file.name)
+      }
+
+      // Its target is judged by the copy's own call, before that finds the name taken.
+      :link => @make_link_in(@top, path) catch io.Error { reason: :exists, .. } {}
+    }
+  }
+}
+
+// `first_names` says where each file with several names was first copied to, by its inode.
+type Copier { source: Source, target: read io.Folder, first_names: Map<Int, Text> = Map() }
 
 // Copies all of `source` into the empty folder `target`, and syncs nothing.
 pub fn copy_into(source: io.Folder, target: io.Folder) {
-  device = file_details.metadata_of(source).device
-  var copier = Copier { source, target, device, mount: mount_of(source.handle, source.name) }
-  copier.fill_folder("", source, target)
+  {
+    var copier = Copier { source: Source(source), target }
+    copier.fill_folder("", source, target)
+  } catch Refusal(refusal) {
+    fail Failure { kind: :broken, message: "can't copy {refusal.name}: {refusal.why}" }
+  }
 }
 
 fn Copier.fill_folder(edit self, path: Str, from: io.Folder, to: io.Folder) {
   details = file_details.metadata_of(from)
-  if details.device != @device { fail @refusal(path, mounted) }
-  for name in from.list_names() {
-    @copy_entry(if path == "" { name } else { "{path}/{name}" }, name, from, to)
-  }
+  for name in from.list_names() { @copy_entry(path_of(path, name), name, from, to) }
 
   // This comes last, since the folder may be read-only, and filling it changes its time.
   keep_details(from.handle, to.handle, details, from.name)
 }
 
-// The entry is `name` in the folder `from`, and `path` in the whole source.
 fn Copier.copy_entry(edit self, path: Str, name: Str, from: io.Folder, to: io.Folder) {
-  details = file_details.metadata_in(from, name) else fail from.error(name, :changed)
-  match details.kind {
-    :folder => {
-      inner = from.subfolder(name)
-      @check_mount(path, inner.handle)
+  (entry, details) = @source.admit(path, name, from)
+  match entry {
+    :folder(inner) => {
       to.make_folders(name, mode: 0o700, durable: false)
       @fill_folder(path, inner, to.subfolder(name))
     }
-    :file => @copy_file(path, details)
+    :file(file) => @copy_file(path, file, details)
     :link => @copy_link(path, details)
-    :pipe | :socket | :char_device | :block_device | :unknown =>
-      fail @refusal(path, "it isn't a file, a folder or a link")
   }
 }
 
@@ -64,34 +156,20 @@ fn Copier.link_to_earlier_name(edit self, path: Str, details: Metadata) -> Bool 
   false
 }
 
-fn Copier.copy_file(edit self, path: Str, details: Metadata) {
-  from = @source.open(path)
-  @check_mount(path, from.handle)
+fn Copier.copy_file(edit self, path: Str, from: io.File, details: Metadata) {
   if @link_to_earlier_name(path, details) { return }
 
   to = @target.create_new(path, replacing: none, mode: 0o600)
-
-  // On an overlay, files may have another device than their folders, but then so does a new one.
-  if details.device != @device and details.device != file_details.metadata_of(to).device {
-    fail @refusal(path, mounted)
-  }
-
+  @source.check_device(path, details, to)
   copy_bytes(from, to)
   keep_details(from.handle, to.handle, details, from.name)
   to.close()
 }
 
-// Through a link that leads out, a step would change something that isn't the copy.
 fn Copier.copy_link(edit self, path: Str, details: Metadata) {
   if @link_to_earlier_name(path, details) { return }
 
-  leads_to = system.decode_file_name(file_details.link_target_in(@source, path))
-  file_details.make_symlink_below(@target, path, leads_to) catch io.Error {
-    reason: :invalid | :denied,
-    ..,
-  } {
-    fail @refusal(path, "it's a link that may lead out of the data")
-  }
+  @source.make_link_in(@target, path)
 
   // Only root can keep another user's ownership, and only a member can keep a group. In a
   // container, an ID from outside it is invalid.
@@ -101,26 +179,6 @@ fn Copier.copy_link(edit self, path: Str, details: Metadata) {
   } catch io.Error { reason: :denied | :invalid, .. } {}
 
   file_details.set_metadata(@target, path, modified: details.modified, accessed: details.accessed)
-}
-
-// A bind mount can have the same device as the folder that it's in.
-fn Copier.check_mount(self, path: Str, file: system.OpenFile) {
-  if mount_of(file, @source.name_of(path)) != @mount { fail @refusal(path, mounted) }
-}
-
-// Returns none before Linux 5.8.
-fn mount_of(file: system.OpenFile, name: Str) -> Int? {
-  match FileInfo.id_of(file) {
-    :ok(identity) => identity.mount
-    :unsupported => none
-    :failed(reason) => fail cannot_copy(name, "{reason}")
-  }
-}
-
-fn Copier.refusal(self, path: Str, why: Str) -> Failure { cannot_copy(@source.name_of(path), why) }
-
-fn cannot_copy(name: Str, why: Str) -> Failure {
-  Failure { kind: :broken, message: "can't copy {name}: {why}" }
 }
 
 fn copy_bytes(from: io.File, to: io.File) {
@@ -143,7 +201,7 @@ fn copy_bytes(from: io.File, to: io.File) {
 fn keep_details(from: system.OpenFile, to: system.OpenFile, details: Metadata, name: Str) {
   copy_attributes(from, to, name)
   if not file_details.copy_permissions(from, to) {
-    fail cannot_copy(name, "this user isn't in its group")
+    fail Refusal { name, why: "this user isn't in its group" }
   }
 
   // Only root can keep another user's ownership, and a set-ID bit mustn't pass to a new owner.
@@ -157,24 +215,32 @@ fn keep_details(from: system.OpenFile, to: system.OpenFile, details: Metadata, n
 const default_acl = "system.posix_acl_default"
 
 // Security labels are left out, since the system gives each new file its own.
+fn attributes_to_keep(file: system.OpenFile, name: Str) -> List<Text> {
+  var keys = List<Text>()
+  for raw in file_details.attributes(file) {
+    if not raw.starts_with("user.") and raw != default_acl.bytes { continue }
+    keys.push(raw.utf8() else fail Refusal { name, why: "an attribute's name isn't UTF-8" })
+  }
+
+  keys
+}
+
 fn copy_attributes(from: system.OpenFile, to: system.OpenFile, name: Str) {
   // A new folder inherits a default ACL, which an empty value removes.
   if file_details.attributes(to).any(raw => raw == default_acl.bytes) {
     set_attribute(to, default_acl, [], name)
   }
 
-  for raw in file_details.attributes(from) {
-    if not raw.starts_with("user.") and raw != default_acl.bytes { continue }
-    key = raw.utf8() else fail cannot_copy(name, "an attribute's name isn't UTF-8")
-    :ok(value) =
-      FileInfo.get_attribute(from, key) else fail cannot_copy(name, "{key} can't be read")
+  for key in attributes_to_keep(from, name) {
+    :ok(value) = FileInfo.get_attribute(from, key)
+      else fail Refusal { name, why: "{key} can't be read" }
     set_attribute(to, key, value, name)
   }
 }
 
 fn set_attribute(file: system.OpenFile, key: Str, value: [u8], name: Str) {
   if FileControl.set_attribute(file, key, value) is :failed(reason) {
-    fail cannot_copy(name, "{key}: {reason}")
+    fail Refusal { name, why: "{key}: {reason}" }
   }
 }
 

@@ -11,6 +11,16 @@ fn refusal_to_copy() -> Text {
   ""
 }
 
+// The name of the entry that a check refuses.
+fn refusal_to_pass() -> Text {
+  new_file = io.open_to_write("new")
+  check_copyable(io.Folder.open_to_edit("a"), new_file) catch Refusal(refusal) {
+    return refusal.name
+  }
+
+  ""
+}
+
 fn details_of(path: Path) -> Metadata {
   file_details.metadata(path, false) else panic("the file is missing")
 }
@@ -57,6 +67,7 @@ test "what can't be kept inside the copy is refused" {
   }
 
   expect refusal_to_copy().starts_with("can't copy a/odd")
+  expect refusal_to_pass().starts_with("a/odd")
 }
 
 // The fake disk has no bind mounts, so the answers are scripted, in the order that a copy asks.

@@ -223,6 +223,10 @@ fn take_step(turn: Turn, step: Step, goal: Goal, edit made: List<Format>) {
 
   claim Sealed.swap_in.calls.size <= 1
 
+  // What the step left is checked before it's sealed.
+  claim before Draft.check_result(_, _, _, _) { commands.run_step returned _ }
+  claim before Draft.seal(draft, within, _) { Draft.check_result(draft, within) returned _ }
+
   // The report has the step just if it was published.
   claim succeeds == Sealed.swap_in returned _
   claim made == if succeeds { old made + [step.to] } else { old made }
@@ -231,6 +235,7 @@ fn take_step(turn: Turn, step: Step, goal: Goal, edit made: List<Format>) {
   draft = drafts.begin(folder)
   data = draft.data_path(folder)
   commands.run_step(step.program, data, turn.badge, turn.variables(data, step.from))
+  draft.check_result(folder, step.program, turn.badge)
   publish(folder, draft.seal(folder, step.to), goal)
   made.push(step.to)
 }
