@@ -52,6 +52,10 @@ fn make_entry(data: Str, entry: Str) {
 fn user_program(name: Str) -> u8 {
   match name {
     "stay" => _ = tasks.sleep(forever)
+    "lock-roster" => {
+      _held = io.lock("shared/participants/") catch e { return io.report(1, "{name}: {e}") }
+      _ = tasks.sleep(forever)
+    }
     "exit-7" => return 7
     "formatgate" => return main()
     "show" | "append" => work_on_data(name) catch e { return io.report(1, "{name}: {e}") }
@@ -457,6 +461,86 @@ test "an upgrade that gets no quiet turn says who has it" with scenarios {
       "stopped at format 1, short of 3\nfailed: no turn after 30s: reader (pid "
     )
     expect shown() == "1: n"
+  })
+}
+
+// Holds the roster's lock until it's killed, as a gate that's suspended at the wrong moment would.
+fn lock_roster() -> HostProcess {
+  holder = start_command("", program: "lock-roster")
+  wait(100ms)
+  holder
+}
+
+// Joins a participant, and returns the start of a command line that takes a turn on its behalf.
+fn as_member() -> Text {
+  _ = start_member(any_release)
+  "FORMATGATE_PARTICIPANT={main_host().run_function(() => io.list_names("shared/participants"))[0]}"
+}
+
+const locked_roster = "the roster is locked by another process, which may be suspended"
+
+test "a turn or an upgrade gives up on a locked roster soon after its wait" with scenarios {
+  with_folder(() => {
+    member = as_member()
+    _ = lock_roster()
+    limit = each(0s, 5s)
+    turn = start_command("{member} {each("read", "write")} shared --wait {limit} -- exit-7")
+    upgrader = start_command("{upgrade_to(2)} --wait {limit}")
+    wait(limit + 500ms)
+    expect turn.exit_code() is none and upgrader.exit_code() is none
+
+    wait(1500ms)
+    expect turn.exit_code() == 121 and turn.stderr() == "formatgate: {locked_roster}\n"
+    expect upgrader.exit_code() == 121
+    expect upgrader.stdout() == "stopped at format 1, short of 2\nfailed: {locked_roster}\n"
+  })
+}
+
+test "an upgrade that meets a locked roster after a step has begun waits as long again"
+    with scenarios {
+  with_folder(() => {
+    write_file("steps/2-to-3", "slow")
+    upgrader = start_command("{upgrade_to(3)} --wait 5s")
+    wait(1s)
+    holder = lock_roster()
+    wait(13s)  // The step has been over for 4 s.
+    expect upgrader.exit_code() is none
+
+    if each(true, false) {
+      holder.signal(:kill)
+      expect upgrader.wait_for_exit(1s) == 0
+      return
+    }
+
+    expect upgrader.wait_for_exit(1500ms) == 121
+    expect upgrader.stdout()
+      == "upgraded from format 1 to 2\nstopped at format 2, short of 3\nfailed: {locked_roster}\n"
+    expect read_file("shared/current/data/notes") == "n2" and not has_drafts()
+  })
+}
+
+test "a roster that's locked for a moment makes nobody give up" with scenarios {
+  with_folder(() => {
+    member = as_member()
+    holder = lock_roster()
+    hasty =
+      start_command(each("{member} write shared --wait 0s -- append", "{upgrade_to(3)} --wait 0s"))
+    wait(500ms)
+    holder.signal(:kill)
+    expect hasty.wait_for_exit(1m) == 0
+  })
+}
+
+test "without a limit, a locked roster is waited for" with scenarios {
+  with_folder(() => {
+    member = as_member()
+    holder = lock_roster()
+    patient = start_command(
+      each("{member} write shared -- append", "status shared", in_turn(any_release, "read", "show"))
+    )
+    wait(2m)
+    holder.signal(:kill)
+    expect patient.wait_for_exit(1m) == 0
   })
 }
 
