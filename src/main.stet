@@ -250,6 +250,19 @@ fn run(request: Request) -> u8 {
     }
   }
 
+  // No wait for the roster's lock is longer than --wait allows.
+  claim before io.Folder.lock(_, limit, _) {
+    match request {
+      :read(_, _, options) | :write(_, _, options) => if options.wait is some(wait) {
+        limit <= max(wait, 0s) + 2s
+      } else {
+        true
+      }
+      :upgrade(_, options) => limit <= max(options.wait, 0s) + 2s
+      else => true
+    }
+  }
+
   match request {
     :init(folder, options) => init(folder.path(), options)
     :join(folder, command, options) => join(SharedFolder.open(folder.path()), command, options)

@@ -519,6 +519,48 @@ test "an upgrade that meets a locked roster after a step has begun waits as long
   })
 }
 
+test "wherever the roster gets locked, a wait is kept and a report is true" with scenarios {
+  set_time_limit(300s)
+  with_folder(() => {
+    is_upgrade = each(true, false)
+    line = if is_upgrade { upgrade_to(2) } else { "{as_member()} write shared" }
+    is_behind_turn = each(true, false)
+    if is_behind_turn {
+      _ = start_command(in_turn(any_release, "read", "stay"))
+      wait(1s)
+    }
+
+    operation = each(1..=last_operation)
+    (process, holder) = sim.pause_at_file_operation(
+      operation,
+      200ms,
+      () => {
+        started = start_command("{line} --wait 3s{if is_upgrade { "" } else { " -- append" }}")
+        expect started.wait_for_exit(5s) is not none
+        started
+      },
+      _ => lock_roster(),
+    )
+
+    if operation == last_operation and not is_behind_turn { expect holder is none }
+    if holder is some(stuck) { stuck.signal(:kill) }
+    said = "{process.stdout()}{process.stderr()}"
+    if process.exit_code() != 0 {
+      expect process.exit_code() == 121
+      expect said.contains(locked_roster) or (is_behind_turn and said.contains("no turn after 3s"))
+    }
+
+    expect not has_drafts()
+    if not is_upgrade {
+      expect shown() == if process.exit_code() == 0 { "1: nw" } else { "1: n" }
+    } else if shown() == "2: n2" {
+      expect said.starts_with("upgraded from format 1 to 2\nat format 2\n")
+    } else {
+      expect shown() == "1: n" and said.starts_with("stopped at format 1, short of 2\nfailed: ")
+    }
+  })
+}
+
 test "a roster that's locked for a moment makes nobody give up" with scenarios {
   with_folder(() => {
     member = as_member()
