@@ -1,11 +1,11 @@
 # Open questions
+- **Should an upgrade succeed if the folder is at its goal, but the roster stays locked?** It exits with 121, after `at format N` and a `failed:` line, since the ticket says to give up that way, and it can't say who is read-only.
 - **Should a newcomer foresee that a step can't be run?** It only looks for the step's name, as the ticket says "present". One that isn't executable counts as a step that fails, and can leave the folder partway.
 - **Does a participant that can't write a format hold up the upgrade to it?** No. The spec refuses it write turns, so reading is enough to "cope". The report names those who are left read-only.
 - **May an upgrade jump over a format that someone can't read?** No. Every step is published, so a participant that reads 1 and 3 keeps the folder at 1.
 - **Should old data that can't be deleted hold up later steps?** It does, until someone removes the draft-ID folder that the report names. That happens if the data has an immutable file, or a folder that the upgrading user can't write. Carrying on would leave a full copy behind for each step.
 - **May one program take turns on two folders?** Only on the one that it joined last, unless it saves `$FORMATGATE_PARTICIPANT` and sets it again. The variable could list them all, but older gates couldn't read that.
 - **Should a command inherit descriptors 3 to 10?** It doesn't, so socket activation and make's jobserver don't get through `join`. The lock could go on a free number, but scripts might then close it by accident.
-- **Should `--wait` cover the roster's lock?** It doesn't, so a process that's suspended in the moment that it holds that lock makes everyone wait. Giving up would mean a report that can't say where the folder is.
 - **Are large sparse files expected?** One takes as long to copy as if it were full, unless the disk can clone it: 15 s for 20 GB of holes, while turns wait. Stet's library has no call to find holes.
 - **Should an upgrade that's ended by a signal report?** It doesn't, and `status` shows how far it got.
 
@@ -31,8 +31,9 @@
 - An upgrade refuses data that has a pipe, a socket, a device or a mount in it, or a link that's absolute, climbs out of current/, or has `/./` or `..` after a name. Before Linux 5.8 it can't recognize a bind mount from the same disk, so there the data mustn't have one.
 - A step that leaves any of those, in the data or beside it, has failed, and so has one that leaves an entry which the upgrading user can't read. That includes a link such as `a/../b`, though it may stay inside. The `failed:` line names the entry as `data/PATH`.
 - The copy keeps modes, times, ACLs, `user.` attributes, hard links and holes. It keeps another user's ownership only if root upgrades. It drops file capabilities, security labels and `chattr` flags without a warning.
-- An upgrade to a format that the folder has reached or passed succeeds, and changes no data. But if it finds a copy left over, it first waits for a turn to remove that, and fails if it's inside a turn or can't delete it.
+- An upgrade to a format that the folder has reached or passed succeeds, and changes no data. But if it finds a copy left over, it first waits for a turn to remove that, and fails if it's inside a turn or can't delete it. It also fails if it can't read the roster.
 - The copy that a killed upgrade leaves stays until the next upgrade. The old data is deleted once a step is published.
 - Joining and taking a turn each write a small file, so both can fail on a full disk. Anyone who may enter participants/ or turns/ can read it, whatever the umask.
+- A report has no `read-only:` lines if the roster stayed locked. If something else had stopped the upgrade first, that sets the exit code, and a second `failed:` line tells of the lock.
 - A report's pid is that of the `formatgate` process, which passes signals on. If that has ended and something still holds its lock, the report says "left running by" it.
 - A process that's suspended keeps its place in the queue.

@@ -49,13 +49,15 @@ A step is a program called `1-to-2`, `2-to-3` and so on. It starts in a full cop
 
 `join --want` looks ahead, so that a newcomer doesn't leave the folder at a format that it can't read. It takes a step only if that leads on to a format that it reads, no further than the one wanted, with every step on the way present and every format on the way read by all living participants. Otherwise it stops where it is, reports the first obstacle ahead, and joins if it can read the folder. It can't foresee a step that fails or someone who joins meanwhile, so those can still leave the folder partway.
 
+Every command locks the roster, the list of participants, for a moment, so one that's suspended just then holds up the rest. `read`, `write` and `upgrade` give up on that too, at most two seconds after `--wait` runs out. Once a step has begun, an upgrade that meets the lock waits as long as `--wait` again, or a second if that's more. Its report still gives the format. `init`, `join` and `status` go on waiting.
+
 `join`, `read` and `write` exit with their command's code. The gate's own are:
 
 | Code | Meaning |
 |-|-|
 | 2 | A wrong command line |
 | 120 | Refused, or an upgrade is blocked by a participant |
-| 121 | No turn came in time |
+| 121 | No turn came in time, or the roster stayed locked |
 | 122 | A step failed, or a transaction was cut short |
 | 125 | The folder or its disk has a problem |
 | 126, 127 | The command can't be run, or it or a step is missing |
@@ -72,6 +74,8 @@ These are proved of each `formatgate` process, whatever its files and the system
 - **Turns.** A new ticket goes behind all that are in the queue. Its turn begins only once each of those has been seen to go, unless both only read. The turn is held while the command or the step runs, and that's started with a read-only copy of its lock.
 - **Transactions.** `write` asks for a write turn and `read` for a read turn. The command runs only if the living registration that `$FORMATGATE_PARTICIPANT` names can read the format that the folder has in that turn, and for a write, write it too.
 - **Steps.** Within one write turn, the format N is read, the data is copied, `N-to-N+1` runs once in that copy, and if it exits with 0 and leaves nothing running, the copy is checked, numbered N+1, synced and swapped in once. The format is read afresh for the next step, which never passes the goal.
+- **Waiting.** No single wait of `read`, `write` or `upgrade` for the roster's lock is given more than `--wait` and two seconds. That they add up to no more is only tested.
+- **Reports.** An upgrade's outcome has the format that it read last, and there is one unless the format can't be read.
 - **Nothing else** in the gate swaps the data or saves a format, except `init` where there's none. This leaves out the code that copies, checks and removes folders, which is only tested.
 
 That **each step takes effect once and in order**, that everyone alive can read the folder, and that a write overlaps no other turn, are proved of a model, src/protocol.stet. In it any number of processes follow the rules above, in any order, and may die or lose power at any point. That the model's moves match those rules has been checked only by reading, so the real program is tested for these too.

@@ -12,7 +12,7 @@ fn folder_with_notes() -> SharedFolder {
 fn publish_new_notes(folder: SharedFolder) {
   draft = begin(folder)
   folder.root.save("{draft.name}/data/notes", "new", durable: false)
-  draft.seal(folder, 2).swap_in(Roster.lock(folder))
+  draft.seal(folder, 2).swap_in(Roster.lock(folder, forever))
   discard_all(folder)
 }
 

@@ -5,6 +5,7 @@ import io
 pub table Kind | exit_code: u8 {
   refused      | 120
   busy         | 121
+  locked       | 121
   cut_short    | 122
   broken       | 125
   not_runnable | 126
@@ -12,5 +13,12 @@ pub table Kind | exit_code: u8 {
 }
 
 pub data Failure { kind: Kind, message: Text }
+
+pub fn locked_roster() -> Failure {
+  Failure {
+    kind: :locked,
+    message: "the roster is locked by another process, which may be suspended",
+  }
+}
 
 pub fn of(cause: io.Error) -> Failure { Failure { kind: :broken, message: cause.unquoted() } }

@@ -9,6 +9,7 @@ import ./commands { Words }
 import ./failure { Failure }
 import ./formats { Format, Formats }
 import ./participant { Access, Name, Participant }
+import ./patience { Patience }
 import ./report
 import ./roster { Roster }
 import ./shared_folder { SharedFolder }
@@ -64,8 +65,13 @@ claim never uses roster.Roster.enroll except [roster.join]
 claim never uses shared_folder.SharedFolder.format except [
   roster.Roster.format,
   turns.Turn.format,
-  shared_folder.SharedFolder.open,
+  shared_folder.SharedFolder.peek_format,
   shared_folder.SharedFolder.set_first_format,
+]
+
+claim never uses shared_folder.SharedFolder.peek_format except [
+  shared_folder.SharedFolder.open,
+  upgrades.conclude,
 ]
 
 claim never uses turns.transact except [transact]
@@ -186,12 +192,13 @@ fn transact(folder: SharedFolder, access: Access, command: Words, options: Trans
     message: "turns are for participants. Run this under formatgate join",
   }
 
-  member = Roster.lock(folder).find(id) else fail Failure {
+  patience = Patience(options.wait else forever)
+  member = Roster.lock(folder, patience.for_roster()).find(id) else fail Failure {
     kind: :refused,
     message: "its participant has ended, or joined another folder",
   }
 
-  turns.transact(folder, member.participant, access, command, options.wait else forever)
+  turns.transact(folder, member.participant, access, command, patience)
 }
 
 fn upgrade(folder: SharedFolder, goal: Goal) -> u8 {
@@ -208,7 +215,7 @@ fn upgrade(folder: SharedFolder, goal: Goal) -> u8 {
 }
 
 fn status(folder: SharedFolder) -> u8 {
-  locked = Roster.lock(folder)
+  locked = Roster.lock(folder, forever)
   format = locked.format()
   living = locked.living()
   queue = locked.queue()
@@ -242,7 +249,7 @@ fn run(request: Request) -> u8 {
       and joiner.writes == options.writes
   }
 
-  claim before upgrades.next_step(_, goal) {
+  claim before upgrades.next_step(_, goal, _) {
     match request {
       :upgrade(_, options) => goal.format == options.to
       :join(_, _, options) => options.want == goal.format

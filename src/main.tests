@@ -519,6 +519,43 @@ test "an upgrade that meets a locked roster after a step has begun waits as long
   })
 }
 
+test "a report that a locked roster leaves incomplete says so" with scenarios {
+  with_folder(() => {
+    write_file("steps/1-to-2", "slow")
+    upgrader = start_command("{upgrade_to(2)} --wait 5s")
+    wait(1s)
+    _ = lock_roster()
+    main_host().run_function(() => {
+      for name in io.list_names("shared") {
+        if name.starts_with("draft-") { io.remove_tree("shared/{name}/data") }
+      }
+    })
+
+    expect upgrader.wait_for_exit(15s) == 122
+    expect upgrader.stdout()
+      == "stopped at format 1, short of 2\nfailed: the step left no data folder\nfailed: {locked_roster}\n"
+    expect run_command(upgrade_to(1))
+      == CommandResult { exit_code: 121, stdout: "at format 1\nfailed: {locked_roster}\n" }
+  })
+}
+
+test "wherever an upgrade falls in a command's first look at the format, it finds one"
+    with scenarios {
+  with_folder(() => {
+    operation = each(1..=40)
+    (listed, upgraded) = sim.pause_at_file_operation(
+      operation,
+      5s,
+      () => run_command("status shared"),
+      _ => run_command(upgrade_to(3)),
+    )
+
+    if operation == 40 { expect upgraded is none }  // So no operation was left out.
+    expect listed.exit_code == 0
+      and listed.stdout.lines()[0] is "format 1" | "format 2" | "format 3"
+  })
+}
+
 test "wherever the roster gets locked, a wait is kept and a report is true" with scenarios {
   set_time_limit(300s)
   with_folder(() => {

@@ -1,5 +1,6 @@
 // The words of the gate's reports.
 import unix { Process }
+import ./failure { Failure }
 import ./formats { Format }
 import ./participant { Pid }
 import ./roster { Member }
@@ -46,6 +47,11 @@ pub fn describe_upgrade(outcome: Outcome, goal: Format) -> List<Text> {
     }
     some(:failed(problem)) => lines.push("failed: {problem.message}")
     none => {}
+  }
+
+  if outcome.is_roster_locked
+      and outcome.obstacle is not some(:failed(Failure { kind: :locked, .. })) {
+    lines.push("failed: {failure.locked_roster().message}")
   }
 
   for member in outcome.read_only { lines.push("read-only: {describe_member(member)}") }

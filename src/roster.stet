@@ -23,16 +23,17 @@ pub type Roster {
   held: io.Lock,
 }
 
-pub fn Roster.lock(folder: SharedFolder) -> Roster {
+// Fails as `locked` if someone else holds it for all of `wait`.
+pub fn Roster.lock(folder: SharedFolder, wait: Duration) -> Roster {
   claim if succeeds {
     result.folder == folder
       and SharedFolder.lock_roster(folder) returned _
-      and (any SharedFolder.lock_roster(_) returned lock { lock == result.held })
+      and (any SharedFolder.lock_roster(_, _) returned lock { lock == result.held })
       and folder.has_opened("participants", result.participants)
       and folder.has_opened("turns", result.turns)
   }
 
-  held = folder.lock_roster()
+  held = folder.lock_roster(wait)
   Roster {
     folder,
     participants: folder.root.subfolder("participants"),
@@ -104,7 +105,7 @@ pub fn join(folder: SharedFolder, joiner: Participant) -> Badge {
   claim Roster.enroll called
     or every Roster.format(_) returned format { not joiner.reads.has(format) }
 
-  roster = Roster.lock(folder)
+  roster = Roster.lock(folder, forever)
   format = roster.format()
   if not joiner.may(:reading, format) {
     message = "{joiner.name} reads {joiner.reads}, and the folder is at format {format}"

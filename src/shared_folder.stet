@@ -30,7 +30,7 @@ pub fn create(path: Path, format: Format) -> Format? {
     SharedFolder.set_first_format,
   ]
   claim before SharedFolder.set_first_format(set_up, held, _) {
-    any SharedFolder.lock_roster(locked) returned lock { locked == set_up and lock == held }
+    any SharedFolder.lock_roster(locked, _) returned lock { locked == set_up and lock == held }
   }
 
   io.make_folders(path)
@@ -44,7 +44,7 @@ pub fn create(path: Path, format: Format) -> Format? {
   }
 
   for name in ["participants", "turns"] { root.make_folders(name) }
-  folder.set_first_format(folder.lock_roster(), format)
+  folder.set_first_format(folder.lock_roster(forever), format)
 }
 
 spec fn SharedFolder.saw_empty(self, name: Str) -> Bool {
@@ -91,9 +91,7 @@ pub fn SharedFolder.open(path: Path) -> SharedFolder {
 
   folder = SharedFolder.at(path)
   if not folder.root.exists("turns") { fail folder.not_set_up() }
-  held = folder.lock_roster()
-  _ = folder.format()  // It fails if there's none.
-  _ = take held
+  _ = folder.peek_format()  // It fails if there's none.
   folder
 }
 
@@ -113,7 +111,7 @@ pub spec fn SharedFolder.has_opened(self, name: Str, opened: io.Folder) -> Bool 
   }
 }
 
-pub fn SharedFolder.lock_roster(self) -> io.Lock {
+pub fn SharedFolder.lock_roster(self, wait: Duration) -> io.Lock {
   claim never uses files except [files.read, io.Folder.lock]
   claim if succeeds {
     any io.Folder.lock(locked, _, is_shared) returned lock {
@@ -121,7 +119,9 @@ pub fn SharedFolder.lock_roster(self) -> io.Lock {
     }
   }
 
-  @root.subfolder("participants").lock()
+  @root.subfolder("participants").lock(wait) catch io.Error { reason: :busy, .. } {
+    fail failure.locked_roster()
+  }
 }
 
 // The caller has a turn or the roster's lock, or current/ could be swapped out as it's read.
@@ -134,6 +134,27 @@ pub fn SharedFolder.format(self) -> Format {
   formats.parse_format(text.trim()) else fail Failure {
     kind: :broken,
     message: "{@root.name_of(format_file)} isn't a format number",
+  }
+}
+
+// Returns a format that the folder had during this call. It needs no lock, so it's no ground for
+// doing anything to the data.
+pub fn SharedFolder.peek_format(self) -> Format {
+  claim if succeeds {
+    last SharedFolder.format(self) returned now and result == now
+  }
+
+  loop {
+    earlier = @root.subfolder("current") catch io.Error { reason: :missing, .. } {
+      fail @not_set_up()
+    }
+
+    return @format() catch e {
+      // If an upgrade has swapped that folder out, it may have removed it as it was being read.
+      later = @root.subfolder("current")
+      if file_details.metadata_of(later).is_same_file(file_details.metadata_of(earlier)) { fail e }
+      continue
+    }
   }
 }
 

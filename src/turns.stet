@@ -6,6 +6,7 @@ import ./drafts
 import ./failure { Failure }
 import ./formats { Format }
 import ./participant { Access, Name, Participant }
+import ./patience { Patience }
 import ./report
 import ./roster { Roster }
 import ./shared_folder { SharedFolder }
@@ -38,13 +39,16 @@ fn enclosing_turns() -> List<Text> {
   Str(ids).words().map(id => copy id)
 }
 
-fn is_inside_turn(folder: SharedFolder) -> Bool {
-  enclosing_turns().any(id => Roster.lock(folder).is_queued(id))
+fn is_inside_turn(folder: SharedFolder, patience: Patience) -> Bool {
+  ids = enclosing_turns()
+  if ids.is_empty() { return false }
+  locked = Roster.lock(folder, patience.for_roster())
+  ids.any(id => locked.is_queued(id))
 }
 
-// Fails as `busy`, and names those who are in the way, if they take longer than `wait`.
-pub fn obtain(folder: SharedFolder, name: Name, access: Access, wait: Duration) -> Turn {
-  claim before Roster.lock(locked) { locked == folder }
+// Fails as `busy`, and names those who are in the way, if they take too long.
+pub fn obtain(folder: SharedFolder, name: Name, access: Access, patience: Patience) -> Turn {
+  claim before Roster.lock(locked, _) { locked == folder }
 
   // A look at the queue from before the ticket was taken would miss those who came in between.
   claim before Roster.queue(_) { Roster.enqueue returned _ }
@@ -59,21 +63,19 @@ pub fn obtain(folder: SharedFolder, name: Name, access: Access, wait: Duration) 
       }
   }
 
-  if is_inside_turn(folder) {
+  if is_inside_turn(folder, patience) {
     fail Failure { kind: :refused, message: "a turn inside a turn could wait for itself forever" }
   }
 
-  began = Clock.monotonic()
-  place = Roster.lock(folder).enqueue(name, access)
+  place = Roster.lock(folder, patience.for_roster()).enqueue(name, access)
   for at, id in place.waits_for {
     invariant every earlier in place.waits_for[..at] { saw_released(folder, earlier) }
 
-    left = max(wait - (Clock.monotonic() - began), 0s)
-    if not badges.wait_for_release(folder.root.subfolder("turns"), id, left) {
-      queue = Roster.lock(folder).queue()
+    if not badges.wait_for_release(folder.root.subfolder("turns"), id, patience.for_turn()) {
+      queue = Roster.lock(folder, patience.for_roster()).queue()
       if place.ticket.has_turn(queue) { break }  // They've all gone in the last instant.
       ahead = report.describe_wait(place.ticket, queue)
-      fail Failure { kind: :busy, message: "no turn after {wait}: {ahead}" }
+      fail Failure { kind: :busy, message: "no turn after {patience.wait}: {ahead}" }
     }
   }
 
@@ -117,7 +119,7 @@ pub fn transact(
   who: Participant,
   access: Access,
   command: Words,
-  wait: Duration,
+  patience: Patience,
 ) -> u8 {
   // The command runs in the turn that was asked for, and it's in that same turn that the format is
   // read, since an upgrade may come first in the queue.
@@ -150,7 +152,7 @@ pub fn transact(
 
   claim before drafts.settle(_) { obtain returned _ }
 
-  turn = obtain(folder, who.name, access, wait)
+  turn = obtain(folder, who.name, access, patience)
   format = turn.format()
   if not who.may(access, format) {
     message =

@@ -4,11 +4,12 @@ import ./commands
 import ./drafts { Draft, Sealed }
 import ./failure { Failure }
 import ./formats { Format, Formats }
+import ./patience { Patience }
 import ./roster { Member, Roster }
 import ./shared_folder { SharedFolder }
 import ./turns { Turn }
 
-// `steps` is a folder of programs with names such as 1-to-2. `wait` is for the turn to come.
+// `steps` is a folder of programs with names such as 1-to-2. `wait` is as in --wait.
 // `newcomer_reads` has the formats of whoever is going to join afterward, if anyone is.
 pub data Goal { format: Format, steps: Path, wait: Duration, newcomer_reads: Formats? = none }
   where if newcomer_reads is some(reads) { reads.has(format) } else { true }
@@ -22,26 +23,32 @@ pub data Blocked { format: Format, by: List<Member> }
 pub type Obstacle = blocked(Blocked) | failed(Failure)
 
 // `made` has the formats that this run moved the folder to, and `format` is where it is now.
+// `is_roster_locked` says that it gave up waiting to see who is read-only.
 pub data Outcome {
   made: List<Format>,
   format: Format,
   obstacle: Obstacle?,
   read_only: List<Member>,
+  is_roster_locked: Bool,
 }
 
 pub fn upgrade(folder: SharedFolder, goal: Goal) -> Outcome {
   // There's a report unless the format can't be read, and it has an obstacle if the work failed
   // short of the goal.
-  claim if succeeds { last Roster.format returned now and result.format == now }
+  claim if succeeds {
+    last SharedFolder.format(folder) returned now and result.format == now
+  }
+
   claim if succeeds and result.obstacle is none {
     result.format >= goal.format or advance returned _
   }
 
-  claim if fails { Roster.lock failed _ or Roster.format failed _ }
+  claim if fails { SharedFolder.peek_format failed _ }
 
+  var patience = Patience(goal.wait)
   var made = List<Format>()
   var obstacle: Obstacle? = none
-  advance(folder, goal, edit made) catch e {
+  advance(folder, goal, edit patience, edit made) catch e {
     obstacle = match e {
       Blocked(blocked) => :blocked(blocked)
       Failure(known) => :failed(known)
@@ -49,34 +56,44 @@ pub fn upgrade(folder: SharedFolder, goal: Goal) -> Outcome {
     }
   }
 
-  locked = Roster.lock(folder)
-  format = locked.format()
+  has_given_up = obstacle is some(:failed(Failure { kind: :locked, .. }))
+  conclude(folder, goal, made, obstacle, if has_given_up { 0s } else { patience.for_roster() })
+}
+
+// Sees where an upgrade has left the folder. Whatever else fails now, the report has to say that.
+fn conclude(
+  folder: SharedFolder,
+  goal: Goal,
+  take made: List<Format>,
+  take met: Obstacle?,
+  wait: Duration,
+) -> Outcome {
+  var setback: Failure? = none
+  living = Roster.lock(folder, wait).living() catch e {
+    setback = match e {
+      Failure(known) => known
+      io.Error(cause) => failure.of(cause)
+    }
+
+    []
+  }
+
+  format = folder.peek_format()
+  drafts.settle(folder) catch cause { setback = setback else failure.of(cause) }
 
   // A rival may have done the work while we waited, and then kept the turn to go further.
+  var obstacle = met
   if format >= goal.format and obstacle is some(:failed(Failure { kind: :busy, .. })) {
     obstacle = none
   }
 
-  // Whatever else fails now, the report has to say how far the upgrade got.
-  var read_only = List<Member>()
-  {
-    read_only = locked.living().filter(member => not member.participant.may(:writing, format))
-    _ = take locked
-    drafts.settle(folder)
-  } catch e {
-    if obstacle is none {
-      obstacle = :failed(match e {
-        Failure(known) => known
-        io.Error(cause) => failure.of(cause)
-      })
-    }
-  }
-
-  Outcome { made, format, obstacle, read_only }
+  if obstacle is none and setback is some(problem) { obstacle = :failed(problem) }
+  read_only = living.filter(member => not member.participant.may(:writing, format))
+  Outcome { made, format, obstacle, read_only, is_roster_locked: setback?.kind == :locked }
 }
 
-fn advance(folder: SharedFolder, goal: Goal, edit made: List<Format>) {
-  claim before take_steps(turn, toward, _) {
+fn advance(folder: SharedFolder, goal: Goal, edit patience: Patience, edit made: List<Format>) {
+  claim before take_steps(turn, toward, _, _) {
     turn.folder == folder
       and turn.access is :writing
       and toward.format == goal.format
@@ -85,21 +102,21 @@ fn advance(folder: SharedFolder, goal: Goal, edit made: List<Format>) {
   }
 
   // Nobody is made to pause if there's nothing to do, or if the first step is bound to be refused.
-  if not drafts.exist(folder) and next_step(folder, goal) is none { return }
+  if not drafts.exist(folder) and next_step(folder, goal, patience) is none { return }
 
-  turn = turns.obtain(folder, "upgrade to format {goal.format}", :writing, goal.wait)
-  take_steps(turn, goal, edit made)
+  turn = turns.obtain(folder, "upgrade to format {goal.format}", :writing, patience)
+  take_steps(turn, goal, edit patience, edit made)
 }
 
 // It borrows the turn, so that's held from the choice of each step until its swap.
-fn take_steps(turn: Turn, goal: Goal, edit made: List<Format>) {
+fn take_steps(turn: Turn, goal: Goal, edit patience: Patience, edit made: List<Format>) {
   // Each step is chosen afresh, after the one before it. None follows a step that failed.
-  claim before take_step(held, step, _, _) {
+  claim before take_step(held, step, _, _, _) {
     held == turn
       and last next_step(turn.folder, goal) returned some(chosen)
       and chosen == step
       and take_step never failed
-      and after take_step(_, _, _, _) returned _ { next_step returned _ }
+      and after take_step(_, _, _, _, _) returned _ { next_step returned _ }
   }
 
   claim before drafts.discard_all(within) { within == turn.folder }
@@ -109,8 +126,9 @@ fn take_steps(turn: Turn, goal: Goal, edit made: List<Format>) {
 
   folder = turn.folder
   drafts.discard_all(folder)
-  while next_step(folder, goal) is some(step) {
-    take_step(turn, step, goal, edit made) catch e {
+  while next_step(folder, goal, patience) is some(step) {
+    patience.begin_step()
+    take_step(turn, step, goal, patience, edit made) catch e {
       drafts.discard_all(folder) catch cause { Log.line("formatgate: a draft is left: {cause}") }
       fail e
     }
@@ -122,7 +140,7 @@ fn take_steps(turn: Turn, goal: Goal, edit made: List<Format>) {
 data Step { from: Format, to: Format, program: Text }
 
 // Returns none if the folder has reached the goal, and fails if it can't go on.
-fn next_step(folder: SharedFolder, goal: Goal) -> Step? {
+fn next_step(folder: SharedFolder, goal: Goal, patience: Patience) -> Step? {
   claim if succeeds {
     last SharedFolder.format(folder) returned now and match result {
       some(step) => step.from == now and step.to == now + 1 and step.to <= goal.format
@@ -138,7 +156,7 @@ fn next_step(folder: SharedFolder, goal: Goal) -> Step? {
     }
   }
 
-  locked = Roster.lock(folder)
+  locked = Roster.lock(folder, patience.for_roster())
   from = locked.format()
   if from >= goal.format { return none }
   to = from + 1
@@ -201,7 +219,7 @@ fn check_readers(living: [Member], format: Format) {
   if not blockers.is_empty() { fail Blocked { format, by: blockers } }
 }
 
-fn take_step(turn: Turn, step: Step, goal: Goal, edit made: List<Format>) {
+fn take_step(turn: Turn, step: Step, goal: Goal, patience: Patience, edit made: List<Format>) {
   // The step runs once, on a copy that was made in this turn.
   claim commands.run_step.calls.size <= 1 and drafts.begin.calls.size <= 1
   claim before commands.run_step(program, data, badge, variables) {
@@ -236,20 +254,20 @@ fn take_step(turn: Turn, step: Step, goal: Goal, edit made: List<Format>) {
   data = draft.data_path(folder)
   commands.run_step(step.program, data, turn.badge, turn.variables(data, step.from))
   draft.check_result(folder, step.program, turn.badge)
-  publish(folder, draft.seal(folder, step.to), goal)
+  publish(folder, draft.seal(folder, step.to), goal, patience)
   made.push(step.to)
 }
 
 // Participants may have joined while the step ran, so they're checked again, and nobody can join
 // between that and the swap.
-fn publish(folder: SharedFolder, sealed: Sealed, goal: Goal) {
+fn publish(folder: SharedFolder, sealed: Sealed, goal: Goal, patience: Patience) {
   claim before Sealed.swap_in(swapped, locked) {
     locked.folder == folder
       and last Roster.living(locked) returned living
       and every member in living { member.participant.reads.has(swapped.format) }
   }
 
-  locked = Roster.lock(folder)
+  locked = Roster.lock(folder, patience.for_roster())
   living = locked.living()
   check_readers(living, sealed.format)
   look_ahead(living, goal, sealed.format)

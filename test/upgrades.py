@@ -1,5 +1,6 @@
 #!/usr/bin/env python3
 """Upgrades with real steps, real kills and a real disk."""
+import fcntl
 import os
 import random
 import struct
@@ -111,6 +112,24 @@ def test_readers_who_always_overlap_do_not_keep_an_upgrade_out():
     gate(f"{UPGRADE} 2")
     Path("done").touch()
     assert [reader.wait(PATIENCE) for reader in readers] == [0] * 4
+
+
+def test_a_wait_is_kept_while_the_roster_is_locked():
+    add_step(2, "true")
+    roster = os.open("shared/participants", os.O_RDONLY)
+    fcntl.flock(roster, fcntl.LOCK_EX)
+    began = time.monotonic()
+    stopped, cause = gate(f"{UPGRADE} 2 --wait 1s", code=121).stdout.splitlines()
+    assert 1 <= time.monotonic() - began <= 3
+    assert stopped == "stopped at format 1, short of 2" and "the roster is locked" in cause
+    os.close(roster)
+    gate(f"{UPGRADE} 2 --wait 0s")
+
+
+def test_readers_with_no_patience_do_not_give_up_on_each_other():
+    loop = "for _ in $(seq 25); do $GATE read shared --wait 0s -- true; done"
+    readers = [start(ANY, loop) for _ in range(8)]
+    assert [reader.wait(PATIENCE) for reader in readers] == [0] * 8
 
 
 def test_a_damaged_registration_stops_an_upgrade_only_while_it_is_alive():
