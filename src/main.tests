@@ -2,6 +2,7 @@
 import file_details
 import sim
 import tasks
+import unix
 import server/scenarios {
   CommandResult, HostProcess, start_command, wait, check_all_or_nothing, check_concurrent,
   main_host, power_loss, read_file, run_command, write_file,
@@ -642,6 +643,40 @@ test "an upgrade that's stopped by a damaged registration still says how far it 
     // Nor does it keep out a newcomer who can make do.
     patient = in_turn("--name new --reads 1-3 --want 3 --steps steps", "read", "show")
     expect run_command(patient).stdout == "2: n2\n"
+  })
+}
+
+test "an upgrade that's interrupted as it waits says so at once" with scenarios {
+  with_folder(() => {
+    _ = start_command(in_turn(any_release, "read", "stay"))
+    wait(1s)
+    if each(true, false) { _ = lock_roster() }
+    upgrader = start_command(upgrade_to(3))
+    wait(1s)
+    (kind, number) = each((unix.SignalKind.term, 15), (:int, 2), (:hup, 1))
+    upgrader.signal(kind)
+    expect upgrader.wait_for_exit(1s) == 128 + number
+    expect upgrader.stdout()
+      == "stopped at format 1, short of 3\nfailed: ended by signal {number}\n"
+  })
+}
+
+test "an interrupted newcomer reports, and doesn't start its command" with scenarios {
+  with_folder(() => {
+    old_one = start_member("--name old --reads 1-3 --writes 1")
+    write_file("steps/2-to-3", "slow")
+    arriving = start_command(newcomer("1-3", 3))
+    wait(1s)
+    arriving.signal(:term)
+    expect arriving.wait_for_exit(2s) == 143
+    expect arriving.stderr() == """
+      formatgate: upgraded from format 1 to 2
+      formatgate: stopped at format 2, short of 3
+      formatgate: failed: ended by signal 15
+      formatgate: read-only: old (pid {pid(old_one)}) reads 1-3 and writes 1
+
+      """
+    expect shown() == "2: n2" and not has_drafts()
   })
 }
 

@@ -3,14 +3,15 @@
 import fcntl
 import os
 import random
+import signal
 import struct
 import subprocess
 import sys
 import time
 from pathlib import Path
-from subprocess import DEVNULL
+from subprocess import DEVNULL, PIPE
 
-from harness import PATIENCE, gate, hold, release, run_tests, start, until_exists
+from harness import PATIENCE, gate, hold, release, run_tests, start, until, until_exists
 
 UPGRADE = "upgrade shared --steps steps --to"
 ANY = "join shared --name any --reads 1-99 --writes 1-99"
@@ -76,6 +77,57 @@ def test_the_step_of_a_killed_newcomer_is_gone_before_the_next_one_runs():
     add_step(2, f"[ ! -e /proc/$(cat {pid}) ]; echo 2 >> log")
     gate(f"{UPGRADE} 2")
     assert (DATA / "log").read_text() == "2\n"
+
+
+def drafts():
+    return list(Path("shared").glob("draft-*"))
+
+
+def interrupt(process, sign):
+    """Returns the lines that the process printed, once the signal has ended it in good order."""
+    process.send_signal(sign)
+    assert process.wait(10) == 128 + sign
+    assert not drafts()
+    return process.stdout.read().splitlines()
+
+
+def test_a_signal_ends_the_running_step_and_the_report_says_how_far_it_got():
+    pid = os.path.abspath("pid")
+    add_step(2, "echo 2 >> log")
+    add_step(3, f"echo 3 >> log; trap '' TERM; setsid sh -c 'echo $$ > {pid}; {hold('up')}' & wait")
+    add_step(4, "echo 4 >> log")
+    made = ["upgraded from format 1 to 2"]
+    for sign in [signal.SIGTERM, signal.SIGINT, signal.SIGHUP]:
+        upgrader = start(f"{UPGRADE} 4", stdout=PIPE, text=True)
+        until_exists("up")
+        assert interrupt(upgrader, sign) == [
+            *made, "stopped at format 2, short of 4", f"failed: ended by signal {sign:d}"
+        ]
+        assert not Path("/proc", Path(pid).read_text().strip()).exists()
+        assert (DATA / "log").read_text() == "2\n"
+        release("up")
+        made = []
+
+
+STOPPED = ["stopped at format 1, short of 2", "failed: ended by signal 15"]
+
+
+def test_a_signal_ends_a_long_copy():
+    with open(DATA / "holes", "wb") as holes:
+        holes.truncate(200 << 30)
+    add_step(2, hold("up"))  # In case the disk clones the file.
+    upgrader = start(f"{UPGRADE} 2", stdout=PIPE, text=True)
+    until(lambda: any((draft / "data/holes").exists() for draft in drafts()))
+    assert interrupt(upgrader, signal.SIGTERM) == STOPPED
+    (DATA / "holes").unlink()
+
+
+def test_a_signal_ends_a_step_whose_output_nobody_reads():
+    add_step(2, f"touch {os.path.abspath('up')}; yes")
+    upgrader = start(f"{UPGRADE} 2", stdout=PIPE, stderr=PIPE, text=True)
+    until_exists("up")
+    time.sleep(0.5)
+    assert interrupt(upgrader, signal.SIGTERM) == STOPPED
 
 
 def test_each_step_takes_effect_once_as_newcomers_race_and_die_among_writers():
