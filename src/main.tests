@@ -680,6 +680,54 @@ test "an interrupted newcomer reports, and doesn't start its command" with scena
   })
 }
 
+// Until it has opened the folder, which never waits, a signal ends the gate as it would any
+// program.
+const opening_operations = 6
+
+test "wherever a signal falls in an upgrade, it goes no further and says where it is"
+    with scenarios {
+  set_time_limit(300s)
+  with_folder(() => {
+    is_join = each(true, false)
+    joining = "join shared --name new --reads 1-3 --want 3 --steps steps -- stay"
+    process = start_command(if is_join { joining } else { upgrade_to(3) })
+    operation = each(1..=2 * last_operation)
+    (_, format_then) = sim.pause_at_file_operation(
+      operation,
+      1s,
+      () => wait(5s),
+      _ => {
+        process.signal(:term)
+        (read_file("shared/current/format") else "").trim().to_int() else panic("it has a format")
+      },
+    )
+
+    if operation == 2 * last_operation { expect format_then is none }  // So none was left out.
+    earlier = format_then else return
+    expect process.exit_code() is not none and not has_drafts()
+
+    // A swap that it was about to make may still be made.
+    format = ["1: n", "2: n2", "3: n23"].find(shown()).map(at => at + 1) else panic("it's whole")
+    expect format <= earlier + 1
+
+    said = "{process.stdout()}{process.stderr()}".replace("formatgate: ", "")
+    report = [
+      "stopped at format 1, short of 3\n",
+      "upgraded from format 1 to 2\nstopped at format 2, short of 3\n",
+      "upgraded from format 1 to 2\nupgraded from format 2 to 3\nat format 3\n",
+    ][format - 1]
+
+    if operation <= opening_operations {
+      expect said == "" and format == 1 and process.exit_code() == 143
+    } else if said == report {
+      // The upgrade was over by then.
+      expect earlier == 3 and process.exit_code() == if is_join { 143 } else { 0 }
+    } else {
+      expect said == "{report}failed: ended by signal 15\n" and process.exit_code() == 143
+    }
+  })
+}
+
 test "someone who joins while a step runs can still stop it" with scenarios {
   with_folder(() => {
     write_file("steps/1-to-2", "slow")
