@@ -7,7 +7,6 @@
 - **May one program take turns on two folders?** Only on the one that it joined last, unless it saves `$FORMATGATE_PARTICIPANT` and sets it again. The variable could list them all, but older gates couldn't read that.
 - **Should a command inherit descriptors 3 to 10?** It doesn't, so socket activation and make's jobserver don't get through `join`. The lock could go on a free number, but scripts might then close it by accident.
 - **Are large sparse files expected?** One takes as long to copy as if it were full, unless the disk can clone it: 15 s for 20 GB of holes, while turns wait. Stet's library has no call to find holes.
-- **Should an upgrade that's ended by a signal report?** It doesn't, and `status` shows how far it got.
 
 # Rules that must always hold
 1. The folder never moves to a format that a living participant can't read, and nobody joins a folder that they can't read.
@@ -18,6 +17,7 @@
 6. A dead participant holds nobody up, and an upgrade that stops short says where it got to and who or what stopped it.
 7. The gate deletes nothing but its own files, and data that a step has replaced.
 8. A newcomer never moves the folder to a format that it can't read, when it could have seen that it would be stuck there.
+9. An upgrade that's interrupted or gives up leaves one whole format, and its report truly says which.
 
 # Other rules
 - A newcomer looks ahead again just before it publishes a step, and throws the step's result away if someone who joined during it bars the way on.
@@ -32,7 +32,9 @@
 - A step that leaves any of those, in the data or beside it, has failed, and so has one that leaves an entry which the upgrading user can't read. That includes a link such as `a/../b`, though it may stay inside. The `failed:` line names the entry as `data/PATH`.
 - The copy keeps modes, times, ACLs, `user.` attributes, hard links and holes. It keeps another user's ownership only if root upgrades. It drops file capabilities, security labels and `chattr` flags without a warning.
 - An upgrade to a format that the folder has reached or passed succeeds, and changes no data. But if it finds a copy left over, it first waits for a turn to remove that, and fails if it's inside a turn or can't delete it. It also fails if it can't read the roster.
-- The copy that a killed upgrade leaves stays until the next upgrade. The old data is deleted once a step is published.
+- An interrupted upgrade ends its step by SIGKILL, with no time to clean up. Its report gives the signal in place of any other obstacle, even a locked roster, and a second signal doesn't cut short the removal of its copy.
+- SIGINT interrupts an upgrade even after a script's `&`, but SIGHUP doesn't under `nohup`. A signal that comes before the folder is open ends the gate without a report.
+- The copy that an upgrade leaves if another signal kills it stays until the next upgrade. The old data is deleted once a step is published.
 - Joining and taking a turn each write a small file, so both can fail on a full disk. Anyone who may enter participants/ or turns/ can read it, whatever the umask.
 - A report has no `read-only:` lines if the roster stayed locked. If something else had stopped the upgrade first, that sets the exit code, and a second `failed:` line tells of the lock.
 - A report's pid is that of the `formatgate` process, which passes signals on. If that has ended and something still holds its lock, the report says "left running by" it.

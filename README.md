@@ -51,6 +51,8 @@ A step is a program called `1-to-2`, `2-to-3` and so on. It starts in a full cop
 
 Every command locks the roster, the list of participants, for a moment, so one that's suspended just then holds up the rest. `read`, `write` and `upgrade` give up on that too, at most two seconds after `--wait` runs out. Once a step has begun, an upgrade that meets the lock waits as long as `--wait` again, or a second if that's more. Its report still gives the format. `init`, `join` and `status` go on waiting.
 
+On SIGTERM, SIGINT or SIGHUP, an upgrade kills any running step, begins no other and removes its copy. It then prints its report, with `failed: ended by signal 15` or the like, and exits with 128 plus that number. Under `join --want`, the command isn't started.
+
 `join`, `read` and `write` exit with their command's code. The gate's own are:
 
 | Code | Meaning |
@@ -61,6 +63,7 @@ Every command locks the roster, the list of participants, for a moment, so one t
 | 122 | A step failed, or a transaction was cut short |
 | 125 | The folder or its disk has a problem |
 | 126, 127 | The command can't be run, or it or a step is missing |
+| 129, 130, 143 | An upgrade was ended by SIGHUP, SIGINT or SIGTERM |
 
 ## What's proved, and what's tested
 
@@ -70,7 +73,7 @@ These are proved of each `formatgate` process, whatever its files and the system
 - **Other people's files.** The gate clears away only registrations, tickets and copies that have names of its own making. `init` refuses a new folder that already has anything in participants/ or turns/, or a name like a copy's, and no other command works on a folder that isn't set up.
 - **Joining.** A command is registered with the formats that its command line gave, and only if it can read the folder. The roster's lock is held from that check until it's registered.
 - **Upgrading.** A copy is swapped in only if everyone on the roster can read its format, and the roster's lock is held from that check until the swap. Those who block it are just those who can't.
-- **Newcomers.** Under `join`, a copy is swapped in only if, as the roster stands at the swap, everyone on it reads each format from that one up to one that the newcomer reads, and a step was found for each. Finding a step's file is only tested.
+- **Newcomers.** Under `join`, a copy is swapped in only if, as the roster stands at the swap, everyone on it reads each format from that one up to one that the newcomer reads, and a step was found for each. Finding a step's file is only tested. A newcomer whose upgrade has read a signal doesn't join.
 - **Turns.** A new ticket goes behind all that are in the queue. Its turn begins only once each of those has been seen to go, unless both only read. The turn is held while the command or the step runs, and that's started with a read-only copy of its lock.
 - **Transactions.** `write` asks for a write turn and `read` for a read turn. The command runs only if the living registration that `$FORMATGATE_PARTICIPANT` names can read the format that the folder has in that turn, and for a write, write it too.
 - **Steps.** Within one write turn, the format N is read, the data is copied, `N-to-N+1` runs once in that copy, and if it exits with 0 and leaves nothing running, the copy is checked, numbered N+1, synced and swapped in once. The format is read afresh for the next step, which never passes the goal.
@@ -85,4 +88,4 @@ Where the proofs stop:
 - They start from the parsed command line, and believe `$FORMATGATE_PARTICIPANT`, which anyone can set to another participant's ID.
 - They mostly say what can't happen. That a fair request succeeds, and that a turn comes at all, is only tested.
 
-Only tested: that the copy is faithful, that the check of a step's result refuses just what a copy would, the removal of old copies, what survives a power cut, the reports' words and the exit codes, refusing a turn inside a turn or on a folder that was moved, passing on signals, and ending what a command leaves running. The tests run the whole program on a simulated machine, against a plain model of the spec, and with races, kills, power cuts and disk errors at its file operations. The scripts in test/ use real processes, locks and signals. No test has several users sharing a folder, beyond checking modes and owners, and mounts are only simulated.
+Only tested: that the copy is faithful, that the check of a step's result refuses just what a copy would, the removal of old copies, what survives a power cut, the reports' words and the exit codes, refusing a turn inside a turn or on a folder that was moved, passing on signals, stopping an upgrade at one, and ending what a command leaves running. The tests run the whole program on a simulated machine, against a plain model of the spec, and with races, kills, power cuts and disk errors at its file operations. The scripts in test/ use real processes, locks and signals. No test has several users sharing a folder, beyond checking modes and owners, and mounts are only simulated.

@@ -50,9 +50,24 @@ pub fn run_transaction(words: Words, badge: Badge, variables: [exec.EnvVar]) -> 
   supervise(words, :tree(leftover_time), badge, variables)
 }
 
+// Standard error, for the output of steps. Make just one, since each keeps a descriptor open.
+pub type Relay { stream: net.ConnId? }
+
+pub fn Relay.new() -> Relay {
+  Relay { stream: if Exec.standard_stream(:error) is :ok(stream) { stream } else { none } }
+}
+
+// Nobody may be reading, and that's no reason to give up. Only a stream's write can be canceled.
+fn Relay.write(self, chunk: [u8]) {
+  match @stream {
+    some(stream) => _ = Net.write(stream, chunk)
+    none => _ = Stderr.write(chunk)
+  }
+}
+
 // Runs an upgrade step in the folder `data`, and fails unless it did all of its work. Its output
-// goes to standard error, to keep it out of the report. A signal ends both it and the gate.
-pub fn run_step(program: Str, data: Str, badge: Badge, variables: [exec.EnvVar]) {
+// goes to standard error, to keep it out of the report. If the task is canceled, it's killed.
+pub fn run_step(program: Str, data: Str, badge: Badge, variables: [exec.EnvVar], relay: Relay) {
   claim before exec.run_streaming(_, options) {
     passes_on(options, badge) and options.settings == variables and options.group is :tree(_)
   }
@@ -76,9 +91,8 @@ pub fn run_step(program: Str, data: Str, badge: Badge, variables: [exec.EnvVar])
     settings: variables,
   }
 
-  // Nobody may be reading standard error, and that's no reason to give up.
   ran = exec.run_streaming(exec.any_program(program), options, on_output: chunk => {
-    _ = Stderr.write(chunk)
+    relay.write(chunk)
   }) catch e {
     fail step_failure(program, "didn't finish: {e.reason}")
   }

@@ -3,6 +3,7 @@
 // had no effect, and afterward the draft's name holds the old data. Either way, a draft that's
 // found at the start of a turn is of no use to anyone.
 import io
+import tasks
 import ./badges { Badge }
 import ./failure { Failure }
 import ./formats { Format }
@@ -116,6 +117,9 @@ pub fn discard_all(folder: SharedFolder) {
   claim never uses files except [files.read, settle, trees.remove]
   claim before trees.remove(_, name) { is_draft(name) and settle(folder) returned _ }
 
-  settle(folder)
-  for name in names(folder) { trees.remove(folder.root, name) }
+  // An upgrade that has been interrupted still removes its copy, however long that takes.
+  tasks.uncanceled(forever, () => {
+    settle(folder)
+    for name in names(folder) { trees.remove(folder.root, name) }
+  })
 }

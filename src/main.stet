@@ -3,11 +3,14 @@ import cli
 import exec
 import io
 import printf
+import sockets
 import system
+import unix { SignalKind }
 import ./badges
 import ./commands { Words }
 import ./failure { Failure }
 import ./formats { Format, Formats }
+import ./interruptions
 import ./participant { Access, Name, Participant }
 import ./patience { Patience }
 import ./report
@@ -148,6 +151,11 @@ fn join(folder: SharedFolder, command: Words, options: Join) -> u8 {
       }
   }
 
+  // One who has been told to stop doesn't go on to join.
+  claim before roster.join(_, _) {
+    every sockets.SignalQueue.next(_, _) returned signal { signal is none }
+  }
+
   // A newcomer moves the folder only toward a format that it reads, by a way that nobody bars.
   claim before drafts.Sealed.swap_in(sealed, locked) {
     last Roster.living(locked) returned living and any landing: Format {
@@ -160,21 +168,34 @@ fn join(folder: SharedFolder, command: Words, options: Join) -> u8 {
     }
   }
 
-  // However far this gets, the newcomer carries on if it can read the folder. Standard output is
-  // the command's.
+  // However far this gets, the newcomer carries on if it can read the folder, and isn't told to
+  // stop.
   if options.want is some(format) and options.steps is some(steps) {
     goal = Goal { format, steps: steps.path(), wait: options.wait, newcomer_reads: options.reads }
-    outcome = upgrades.upgrade(folder, goal)
-    if not outcome.made.is_empty() or outcome.obstacle is not none {
-      for line in report.describe_upgrade(outcome, format) {
-        Log.line("formatgate: {system.unquoted_line(line)}")
-      }
-    }
+    if upgrade_for_newcomer(folder, goal) is some(signal) { return signal.exit_code() }
   }
 
   joiner = Participant { name: options.name, reads: options.reads, writes: options.writes }
   badge = roster.join(folder, joiner)
   commands.run_participant(command, badge, [exec.any_env("FORMATGATE_PARTICIPANT", badge.id)])
+}
+
+// Returns the signal that came meanwhile, if one did. Standard output is left to the command.
+fn upgrade_for_newcomer(folder: SharedFolder, goal: Goal) -> SignalKind? {
+  sockets.receive_signals(interruptions.signals, signals => {
+    outcome = upgrades.upgrade(folder, goal, signals)
+    if not outcome.made.is_empty() or outcome.obstacle is not none {
+      for line in report.describe_upgrade(outcome, goal.format) {
+        Log.line("formatgate: {system.unquoted_line(line)}")
+      }
+    }
+
+    if outcome.obstacle is some(:interrupted(signal)) {
+      some(signal)
+    } else {
+      signals.next(wait: 0s)
+    }
+  })
 }
 
 fn transact(folder: SharedFolder, access: Access, command: Words, options: Transaction) -> u8 {
@@ -202,16 +223,20 @@ fn transact(folder: SharedFolder, access: Access, command: Words, options: Trans
 }
 
 fn upgrade(folder: SharedFolder, goal: Goal) -> u8 {
-  outcome = upgrades.upgrade(folder, goal)
-  for line in report.describe_upgrade(outcome, goal.format) {
-    Console.print(printf.replace_control_chars(line))
-  }
+  sockets.receive_signals(interruptions.signals, signals => {
+    outcome = upgrades.upgrade(folder, goal, signals)
+    for line in report.describe_upgrade(outcome, goal.format) {
+      Console.print(printf.replace_control_chars(line))
+    }
 
-  match outcome.obstacle {
-    some(:blocked(_)) => failure.Kind.refused.exit_code
-    some(:failed(problem)) => problem.kind.exit_code
-    none => 0
-  }
+    _ = Stdout.flush()  // Once this block ends, a signal could lose the report.
+    match outcome.obstacle {
+      some(:blocked(_)) => failure.Kind.refused.exit_code
+      some(:failed(problem)) => problem.kind.exit_code
+      some(:interrupted(signal)) => signal.exit_code()
+      none => 0
+    }
+  })
 }
 
 fn status(folder: SharedFolder) -> u8 {

@@ -6,7 +6,7 @@ const overtime = 1s
 
 // What each try at that lock gets even then. An upgrade makes at most six before its first step or
 // its end, so it gives up less than two seconds late.
-const moment = 150ms
+pub const moment = 150ms
 
 pub type Patience {
   pub readonly wait: Duration,

@@ -46,11 +46,12 @@ pub fn describe_upgrade(outcome: Outcome, goal: Format) -> List<Text> {
       lines.push("blocked: {describe_member(member)}")
     }
     some(:failed(problem)) => lines.push("failed: {problem.message}")
+    some(:interrupted(signal)) => lines.push("failed: ended by signal {signal.number}")
     none => {}
   }
 
   if outcome.is_roster_locked
-      and outcome.obstacle is not some(:failed(Failure { kind: :locked, .. })) {
+      and outcome.obstacle is not some(:failed(Failure { kind: :locked, .. }) | :interrupted(_)) {
     lines.push("failed: {failure.locked_roster().message}")
   }
 

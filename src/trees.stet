@@ -5,6 +5,7 @@ import io
 import system
 import unix { FileControl, FileInfo, Metadata }
 import ./failure { Failure }
+import ./interruptions
 
 const mounted = "something is mounted there"
 
@@ -26,6 +27,7 @@ type Entry = folder(io.Folder) | file(io.File) | link
 
 // Opens the entry that's `name` in the folder `from`, and `path` in the whole source.
 fn Source.admit(self, path: Str, name: Str, from: io.Folder) -> (Entry, Metadata) {
+  interruptions.check()
   details = file_details.metadata_in(from, name) else fail from.error(name, :changed)
   match details.kind {
     :folder => {
@@ -191,6 +193,7 @@ fn copy_bytes(from: io.File, to: io.File) {
 
   var size = 0
   from.read_with(piece => {
+    interruptions.check()
     if piece.any(byte => byte != 0) { to.write_at(size, piece) }  // Zeros are left as a hole.
     size += piece.size
   })

@@ -1,9 +1,13 @@
 // Takes a folder toward a newer format, a step at a time, for as long as everyone can read it.
 import io
-import ./commands
+import sockets { SignalQueue }
+import tasks
+import unix { SignalKind }
+import ./commands { Relay }
 import ./drafts { Draft, Sealed }
 import ./failure { Failure }
 import ./formats { Format, Formats }
+import ./interruptions
 import ./patience { Patience }
 import ./roster { Member, Roster }
 import ./shared_folder { SharedFolder }
@@ -20,7 +24,7 @@ fn Goal.may_stop_at(self, format: Format) -> Bool {
 
 pub data Blocked { format: Format, by: List<Member> }
 
-pub type Obstacle = blocked(Blocked) | failed(Failure)
+pub type Obstacle = blocked(Blocked) | failed(Failure) | interrupted(SignalKind)
 
 // `made` has the formats that this run moved the folder to, and `format` is where it is now.
 // `is_roster_locked` says that it gave up waiting to see who is read-only.
@@ -32,7 +36,8 @@ pub data Outcome {
   is_roster_locked: Bool,
 }
 
-pub fn upgrade(folder: SharedFolder, goal: Goal) -> Outcome {
+// It stops at the first of `signals` to come.
+pub fn upgrade(folder: SharedFolder, goal: Goal, signals: SignalQueue) -> Outcome {
   // There's a report unless the format can't be read, and it has an obstacle if the work failed
   // short of the goal.
   claim if succeeds {
@@ -45,8 +50,19 @@ pub fn upgrade(folder: SharedFolder, goal: Goal) -> Outcome {
 
   claim if fails { SharedFolder.peek_format failed _ }
 
-  var patience = Patience(goal.wait)
   var made = List<Format>()
+  ((obstacle, roll), signal) =
+    tasks.race(() => attempt(folder, goal, edit made), () => signals.next())
+  if (signal else signals.next(wait: 0s)) is some(kind) {
+    return conclude(folder, goal, made, :interrupted(kind), call_roll(folder, patience.moment))
+  }
+
+  conclude(folder, goal, made, obstacle, roll)
+}
+
+// Returns what stopped it, if anything did, and who was alive afterward.
+fn attempt(folder: SharedFolder, goal: Goal, edit made: List<Format>) -> (Obstacle?, Roll) {
+  var patience = Patience(goal.wait)
   var obstacle: Obstacle? = none
   advance(folder, goal, edit patience, edit made) catch e {
     obstacle = match e {
@@ -57,7 +73,21 @@ pub fn upgrade(folder: SharedFolder, goal: Goal) -> Outcome {
   }
 
   has_given_up = obstacle is some(:failed(Failure { kind: :locked, .. }))
-  conclude(folder, goal, made, obstacle, if has_given_up { 0s } else { patience.for_roster() })
+  (obstacle, call_roll(folder, if has_given_up { 0s } else { patience.for_roster() }))
+}
+
+// Who is alive, or why that isn't known.
+data Roll { living: List<Member> = [], setback: Failure? = none }
+
+fn call_roll(folder: SharedFolder, wait: Duration) -> Roll {
+  (Roll { living: Roster.lock(folder, wait).living() }) catch e {
+    Roll {
+      setback: match e {
+        Failure(known) => known
+        io.Error(cause) => failure.of(cause)
+      },
+    }
+  }
 }
 
 // Sees where an upgrade has left the folder. Whatever else fails now, the report has to say that.
@@ -66,18 +96,9 @@ fn conclude(
   goal: Goal,
   take made: List<Format>,
   take met: Obstacle?,
-  wait: Duration,
+  roll: Roll,
 ) -> Outcome {
-  var setback: Failure? = none
-  living = Roster.lock(folder, wait).living() catch e {
-    setback = match e {
-      Failure(known) => known
-      io.Error(cause) => failure.of(cause)
-    }
-
-    []
-  }
-
+  var setback = roll.setback
   format = folder.peek_format()
   drafts.settle(folder) catch cause { setback = setback else failure.of(cause) }
 
@@ -88,7 +109,7 @@ fn conclude(
   }
 
   if obstacle is none and setback is some(problem) { obstacle = :failed(problem) }
-  read_only = living.filter(member => not member.participant.may(:writing, format))
+  read_only = roll.living.filter(member => not member.participant.may(:writing, format))
   Outcome { made, format, obstacle, read_only, is_roster_locked: setback?.kind == :locked }
 }
 
@@ -111,12 +132,12 @@ fn advance(folder: SharedFolder, goal: Goal, edit patience: Patience, edit made:
 // It borrows the turn, so that's held from the choice of each step until its swap.
 fn take_steps(turn: Turn, goal: Goal, edit patience: Patience, edit made: List<Format>) {
   // Each step is chosen afresh, after the one before it. None follows a step that failed.
-  claim before take_step(held, step, _, _, _) {
+  claim before take_step(held, step, _, _, _, _) {
     held == turn
       and last next_step(turn.folder, goal) returned some(chosen)
       and chosen == step
       and take_step never failed
-      and after take_step(_, _, _, _, _) returned _ { next_step returned _ }
+      and after take_step(_, _, _, _, _, _) returned _ { next_step returned _ }
   }
 
   claim before drafts.discard_all(within) { within == turn.folder }
@@ -125,10 +146,11 @@ fn take_steps(turn: Turn, goal: Goal, edit patience: Patience, edit made: List<F
   claim if succeeds { last next_step returned none }
 
   folder = turn.folder
+  relay = Relay()
   drafts.discard_all(folder)
   while next_step(folder, goal, patience) is some(step) {
     patience.begin_step()
-    take_step(turn, step, goal, patience, edit made) catch e {
+    take_step(turn, step, goal, patience, relay, edit made) catch e {
       drafts.discard_all(folder) catch cause { Log.line("formatgate: a draft is left: {cause}") }
       fail e
     }
@@ -219,10 +241,17 @@ fn check_readers(living: [Member], format: Format) {
   if not blockers.is_empty() { fail Blocked { format, by: blockers } }
 }
 
-fn take_step(turn: Turn, step: Step, goal: Goal, patience: Patience, edit made: List<Format>) {
+fn take_step(
+  turn: Turn,
+  step: Step,
+  goal: Goal,
+  patience: Patience,
+  relay: Relay,
+  edit made: List<Format>,
+) {
   // The step runs once, on a copy that was made in this turn.
   claim commands.run_step.calls.size <= 1 and drafts.begin.calls.size <= 1
-  claim before commands.run_step(program, data, badge, variables) {
+  claim before commands.run_step(program, data, badge, variables, _) {
     program == step.program
       and badge == turn.badge
       and turns.points_to(variables, data, step.from)
@@ -252,7 +281,8 @@ fn take_step(turn: Turn, step: Step, goal: Goal, patience: Patience, edit made: 
   folder = turn.folder
   draft = drafts.begin(folder)
   data = draft.data_path(folder)
-  commands.run_step(step.program, data, turn.badge, turn.variables(data, step.from))
+  interruptions.check()
+  commands.run_step(step.program, data, turn.badge, turn.variables(data, step.from), relay)
   draft.check_result(folder, step.program, turn.badge)
   publish(folder, draft.seal(folder, step.to), goal, patience)
   made.push(step.to)
@@ -271,5 +301,6 @@ fn publish(folder: SharedFolder, sealed: Sealed, goal: Goal, patience: Patience)
   living = locked.living()
   check_readers(living, sealed.format)
   look_ahead(living, goal, sealed.format)
+  interruptions.check()
   sealed.swap_in(locked)
 }
