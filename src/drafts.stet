@@ -41,14 +41,19 @@ pub fn Draft.data_path(self, folder: SharedFolder) -> Text {
   "{folder.full_path}/{@name}/data"
 }
 
+fn no_data() -> Failure {
+  Failure { kind: :cut_short, message: "the step left no data folder" }
+}
+
 // Fails unless a later upgrade could copy what the step `program` has left in the draft.
+// The turn's `ticket` serves as a file that's new on this disk.
 pub fn Draft.check_result(self, folder: SharedFolder, program: Str, ticket: Badge) {
   claim never uses files except [files.read, trees.check_copyable]
   claim if succeeds {
     any trees.check_copyable(top, _) returned _ { folder.has_opened(@name, top) }
   }
 
-  top = folder.root.subfolder(@name)
+  top = folder.root.subfolder(@name) catch io.Error { reason: :missing, .. } { fail no_data() }
   trees.check_copyable(top, new_file: ticket.file) catch trees.Refusal(refusal) {
     entry = refusal.name.trim_prefix("{top.name}/")
     message = "the step {program} left {entry}, which no upgrade could copy: {refusal.why}"
@@ -69,9 +74,7 @@ pub fn Draft.seal(self, folder: SharedFolder, format: Format) -> Sealed {
       and io.Folder.sync_tree(folder.root, @name) returned _
   }
 
-  if folder.root.stat("{@name}/data")?.kind != :folder {
-    fail Failure { kind: :cut_short, message: "the step left no data folder" }
-  }
+  if folder.root.stat("{@name}/data")?.kind != :folder { fail no_data() }
 
   folder.root.save("{@name}/format", "{format}\n")
   folder.root.sync_tree(@name)

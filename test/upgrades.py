@@ -35,7 +35,8 @@ def test_a_step_runs_in_a_copy_and_its_output_stays_out_of_the_report():
 
 
 def test_a_step_that_does_not_end_well_has_no_effect():
-    for ending in ["exit 1", "kill -9 $$", "sleep 60 &", "sleep 60 > /dev/null &", "rm -r ../data"]:
+    removals = ["rm -r ../data", 'rm -r "${FORMATGATE_DATA%/data}"']
+    for ending in ["exit 1", "kill -9 $$", "sleep 60 &", "sleep 60 > /dev/null &", *removals]:
         add_step(2, f"touch made; {ending}")
         assert gate(f"{UPGRADE} 2", code=122).stdout.startswith("stopped at format 1, short of 2")
     os.chmod("steps/1-to-2", 0o644)
