@@ -1,12 +1,6 @@
 # Open questions
 - **Should an upgrade succeed if the folder is at its goal, but the roster stays locked?** It exits with 121, after `at format N` and a `failed:` line, since the ticket says to give up that way, and it can't say who is read-only.
 - **Should a newcomer foresee that a step can't be run?** It only looks for the step's name, as the ticket says "present". One that isn't executable counts as a step that fails, and can leave the folder partway.
-- **Does a participant that can't write a format hold up the upgrade to it?** No. The spec refuses it write turns, so reading is enough to "cope". The report names those who are left read-only.
-- **May an upgrade jump over a format that someone can't read?** No. Every step is published, so a participant that reads 1 and 3 keeps the folder at 1.
-- **Should old data that can't be deleted hold up later steps?** It does, until someone removes the draft-ID folder that the report names. That happens if the data has an immutable file, or a folder that the upgrading user can't write. Carrying on would leave a full copy behind for each step.
-- **May one program take turns on two folders?** Only on the one that it joined last, unless it saves `$FORMATGATE_PARTICIPANT` and sets it again. The variable could list them all, but older gates couldn't read that.
-- **Should a command inherit descriptors 3 to 10?** It doesn't, so socket activation and make's jobserver don't get through `join`. The lock could go on a free number, but scripts might then close it by accident.
-- **Are large sparse files expected?** One takes as long to copy as if it were full, unless the disk can clone it: 15 s for 20 GB of holes, while turns wait. Stet's library has no call to find holes.
 
 # Rules that must always hold
 1. The folder never moves to a format that a living participant can't read, and nobody joins a folder that they can't read.
@@ -20,6 +14,8 @@
 9. An upgrade that's interrupted or gives up leaves one whole format, and its report truly says which.
 
 # Other rules
+- A participant that can read a format but not write it doesn't hold up the upgrade to it. The report names those who are left read-only.
+- No format is jumped over. Every step is published, so a participant that reads 1 and 3 keeps the folder at 1.
 - A newcomer looks ahead again just before it publishes a step, and throws the step's result away if someone who joined during it bars the way on.
 - `init` refuses a folder that has no format, but has something in participants/ or turns/. Afterward, the gate ignores what others put beside its own files.
 - A command gets its lock as descriptor 10, which it can't write to. It inherits those above that.
@@ -35,6 +31,8 @@
 - An interrupted upgrade ends its step by SIGKILL, with no time to clean up. Its report gives the signal in place of any other obstacle, even a locked roster, and a second signal doesn't cut short the removal of its copy.
 - SIGINT interrupts an upgrade even after a script's `&`, but SIGHUP doesn't under `nohup`. A signal that comes before the folder is open ends the gate without a report.
 - The copy that an upgrade leaves if another signal kills it stays until the next upgrade. The old data is deleted once a step is published.
+- Old data that can't be deleted holds up later steps, until someone removes the draft-ID folder that the report names. That happens if the data has an immutable file, or a folder that the upgrading user can't write.
+- A sparse file takes as long to copy as if it were full, unless the disk can clone it: 15 s for 20 GB of holes, while turns wait.
 - Joining and taking a turn each write a small file, so both can fail on a full disk. Anyone who may enter participants/ or turns/ can read it, whatever the umask.
 - A report has no `read-only:` lines if the roster stayed locked. If something else had stopped the upgrade first, that sets the exit code, and a second `failed:` line tells of the lock.
 - A report's pid is that of the `formatgate` process, which passes signals on. If that has ended and something still holds its lock, the report says "left running by" it.

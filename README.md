@@ -65,6 +65,12 @@ On SIGTERM, SIGINT or SIGHUP, an upgrade kills any running step, begins no other
 | 126, 127 | The command can't be run, or it or a step is missing |
 | 129, 130, 143 | An upgrade was ended by SIGHUP, SIGINT or SIGTERM |
 
+## Limits
+
+- **Turns on two folders.** A program that has joined two gets turns only on the one that it joined last. To use the first, save `$FORMATGATE_PARTICIPANT` before the second `join`, and set it again for those turns: `FORMATGATE_PARTICIPANT=$first formatgate write a -- COMMAND`.
+- **Descriptors 3 to 10** don't reach a command, so socket activation and make's jobserver don't get through. Those above 10 do, so pass one up there and move it back inside, as in bash's `formatgate join … -- bash -c 'exec COMMAND 3<&11' 11<&3`. Leave 10 alone, since it's the lock.
+- **Piping a large `read` into a `write`** on the same folder hangs until `--wait` runs out, if there is one: the reader keeps its turn while the pipe is full, and the writer waits for that turn. A pipe of any size hangs if the writer's turn comes first. Run both commands in one `write`, or `read` into a file outside the folder and then `write` from that.
+
 ## What's proved, and what's tested
 
 These are proved of each `formatgate` process, whatever its files and the system's calls return:
@@ -88,4 +94,4 @@ Where the proofs stop:
 - They start from the parsed command line, and believe `$FORMATGATE_PARTICIPANT`, which anyone can set to another participant's ID.
 - They mostly say what can't happen. That a fair request succeeds, and that a turn comes at all, is only tested.
 
-Only tested: that the copy is faithful, that the check of a step's result refuses just what a copy would, the removal of old copies, what survives a power cut, the reports' words and the exit codes, refusing a turn inside a turn or on a folder that was moved, passing on signals, stopping an upgrade at one, and ending what a command leaves running. The tests run the whole program on a simulated machine, against a plain model of the spec, and with races, kills, power cuts and disk errors at its file operations. The scripts in test/ use real processes, locks and signals. No test has several users sharing a folder, beyond checking modes and owners, and mounts are only simulated.
+Only tested: that the copy is faithful, that the check of a step's result refuses just what a copy would, the removal of old copies, what survives a power cut, the reports' words and the exit codes, refusing a turn inside a turn or on a folder that was moved, passing on signals, stopping an upgrade at one, and ending what a command leaves running. The tests run the whole program on a simulated machine, against a plain model of the spec, and with races, kills, power cuts and disk errors at its file operations. The scripts in test/ use real processes, locks and signals. No test has several users sharing a folder, beyond checking modes and owners, and mounts are only simulated. Nor can one make a swap fall inside the system call that opens the format's file, after which a read without the lock is tried again.

@@ -3,6 +3,7 @@
 import os
 import pty
 import signal
+import subprocess
 from pathlib import Path
 
 from harness import PATIENCE, gate, hold, release, run_tests, start, until, until_exists, words
@@ -53,6 +54,21 @@ def test_a_transaction_that_asks_the_terminal_gives_up_its_turn():
     assert os.waitstatus_to_exitcode(os.waitpid(pid, 0)[1]) == 122
     assert b"terminal" in os.read(terminal, 1000)
     until(lambda: gate("status shared").stdout == "format 1\n")
+
+
+def test_the_ways_around_the_limits_in_the_readme_work():
+    gate("init other --format 1")
+    inner = 'FORMATGATE_PARTICIPANT=$first $GATE write shared -- true; $GATE write other -- true'
+    join_other = "$GATE join other --name both --reads 1 --writes 1"
+    gate(JOIN, f"export first=$FORMATGATE_PARTICIPANT; {join_other} -- sh -ec '{inner}'")
+
+    Path("passed").write_text("hello")
+    script = f"exec 3< passed; $GATE {JOIN} -- bash -c 'exec cat /dev/fd/3 3<&11' 11<&3"
+    assert subprocess.check_output(["bash", "-ec", script], timeout=PATIENCE) == b"hello"
+
+    COUNT.write_bytes(b"1" * 1_000_000)
+    gate(JOIN, f"$GATE read shared -- cat {COUNT} > saved; $GATE write shared -- tee -a {COUNT} < saved")
+    assert COUNT.stat().st_size == 2_000_000
 
 
 run_tests(globals())
