@@ -65,6 +65,13 @@ fn Relay.write(self, chunk: [u8]) {
   }
 }
 
+// Fails unless the step is a file that this user may execute.
+pub fn check_step(program: Str) {
+  exec.check_exists(exec.any_program(program)) catch cause {
+    fail Failure { kind: :not_runnable, message: "the step {program} can't be run: {cause}" }
+  }
+}
+
 // Runs an upgrade step in the folder `data`, and fails unless it did all of its work. Its output
 // goes to standard error, to keep it out of the report. If the task is canceled, it's killed.
 pub fn run_step(program: Str, data: Str, badge: Badge, variables: [exec.EnvVar], relay: Relay) {

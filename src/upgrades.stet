@@ -223,7 +223,9 @@ fn find_step(goal: Goal, to: Format) -> Text {
   }
 
   if not io.exists("{goal.steps}/{name}") { fail no_step(name, steps) }
-  "{steps}/{name}"
+  program = "{steps}/{name}"
+  if goal.newcomer_reads is not none { commands.check_step(program) }
+  program
 }
 
 fn no_step(name: Str, folder: Str) -> Failure {

@@ -69,6 +69,26 @@ def test_a_result_that_no_later_upgrade_could_copy_is_a_failed_step():
     (DATA / "a").chmod(0o755)
 
 
+def test_a_newcomer_does_not_set_out_toward_a_step_that_it_cannot_run():
+    newcomer = "join shared --name new --reads 3 --want 3 --steps steps -- true"
+    add_step(2, "true")
+    step = Path(os.path.realpath("steps"), "2-to-3")
+    for make, remove in [
+        (lambda: step.write_text("#!/bin/sh\n"), step.unlink),
+        (step.mkdir, step.rmdir),
+        (lambda: (os.mkfifo(step), step.chmod(0o755)), step.unlink),
+        (lambda: step.symlink_to("."), step.unlink),
+    ]:
+        make()
+        stopped, cause, _ = gate(newcomer, code=120).stderr.splitlines()
+        assert stopped == "formatgate: stopped at format 1, short of 3"
+        assert cause.startswith(f"formatgate: failed: the step {step} can't be run: "), cause
+        remove()
+
+    step.symlink_to("1-to-2")
+    gate(newcomer)
+
+
 def test_the_step_of_a_killed_newcomer_is_gone_before_the_next_one_runs():
     pid = os.path.abspath("pid")
     add_step(2, f"echo dead >> log; setsid sh -c 'echo $$ > {pid}; {hold('up')}' & wait")
