@@ -1,23 +1,28 @@
 // A draft is a copy of current/, on which one upgrade step runs. The format's number is inside it,
-// so one swap of the two names changes the data and its format together. Until then the step has
-// had no effect, and afterward the draft's name holds the old data. Either way, a draft that's
-// found at the start of a turn is of no use to anyone.
+// so one swap of two names changes the data and its format together. Until then the step has had no
+// effect. The copy is first given the name under which the old data is to be kept, so the same swap
+// keeps that. A draft that's found at the start of a turn is of no use to anyone.
 import io
 import tasks
 import ./badges { Badge }
 import ./failure { Failure }
 import ./formats { Format }
+import ./history
 import ./roster { Roster }
 import ./shared_folder { SharedFolder }
 import ./trees
+import ./turns { Turn }
 
 const prefix = "draft-"
 
 fn is_draft(name: Str) -> Bool { name.strip_prefix(prefix) is some(id) and badges.is_id(id) }
 
+// No name is used twice, so a stray process from a dead upgrade can't reach a later one's draft.
+fn new_name() -> Text { "{prefix}{badges.new_id()}" }
+
 pub type Draft { name: Text }
 
-// A draft that's on the disk in full, and says that it has this format.
+// A folder that's on the disk in full, and says that it has this format.
 pub type Sealed { name: Text, pub readonly format: Format }
 
 pub fn begin(folder: SharedFolder) -> Draft {
@@ -28,8 +33,7 @@ pub fn begin(folder: SharedFolder) -> Draft {
     }
   }
 
-  // No name is used twice, so a stray process from a dead upgrade can't reach a later one's draft.
-  name = "{prefix}{badges.new_id()}"
+  name = new_name()
   folder.root.make_folders(name, mode: 0o700)
   trees.copy_into(folder.root.subfolder("current"), folder.root.subfolder(name))
   Draft { name }
@@ -62,24 +66,41 @@ pub fn Draft.check_result(self, folder: SharedFolder, program: Str, ticket: Badg
 }
 
 pub fn Draft.seal(self, folder: SharedFolder, format: Format) -> Sealed {
-  claim never uses files except [files.read, io.Folder.save, io.Folder.sync_tree]
+  require format > 0
+  claim never uses files except [
+    files.read,
+    io.Folder.save,
+    io.Folder.sync_tree,
+    io.Folder.rename_new,
+    announce_swap,
+  ]
   claim before io.Folder.save(within, path, text) {
     within == folder.root and path == @name + "/format" and shared_folder.format_in(text) == format
   }
 
   claim before io.Folder.sync_tree(_, _) { io.Folder.save returned _ }
   claim if succeeds {
-    result.name == @name
-      and result.format == format
+    result.format == format
       and io.Folder.sync_tree(folder.root, @name) returned _
+      and io.Folder.rename_new(folder.root, @name, result.name) returned _
   }
 
   if folder.root.stat("{@name}/data")?.kind != :folder { fail no_data() }
 
   folder.root.save("{@name}/format", "{format}\n")
   folder.root.sync_tree(@name)
-  Sealed { name: @name, format }
+
+  // It's going to be kept, and its writers needn't have synced it.
+  folder.root.sync_tree("current")
+
+  announce_swap(folder)
+  name = history.new_name(format - 1)
+  folder.root.rename_new(@name, name)
+  Sealed { name, format }
 }
+
+// Leaves an empty draft, which tells whoever comes next to `settle` if this process dies.
+fn announce_swap(folder: SharedFolder) { folder.root.make_folders(new_name(), durable: false) }
 
 // The caller has to `settle` before it relies on this.
 pub fn Sealed.swap_in(self, locked: Roster) {
@@ -115,14 +136,28 @@ pub fn settle(folder: SharedFolder) {
   if exist(folder) { folder.root.sync() }
 }
 
+// Whether the gate made this, and has no more use for it while the folder is at `format`.
+fn is_left_over(name: Str, format: Format) -> Bool {
+  is_draft(name) or (history.parse_name(name) is some(entry) and entry.format >= format)
+}
+
 // Only for the holder of a write turn, since otherwise a draft may be in use.
-pub fn discard_all(folder: SharedFolder) {
+pub fn discard_all(turn: Turn) {
   claim never uses files except [files.read, settle, trees.remove]
-  claim before trees.remove(_, name) { is_draft(name) and settle(folder) returned _ }
+  claim before trees.remove(_, name) {
+    last Turn.format(turn) returned now
+      and is_left_over(name, now)
+      and settle(turn.folder) returned _
+  }
 
   // An upgrade that has been interrupted still removes its copy, however long that takes.
   tasks.uncanceled(forever, () => {
+    folder = turn.folder
+    format = turn.format()
     settle(folder)
-    for name in names(folder) { trees.remove(folder.root, name) }
+
+    // The drafts go last, since they're the sign that there's something to clear away.
+    left = folder.root.list_names().filter(name => is_left_over(name, format))
+    for name in left.sorted_by(name => is_draft(name)) { trees.remove(folder.root, name) }
   })
 }

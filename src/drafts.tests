@@ -1,5 +1,6 @@
 import system { FakeDisk }
-import unix { FileControl, FileInfo }
+import unix { FileControl, FileInfo, Process }
+import ./patience { Patience }
 
 with Fs, Disk, FileInfo, FileControl = FakeDisk.new()
 
@@ -10,17 +11,26 @@ fn folder_with_notes() -> SharedFolder {
 }
 
 fn publish_new_notes(folder: SharedFolder) {
+  Process.pid.answer_next(1)
+  turn = turns.obtain(folder, "test", :writing, Patience(forever))
   draft = begin(folder)
   folder.root.save("{draft.name}/data/notes", "new", durable: false)
   draft.seal(folder, 2).swap_in(Roster.lock(folder, forever))
-  discard_all(folder)
+  discard_all(turn)
 }
 
+// The format and the notes, and then the same for each kept format.
 fn state() -> Text {
-  "{SharedFolder.open("shared").format()} {io.read_text("shared/current/data/notes")}"
+  folder = SharedFolder.open("shared")
+  var text = "{folder.format()} {io.read_text("shared/current/data/notes")}"
+  for entry in history.read(folder, folder.format()).kept {
+    text.add(", {entry.format} {folder.root.read_text("{entry.name}/data/notes")}")
+  }
+
+  text
 }
 
-test "the format and the data change together, wherever the power fails" {
+test "the format, the data and what's kept change together, wherever the power fails" {
   folder = folder_with_notes()
   changes = each(0..=60)
   Disk.power_loss_after = changes
@@ -34,7 +44,15 @@ test "the format and the data change together, wherever the power fails" {
   if changes == 60 { expect finished }  // So no change was left out.
 
   Disk.restart(each(0..4))
-  expect state() == "2 new" or (state() == "1 old" and not finished)
+  expect state() == "2 new, 1 old" or (state() == "1 old" and not finished)
+}
+
+test "what's kept survives a power cut, though its writer didn't sync it" {
+  folder = folder_with_notes()
+  io.save("shared/current/data/notes", "late", durable: false)
+  publish_new_notes(folder)
+  Disk.restart(each(0..4))
+  expect state() == "2 new, 1 late"
 }
 
 test "a disk that can't swap is left as it was" {

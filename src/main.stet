@@ -10,6 +10,7 @@ import ./badges
 import ./commands { Words }
 import ./failure { Failure }
 import ./formats { Format, Formats }
+import ./history
 import ./interruptions
 import ./participant { Access, Name, Participant }
 import ./patience { Patience }
@@ -94,7 +95,7 @@ type Request =
   | read(folder: cli.File, command: Words, Transaction)  // run a command in a read turn
   | write(folder: cli.File, command: Words, Transaction)  // run a command in a write turn
   | upgrade(folder: cli.File, Upgrade)  // go as far toward a format as is safe
-  | status(folder: cli.File)  // show the format, participants and turns
+  | status(folder: cli.File)  // show the format, what's kept, participants and turns
 
 data Init {
   format: Format,  // the format that its data starts in
@@ -242,11 +243,13 @@ fn upgrade(folder: SharedFolder, goal: Goal) -> u8 {
 fn status(folder: SharedFolder) -> u8 {
   locked = Roster.lock(folder, forever)
   format = locked.format()
+  past = history.read(folder, format)
   living = locked.living()
   queue = locked.queue()
   _ = take locked  // A slow reader of the output mustn't hold anyone up.
 
   Console.print("format {format}")
+  for line in report.describe_history(past) { Console.print(line) }
   for member in living {
     Console.print("participant: {report.describe_member(member)}")
   }

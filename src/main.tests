@@ -154,7 +154,14 @@ test "a folder of someone's own, that looks like a shared one, is left alone" wi
 
 test "what someone has put beside the gate's files isn't cleared away with them" with scenarios {
   with_folder(() => {
-    name = each("draft-notes.txt", "draft-plan/a", "participants/README", "turns/old/1.json")
+    name = each(
+      "draft-notes.txt",
+      "draft-plan/a",
+      "kept-2/a",
+      "kept-2-old/a",
+      "participants/README",
+      "turns/old/1.json",
+    )
     write_file("shared/{name}", "mine")
     expect run_command(upgrade_to(2)).exit_code == 0
     expect shown() == "2: n2"
@@ -363,8 +370,26 @@ fn shown() -> Text {
   copy run_command(in_turn(any_release, "read", "show")).stdout.trim()
 }
 
+// The lines of status that aren't about a process, between commas.
+fn kept() -> Text {
+  lines = run_command("status shared").stdout.lines().map(line => copy line)
+  lines.filter(line => not line.contains("pid ")).join(", ")
+}
+
+fn format_on_disk() -> Int {
+  (read_file("shared/current/format") else "").trim().to_int() else panic("it has a format")
+}
+
+// Whether the folder has anything but its three parts and older formats.
 fn has_drafts() -> Bool {
-  main_host().run_function(() => io.list_names("shared")) != ["current", "participants", "turns"]
+  var names = main_host().run_function(() => io.list_names("shared"))
+  for format in 0..format_on_disk() {
+    if names.find_where(name => name.starts_with("kept-{format}-")) is some(at) {
+      _ = names.remove(at)
+    }
+  }
+
+  names != ["current", "participants", "turns"]
 }
 
 test "an upgrade takes each step once, and never goes back" with scenarios {
@@ -373,6 +398,18 @@ test "an upgrade takes each step once, and never goes back" with scenarios {
       == printed("upgraded from format 1 to 2\nupgraded from format 2 to 3\nat format 3\n")
     expect run_command(upgrade_to(each(2, 3))) == printed("at format 3\n")
     expect shown() == "3: n23" and not has_drafts()
+  })
+}
+
+test "each format that a step replaces is kept, and listed in order" with scenarios {
+  on_machine(() => {
+    _ = run_command("init shared --format 8")
+    write_file("shared/current/data/notes", "n")
+    for name in ["8-to-9", "9-to-10", "10-to-11"] { write_file("steps/{name}", "") }
+    write_file("steps/11-to-12", "fail")
+    expect run_command(upgrade_to(12)).exit_code == 122
+    expect kept() == "format 11, kept: format 8, kept: format 9, kept: format 10"
+    expect not has_drafts()
   })
 }
 
@@ -698,7 +735,7 @@ test "wherever a signal falls in an upgrade, it goes no further and says where i
       () => wait(5s),
       _ => {
         process.signal(:term)
-        (read_file("shared/current/format") else "").trim().to_int() else panic("it has a format")
+        format_on_disk()
       },
     )
 
@@ -798,7 +835,10 @@ test "racing newcomers take each step once between them, and lose no write" with
 test "whatever fails, a step has happened or it hasn't" with scenarios {
   set_time_limit(300s)
   with_folder(() => {
-    check_all_or_nothing(upgrade_to(2), reads: [in_turn(any_release, "read", "show")])
+    check_all_or_nothing(upgrade_to(2), reads: [
+      in_turn(any_release, "read", "show"),
+      "status shared",
+    ])
   })
 }
 

@@ -2,6 +2,7 @@
 import unix { Process }
 import ./failure { Failure }
 import ./formats { Format }
+import ./history { History }
 import ./participant { Pid }
 import ./roster { Member }
 import ./tickets { Ticket }
@@ -28,6 +29,10 @@ pub fn describe_wait(ticket: Ticket, queue: [Ticket]) -> Text {
     .filter(other => other.number < ticket.number)
     .map(other => describe_ticket(other, queue))
     .join(", ")
+}
+
+pub fn describe_history(past: History) -> List<Text> {
+  past.kept.map(entry => "kept: format {entry.format}")
 }
 
 // Says how far an upgrade got, what stopped it, and who can no longer write.

@@ -5,6 +5,7 @@
 //   participants/    a badge for each participant. A lock on this folder is the roster's lock
 //   turns/           a badge for each process that has a turn, or is waiting for one
 //   draft-ID/        an upgrade's copy of current/
+//   kept-N-ID/       what current/ was when it left format N
 import file_details
 import io
 import system

@@ -140,22 +140,22 @@ fn take_steps(turn: Turn, goal: Goal, edit patience: Patience, edit made: List<F
       and after take_step(_, _, _, _, _, _) returned _ { next_step returned _ }
   }
 
-  claim before drafts.discard_all(within) { within == turn.folder }
+  claim before drafts.discard_all(held) { held == turn }
 
   // It stops without a failure only at the goal.
   claim if succeeds { last next_step returned none }
 
   folder = turn.folder
   relay = Relay()
-  drafts.discard_all(folder)
+  drafts.discard_all(turn)
   while next_step(folder, goal, patience) is some(step) {
     patience.begin_step()
     take_step(turn, step, goal, patience, relay, edit made) catch e {
-      drafts.discard_all(folder) catch cause { Log.line("formatgate: a draft is left: {cause}") }
+      drafts.discard_all(turn) catch cause { Log.line("formatgate: a draft is left: {cause}") }
       fail e
     }
 
-    drafts.discard_all(folder)
+    drafts.discard_all(turn)
   }
 }
 

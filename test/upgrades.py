@@ -173,7 +173,9 @@ def test_each_step_takes_effect_once_as_newcomers_race_and_die_among_writers():
         current += line.startswith("step")
         assert line in (f"step {current}", f"write {current}"), lines
     assert current == last and len(lines) == last - 1 + 90
-    assert sorted(os.listdir("shared")) == ["current", "participants", "turns"]
+    kept = sorted(Path("shared").glob("kept-*"), key=lambda path: int(path.name.split("-")[1]))
+    assert [(path / "format").read_text() for path in kept] == [f"{n}\n" for n in range(1, last)]
+    assert set(os.listdir("shared")) == {"current", "participants", "turns", *(path.name for path in kept)}
 
 
 def test_readers_who_always_overlap_do_not_keep_an_upgrade_out():
