@@ -8,6 +8,7 @@ import ./badges { Badge }
 import ./failure { Failure }
 import ./formats { Format }
 import ./history
+import ./marks
 import ./roster { Roster }
 import ./shared_folder { SharedFolder }
 import ./trees
@@ -72,7 +73,7 @@ pub fn Draft.seal(self, folder: SharedFolder, format: Format) -> Sealed {
     io.Folder.save,
     io.Folder.sync_tree,
     io.Folder.rename_new,
-    announce_swap,
+    prepare_swap,
   ]
   claim before io.Folder.save(within, path, text) {
     within == folder.root and path == @name + "/format" and shared_folder.format_in(text) == format
@@ -93,14 +94,19 @@ pub fn Draft.seal(self, folder: SharedFolder, format: Format) -> Sealed {
   // It's going to be kept, and its writers needn't have synced it.
   folder.root.sync_tree("current")
 
-  announce_swap(folder)
-  name = history.new_name(format - 1)
+  current = format - 1
+  prepare_swap(folder, current, format, is_next_written: false)
+  name = history.new_name(current, marks.is_written(folder, current))
   folder.root.rename_new(@name, name)
   Sealed { name, format }
 }
 
-// Leaves an empty draft, which tells whoever comes next to `settle` if this process dies.
-fn announce_swap(folder: SharedFolder) { folder.root.make_folders(new_name(), durable: false) }
+fn prepare_swap(folder: SharedFolder, current: Format, next: Format, is_next_written: Bool) {
+  marks.prepare(folder, current, next, is_next_written)
+
+  // A name like a draft's tells whoever comes next to `settle`, if this process dies first.
+  folder.make_empty_file(new_name())
+}
 
 // The caller has to `settle` before it relies on this.
 pub fn Sealed.swap_in(self, locked: Roster) {

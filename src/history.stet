@@ -1,25 +1,31 @@
 // The formats that a folder can go back to. Each is a folder that was once current/, and now has a
-// name that gives its format.
+// name that gives its format, and says whether it had a write turn while it was current.
 //
 // Such a folder is kept only while that format is below the current one. So the swap that changes
 // the format also settles what's kept, and there's no list that a crash could leave out of step.
 import ./badges
 import ./formats { Format }
+import ./marks
 import ./shared_folder { SharedFolder }
 
-pub data Kept { name: Text, format: Format }
+pub data Kept { name: Text, format: Format, is_written: Bool }
 
-pub fn new_name(format: Format) -> Text { "kept-{format}-{badges.new_id()}" }
+pub fn new_name(format: Format, is_written: Bool) -> Text {
+  "kept-{format}-{if is_written { "written" } else { "unwritten" }}-{badges.new_id()}"
+}
 
 // Returns none unless `new_name` could have made this. Any other name is someone else's.
 pub fn parse_name(name: Str) -> Kept? {
-  (number, id) = (try name.strip_prefix("kept-")).cut('-')
-  if not badges.is_id(try id) { return none }
-  Kept { name, format: try formats.parse_format(number) }
+  (number, rest) = (try name.strip_prefix("kept-")).cut('-')
+  (state, id) = (try rest).cut('-')
+  if state is not "written" | "unwritten" or not badges.is_id(try id) { return none }
+  Kept { name, format: try formats.parse_format(number), is_written: state == "written" }
 }
 
-// `kept` has the oldest first.
-pub data History { format: Format, kept: List<Kept> }
+// `kept` has the oldest first. Going back as far as `lossless_from` loses no write turn.
+pub data History { format: Format, kept: List<Kept>, lossless_from: Format }
+
+pub fn History.is_written_since(self, format: Format) -> Bool { format < @lossless_from }
 
 // The caller has read `format` in a turn or under the roster's lock, and still has that.
 pub fn read(folder: SharedFolder, format: Format) -> History {
@@ -27,5 +33,23 @@ pub fn read(folder: SharedFolder, format: Format) -> History {
     .filter_map(name => parse_name(name))
     .filter(entry => entry.format < format)
     .sorted_by(entry => entry.format)
-  History { format, kept }
+  lossless_from = if marks.is_written(folder, format) { format } else { reach_back(kept, format) }
+  History { format, kept, lossless_from }
+}
+
+// Returns the oldest format that has only unwritten ones between it and `current`. One that's
+// missing may have been written.
+fn reach_back(kept: [Kept], current: Format) -> Format {
+  claim every format in result + 1..current {
+    any entry in kept { entry.format == format and not entry.is_written }
+  }
+
+  var oldest = current
+  for entry in reverse kept {
+    if entry.format != oldest - 1 { break }
+    if entry.is_written { return entry.format }
+    oldest = entry.format
+  }
+
+  oldest
 }

@@ -12,6 +12,7 @@ import ./failure { Failure }
 import ./formats { Format, Formats }
 import ./history
 import ./interruptions
+import ./marks
 import ./participant { Access, Name, Participant }
 import ./patience { Patience }
 import ./report
@@ -36,6 +37,7 @@ claim never uses files except [
   drafts.Sealed.swap_in,
   drafts.settle,
   drafts.discard_all,
+  marks.record_write,
 ]
 
 // Closing a file would unlock it too, and doesn't count as a change.
@@ -64,6 +66,7 @@ claim never uses commands.run_step except [upgrades.take_step]
 claim never uses upgrades.take_step except [upgrades.take_steps]
 claim never uses upgrades.take_steps except [upgrades.advance]
 claim never uses drafts.discard_all except [upgrades.take_steps]
+claim never uses marks.record_write except [turns.transact]
 claim never uses roster.Roster.enroll except [roster.join]
 
 claim never uses shared_folder.SharedFolder.format except [

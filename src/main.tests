@@ -413,6 +413,63 @@ test "each format that a step replaces is kept, and listed in order" with scenar
   })
 }
 
+fn append() -> CommandResult { run_command(in_turn(any_release, "write", "append")) }
+
+test "a write turn counts against the formats before its own" with scenarios {
+  with_folder(() => {
+    _ = append()
+    _ = run_command(upgrade_to(2))
+    expect kept() == "format 2, kept: format 1"
+
+    _ = append()
+    _ = run_command(upgrade_to(3))
+    expect kept() == "format 3, kept: format 1 (written since), kept: format 2"
+  })
+}
+
+test "a write turn counts even if its command fails or is killed, but not if it's refused"
+    with scenarios {
+  with_folder(() => {
+    _ = run_command(upgrade_to(2))
+    expect run_command(in_turn("--name old --reads 1-2 --writes 1", "write", "append")).exit_code
+      == 120
+    expect run_command(in_turn(any_release, "read", "formatgate write shared -- append")).exit_code
+      == 120
+    reader = start_command(in_turn(any_release, "read", "stay"))
+    wait(1s)
+    expect run_command(in_turn(any_release, "write --wait 1s", "append")).exit_code == 121
+    reader.signal(:kill)
+    expect kept() == "format 2, kept: format 1"
+
+    writer = start_command(in_turn(any_release, "write", each("exit-7", "stay")))
+    wait(1s)
+    if each(true, false) { power_loss() } else { writer.signal(:kill) }
+    expect kept() == "format 2, kept: format 1 (written since)"
+  })
+}
+
+test "whatever happened to the first writer, no power cut hides a write" with scenarios {
+  set_time_limit(300s)
+  with_folder(() => {
+    _ = run_command(upgrade_to(2))
+    _ = simulate(() => append())
+    expect shown() == "2: n2" or kept() == "format 2, kept: format 1 (written since)"
+
+    expect append() == printed("")
+    power_loss()
+    expect kept() == "format 2, kept: format 1 (written since)"
+  })
+}
+
+test "once a format has been written, a write turn syncs nothing" with scenarios {
+  with_folder(() => {
+    _ = run_command(upgrade_to(2))
+    _ = append()
+    main_host().edit_disk(disk => disk.syncs_before_failure = 0)
+    expect run_command(in_turn(any_release, "write", "exit-7")).exit_code == 7
+  })
+}
+
 test "an upgrade goes as far as the living can read, and names who stops it" with scenarios {
   with_folder(() => {
     old_one = start_member("--name old --reads 1-2 --writes 1")

@@ -32,7 +32,9 @@ pub fn describe_wait(ticket: Ticket, queue: [Ticket]) -> Text {
 }
 
 pub fn describe_history(past: History) -> List<Text> {
-  past.kept.map(entry => "kept: format {entry.format}")
+  past.kept.map(entry => {
+    "kept: format {entry.format}{if past.is_written_since(entry.format) { " (written since)" } else { "" }}"
+  })
 }
 
 // Says how far an upgrade got, what stopped it, and who can no longer write.

@@ -3,9 +3,9 @@
 //   current/format   the number of the format that the data is in
 //   current/data/    the participants' own files
 //   participants/    a badge for each participant. A lock on this folder is the roster's lock
-//   turns/           a badge for each process that has a turn, or is waiting for one
+//   turns/           a badge for each process that has a turn, or is waiting for one, and the marks
 //   draft-ID/        an upgrade's copy of current/
-//   kept-N-ID/       what current/ was when it left format N
+//   kept-N-…-ID/     what current/ was when it left format N
 import file_details
 import io
 import system
@@ -164,6 +164,13 @@ pub fn SharedFolder.check_in_place(self) {
   there = file_details.metadata(system.any_path(@full_path), true)
   if there is some(found) and found.is_same_file(file_details.metadata_of(@root)) { return }
   fail Failure { kind: :broken, message: "{@root.name} was moved or replaced" }
+}
+
+// For a file whose name is all that matters. It takes no room on the disk, and isn't synced.
+pub fn SharedFolder.make_empty_file(self, path: Str) {
+  claim never uses files except [files.read, io.Folder.create_new]
+
+  _ = @root.create_new(path, replacing: none)
 }
 
 pub fn SharedFolder.data_path(self) -> Text {

@@ -2,9 +2,9 @@
 import exec
 import ./badges { Badge }
 import ./commands { Words }
-import ./drafts
 import ./failure { Failure }
 import ./formats { Format }
+import ./marks
 import ./participant { Access, Name, Participant }
 import ./patience { Patience }
 import ./report
@@ -140,17 +140,23 @@ pub fn transact(
 
   // Whoever may have the turn has the command run, unless the disk fails first.
   claim commands.run_transaction called
-    or drafts.settle failed _
+    or marks.record_write failed _
     or every Turn.format(_) returned now {
       not who.reads.has(now) or (access is :writing and not who.writes.has(now))
     }
 
-  // A power cut can't take a write away by undoing the swap before it.
+  // A write turn is on record before its command starts, and no other turn is.
   claim before commands.run_transaction(_, _, _) {
-    access is :reading or drafts.settle(folder) returned _
+    access is :reading
+      or (last Turn.format returned now and marks.record_write(folder, now) returned _)
   }
 
-  claim before drafts.settle(_) { obtain returned _ }
+  claim before marks.record_write(_, _) {
+    access is :writing
+      and obtain returned _
+      and last Turn.format returned now
+      and who.may(:writing, now)
+  }
 
   turn = obtain(folder, who.name, access, patience)
   format = turn.format()
@@ -160,6 +166,6 @@ pub fn transact(
     fail Failure { kind: :refused, message }
   }
 
-  if access is :writing { drafts.settle(folder) }
+  if access is :writing { marks.record_write(folder, format) }
   commands.run_transaction(command, turn.badge, turn.variables(folder.data_path(), format))
 }

@@ -222,7 +222,8 @@ def test_a_damaged_registration_stops_an_upgrade_only_while_it_is_alive():
 def test_an_upgrade_with_a_strict_umask_leaves_a_ticket_that_other_users_can_open():
     add_step(2, "true")
     gate(f"{UPGRADE} 2", umask=0o077)
-    assert [ticket.stat().st_mode & 0o777 for ticket in Path("shared/turns").iterdir()] == [0o644]
+    tickets = [path for path in Path("shared/turns").iterdir() if path.name != "unwritten-2"]
+    assert [ticket.stat().st_mode & 0o777 for ticket in tickets] == [0o644]
 
 
 def test_folders_that_are_nested_past_the_longest_path_are_copied_in_good_time():

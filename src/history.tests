@@ -1,0 +1,31 @@
+// Keeps formats from 1 up. Each letter is for one: written, unwritten or missing.
+fn kept_as(letters: Str) -> List<Kept> {
+  var kept = List<Kept>()
+  for at, letter in letters.bytes {
+    if letter != 'm' {
+      kept.push(Kept { name: "", format: at + 1, is_written: letter == 'w' })
+    }
+  }
+
+  kept
+}
+
+expect reach_back(kept_as(""), 1) == 1
+expect reach_back(kept_as("uuu"), 4) == 1
+expect reach_back(kept_as("wuu"), 4) == 1
+expect reach_back(kept_as("uwu"), 4) == 2
+expect reach_back(kept_as("uuw"), 4) == 3
+expect reach_back(kept_as("umu"), 4) == 3
+expect reach_back(kept_as("uum"), 4) == 4
+
+test "a kept format's name reads back" (format: Format, is_written: Bool) {
+  name = new_name(format, is_written)
+  expect parse_name(name) == Kept { name, format, is_written }
+}
+
+test "no other name is taken for a kept format" {
+  id = badges.new_id()
+  name =
+    each("kept-1", "kept-1-written-old", "kept-1-{id}", "kept-1-mine-{id}", "kept--written-{id}")
+  expect parse_name(name) is none
+}
