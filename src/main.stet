@@ -13,6 +13,7 @@ import ./formats { Format, Formats }
 import ./history
 import ./interruptions
 import ./marks
+import ./outcomes
 import ./participant { Access, Name, Participant }
 import ./patience { Patience }
 import ./report
@@ -78,7 +79,7 @@ claim never uses shared_folder.SharedFolder.format except [
 
 claim never uses shared_folder.SharedFolder.peek_format except [
   shared_folder.SharedFolder.open,
-  upgrades.conclude,
+  outcomes.conclude,
 ]
 
 claim never uses turns.transact except [transact]
@@ -187,9 +188,10 @@ fn join(folder: SharedFolder, command: Words, options: Join) -> u8 {
 // Returns the signal that came meanwhile, if one did. Standard output is left to the command.
 fn upgrade_for_newcomer(folder: SharedFolder, goal: Goal) -> SignalKind? {
   sockets.receive_signals(interruptions.signals, signals => {
-    outcome = upgrades.upgrade(folder, goal, signals)
-    if not outcome.made.is_empty() or outcome.obstacle is not none {
-      for line in report.describe_upgrade(outcome, goal.format) {
+    upgraded = upgrades.upgrade(folder, goal, signals)
+    outcome = upgraded.outcome
+    if not upgraded.made.is_empty() or outcome.obstacle is not none {
+      for line in report.describe_upgrade(upgraded, goal.format) {
         Log.line("formatgate: {system.unquoted_line(line)}")
       }
     }
@@ -228,19 +230,15 @@ fn transact(folder: SharedFolder, access: Access, command: Words, options: Trans
 
 fn upgrade(folder: SharedFolder, goal: Goal) -> u8 {
   sockets.receive_signals(interruptions.signals, signals => {
-    outcome = upgrades.upgrade(folder, goal, signals)
-    for line in report.describe_upgrade(outcome, goal.format) {
-      Console.print(printf.replace_control_chars(line))
-    }
-
-    _ = Stdout.flush()  // Once this block ends, a signal could lose the report.
-    match outcome.obstacle {
-      some(:blocked(_)) => failure.Kind.refused.exit_code
-      some(:failed(problem)) => problem.kind.exit_code
-      some(:interrupted(signal)) => signal.exit_code()
-      none => 0
-    }
+    upgraded = upgrades.upgrade(folder, goal, signals)
+    print_report(report.describe_upgrade(upgraded, goal.format))
+    upgraded.outcome.exit_code()
   })
+}
+
+fn print_report(lines: [Text]) {
+  for line in lines { Console.print(printf.replace_control_chars(line)) }
+  _ = Stdout.flush()  // Once signals are no longer caught, one could lose the report.
 }
 
 fn status(folder: SharedFolder) -> u8 {

@@ -3,10 +3,11 @@ import unix { Process }
 import ./failure { Failure }
 import ./formats { Format }
 import ./history { History }
+import ./outcomes { Outcome }
 import ./participant { Pid }
 import ./roster { Member }
 import ./tickets { Ticket }
-import ./upgrades { Outcome }
+import ./upgrades { Upgraded }
 
 // A badge can outlast the process that took it, in a process that it started.
 fn describe_process(name: Str, pid: Pid) -> Text {
@@ -38,8 +39,9 @@ pub fn describe_history(past: History) -> List<Text> {
 }
 
 // Says how far an upgrade got, what stopped it, and who can no longer write.
-pub fn describe_upgrade(outcome: Outcome, goal: Format) -> List<Text> {
-  var lines = outcome.made.map(format => "upgraded from format {format - 1} to {format}")
+pub fn describe_upgrade(upgraded: Upgraded, goal: Format) -> List<Text> {
+  outcome = upgraded.outcome
+  var lines = upgraded.made.map(format => "upgraded from format {format - 1} to {format}")
   lines.push(
     if outcome.format < goal {
       "stopped at format {outcome.format}, short of {goal}"
@@ -48,6 +50,12 @@ pub fn describe_upgrade(outcome: Outcome, goal: Format) -> List<Text> {
     }
   )
 
+  lines + describe_outcome(outcome)
+}
+
+// The lines that follow a report's format.
+fn describe_outcome(outcome: Outcome) -> List<Text> {
+  var lines = List<Text>()
   match outcome.obstacle {
     some(:blocked(blocked)) => for member in blocked.by {
       lines.push("blocked: {describe_member(member)}")

@@ -1,13 +1,12 @@
 // Takes a folder toward a newer format, a step at a time, for as long as everyone can read it.
 import io
 import sockets { SignalQueue }
-import tasks
-import unix { SignalKind }
 import ./commands { Relay }
 import ./drafts { Draft, Sealed }
 import ./failure { Failure }
 import ./formats { Format, Formats }
 import ./interruptions
+import ./outcomes { Outcome, check_readers }
 import ./patience { Patience }
 import ./roster { Member, Roster }
 import ./shared_folder { SharedFolder }
@@ -22,95 +21,33 @@ fn Goal.may_stop_at(self, format: Format) -> Bool {
   if @newcomer_reads is some(reads) { reads.has(format) } else { true }
 }
 
-pub data Blocked { format: Format, by: List<Member> }
-
-pub type Obstacle = blocked(Blocked) | failed(Failure) | interrupted(SignalKind)
-
-// `made` has the formats that this run moved the folder to, and `format` is where it is now.
-// `is_roster_locked` says that it gave up waiting to see who is read-only.
-pub data Outcome {
-  made: List<Format>,
-  format: Format,
-  obstacle: Obstacle?,
-  read_only: List<Member>,
-  is_roster_locked: Bool,
-}
+// `made` has the formats that this run moved the folder to.
+pub data Upgraded { made: List<Format>, outcome: Outcome }
 
 // It stops at the first of `signals` to come.
-pub fn upgrade(folder: SharedFolder, goal: Goal, signals: SignalQueue) -> Outcome {
+pub fn upgrade(folder: SharedFolder, goal: Goal, signals: SignalQueue) -> Upgraded {
   // There's a report unless the format can't be read, and it has an obstacle if the work failed
   // short of the goal.
   claim if succeeds {
-    last SharedFolder.format(folder) returned now and result.format == now
+    last SharedFolder.format(folder) returned now and result.outcome.format == now
   }
 
-  claim if succeeds and result.obstacle is none {
-    result.format >= goal.format or advance returned _
+  claim if succeeds and result.outcome.obstacle is none {
+    result.outcome.format >= goal.format or advance returned _
   }
 
   claim if fails { SharedFolder.peek_format failed _ }
 
   var made = List<Format>()
-  ((obstacle, roll), signal) =
-    tasks.race(() => attempt(folder, goal, edit made), () => signals.next())
-  if (signal else signals.next(wait: 0s)) is some(kind) {
-    return conclude(folder, goal, made, :interrupted(kind), call_roll(folder, patience.moment))
-  }
+  outcome = outcomes.pursue(
+    folder,
+    goal.wait,
+    signals,
+    is_goal: format => format >= goal.format,
+    work: (edit patience) => advance(folder, goal, edit patience, edit made),
+  )
 
-  conclude(folder, goal, made, obstacle, roll)
-}
-
-// Returns what stopped it, if anything did, and who was alive afterward.
-fn attempt(folder: SharedFolder, goal: Goal, edit made: List<Format>) -> (Obstacle?, Roll) {
-  var patience = Patience(goal.wait)
-  var obstacle: Obstacle? = none
-  advance(folder, goal, edit patience, edit made) catch e {
-    obstacle = match e {
-      Blocked(blocked) => :blocked(blocked)
-      Failure(known) => :failed(known)
-      io.Error(cause) => :failed(failure.of(cause))
-    }
-  }
-
-  has_given_up = obstacle is some(:failed(Failure { kind: :locked, .. }))
-  (obstacle, call_roll(folder, if has_given_up { 0s } else { patience.for_roster() }))
-}
-
-// Who is alive, or why that isn't known.
-data Roll { living: List<Member> = [], setback: Failure? = none }
-
-fn call_roll(folder: SharedFolder, wait: Duration) -> Roll {
-  (Roll { living: Roster.lock(folder, wait).living() }) catch e {
-    Roll {
-      setback: match e {
-        Failure(known) => known
-        io.Error(cause) => failure.of(cause)
-      },
-    }
-  }
-}
-
-// Sees where an upgrade has left the folder. Whatever else fails now, the report has to say that.
-fn conclude(
-  folder: SharedFolder,
-  goal: Goal,
-  take made: List<Format>,
-  take met: Obstacle?,
-  roll: Roll,
-) -> Outcome {
-  var setback = roll.setback
-  format = folder.peek_format()
-  drafts.settle(folder) catch cause { setback = setback else failure.of(cause) }
-
-  // A rival may have done the work while we waited, and then kept the turn to go further.
-  var obstacle = met
-  if format >= goal.format and obstacle is some(:failed(Failure { kind: :busy, .. })) {
-    obstacle = none
-  }
-
-  if obstacle is none and setback is some(problem) { obstacle = :failed(problem) }
-  read_only = roll.living.filter(member => not member.participant.may(:writing, format))
-  Outcome { made, format, obstacle, read_only, is_roster_locked: setback?.kind == :locked }
+  Upgraded { made, outcome }
 }
 
 fn advance(folder: SharedFolder, goal: Goal, edit patience: Patience, edit made: List<Format>) {
@@ -230,17 +167,6 @@ fn find_step(goal: Goal, to: Format) -> Text {
 
 fn no_step(name: Str, folder: Str) -> Failure {
   Failure { kind: :not_found, message: "there's no step {name} in {folder}" }
-}
-
-fn check_readers(living: [Member], format: Format) {
-  claim succeeds == every member in living { member.participant.reads.has(format) }
-  claim if fails Blocked(blocked) {
-    blocked.format == format
-      and blocked.by == living.filter(member => not member.participant.reads.has(format))
-  }
-
-  blockers = living.filter(member => not member.participant.may(:reading, format))
-  if not blockers.is_empty() { fail Blocked { format, by: blockers } }
 }
 
 fn take_step(
