@@ -7,7 +7,7 @@ import tasks
 import ./badges { Badge }
 import ./failure { Failure }
 import ./formats { Format }
-import ./history
+import ./history { Kept }
 import ./marks
 import ./roster { Roster }
 import ./shared_folder { SharedFolder }
@@ -101,6 +101,32 @@ pub fn Draft.seal(self, folder: SharedFolder, format: Format) -> Sealed {
   Sealed { name, format }
 }
 
+// Gets a kept format ready to be swapped back in. Its hold goes inside it, so that comes with it.
+pub fn recall(folder: SharedFolder, kept: Kept, current: Format) -> Sealed {
+  claim never uses files except [files.read, settle, history.put_hold, prepare_swap]
+  claim if succeeds {
+    result.name == kept.name
+      and result.format == kept.format
+      and history.put_hold(folder, kept) returned _
+      and marks.prepare(folder, current, kept.format, kept.is_written) returned _
+      and any io.Folder.read_text(within, path) returned text {
+        within == folder.root
+          and path == kept.name + "/format"
+          and shared_folder.format_in(text) == kept.format
+      }
+  }
+
+  path = "{kept.name}/format"
+  if formats.parse_format(folder.root.read_text(path).trim()) != kept.format {
+    fail Failure { kind: :broken, message: "{folder.root.name_of(path)} doesn't say {kept.format}" }
+  }
+
+  settle(folder)
+  history.put_hold(folder, kept)
+  prepare_swap(folder, current, kept.format, kept.is_written)
+  Sealed { name: kept.name, format: kept.format }
+}
+
 fn prepare_swap(folder: SharedFolder, current: Format, next: Format, is_next_written: Bool) {
   marks.prepare(folder, current, next, is_next_written)
 
@@ -166,4 +192,9 @@ pub fn discard_all(turn: Turn) {
     left = folder.root.list_names().filter(name => is_left_over(name, format))
     for name in left.sorted_by(name => is_draft(name)) { trees.remove(folder.root, name) }
   })
+}
+
+// For when the report has something else to say.
+pub fn try_to_discard_all(turn: Turn) {
+  discard_all(turn) catch cause { Log.line("formatgate: a draft is left: {cause}") }
 }

@@ -3,6 +3,7 @@
 //
 // Such a folder is kept only while that format is below the current one. So the swap that changes
 // the format also settles what's kept, and there's no list that a crash could leave out of step.
+import io
 import ./badges
 import ./formats { Format }
 import ./marks
@@ -23,26 +24,40 @@ pub fn parse_name(name: Str) -> Kept? {
 }
 
 // `kept` has the oldest first. Going back as far as `lossless_from` loses no write turn.
-pub data History { format: Format, kept: List<Kept>, lossless_from: Format }
+pub data History { is_held: Bool, kept: List<Kept>, lossless_from: Format }
 
 pub fn History.is_written_since(self, format: Format) -> Bool { format < @lossless_from }
 
+// Whether each format from `start` up to but not including `end` is kept, and was never written.
+pub spec fn has_unwritten(kept: [Kept], start: Int, end: Int) -> Bool {
+  every format in start..end {
+    any entry in kept { entry.format == format and not entry.is_written }
+  }
+}
+
 // The caller has read `format` in a turn or under the roster's lock, and still has that.
 pub fn read(folder: SharedFolder, format: Format) -> History {
+  claim if succeeds {
+    every entry in result.kept { entry.format < format }
+  }
+
+  claim if succeeds and result.lossless_from < format {
+    marks.is_written(folder, format) returned false
+      and has_unwritten(result.kept, result.lossless_from + 1, format)
+  }
+
   kept = folder.root.list_names()
     .filter_map(name => parse_name(name))
     .filter(entry => entry.format < format)
     .sorted_by(entry => entry.format)
   lossless_from = if marks.is_written(folder, format) { format } else { reach_back(kept, format) }
-  History { format, kept, lossless_from }
+  History { is_held: is_held(folder), kept, lossless_from }
 }
 
 // Returns the oldest format that has only unwritten ones between it and `current`. One that's
 // missing may have been written.
 fn reach_back(kept: [Kept], current: Format) -> Format {
-  claim every format in result + 1..current {
-    any entry in kept { entry.format == format and not entry.is_written }
-  }
+  claim has_unwritten(kept, result + 1, current)
 
   var oldest = current
   for entry in reverse kept {
@@ -52,4 +67,18 @@ fn reach_back(kept: [Kept], current: Format) -> Format {
   }
 
   oldest
+}
+
+// The folder is held while current/ has a file of this name. In a kept format it means nothing.
+const hold = "held-by-a-rollback"
+
+pub fn is_held(folder: SharedFolder) -> Bool { folder.root.exists("current/{hold}") }
+
+pub fn put_hold(folder: SharedFolder, kept: Kept) {
+  claim never uses files except [files.read, SharedFolder.make_empty_file, io.Folder.sync]
+  claim if succeeds { io.Folder.sync(folder.root, kept.name) returned _ }
+
+  path = "{kept.name}/{hold}"
+  if not folder.root.exists(path) { folder.make_empty_file(path) }
+  folder.root.sync(kept.name)
 }

@@ -1,5 +1,5 @@
-// The signals that ask an upgrade to stop. One of them cancels its work, which ends any wait or
-// running step. Work that doesn't wait has to `check`.
+// The signals that ask an upgrade or a rollback to stop. One of them cancels its work, which ends
+// any wait or running step. Work that doesn't wait has to `check`.
 import tasks
 import unix { SignalKind }
 import ./failure { Failure }

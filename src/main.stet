@@ -17,6 +17,7 @@ import ./outcomes
 import ./participant { Access, Name, Participant }
 import ./patience { Patience }
 import ./report
+import ./rollbacks
 import ./roster { Roster }
 import ./shared_folder { SharedFolder }
 import ./turns
@@ -35,6 +36,7 @@ claim never uses files except [
   drafts.begin,
   drafts.Draft.check_result,
   drafts.Draft.seal,
+  drafts.recall,
   drafts.Sealed.swap_in,
   drafts.settle,
   drafts.discard_all,
@@ -51,9 +53,11 @@ claim never uses system.Disk.close except [
   drafts.discard_all,
 ]
 
-// Each of these has one caller, whose claims say when it's safe.
+// Each of these has just the callers that are listed, whose claims say when it's safe.
 claim never uses io.Folder.swap except [drafts.Sealed.swap_in]
-claim never uses drafts.Sealed.swap_in except [upgrades.publish]
+claim never uses drafts.Sealed.swap_in except [upgrades.publish, rollbacks.put_back]
+claim never uses rollbacks.put_back except [rollbacks.retreat]
+claim never uses drafts.recall except [rollbacks.put_back]
 claim never uses upgrades.publish except [upgrades.take_step]
 
 claim never uses exec.Exec.spawn except [
@@ -66,7 +70,7 @@ claim never uses commands.run_transaction except [turns.transact]
 claim never uses commands.run_step except [upgrades.take_step]
 claim never uses upgrades.take_step except [upgrades.take_steps]
 claim never uses upgrades.take_steps except [upgrades.advance]
-claim never uses drafts.discard_all except [upgrades.take_steps]
+claim never uses drafts.discard_all except [upgrades.take_steps, rollbacks.retreat]
 claim never uses marks.record_write except [turns.transact]
 claim never uses roster.Roster.enroll except [roster.join]
 
@@ -99,6 +103,7 @@ type Request =
   | read(folder: cli.File, command: Words, Transaction)  // run a command in a read turn
   | write(folder: cli.File, command: Words, Transaction)  // run a command in a write turn
   | upgrade(folder: cli.File, Upgrade)  // go as far toward a format as is safe
+  | rollback(folder: cli.File, Rollback)  // put back a kept format, and hold the folder there
   | status(folder: cli.File)  // show the format, what's kept, participants and turns
 
 data Init {
@@ -126,7 +131,14 @@ data Upgrade {
   wait: Duration = upgrade_wait,  // give up if there's no quiet turn after this long
 }
 
+data Rollback {
+  to: Format,                     // the format to go back to
+  discard_writes: Bool,           // go back even if that loses write turns
+  wait: Duration = upgrade_wait,  // give up if there's no quiet turn after this long
+}
+
 Request is cli.Cli
+Rollback is cli.Cli
 Upgrade is cli.Cli
 Transaction is cli.Cli
 Join is cli.Cli
@@ -236,6 +248,20 @@ fn upgrade(folder: SharedFolder, goal: Goal) -> u8 {
   })
 }
 
+fn roll_back(folder: SharedFolder, options: Rollback) -> u8 {
+  target = rollbacks.Target {
+    format: options.to,
+    wait: options.wait,
+    discards_writes: options.discard_writes,
+  }
+
+  sockets.receive_signals(interruptions.signals, signals => {
+    rolled = rollbacks.roll_back(folder, target, signals)
+    print_report(report.describe_rollback(rolled, target.format))
+    rolled.outcome.exit_code()
+  })
+}
+
 fn print_report(lines: [Text]) {
   for line in lines { Console.print(printf.replace_control_chars(line)) }
   _ = Stdout.flush()  // Once signals are no longer caught, one could lose the report.
@@ -286,6 +312,12 @@ fn run(request: Request) -> u8 {
     }
   }
 
+  claim before rollbacks.put_back(_, target, _) {
+    request is :rollback(_, options)
+      and target.format == options.to
+      and target.discards_writes == options.discard_writes
+  }
+
   // No wait for the roster's lock is longer than --wait allows.
   claim before io.Folder.lock(_, limit, _) {
     match request {
@@ -295,6 +327,7 @@ fn run(request: Request) -> u8 {
         true
       }
       :upgrade(_, options) => limit <= max(options.wait, 0s) + 2s
+      :rollback(_, options) => limit <= max(options.wait, 0s) + 2s
       else => true
     }
   }
@@ -311,6 +344,7 @@ fn run(request: Request) -> u8 {
       steps: options.steps.path(),
       wait: options.wait,
     })
+    :rollback(folder, options) => roll_back(SharedFolder.open(folder.path()), options)
     :status(folder) => status(SharedFolder.open(folder.path()))
   }
 }

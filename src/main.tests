@@ -1039,6 +1039,100 @@ test "newcomers who race take each step once, whichever process is killed and wh
   })
 }
 
+fn roll_back_to(format: Int) -> Text { "rollback shared --to {format}" }
+
+fn with_two_steps_taken(scene: fn()) {
+  with_folder(() => {
+    expect run_command(upgrade_to(3)).exit_code == 0
+    scene()
+  })
+}
+
+const untouched = "format 3, kept: format 1, kept: format 2"
+
+fn stayed(exit_code: Int, lines: Str) -> CommandResult {
+  CommandResult { exit_code, stdout: "stayed at format 3\n{lines}\n" }
+}
+
+test "a rollback puts a format back in one move, whoever can read those between" with scenarios {
+  with_two_steps_taken(() => {
+    member = start_member("--name gap --reads 1,3 --writes 3")
+    read_only = "read-only: gap (pid {pid(member)}) reads 1,3 and writes 3\n"
+    expect run_command(roll_back_to(1))
+      == printed("rolled back from format 3 to 1\nat format 1\n{read_only}")
+    expect run_command(roll_back_to(1)) == printed("at format 1\n{read_only}")
+    expect run_command(roll_back_to(3)) == CommandResult {
+      exit_code: 127,
+      stdout: "stayed at format 1\nfailed: format 3 isn't kept\n{read_only}",
+    }
+
+    expect shown() == "1: n" and kept() == "format 1, held by a rollback" and not has_drafts()
+  })
+}
+
+test "a rollback to where the folder is doesn't hold it" with scenarios {
+  with_two_steps_taken(() => {
+    expect run_command(roll_back_to(3)) == printed("at format 3\n")
+    expect kept() == untouched
+  })
+}
+
+test "a rollback gives the first reason that it can't go back" with scenarios {
+  with_two_steps_taken(() => {
+    _ = append()
+    member = start_member("--name new --reads 3 --writes 3")
+    expect run_command(roll_back_to(0)) == stayed(127, "failed: format 0 isn't kept")
+    expect run_command("{roll_back_to(2)}{each("", " --discard-writes")}")
+      == stayed(120, "blocked: new (pid {pid(member)}) reads 3 and writes 3")
+
+    member.signal(:kill)
+    wait(1s)
+    expect run_command(roll_back_to(2)) == stayed(120, "failed: written since format 2 was kept")
+    expect kept() == "format 3, kept: format 1 (written since), kept: format 2 (written since)"
+    expect shown() == "3: n23w" and not has_drafts()
+
+    // A write that has been discarded no longer counts.
+    expect run_command("{roll_back_to(2)} --discard-writes").exit_code == 0
+    expect shown() == "2: n2" and kept() == "format 2, held by a rollback, kept: format 1"
+  })
+}
+
+test "a write that a rollback puts back still counts" with scenarios {
+  with_folder(() => {
+    _ = run_command(upgrade_to(2))
+    _ = append()
+    _ = run_command(upgrade_to(3))
+    expect run_command(roll_back_to(1)) == stayed(120, "failed: written since format 1 was kept")
+    expect run_command(roll_back_to(2)).exit_code == 0
+    expect run_command(roll_back_to(1)).exit_code == 120 and shown() == "2: n2w"
+  })
+}
+
+test "a write that's made while a rollback waits for its turn counts" with scenarios {
+  with_two_steps_taken(() => {
+    reader = start_command(in_turn(any_release, "read", "stay"))
+    wait(1s)
+    _ = start_command(in_turn(any_release, "write", "append"))
+    wait(1s)
+    undoer = start_command(roll_back_to(2))
+    wait(1s)
+    reader.signal(:term)
+    expect undoer.wait_for_exit(1m) == 120 and shown() == "3: n23w"
+  })
+}
+
+test "a kept format whose number has been changed isn't put back" with scenarios {
+  with_two_steps_taken(() => {
+    write_file("shared/{kept_name(2)}/format", "7")
+    expect run_command(roll_back_to(2)).exit_code == 125 and kept() == untouched
+  })
+}
+
+fn kept_name(format: Int) -> Text {
+  names = main_host().run_function(() => io.list_names("shared"))
+  copy (names.first_where(name => name.starts_with("kept-{format}-")) else panic("it's kept"))
+}
+
 // Which of the formats 1, 2 and 3 a release can handle, so that every kind of gap comes up.
 type Abilities = [Bool; 3]
 type Target = Int where 1 <= it <= 3

@@ -5,6 +5,7 @@ import ./formats { Format }
 import ./history { History }
 import ./outcomes { Outcome }
 import ./participant { Pid }
+import ./rollbacks { RolledBack }
 import ./roster { Member }
 import ./tickets { Ticket }
 import ./upgrades { Upgraded }
@@ -33,9 +34,14 @@ pub fn describe_wait(ticket: Ticket, queue: [Ticket]) -> Text {
 }
 
 pub fn describe_history(past: History) -> List<Text> {
-  past.kept.map(entry => {
-    "kept: format {entry.format}{if past.is_written_since(entry.format) { " (written since)" } else { "" }}"
-  })
+  var lines = List<Text>()
+  if past.is_held { lines.push("held by a rollback") }
+  for entry in past.kept {
+    warning = if past.is_written_since(entry.format) { " (written since)" } else { "" }
+    lines.push("kept: format {entry.format}{warning}")
+  }
+
+  lines
 }
 
 // Says how far an upgrade got, what stopped it, and who can no longer write.
@@ -50,6 +56,16 @@ pub fn describe_upgrade(upgraded: Upgraded, goal: Format) -> List<Text> {
     }
   )
 
+  lines + describe_outcome(outcome)
+}
+
+// Says whether a rollback went back, what stopped it, and who can no longer write.
+pub fn describe_rollback(rolled: RolledBack, goal: Format) -> List<Text> {
+  outcome = rolled.outcome
+  var lines = List<Text>()
+  if rolled.from is some(from) { lines.push("rolled back from format {from} to {goal}") }
+  has_stayed = rolled.from is none and outcome.obstacle is not none and outcome.format != goal
+  lines.push("{if has_stayed { "stayed at" } else { "at" }} format {outcome.format}")
   lines + describe_outcome(outcome)
 }
 

@@ -88,7 +88,7 @@ fn take_steps(turn: Turn, goal: Goal, edit patience: Patience, edit made: List<F
   while next_step(folder, goal, patience) is some(step) {
     patience.begin_step()
     take_step(turn, step, goal, patience, relay, edit made) catch e {
-      drafts.discard_all(turn) catch cause { Log.line("formatgate: a draft is left: {cause}") }
+      drafts.try_to_discard_all(turn)
       fail e
     }
 

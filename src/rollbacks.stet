@@ -1,0 +1,108 @@
+// Takes a folder back to a format that was kept.
+import sockets { SignalQueue }
+import ./drafts { Sealed }
+import ./failure { Failure }
+import ./formats { Format }
+import ./history
+import ./interruptions
+import ./marks
+import ./outcomes { Outcome, check_readers }
+import ./patience { Patience }
+import ./roster { Roster }
+import ./shared_folder { SharedFolder }
+import ./turns { Turn }
+
+// `wait` is as in --wait.
+pub data Target { format: Format, wait: Duration, discards_writes: Bool }
+
+// `from` is the format that this run took the folder back from, if it did.
+pub data RolledBack { from: Format?, outcome: Outcome }
+
+// It stops at the first of `signals` to come.
+pub fn roll_back(folder: SharedFolder, target: Target, signals: SignalQueue) -> RolledBack {
+  claim if succeeds {
+    last SharedFolder.format(folder) returned now and result.outcome.format == now
+  }
+
+  claim if fails { SharedFolder.peek_format failed _ }
+
+  var from: Format? = none
+  outcome = outcomes.pursue(
+    folder,
+    target.wait,
+    signals,
+    is_goal: format => format == target.format,
+    work: (edit patience) => retreat(folder, target, edit patience, edit from),
+  )
+
+  RolledBack { from, outcome }
+}
+
+fn retreat(folder: SharedFolder, target: Target, edit patience: Patience, edit from: Format?) {
+  // Nothing is judged before the turn, so writes that were made during the wait count.
+  claim before history.read(_, _) { turns.obtain returned _ }
+  claim before put_back(turn, toward, _) {
+    turn.folder == folder
+      and turn.access is :writing
+      and toward == target
+      and any turns.obtain(_, _, _, _) returned obtained { obtained == turn }
+  }
+
+  turn = turns.obtain(folder, "rollback to format {target.format}", :writing, patience)
+  from = put_back(turn, target, patience) catch e {
+    drafts.try_to_discard_all(turn)
+    fail e
+  }
+
+  if from is none { return drafts.try_to_discard_all(turn) }
+
+  patience.begin_step()  // Deleting may take as long as a step does.
+  drafts.discard_all(turn)
+}
+
+// Returns the format that it replaced, or none if the folder was at the target already. It borrows
+// the turn, so nobody writes between its checks and the swap.
+fn put_back(turn: Turn, target: Target, patience: Patience) -> Format? {
+  // It's the format that was asked for, and everyone on the roster can read it.
+  claim before Sealed.swap_in(sealed, locked) {
+    locked.folder == turn.folder
+      and sealed.format == target.format
+      and drafts.recall returned sealed
+      and last Roster.living(locked) returned living
+      and every member in living { member.participant.reads.has(target.format) }
+  }
+
+  // Unless the user has said to discard writes, each format that's undone was seen to have none.
+  claim before Sealed.swap_in(_, _) {
+    target.discards_writes
+      or (last Turn.format(turn) returned now
+        and marks.is_written(turn.folder, now) returned false
+        and last history.read(turn.folder, now) returned past
+        and history.has_unwritten(past.kept, target.format + 1, now))
+  }
+
+  // The report says that it went back just if it did.
+  claim Sealed.swap_in.calls.size <= 1
+  claim (succeeds and result is not none) == Sealed.swap_in returned _
+
+  folder = turn.folder
+  current = turn.format()
+  if current == target.format { return none }
+
+  past = history.read(folder, current)
+  kept = past.kept.first_where(entry => entry.format == target.format)
+    else fail Failure { kind: :not_found, message: "format {target.format} isn't kept" }
+
+  check_readers(Roster.lock(folder, patience.for_roster()).living(), target.format)
+  if past.is_written_since(target.format) and not target.discards_writes {
+    fail Failure { kind: :refused, message: "written since format {target.format} was kept" }
+  }
+
+  // Someone may join during its syncs, so they're checked again under the lock that the swap has.
+  sealed = drafts.recall(folder, kept, current)
+  locked = Roster.lock(folder, patience.for_roster())
+  check_readers(locked.living(), target.format)
+  interruptions.check()
+  sealed.swap_in(locked)
+  current
+}
