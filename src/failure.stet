@@ -21,4 +21,6 @@ pub fn locked_roster() -> Failure {
   }
 }
 
+pub fn held() -> Failure { Failure { kind: :refused, message: "held by a rollback" } }
+
 pub fn of(cause: io.Error) -> Failure { Failure { kind: :broken, message: cause.unquoted() } }

@@ -82,3 +82,11 @@ pub fn put_hold(folder: SharedFolder, kept: Kept) {
   if not folder.root.exists(path) { folder.make_empty_file(path) }
   folder.root.sync(kept.name)
 }
+
+pub fn lift_hold(folder: SharedFolder) {
+  claim never uses files except [io.Folder.remove, io.Folder.sync]
+  claim before io.Folder.remove(_, path) { path == "current/" + hold }
+
+  folder.root.remove("current/{hold}", durable: false)
+  folder.root.sync("current")  // Even if it had gone, whoever removed it may have died here.
+}

@@ -40,6 +40,7 @@ claim never uses files except [
   drafts.Sealed.swap_in,
   drafts.settle,
   drafts.discard_all,
+  history.lift_hold,
   marks.record_write,
 ]
 
@@ -71,6 +72,7 @@ claim never uses commands.run_step except [upgrades.take_step]
 claim never uses upgrades.take_step except [upgrades.take_steps]
 claim never uses upgrades.take_steps except [upgrades.advance]
 claim never uses drafts.discard_all except [upgrades.take_steps, rollbacks.retreat]
+claim never uses history.lift_hold except [rollbacks.resume]
 claim never uses marks.record_write except [turns.transact]
 claim never uses roster.Roster.enroll except [roster.join]
 
@@ -104,6 +106,7 @@ type Request =
   | write(folder: cli.File, command: Words, Transaction)  // run a command in a write turn
   | upgrade(folder: cli.File, Upgrade)  // go as far toward a format as is safe
   | rollback(folder: cli.File, Rollback)  // put back a kept format, and hold the folder there
+  | resume(folder: cli.File, Resume)  // lift the hold, so that upgrades can go on
   | status(folder: cli.File)  // show the format, what's kept, participants and turns
 
 data Init {
@@ -137,7 +140,12 @@ data Rollback {
   wait: Duration = upgrade_wait,  // give up if there's no quiet turn after this long
 }
 
+data Resume {
+  wait: Duration = upgrade_wait,  // give up if there's no quiet turn after this long
+}
+
 Request is cli.Cli
+Resume is cli.Cli
 Rollback is cli.Cli
 Upgrade is cli.Cli
 Transaction is cli.Cli
@@ -267,6 +275,11 @@ fn print_report(lines: [Text]) {
   _ = Stdout.flush()  // Once signals are no longer caught, one could lose the report.
 }
 
+fn resume(folder: SharedFolder, options: Resume) -> u8 {
+  Console.print("resumed at format {rollbacks.resume(folder, options.wait)}")
+  0
+}
+
 fn status(folder: SharedFolder) -> u8 {
   locked = Roster.lock(folder, forever)
   format = locked.format()
@@ -318,6 +331,8 @@ fn run(request: Request) -> u8 {
       and target.discards_writes == options.discard_writes
   }
 
+  claim before history.lift_hold(_) { request is :resume(_, _) }
+
   // No wait for the roster's lock is longer than --wait allows.
   claim before io.Folder.lock(_, limit, _) {
     match request {
@@ -328,6 +343,7 @@ fn run(request: Request) -> u8 {
       }
       :upgrade(_, options) => limit <= max(options.wait, 0s) + 2s
       :rollback(_, options) => limit <= max(options.wait, 0s) + 2s
+      :resume(_, options) => limit <= max(options.wait, 0s) + 2s
       else => true
     }
   }
@@ -345,6 +361,7 @@ fn run(request: Request) -> u8 {
       wait: options.wait,
     })
     :rollback(folder, options) => roll_back(SharedFolder.open(folder.path()), options)
+    :resume(folder, options) => resume(SharedFolder.open(folder.path()), options)
     :status(folder) => status(SharedFolder.open(folder.path()))
   }
 }

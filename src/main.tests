@@ -1133,6 +1133,73 @@ fn kept_name(format: Int) -> Text {
   copy (names.first_where(name => name.starts_with("kept-{format}-")) else panic("it's kept"))
 }
 
+fn held_short_of(goal: Int) -> Text {
+  "stopped at format 2, short of {goal}\nfailed: held by a rollback\n"
+}
+
+test "no upgrade takes a step from a rollback until resume" with scenarios {
+  with_two_steps_taken(() => {
+    _ = run_command(roll_back_to(2))
+    member = start_member("--name old --reads 1-2 --writes 1-2")
+    expect run_command("upgrade shared --to 3 --steps {each("steps", "nowhere")}")
+      == CommandResult { exit_code: 120, stdout: held_short_of(3) }
+
+    member.signal(:kill)
+    joined = run_command(newcomer("2-3", 3))
+    expect joined.exit_code == 7 and joined.stderr.replace("formatgate: ", "") == held_short_of(3)
+    expect run_command(upgrade_to(2)) == printed("at format 2\n")
+    expect append() == printed("") and shown() == "2: n2w"
+
+    for _ in 0..2 {
+      expect run_command("resume shared") == printed("resumed at format 2\n")
+    }
+
+    expect run_command(upgrade_to(3)) == printed("upgraded from format 2 to 3\nat format 3\n")
+    expect shown() == "3: n2w3"
+    expect kept() == "format 3, kept: format 1 (written since), kept: format 2"
+  })
+}
+
+test "the hold stops an upgrade that was already waiting" with scenarios {
+  with_two_steps_taken(() => {
+    write_file("steps/3-to-4", "")
+    reader = start_command(in_turn(any_release, "read", "stay"))
+    wait(1s)
+    undoer = start_command(roll_back_to(2))
+    wait(1s)
+    upgrader = start_command(upgrade_to(4))
+    wait(1s)
+    reader.signal(:term)
+    expect undoer.wait_for_exit(1m) == 0 and upgrader.wait_for_exit(1m) == 120
+    expect upgrader.stdout() == held_short_of(4) and shown() == "2: n2"
+  })
+}
+
+test "wherever a rollback falls in an upgrade, that doesn't succeed short of its goal"
+    with scenarios {
+  set_time_limit(300s)
+  with_folder(() => {
+    operation = each(1..=last_operation)
+    (upgraded, undone) = sim.pause_at_file_operation(
+      operation,
+      5s,
+      () => run_command(upgrade_to(2)),
+      _ => run_command("{roll_back_to(1)} --wait 0s"),
+    )
+
+    if operation == last_operation { expect undone is none }  // So no operation was left out.
+    is_undone = undone is some(result) and result.stdout.starts_with("rolled back")
+    expect shown() == if is_undone { "1: n" } else { "2: n2" }
+    if upgraded != printed("upgraded from format 1 to 2\nat format 2\n") {
+      expect is_undone
+        and upgraded == CommandResult {
+          exit_code: 120,
+          stdout: "upgraded from format 1 to 2\nstopped at format 1, short of 2\nfailed: held by a rollback\n",
+        }
+    }
+  })
+}
+
 // Which of the formats 1, 2 and 3 a release can handle, so that every kind of gap comes up.
 type Abilities = [Bool; 3]
 type Target = Int where 1 <= it <= 3

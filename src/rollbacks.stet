@@ -106,3 +106,15 @@ fn put_back(turn: Turn, target: Target, patience: Patience) -> Format? {
   sealed.swap_in(locked)
   current
 }
+
+// Lifts any hold, and returns the folder's format.
+pub fn resume(folder: SharedFolder, wait: Duration) -> Format {
+  claim before history.lift_hold(_) {
+    any turns.obtain(_, _, _, _) returned turn { turn.folder == folder and turn.access is :writing }
+  }
+
+  turn = turns.obtain(folder, "resume", :writing, Patience(wait))
+  drafts.settle(folder)
+  history.lift_hold(folder)
+  turn.format()
+}

@@ -5,6 +5,7 @@ import ./commands { Relay }
 import ./drafts { Draft, Sealed }
 import ./failure { Failure }
 import ./formats { Format, Formats }
+import ./history
 import ./interruptions
 import ./outcomes { Outcome, check_readers }
 import ./patience { Patience }
@@ -26,26 +27,29 @@ pub data Upgraded { made: List<Format>, outcome: Outcome }
 
 // It stops at the first of `signals` to come.
 pub fn upgrade(folder: SharedFolder, goal: Goal, signals: SignalQueue) -> Upgraded {
-  // There's a report unless the format can't be read, and it has an obstacle if the work failed
+  // There's a report unless the format can't be read, and it has an obstacle if the folder is
   // short of the goal.
   claim if succeeds {
     last SharedFolder.format(folder) returned now and result.outcome.format == now
   }
 
-  claim if succeeds and result.outcome.obstacle is none {
-    result.outcome.format >= goal.format or advance returned _
-  }
+  claim if succeeds and result.outcome.obstacle is none { result.outcome.format >= goal.format }
 
   claim if fails { SharedFolder.peek_format failed _ }
 
   var made = List<Format>()
-  outcome = outcomes.pursue(
+  var outcome = outcomes.pursue(
     folder,
     goal.wait,
     signals,
     is_goal: format => format >= goal.format,
     work: (edit patience) => advance(folder, goal, edit patience, edit made),
   )
+
+  // A rollback that was next in the queue may have undone the work already.
+  if outcome.obstacle is none and outcome.format < goal.format {
+    outcome.obstacle = :failed(failure.held())
+  }
 
   Upgraded { made, outcome }
 }
@@ -115,9 +119,12 @@ fn next_step(folder: SharedFolder, goal: Goal, patience: Patience) -> Step? {
     }
   }
 
+  claim if succeeds and result is not none { last history.is_held(folder) returned false }
+
   locked = Roster.lock(folder, patience.for_roster())
   from = locked.format()
   if from >= goal.format { return none }
+  if history.is_held(folder) { fail failure.held() }
   to = from + 1
   living = locked.living()
   check_readers(living, to)
