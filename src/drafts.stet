@@ -168,6 +168,27 @@ pub fn settle(folder: SharedFolder) {
   if exist(folder) { folder.root.sync() }
 }
 
+// Turns a kept format into a draft for good, so that it's never listed once a part of it has gone.
+pub fn give_up(folder: SharedFolder, kept: Kept) -> Draft {
+  claim never uses files except [files.read, settle, io.Folder.rename_new]
+  claim if succeeds {
+    is_draft(result.name)
+      and io.Folder.rename_new(folder.root, kept.name, result.name, durable: true) returned _
+  }
+
+  settle(folder)
+  name = new_name()
+  folder.root.rename_new(kept.name, name)
+  Draft { name }
+}
+
+pub fn Draft.discard(self, folder: SharedFolder) {
+  claim never uses files except [trees.remove]
+  claim before trees.remove(_, name) { name == @name }
+
+  trees.remove(folder.root, @name)
+}
+
 // Whether the gate made this, and has no more use for it while the folder is at `format`.
 fn is_left_over(name: Str, format: Format) -> Bool {
   is_draft(name) or (history.parse_name(name) is some(entry) and entry.format >= format)
@@ -190,7 +211,12 @@ pub fn discard_all(turn: Turn) {
 
     // The drafts go last, since they're the sign that there's something to clear away.
     left = folder.root.list_names().filter(name => is_left_over(name, format))
-    for name in left.sorted_by(name => is_draft(name)) { trees.remove(folder.root, name) }
+    var first_problem: io.Error? = none
+    for name in left.sorted_by(name => is_draft(name)) {
+      trees.remove(folder.root, name) catch cause { first_problem = first_problem else cause }
+    }
+
+    if first_problem is some(cause) { fail cause }
   })
 }
 

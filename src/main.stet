@@ -39,6 +39,8 @@ claim never uses files except [
   drafts.recall,
   drafts.Sealed.swap_in,
   drafts.settle,
+  drafts.give_up,
+  drafts.Draft.discard,
   drafts.discard_all,
   history.lift_hold,
   marks.record_write,
@@ -51,6 +53,8 @@ claim never uses system.Disk.close except [
   io.Folder.swap,
   drafts.begin,
   drafts.Draft.seal,
+  drafts.give_up,
+  drafts.Draft.discard,
   drafts.discard_all,
 ]
 
@@ -71,7 +75,15 @@ claim never uses commands.run_transaction except [turns.transact]
 claim never uses commands.run_step except [upgrades.take_step]
 claim never uses upgrades.take_step except [upgrades.take_steps]
 claim never uses upgrades.take_steps except [upgrades.advance]
-claim never uses drafts.discard_all except [upgrades.take_steps, rollbacks.retreat]
+
+claim never uses drafts.discard_all except [
+  upgrades.take_steps,
+  rollbacks.retreat,
+  rollbacks.forget,
+]
+
+claim never uses drafts.give_up except [rollbacks.forget]
+claim never uses drafts.Draft.discard except [rollbacks.forget]
 claim never uses history.lift_hold except [rollbacks.resume]
 claim never uses marks.record_write except [turns.transact]
 claim never uses roster.Roster.enroll except [roster.join]
@@ -107,6 +119,7 @@ type Request =
   | upgrade(folder: cli.File, Upgrade)  // go as far toward a format as is safe
   | rollback(folder: cli.File, Rollback)  // put back a kept format, and hold the folder there
   | resume(folder: cli.File, Resume)  // lift the hold, so that upgrades can go on
+  | forget(folder: cli.File, Forget)  // delete kept formats, to free the disk
   | status(folder: cli.File)  // show the format, what's kept, participants and turns
 
 data Init {
@@ -144,7 +157,13 @@ data Resume {
   wait: Duration = upgrade_wait,  // give up if there's no quiet turn after this long
 }
 
+data Forget {
+  before: Format,                 // delete the kept formats below this one
+  wait: Duration = upgrade_wait,  // give up if there's no quiet turn after this long
+}
+
 Request is cli.Cli
+Forget is cli.Cli
 Resume is cli.Cli
 Rollback is cli.Cli
 Upgrade is cli.Cli
@@ -280,6 +299,20 @@ fn resume(folder: SharedFolder, options: Resume) -> u8 {
   0
 }
 
+fn forget(folder: SharedFolder, options: Forget) -> u8 {
+  var exit_code: u8 = 0
+  rollbacks.forget(folder, options.before, options.wait, (format, problem) => match problem {
+    none => Console.print("forgot format {format}")
+    some(cause) => {
+      message = "format {format} is no longer kept, but can't be deleted: {cause.unquoted()}"
+      exit_code =
+        io.report(failure.Kind.broken.exit_code, "formatgate: {system.unquoted_line(message)}")
+    }
+  })
+
+  exit_code
+}
+
 fn status(folder: SharedFolder) -> u8 {
   locked = Roster.lock(folder, forever)
   format = locked.format()
@@ -333,6 +366,10 @@ fn run(request: Request) -> u8 {
 
   claim before history.lift_hold(_) { request is :resume(_, _) }
 
+  claim before drafts.give_up(_, kept) {
+    request is :forget(_, options) and kept.format < options.before
+  }
+
   // No wait for the roster's lock is longer than --wait allows.
   claim before io.Folder.lock(_, limit, _) {
     match request {
@@ -344,6 +381,7 @@ fn run(request: Request) -> u8 {
       :upgrade(_, options) => limit <= max(options.wait, 0s) + 2s
       :rollback(_, options) => limit <= max(options.wait, 0s) + 2s
       :resume(_, options) => limit <= max(options.wait, 0s) + 2s
+      :forget(_, options) => limit <= max(options.wait, 0s) + 2s
       else => true
     }
   }
@@ -362,6 +400,7 @@ fn run(request: Request) -> u8 {
     })
     :rollback(folder, options) => roll_back(SharedFolder.open(folder.path()), options)
     :resume(folder, options) => resume(SharedFolder.open(folder.path()), options)
+    :forget(folder, options) => forget(SharedFolder.open(folder.path()), options)
     :status(folder) => status(SharedFolder.open(folder.path()))
   }
 }

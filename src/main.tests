@@ -1200,6 +1200,91 @@ test "wherever a rollback falls in an upgrade, that doesn't succeed short of its
   })
 }
 
+test "forget deletes the formats below its limit, and no others" with scenarios {
+  with_two_steps_taken(() => {
+    _ = append()
+    expect run_command("forget shared --before 1") == printed("")
+    if each(true, false) {
+      expect run_command("forget shared --before 9")
+        == printed("forgot format 1\nforgot format 2\n")
+      expect kept() == "format 3"
+    } else {
+      expect run_command("forget shared --before 2") == printed("forgot format 1\n")
+      expect kept() == "format 3, kept: format 2 (written since)"
+    }
+
+    expect run_command(roll_back_to(1)) == stayed(127, "failed: format 1 isn't kept")
+    expect shown() == "3: n23w" and not has_drafts()
+  })
+}
+
+// Gives a kept format a part that can't be deleted.
+fn jam(name: Str) {
+  write_file("shared/{name}/data/stuck/file", "x")
+  main_host().edit_disk(disk => disk.mount("shared/{name}/data/stuck"))
+}
+
+test "what forget can't delete is named, isn't kept, and doesn't stop a rollback" with scenarios {
+  with_two_steps_taken(() => {
+    write_file("steps/3-to-4", "")
+    _ = run_command(upgrade_to(4))
+    jam(kept_name(1))
+    first = run_command("forget shared --before 3")
+    expect first.exit_code == 125 and first.stdout == "forgot format 2\n"
+    expect first.stderr.starts_with(
+      "formatgate: format 1 is no longer kept, but can't be deleted: shared/draft-"
+    )
+    expect kept() == "format 4, kept: format 3"
+    expect run_command(roll_back_to(1)).exit_code == 127
+
+    second = run_command("forget shared --before 3")
+    expect second.exit_code == 125 and second.stderr.starts_with("formatgate: shared/draft-")
+    expect run_command(roll_back_to(3)).stdout.starts_with("rolled back from format 4 to 3\n")
+    expect shown() == "3: n23"
+  })
+}
+
+test "what a rollback couldn't delete is never taken for a kept format" with scenarios {
+  with_two_steps_taken(() => {
+    jam(each("current", kept_name(2)))
+    result = run_command(roll_back_to(1))
+    expect result.exit_code == 125
+    expect result.stdout.starts_with("rolled back from format 3 to 1\nat format 1\nfailed: shared/")
+    expect run_command(roll_back_to(1)).exit_code == 0
+    expect run_command("resume shared").exit_code == 0
+    expect run_command(upgrade_to(3)).exit_code == 125
+    expect shown() == "1: n" and kept() == "format 1"
+  })
+}
+
+const quiet_commands: List<Text> = [
+  "rollback shared --to 2",
+  "resume shared",
+  "forget shared --before 3",
+]
+
+test "rollback, resume and forget wait for a quiet turn, and not inside one" with scenarios {
+  with_two_steps_taken(() => {
+    line = each(quiet_commands)
+    inside = run_command(in_turn(any_release, "read", "formatgate {line}"))
+    expect inside.exit_code == 120
+    expect "{inside.stdout}{inside.stderr}".contains("a turn inside a turn")
+
+    reader = start_command(in_turn(any_release, "read", "stay"))
+    wait(1s)
+    (option, limit) = each(("", 30s), (" --wait 5s", 5s))
+    late = run_command("{line}{option}")
+    expect late.exit_code == 121
+    expect "{late.stdout}{late.stderr}".contains("no turn after {limit}: any (pid ")
+    expect kept() == untouched
+
+    waiting = start_command(line)
+    wait(10s)
+    reader.signal(:term)
+    expect waiting.wait_for_exit(1s) == 0
+  })
+}
+
 // Which of the formats 1, 2 and 3 a release can handle, so that every kind of gap comes up.
 type Abilities = [Bool; 3]
 type Target = Int where 1 <= it <= 3
