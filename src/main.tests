@@ -1285,6 +1285,161 @@ test "rollback, resume and forget wait for a quiet turn, and not inside one" wit
   })
 }
 
+test "whatever fails, a rollback has happened with its hold, or it hasn't" with scenarios {
+  set_time_limit(300s)
+  with_two_steps_taken(() => {
+    _ = append()
+    check_all_or_nothing("{roll_back_to(each(1, 2))} --discard-writes", reads: [
+      in_turn(any_release, "read", "show"),
+      "status shared",
+    ])
+  })
+}
+
+test "whatever fails, the hold is lifted or it isn't" with scenarios {
+  with_two_steps_taken(() => {
+    _ = run_command(roll_back_to(2))
+    check_all_or_nothing("resume shared", reads: ["status shared"])
+  })
+}
+
+test "whatever fails in an upgrade, each step that was published can be undone" with scenarios {
+  set_time_limit(300s)
+  with_folder(() => {
+    _ = simulate(() => run_command(upgrade_to(3)))
+    if each(true, false) { power_loss() }
+    format = format_on_disk()
+    expect kept() == ["format 1", "format 2, kept: format 1", untouched][format - 1]
+    for earlier in reverse 1..format {
+      expect run_command(roll_back_to(earlier)).exit_code == 0
+      expect shown() == ["1: n", "2: n2"][earlier - 1] and not has_drafts()
+    }
+  })
+}
+
+test "whatever fails in a rollback, later writes last and count" with scenarios {
+  set_time_limit(300s)
+  with_folder(() => {
+    _ = run_command(upgrade_to(2))
+    notes = if each(true, false) and append() == printed("") { "n2w" } else { "n2" }
+    _ = run_command(upgrade_to(3))
+    _ = simulate(() => run_command(roll_back_to(2)))
+    expect append() == printed("")
+    before = shown()
+    expect before == "2: {notes}w" or before == "3: {notes}3w"
+
+    power_loss()
+    expect shown() == before
+    expect run_command(roll_back_to(1)).stdout.ends_with("written since format 1 was kept\n")
+  })
+}
+
+test "whatever fails in forget, a format that's still listed is whole" with scenarios {
+  set_time_limit(300s)
+  with_two_steps_taken(() => {
+    result = simulate(() => run_command("forget shared --before 3"))
+    power_loss()
+    listed = kept()
+    expect listed == untouched or listed is "format 3, kept: format 2" | "format 3"
+    if result.exit_code == 0 { expect listed == "format 3" }
+
+    for (format, notes) in [(2, "n2"), (1, "n")] {
+      is_listed = listed.contains("kept: format {format}")
+      expect run_command(roll_back_to(format)).exit_code == if is_listed { 0 } else { 127 }
+      if is_listed { expect shown() == "{format}: {notes}" }
+    }
+
+    expect run_command("forget shared --before 3") == printed("") and not has_drafts()
+  })
+}
+
+// Runs a rollback from 3 to 1 once for each of its file operations, with `event` just before that.
+// Returns none for the event if the rollback was over by then.
+fn during_rollback<T: Owned>(event: concurrent fn(HostProcess, Int) -> T) -> (HostProcess, T?) {
+  undoer = start_command("{roll_back_to(1)} --wait 3s")
+  operation = each(1..=last_operation)
+  (_, happened) = sim.pause_at_file_operation(
+    operation,
+    2s,
+    () => { expect undoer.wait_for_exit(5s) is not none },
+    _ => event(undoer, operation),
+  )
+
+  if operation == last_operation { expect happened is none }  // So no operation was left out.
+  (undoer, happened)
+}
+
+const went_back = "rolled back from format 3 to 1\nat format 1\n"
+
+test "wherever a join falls in a rollback, exactly one of the two gives way" with scenarios {
+  set_time_limit(300s)
+  with_two_steps_taken(() => {
+    (undoer, some(member)) = during_rollback((_, _) => {
+      joiner = start_command("join shared --name new --reads 3 -- stay")
+      wait(1s)
+      joiner
+    }) else return
+
+    wait(1s)
+    expect (undoer.exit_code(), member.exit_code(), shown()) is (some(0), some(120), "1: n")
+      | (some(120), none, "3: n23")
+    expect not has_drafts()
+  })
+}
+
+test "wherever the roster gets locked, a rollback keeps its wait and its report is true"
+    with scenarios {
+  set_time_limit(300s)
+  with_two_steps_taken(() => {
+    (undoer, some(holder)) = during_rollback((_, _) => lock_roster()) else return
+    holder.signal(:kill)
+    expect not has_drafts()
+    report = if shown() == "1: n" { went_back } else { "stayed at format 3\n" }
+    expect kept() == if report == went_back { "format 1, held by a rollback" } else { untouched }
+    expect (undoer.exit_code() == 121 and undoer.stdout() == "{report}failed: {locked_roster}\n")
+      or (undoer.exit_code() == 0 and undoer.stdout() == went_back and report == went_back)
+  })
+}
+
+test "wherever a signal falls in a rollback, it says where the folder is" with scenarios {
+  set_time_limit(300s)
+  with_two_steps_taken(() => {
+    (undoer, some((operation, format_then))) = during_rollback((process, count) => {
+      process.signal(:term)
+      (count, format_on_disk())
+    }) else return
+
+    expect not has_drafts()
+    report = if shown() == "1: n" { went_back } else { "stayed at format 3\n" }
+    expect kept() == if report == went_back { "format 1, held by a rollback" } else { untouched }
+    if operation <= opening_operations {
+      expect undoer.exit_code() == 143 and undoer.stdout() == "" and report != went_back
+    } else if undoer.stdout() == went_back {
+      expect undoer.exit_code() == 0 and format_then == 1  // It was over by then.
+    } else {
+      expect undoer.exit_code() == 143 and undoer.stdout() == "{report}failed: ended by signal 15\n"
+    }
+  })
+}
+
+test "a write that races with rollbacks, an upgrade and forget is never lost" with scenarios {
+  set_time_limit(300s)
+  with_two_steps_taken(() => {
+    write_file("steps/3-to-4", "")
+    lines = [
+      roll_back_to(2),
+      in_turn(any_release, "write", "append"),
+      upgrade_to(4),
+      roll_back_to(1),
+      each("resume shared", "forget shared --before 2"),
+    ]
+    results = simulate(only: [], () => tasks.map(lines, line => run_command(line)))
+    expect results.all(result => result.exit_code is 0 | 120 | 127) and results[1] == printed("")
+    expect shown().count("w") == 1 and not has_drafts()
+    expect ["1: n", "2: n2", "3: n23", "4: n234"].has(shown().replace("w", ""))
+  })
+}
+
 // Which of the formats 1, 2 and 3 a release can handle, so that every kind of gap comes up.
 type Abilities = [Bool; 3]
 type Target = Int where 1 <= it <= 3
