@@ -1451,6 +1451,9 @@ type Event =
   | read(reads: Abilities)
   | write(reads: Abilities, writes: Abilities)
   | cut_power
+  | roll_back(to: Target, discards_writes: Bool)
+  | resume
+  | forget(before: Target)
 
 type Events = List<Event> where it.size <= 12
 
@@ -1464,8 +1467,36 @@ fn spelled(abilities: [Bool]) -> Text {
 
 test "the gate agrees with a plain reading of the spec" (events: Events) with scenarios {
   set_time_limit(300s)
+  check_against_model(events)
+}
+
+const all_formats: Abilities = [true, true, true]
+
+const moves: List<Event> = [
+  :upgrade(2),
+  :upgrade(3),
+  :write(all_formats, all_formats),
+  :roll_back(1, false),
+  :roll_back(2, false),
+  :roll_back(2, true),
+  :resume,
+  :forget(2),
+  :cut_power,
+]
+
+type Moves = List<u8> where it.size <= 16
+
+// With nobody in the way, far more of the runs go back and forth.
+test "the gate agrees with it too as the format goes back and forth" (picks: Moves) with scenarios {
+  set_time_limit(300s)
+  check_against_model(picks.map(pick => moves[Int(pick) % moves.size]))
+}
+
+// Each write turn adds a "w" to the notes, so going back loses one just if there are fewer there.
+fn check_against_model(events: [Event]) {
   with_folder(() => {
     var format = 1, notes = "n", living = List<(HostProcess, Abilities)>()
+    var kept_notes = Map<Int, Text>(), is_held = false
     for event in events {
       match event {
         :arrive(reads) => {
@@ -1479,7 +1510,8 @@ test "the gate agrees with a plain reading of the spec" (events: Events) with sc
           wait(1s)
         }
         :upgrade(to) => {
-          while format < to and living.all(((_, reads)) => reads[format]) {
+          while not is_held and format < to and living.all(((_, reads)) => reads[format]) {
+            kept_notes[format] = notes
             format += 1
             notes.add("{format}")
           }
@@ -1489,8 +1521,10 @@ test "the gate agrees with a plain reading of the spec" (events: Events) with sc
           expect result.stdout.contains("at format {format}")
           for (process, reads) in living {
             is_blamed = result.stdout.contains("blocked: member (pid {pid(process)})")
-            expect is_blamed == (format < to and not reads[format])
+            expect is_blamed == (not is_held and format < to and not reads[format])
           }
+
+          expect result.stdout.contains("failed: held by a rollback") == (is_held and format < to)
         }
         :read(reads) => {
           result = run_command(in_turn("--name reader --reads {spelled(reads)}", "read", "exit-7"))
@@ -1507,9 +1541,46 @@ test "the gate agrees with a plain reading of the spec" (events: Events) with sc
           power_loss()
           living.clear()
         }
+        :roll_back(to, discards_writes) => {
+          option = if discards_writes { " --discard-writes" } else { "" }
+          result = run_command("{roll_back_to(to)}{option}")
+          (exit_code, start) = match kept_notes.get(to) {
+            _ if to == format => (0, "at format {to}\n")
+            none => (127, "stayed at format {format}\nfailed: format {to} isn't kept\n")
+            some(_) if living.any(((_, reads)) => not reads[to - 1]) =>
+              (120, "stayed at format {format}\nblocked: ")
+            some(earlier) if earlier.count("w") < notes.count("w") and not discards_writes =>
+              (120, "stayed at format {format}\nfailed: written since format {to} was kept\n")
+            some(_) => (0, "rolled back from format {format} to {to}\nat format {to}\n")
+          }
+
+          expect result.exit_code == exit_code and result.stdout.starts_with(start)
+          if exit_code == 0 and kept_notes.get(to) is some(earlier) {
+            notes = copy earlier
+            format = to
+            is_held = true
+            kept_notes.retain((older, _) => older < to)
+          }
+        }
+        :resume => {
+          expect run_command("resume shared") == printed("resumed at format {format}\n")
+          is_held = false
+        }
+        :forget(before) => {
+          gone = kept_notes.keys().filter(older => older < before)
+          expect run_command("forget shared --before {before}")
+            == printed(gone.map(older => "forgot format {older}\n").join(""))
+          kept_notes.retain((older, _) => older >= before)
+        }
       }
 
-      expect shown() == "{format}: {notes}"
+      var listed = "format {format}{if is_held { ", held by a rollback" } else { "" }}"
+      for older, earlier in kept_notes {
+        listed.add(", kept: format {older}")
+        if earlier.count("w") < notes.count("w") { listed.add(" (written since)") }
+      }
+
+      expect shown() == "{format}: {notes}" and kept() == listed and not has_drafts()
     }
   })
 }
