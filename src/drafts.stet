@@ -86,6 +86,15 @@ pub fn Draft.seal(self, folder: SharedFolder, format: Format) -> Sealed {
       and io.Folder.rename_new(folder.root, @name, result.name) returned _
   }
 
+  // The swap will keep the old data, synced, under its format and with its writes on record.
+  claim if succeeds {
+    io.Folder.sync_tree(folder.root, "current") returned _
+      and marks.prepare(folder, format - 1, format, false) returned _
+      and last marks.is_written(folder, format - 1) returned is_written
+      and last history.new_name(format - 1, is_written) returned name
+      and result.name == name
+  }
+
   if folder.root.stat("{@name}/data")?.kind != :folder { fail no_data() }
 
   folder.root.save("{@name}/format", "{format}\n")

@@ -22,6 +22,17 @@ fn Goal.may_stop_at(self, format: Format) -> Bool {
   if @newcomer_reads is some(reads) { reads.has(format) } else { true }
 }
 
+// Whether the way from `start` to a format at which the upgrade may stop was seen to have each of
+// its steps, and nobody on this roster who can't read a format on it.
+spec fn saw_way_on(goal: Goal, locked: Roster, start: Format) -> Bool {
+  last Roster.living(locked) returned living and any landing: Format {
+    goal.may_stop_at(landing) and start <= landing and every format in start..=landing {
+      (every member in living { member.participant.reads.has(format) })
+        and any find_step(_, to) returned _ { to == format }
+    }
+  }
+}
+
 // `made` has the formats that this run moved the folder to.
 pub data Upgraded { made: List<Format>, outcome: Outcome }
 
@@ -36,6 +47,8 @@ pub fn upgrade(folder: SharedFolder, goal: Goal, signals: SignalQueue) -> Upgrad
   claim if succeeds and result.outcome.obstacle is none { result.outcome.format >= goal.format }
 
   claim if fails { SharedFolder.peek_format failed _ }
+
+  claim before Sealed.swap_in(sealed, locked) { saw_way_on(goal, locked, sealed.format) }
 
   var made = List<Format>()
   var outcome = outcomes.pursue(
@@ -63,6 +76,8 @@ fn advance(folder: SharedFolder, goal: Goal, edit patience: Patience, edit made:
       and any turns.obtain(_, _, _, _) returned obtained { obtained == turn }
   }
 
+  claim before Sealed.swap_in(sealed, locked) { saw_way_on(goal, locked, sealed.format) }
+
   // Nobody is made to pause if there's nothing to do, or if the first step is bound to be refused.
   if not drafts.exist(folder) and next_step(folder, goal, patience) is none { return }
 
@@ -81,6 +96,10 @@ fn take_steps(turn: Turn, goal: Goal, edit patience: Patience, edit made: List<F
       and after take_step(_, _, _, _, _, _) returned _ { next_step returned _ }
   }
 
+  claim before Sealed.swap_in(sealed, locked) { saw_way_on(goal, locked, sealed.format) }
+
+  // What's left of undone data has gone before a step, which could make it look kept.
+  claim before take_step(_, _, _, _, _, _) { last drafts.discard_all(turn) returned _ }
   claim before drafts.discard_all(held) { held == turn }
 
   // It stops without a failure only at the goal.
