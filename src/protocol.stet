@@ -9,8 +9,16 @@ import ./formats { Format }
 import ./participant { Access, Participant }
 import ./tickets { Ticket }
 
-// current/, or a draft. `steps` has the target of each step that has had its effect on the data.
-data Contents { format: Format, steps: List<Format> }
+// current/, a draft or a kept format. `steps` has the target of each step that has had its effect
+// on the data, and `writes` counts the write turns that have. The gate can't see either. It does
+// see `is_written`, which is what the marks say.
+data Contents {
+  format: Format,
+  steps: List<Format>,
+  writes: Size = 0,
+  is_written: Bool = false,
+  is_held: Bool = false,
+}
 
 type Stage = waiting | in_turn | chosen(to: Format) | drafted(Contents)
 
@@ -21,16 +29,45 @@ spec fn has_each_step_once(contents: Contents, first: Format) -> Bool {
     and every at, to in contents.steps { to == first + at + 1 }
 }
 
-// `on_disk` is what a power cut would leave.
+// Whether each format from `oldest` up to the current one is kept, as its own steps left it, and
+// lacks a later one's write turn only if one of the later ones is marked.
+spec fn can_go_back(current: Contents, kept: [Contents], first: Format, oldest: Format) -> Bool {
+  current.format == oldest + kept.size
+    and (every at, earlier in kept {
+      earlier.format == oldest + at and has_each_step_once(earlier, first)
+    })
+    and (every at in 1..kept.size {
+      kept[at].is_written or kept[at].writes == kept[at - 1].writes
+    })
+    and (kept.size == 0 or current.is_written or current.writes == kept[kept.size - 1].writes)
+}
+
+proof fn unwritten_formats_add_no_writes(kept: [Contents], from: Size, to: Size) {
+  require from <= to < kept.size
+  require every at in from + 1..=to { kept[at].writes == kept[at - 1].writes }
+  claim kept[to].writes == kept[from].writes
+
+  if from < to { unwritten_formats_add_no_writes(kept, from, to - 1) }
+}
+
+// `on_disk` and `kept_on_disk` are what a power cut would leave. Formats below `oldest` have been
+// forgotten.
 pub type World {
   first: Format,
   current: Contents,
   on_disk: Contents,
+  oldest: Format,
+  kept: List<Contents> = [],
+  kept_on_disk: List<Contents> = [],
   living: List<Participant> = [],
   queue: List<Holder> = [],
 }
   // Each step up to the folder's format has taken effect once and in order, and no other has.
   claim has_each_step_once(@current, @first) and has_each_step_once(@on_disk, @first)
+
+  // A published step can be undone until its format is forgotten.
+  claim can_go_back(@current, @kept, @first, @oldest)
+    and can_go_back(@on_disk, @kept_on_disk, @first, @oldest)
 
   // Everyone who is alive can read the folder.
   claim every member in @living { member.reads.has(@current.format) }
@@ -45,20 +82,23 @@ pub type World {
     }
   }
 
-  // No newcomer is at work on a step that a rival has taken meanwhile.
+  // No newcomer is at work on a step that a rival has taken meanwhile, or on a held folder.
   claim every holder in @queue {
     match holder.stage {
       :waiting | :in_turn => true
-      :chosen(to) => holder.ticket.access is :writing and to == @current.format + 1
+      :chosen(to) =>
+        holder.ticket.access is :writing and to == @current.format + 1 and not @current.is_held
       :drafted(draft) => holder.ticket.access is :writing
         and draft.format == @current.format + 1
         and has_each_step_once(draft, @first)
+        and draft.writes == @current.writes
+        and not @current.is_held
     }
   }
 
 pub fn World.new(first: Format) -> World {
   contents = Contents { format: first, steps: [] }
-  World { first, current: contents, on_disk: contents }
+  World { first, current: contents, on_disk: contents, oldest: first }
 }
 
 // roster.join
@@ -85,9 +125,20 @@ pub fn World.begin_turn(edit self, at: Size) {
   }
 }
 
+fn World.has_quiet_turn(self, at: Size) -> Bool {
+  at < @queue.size and @queue[at].stage is :in_turn and @queue[at].ticket.access is :writing
+}
+
+// turns.transact and marks.record_write
+pub fn World.write(edit self, at: Size) {
+  if not @has_quiet_turn(at) { return }
+  @current = Contents { ..@current, writes: @current.writes + 1, is_written: true }
+  @sync()
+}
+
 // upgrades.advance and next_step
 pub fn World.choose_step(edit self, at: Size) {
-  if at < @queue.size and @queue[at].stage is :in_turn and @queue[at].ticket.access is :writing {
+  if @has_quiet_turn(at) and not @current.is_held {
     @queue[at].stage = :chosen(@current.format + 1)
   }
 }
@@ -95,18 +146,53 @@ pub fn World.choose_step(edit self, at: Size) {
 // upgrades.take_step. It copies whatever current/ holds by now, and doesn't look at its format.
 pub fn World.run_step(edit self, at: Size) {
   if at < @queue.size and @queue[at].stage is :chosen(to) {
-    @queue[at].stage = :drafted(Contents { format: to, steps: @current.steps + [to] })
+    @queue[at].stage =
+      :drafted(Contents { format: to, steps: @current.steps + [to], writes: @current.writes })
   }
 }
 
 // upgrades.publish, which doesn't look at the format that it replaces either.
 pub fn World.publish(edit self, at: Size) {
+  claim if old @current.is_held { @current == old @current }
+
   if at >= @queue.size { return }
   :drafted(draft) = @queue[at].stage else return
   if @living.all(member => member.reads.has(draft.format)) {
+    @kept.push(@current)
     @current = draft
     @queue[at].stage = :in_turn
   }
+}
+
+// rollbacks.put_back and drafts.recall
+pub fn World.roll_back(edit self, at: Size, to: Format, discards_writes: Bool) {
+  claim discards_writes or @current.writes == old @current.writes
+  claim @current == old @current or (@current.format == to and @current.is_held)
+
+  if not @has_quiet_turn(at) or not (@oldest <= to < @current.format) { return }
+  if not @living.all(member => member.reads.has(to)) { return }
+  place = to - @oldest
+  if not discards_writes {
+    if @current.is_written or @kept[place + 1..].any(later => later.is_written) { return }
+    proof unwritten_formats_add_no_writes(@kept, place, @kept.size - 1)
+  }
+
+  @current = Contents { ..@kept[place], is_held: true }
+  @kept.truncate(place)
+}
+
+// rollbacks.resume
+pub fn World.resume(edit self, at: Size) {
+  if @has_quiet_turn(at) { @current.is_held = false }
+}
+
+// drafts.give_up
+pub fn World.forget_oldest(edit self, at: Size) {
+  if not @has_quiet_turn(at) or @kept.is_empty() { return }
+  _ = @kept.remove(0)
+  @oldest += 1
+  @on_disk = @current
+  @kept_on_disk = @kept
 }
 
 // A process finishes, fails, gives up or is killed, at any stage.
@@ -115,10 +201,14 @@ pub fn World.leave_queue(edit self, at: Size) {
 }
 
 // drafts.settle, or the kernel in its own time.
-pub fn World.sync(edit self) { @on_disk = @current }
+pub fn World.sync(edit self) {
+  @on_disk = @current
+  @kept_on_disk = @kept
+}
 
 pub fn World.cut_power(edit self) {
   @current = @on_disk
+  @kept = @kept_on_disk
   @living.clear()
   @queue.clear()
 }

@@ -29,3 +29,23 @@ test "in the model, newcomers get their turns, and steps are taken" {
   world.cut_power()
   expect world.current == Contents { format: 2, steps: [2] }
 }
+
+test "in the model, steps are undone, held back, taken again and forgotten" {
+  var world = World.new(1)
+  world.enqueue(:writing)
+  for _ in 0..2 { world.upgrade_once(0) }
+  world.write(0)
+  world.roll_back(0, 2, discards_writes: false)
+  expect world.current.format == 3
+
+  world.roll_back(0, 2, discards_writes: true)
+  world.roll_back(0, 1, discards_writes: false)
+  world.upgrade_once(0)
+  expect world.current == Contents { format: 1, steps: [], is_held: true }
+
+  world.resume(0)
+  world.upgrade_once(0)
+  world.forget_oldest(0)
+  world.roll_back(0, 1, discards_writes: true)
+  expect world.current == Contents { format: 2, steps: [2] }
+}
