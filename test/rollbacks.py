@@ -1,0 +1,182 @@
+#!/usr/bin/env python3
+"""Rollbacks with real steps, real kills and a real disk."""
+import os
+import random
+import re
+import time
+from pathlib import Path
+from subprocess import DEVNULL
+
+from harness import PATIENCE, gate, hold, release, run_tests, start, until_exists
+
+ANY = "join shared --name any --reads 1-999 --writes 1-999"
+DATA = Path("shared/current/data")
+
+
+def add_step(to, shell, folder="steps", mode=0o755):
+    path = Path(f"{folder}/{to - 1}-to-{to}")
+    path.parent.mkdir(exist_ok=True)
+    path.write_text(f"#!/bin/sh -e\n{shell}\n")
+    path.chmod(mode)
+
+
+def said(arguments, code=0):
+    """The lines that the gate prints, without process IDs or status's participants."""
+    result = gate(arguments, code=code)
+    lines = re.sub(r" \(pid \d+\)", "", result.stdout + result.stderr).splitlines()
+    return [line for line in lines if not line.startswith("participant: ")]
+
+
+def write(shell, code=0):
+    gate(f"{ANY} -- {os.environ['GATE']} write shared", f'cd "$FORMATGATE_DATA"; {shell}', code)
+
+
+def log():
+    return (DATA / "log").read_text().split()
+
+
+def beside(options, scene):
+    """Runs `scene` while a participant with these options is alive."""
+    member = start(f"join shared {options}", hold("up"))
+    until_exists("up")
+    scene()
+    release("up")
+    member.wait(PATIENCE)
+
+
+def test_a_bad_step_is_undone_held_back_and_replaced():
+    for folder in ["steps", "bad", "half"]:
+        add_step(2, "echo two >> log", folder)
+    add_step(3, "echo three >> log")
+    add_step(3, ": > log", "bad")
+    add_step(3, "echo three >> log", "half", mode=0o644)
+    upgraded = ["upgraded from format 1 to 2", "upgraded from format 2 to 3", "at format 3"]
+    both_kept = ["format 3", "kept: format 1", "kept: format 2"]
+
+    write("echo one >> log")
+    assert said("upgrade shared --to 3 --steps bad") == upgraded
+    gate(ANY, "$GATE read shared -- true")
+    assert said("status shared") == both_kept and log() == []
+
+    def refused():
+        write("echo late >> log; exit 1", code=1)
+        assert said("rollback shared --to 0", 127) == ["stayed at format 3", "failed: format 0 isn't kept"]
+        for option in ["", "--discard-writes"]:
+            assert said(f"rollback shared --to 2 {option}", 120) == [
+                "stayed at format 3", "blocked: new reads 3 and writes 3"
+            ]
+        assert said("status shared") == [
+            "format 3", "kept: format 1 (written since)", "kept: format 2 (written since)"
+        ]
+        assert log() == ["late"]
+
+    beside("--name new --reads 3 --writes 3", refused)
+    assert said("rollback shared --to 2", 120) == ["stayed at format 3", "failed: written since format 2 was kept"]
+
+    mixed = "--name mixed --reads 1-3 --writes 3"
+
+    def back():
+        assert said("rollback shared --to 2 --discard-writes") == [
+            "rolled back from format 3 to 2", "at format 2", "read-only: mixed reads 1-3 and writes 3"
+        ]
+        gate(f"join shared {mixed}", "$GATE write shared -- true", code=120)
+        assert said("status shared") == ["format 2", "held by a rollback", "kept: format 1"]
+        assert log() == ["one", "two"]
+
+    beside(mixed, back)
+
+    held = ["stopped at format 2, short of 3", "failed: held by a rollback"]
+    assert said("upgrade shared --to 3 --steps steps", 120) == held
+    assert said("join shared --name new --reads 2-3 --writes 2-3 --want 3 --steps bad -- echo ran") == [
+        "ran", *(f"formatgate: {line}" for line in held)
+    ]
+    assert said("upgrade shared --to 2 --steps steps") == ["at format 2"]
+    assert said("resume shared") == ["resumed at format 2"]
+    assert said("upgrade shared --to 3 --steps steps") == upgraded[1:]
+    assert said("status shared") == both_kept and log() == ["one", "two", "three"]
+
+    def jump():
+        assert said("rollback shared --to 1") == ["rolled back from format 3 to 1", "at format 1"]
+        assert said("rollback shared --to 1") == ["at format 1"]
+        assert said("rollback shared --to 3", 127) == ["stayed at format 1", "failed: format 3 isn't kept"]
+        assert said("status shared") == ["format 1", "held by a rollback"] and log() == ["one"]
+
+    beside("--name gap --reads 1,3 --writes 1,3", jump)
+
+    assert said("resume shared") == ["resumed at format 1"]
+    stopped, cause, _ = said("join shared --name new --reads 3 --writes 3 --want 3 --steps half -- echo ran", 120)
+    assert stopped == "formatgate: stopped at format 1, short of 3"
+    assert re.match("formatgate: failed: .*2-to-3", cause)
+    gate("upgrade shared --to 2 --steps steps")
+    write("true")
+    gate("upgrade shared --to 3 --steps steps")
+    assert said("status shared") == ["format 3", "kept: format 1 (written since)", "kept: format 2"]
+    assert said("forget shared --before 2") == ["forgot format 1"]
+    assert said("forget shared --before 2") == []
+    assert said("rollback shared --to 1 --discard-writes", 127) == [
+        "stayed at format 3", "failed: format 1 isn't kept"
+    ]
+    assert said("rollback shared --to 2") == ["rolled back from format 3 to 2", "at format 2"]
+    assert said("status shared") == ["format 2", "held by a rollback"] and log() == ["one", "two"]
+
+
+def test_the_very_same_files_are_put_back():
+    (DATA / "locked").mkdir()
+    (DATA / "locked/notes").write_text("old")
+    (DATA / "locked").chmod(0o555)
+    (DATA / "latest").symlink_to("locked/notes")
+
+    def describe():
+        stats = {path: path.lstat() for path in [DATA, *DATA.rglob("*")]}
+        return {path: (stat.st_ino, stat.st_mode, stat.st_ctime_ns) for path, stat in stats.items()}
+
+    before = describe()
+    add_step(2, "echo new > latest; rm latest; touch more")
+    gate("upgrade shared --to 2 --steps steps")
+    gate("rollback shared --to 1")
+    assert describe() == before and (DATA / "latest").read_text() == "old"
+    assert sorted(os.listdir("shared")) == ["current", "participants", "turns"]
+    (DATA / "locked").chmod(0o755)
+
+
+def test_no_write_is_lost_as_rollbacks_and_upgrades_race_and_die_among_writers():
+    for to in range(2, 6):
+        add_step(to, f"echo {to} >> log")
+    Path("note").write_text('echo write >> "$FORMATGATE_DATA/log"')
+    loop = "for _ in $(seq 10); do $GATE write shared -- sh -e note; sleep 0.3; done"
+    writers = [start(ANY, loop) for _ in range(2)]
+
+    dice = random.Random(1)
+    for _ in range(100):
+        lines = [
+            "upgrade shared --to 5 --steps steps",
+            f"rollback shared --to {dice.randint(1, 4)}",
+            "resume shared",
+            f"forget shared --before {dice.randint(0, 2)}",
+        ]
+        for process in [start(line, stdout=DEVNULL) for line in dice.sample(lines, 3)]:
+            time.sleep(dice.uniform(0, 0.02))
+            process.kill()
+    assert [writer.wait(PATIENCE) for writer in writers] == [0, 0]
+
+    gate("resume shared")
+    gate("upgrade shared --to 5 --steps steps")
+    assert log().count("write") == 20
+    assert [line for line in log() if line != "write"] == ["2", "3", "4", "5"]
+    for to in [4, 3, 2]:
+        gate(f"rollback shared --to {to} --discard-writes")
+        assert [line for line in log() if line != "write"] == ["2", "3", "4"][: to - 1]
+
+
+def test_hundreds_of_formats_are_kept_undone_and_forgotten():
+    for to in range(2, 201):
+        add_step(to, f"echo {to} >> log")
+    gate("upgrade shared --to 200 --steps steps")
+    assert said("status shared") == ["format 200", *(f"kept: format {n}" for n in range(1, 200))]
+    gate("rollback shared --to 120")
+    assert log() == [str(n) for n in range(2, 121)]
+    assert said("forget shared --before 999") == [f"forgot format {n}" for n in range(1, 120)]
+    assert sorted(os.listdir("shared")) == ["current", "participants", "turns"]
+
+
+run_tests(globals())
