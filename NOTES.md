@@ -34,7 +34,7 @@
 - An interrupted upgrade ends its step by SIGKILL, with no time to clean up. Its report gives the signal in place of any other obstacle, even a locked roster, and a second signal doesn't cut short the removal of its copy.
 - SIGINT interrupts an upgrade even after a script's `&`, but SIGHUP doesn't under `nohup`. A signal that comes before the folder is open ends the gate without a report.
 - The copy that an upgrade leaves if another signal kills it stays until the next upgrade, rollback or `forget`. So does what a killed rollback or `forget` was deleting.
-- Undone or forgotten data that can't be deleted holds up later steps, but not rollbacks, until someone removes what the report names. A rollback that went back but can't delete it says both, and exits with 125. That happens if the data has an immutable file, or a folder that the upgrading user can't write.
+- Undone or forgotten data that can't be deleted holds up later steps, but not rollbacks, until someone removes what the report names. A rollback that went back but can't delete the undone data says both, and exits with 125. That happens if the data has an immutable file, or a folder that the upgrading user can't write.
 - A sparse file takes as long to copy as if it were full, unless the disk can clone it: 15 s for 20 GB of holes, while turns wait.
 - Joining and taking a turn each write a small file, so both can fail on a full disk. Anyone who may enter participants/ or turns/ can read it, whatever the umask.
 - A report has no `read-only:` lines if the roster stayed locked, and the exit code is 121 even at the goal. If something else had stopped the upgrade first, that sets the exit code, and a second `failed:` line tells of the lock.

@@ -199,8 +199,10 @@ pub fn Draft.discard(self, folder: SharedFolder) {
 }
 
 // Whether the gate made this, and has no more use for it while the folder is at `format`.
-fn is_left_over(name: Str, format: Format) -> Bool {
-  is_draft(name) or (history.parse_name(name) is some(entry) and entry.format >= format)
+fn is_left_over(name: Str, format: Format) -> Bool { is_draft(name) or is_undone(name, format) }
+
+fn is_undone(name: Str, format: Format) -> Bool {
+  history.parse_name(name) is some(entry) and entry.format >= format
 }
 
 // Only for the holder of a write turn, since otherwise a draft may be in use.
@@ -232,4 +234,12 @@ pub fn discard_all(turn: Turn) {
 // For when the report has something else to say.
 pub fn try_to_discard_all(turn: Turn) {
   discard_all(turn) catch cause { Log.line("formatgate: a draft is left: {cause}") }
+}
+
+// Fails only if undone data is left, since a draft that's stuck is no part of a rollback's job.
+pub fn discard_after_rollback(turn: Turn, format: Format) {
+  discard_all(turn) catch cause {
+    if turn.folder.root.list_names().any(name => is_undone(name, format)) { fail cause }
+    Log.line("formatgate: a draft is left: {cause}")
+  }
 }

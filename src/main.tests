@@ -1239,7 +1239,9 @@ test "what forget can't delete is named, isn't kept, and doesn't stop a rollback
 
     second = run_command("forget shared --before 3")
     expect second.exit_code == 125 and second.stderr.starts_with("formatgate: shared/draft-")
-    expect run_command(roll_back_to(3)).stdout.starts_with("rolled back from format 4 to 3\n")
+    undone = run_command(roll_back_to(3))
+    expect undone.exit_code == 0
+      and undone.stdout == "rolled back from format 4 to 3\nat format 3\n"
     expect shown() == "3: n23"
   })
 }

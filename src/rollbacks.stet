@@ -58,7 +58,7 @@ fn retreat(folder: SharedFolder, target: Target, edit patience: Patience, edit f
   if from is none { return drafts.try_to_discard_all(turn) }
 
   patience.begin_step()  // Deleting may take as long as a step does.
-  drafts.discard_all(turn)
+  drafts.discard_after_rollback(turn, target.format)
 }
 
 // Returns the format that it replaced, or none if the folder was at the target already. It borrows
