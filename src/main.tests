@@ -1234,6 +1234,7 @@ test "what forget can't delete is named, isn't kept, and doesn't stop a rollback
     expect first.stderr.starts_with(
       "formatgate: format 1 is no longer kept, but can't be deleted: shared/draft-"
     )
+    expect first.stderr.contains("/data/stuck")
     expect kept() == "format 4, kept: format 3"
     expect run_command(roll_back_to(1)).exit_code == 127
 

@@ -247,11 +247,26 @@ fn set_attribute(file: system.OpenFile, key: Str, value: [u8], name: Str) {
   }
 }
 
-// Removes a folder and all that's in it, even if some of its folders are read-only.
+// Removes a folder and all that's in it, even if some of its folders are read-only. A failure
+// names an entry that's left.
 pub fn remove(parent: io.Folder, name: Str) {
-  parent.remove_tree(name) catch io.Error { reason: :denied, .. } {
-    make_removable(parent, name)
-    parent.remove_tree(name)
+  {
+    parent.remove_tree(name) catch io.Error { reason: :denied, .. } {
+      make_removable(parent, name)
+      parent.remove_tree(name)
+    }
+  } catch cause {
+    fail parent.error(first_leaf(parent, name), cause.reason)
+  }
+}
+
+// Follows each folder's first entry down, for as long as there's one to list.
+fn first_leaf(parent: io.Folder, name: Str) -> Text {
+  var path = copy name
+  loop {
+    names = parent.list_names(path) catch _ { return path }
+    first = names.first() else return path
+    path.add("/{first}")
   }
 }
 
