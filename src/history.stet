@@ -23,6 +23,11 @@ pub fn parse_name(name: Str) -> Kept? {
   Kept { name, format: try formats.parse_format(number), is_written: state == "written" }
 }
 
+// Whether anything has a name like a kept format's.
+pub fn exists(folder: SharedFolder) -> Bool {
+  folder.root.list_names().any(name => parse_name(name) is not none)
+}
+
 // `kept` has the oldest first. Going back as far as `lossless_from` loses no write turn.
 pub data History { is_held: Bool, kept: List<Kept>, lossless_from: Format }
 

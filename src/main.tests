@@ -134,6 +134,7 @@ test "a folder of someone's own, that looks like a shared one, is left alone" wi
       "participants/{some_id}",
       "turns/{some_id}",
       "draft-{some_id}/chapter",
+      "kept-1-written-{some_id}/chapter",
     )
     write_file("shared/{name}", "mine")
     main_host().run_function(() => {

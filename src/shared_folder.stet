@@ -12,6 +12,7 @@ import system
 import ./drafts
 import ./failure { Failure }
 import ./formats { Format }
+import ./history
 
 pub type SharedFolder { pub readonly root: io.Folder, pub readonly full_path: Text }
 
@@ -62,7 +63,10 @@ fn SharedFolder.set_first_format(self, _held: io.Lock, format: Format) -> Format
 
   // The gate clears these places out, so it doesn't take them over with anything in them.
   claim before io.Folder.save(_, _, _) {
-    @saw_empty("participants") and @saw_empty("turns") and drafts.exist(self) returned false
+    @saw_empty("participants")
+      and @saw_empty("turns")
+      and drafts.exist(self) returned false
+      and history.exists(self) returned false
   }
 
   if @root.exists(format_file) {
@@ -72,7 +76,8 @@ fn SharedFolder.set_first_format(self, _held: io.Lock, format: Format) -> Format
 
   if not @root.list_names("participants").is_empty()
       or not @root.list_names("turns").is_empty()
-      or drafts.exist(self) {
+      or drafts.exist(self)
+      or history.exists(self) {
     fail @not_empty()
   }
 
