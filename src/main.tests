@@ -1219,6 +1219,25 @@ test "forget deletes the formats below its limit, and no others" with scenarios 
   })
 }
 
+// Its ticket fits in the room that the last one leaves.
+test "forget works on a disk that's full" with scenarios {
+  with_two_steps_taken(() => {
+    main_host().edit_disk(disk => disk.free_bytes = 0)
+    expect run_command("forget shared --before 2") == printed("forgot format 1\n")
+  })
+}
+
+test "an older gate's leftover isn't taken for a kept format" with scenarios {
+  with_folder(() => {
+    write_file("shared/current/format", "2\n")
+    write_file("shared/draft-{some_id}/format", "1\n")
+    write_file("shared/draft-{some_id}/data/notes", "half deleted")
+    expect kept() == "format 2" and run_command(roll_back_to(1)).exit_code == 127
+    expect append() == printed("") and run_command(upgrade_to(3)).exit_code == 0
+    expect kept() == "format 3, kept: format 2" and not has_drafts()
+  })
+}
+
 // Gives a kept format a part that can't be deleted.
 fn jam(name: Str) {
   write_file("shared/{name}/data/stuck/file", "x")
