@@ -31,6 +31,25 @@ formatgate upgrade shared --to 3 --steps steps
 kill $!; wait
 formatgate join shared --name "notes 3.0" --reads 3 --writes 3 --want 3 --steps steps -- \
   formatgate read shared -- cat shared/current/data/notes.md
+
+# Release 3.0 is withdrawn, so the folder goes back to format 2.
+formatgate status shared
+# format 3
+# kept: format 1
+# kept: format 2
+formatgate rollback shared --to 2
+# rolled back from format 3 to 2
+# at format 2
+
+# No newcomer can take that step again until you say so.
+formatgate upgrade shared --to 3 --steps steps
+# stopped at format 2, short of 3
+# failed: held by a rollback
+formatgate resume shared
+# resumed at format 2
+
+formatgate forget shared --before 2
+# forgot format 1
 ```
 
 ## Commands
@@ -41,32 +60,40 @@ formatgate join shared --name "notes 3.0" --reads 3 --writes 3 --want 3 --steps 
 | `join DIR --name NAME --reads 1-3,5 [--writes 3] -- COMMAND` | Runs COMMAND as a participant, if it can read the folder. It lives until it and all that inherited its lock have ended. With `--want N --steps STEPS` it first tries an upgrade, and reports on standard error |
 | `read DIR -- COMMAND`, `write DIR -- COMMAND` | Under `join`, runs one transaction. Readers share a turn, a writer is alone, and turns come in the order asked for. `--wait 5s` limits the wait |
 | `upgrade DIR --to N --steps STEPS` | Waits for a quiet turn, for 30 s or `--wait`, and goes as far toward N as it can |
-| `status DIR` | Shows the format, the living participants and the turns |
+| `rollback DIR --to N` | Puts back the kept format N in one move, deletes all that came after it, and holds the folder. It's refused if a living participant can't read N, or if a write turn would be lost. `--discard-writes` allows the second |
+| `resume DIR` | Lifts the hold, under which no upgrade takes a step |
+| `forget DIR --before N` | Deletes the kept formats below N |
+| `status DIR` | Shows the format, any hold, the kept formats, the living participants and the turns |
 
 A transaction finds the data in `$FORMATGATE_DATA` and its format in `$FORMATGATE_FORMAT`. The gate relies on programs to touch the data only in a turn, to change it only in a write turn, and to open its files afresh in each, since an upgrade replaces them all. It doesn't undo a transaction that fails. `join` tells the turns who is asking by `$FORMATGATE_PARTICIPANT`.
 
 A step is a program called `1-to-2`, `2-to-3` and so on. It starts in a full copy of the data, with the same two variables. If it exits with 0, and leaves nothing that a later upgrade would refuse to copy, such as a pipe or an absolute link, the copy and the new format number replace the old ones in one atomic swap. Otherwise the copy is thrown away, so a step may run again, and should change nothing outside it. The copy's path is temporary, so a step mustn't put that in a link or a file. The folder needs room for that copy, and a local disk with `flock` and `RENAME_EXCHANGE`. Turns wait meanwhile: on one ext4 disk, a step cost 2 s for a file of 2 GB, and 9 s for 100,000 small ones.
 
-`join --want` looks ahead, so that a newcomer doesn't leave the folder at a format that it can't read. It takes a step only if that leads on to a format that it reads, no further than the one wanted, with every step on the way present and every format on the way read by all living participants. Otherwise it stops where it is, reports the first obstacle ahead, and joins if it can read the folder. It can't foresee a step that fails or someone who joins meanwhile, so those can still leave the folder partway.
+The data that a step replaces is kept, in DIR/kept-N-…, until you `forget` it or roll back past it. `status` adds `(written since)` to a format if going back there would lose a write turn, even one whose command failed. `rollback`, `resume` and `forget` wait for a quiet turn as `upgrade` does.
 
-Every command locks the roster, the list of participants, for a moment, so one that's suspended just then holds up the rest. `read`, `write` and `upgrade` give up on that too, at most two seconds after `--wait` runs out. Once a step has begun, an upgrade that meets the lock waits as long as `--wait` again, or a second if that's more. Its report still gives the format. `init`, `join` and `status` go on waiting.
+**What keeping costs.** Each kept format takes as much room as the data did then, so three steps leave four copies, unless the disk can clone files. Nothing expires. Keeping copies nothing more, but a step also syncs the old data. The first write turn after a step or a rollback makes one more sync, and later ones cost nothing extra. A rollback copies nothing, but turns wait while it or `forget` deletes: 0.5 s for 2 GB, and 6 s for 100,000 files.
 
-On SIGTERM, SIGINT or SIGHUP, an upgrade kills any running step, begins no other and removes its copy. It then prints its report, with `failed: ended by signal 15` or the like, and exits with 128 plus that number. Under `join --want`, the command isn't started.
+`join --want` looks ahead, so that a newcomer doesn't leave the folder at a format that it can't read. It takes a step only if that leads on to a format that it reads, no further than the one wanted, with every step on the way a file that it may execute, and every format on the way read by all living participants. Otherwise it stops where it is, reports the first obstacle ahead, and joins if it can read the folder. It can't foresee a step that fails or someone who joins meanwhile, so those can still leave the folder partway.
+
+Every command locks the roster, the list of participants, for a moment, so one that's suspended just then holds up the rest. The commands that take a turn give up on that too, at most two seconds after `--wait` runs out. Once a step has begun, an upgrade that meets the lock waits as long as `--wait` again, or a second if that's more. Its report still gives the format. `init`, `join` and `status` go on waiting.
+
+On SIGTERM, SIGINT or SIGHUP, an upgrade kills any running step, begins no other and removes its copy. It then prints its report, with `failed: ended by signal 15` or the like, and exits with 128 plus that number. Under `join --want`, the command isn't started. A rollback reports and exits in the same way, and has either gone back or not.
 
 `join`, `read` and `write` exit with their command's code. The gate's own are:
 
 | Code | Meaning |
 |-|-|
 | 2 | A wrong command line |
-| 120 | Refused, or an upgrade is blocked by a participant |
+| 120 | Refused, blocked by a participant or a hold, or a rollback would lose a write |
 | 121 | No turn came in time, or the roster stayed locked |
 | 122 | A step failed, or a transaction was cut short |
 | 125 | The folder or its disk has a problem |
-| 126, 127 | The command can't be run, or it or a step is missing |
-| 129, 130, 143 | An upgrade was ended by SIGHUP, SIGINT or SIGTERM |
+| 126, 127 | The command can't be run, or it, a step or a kept format is missing |
+| 129, 130, 143 | An upgrade or a rollback was ended by SIGHUP, SIGINT or SIGTERM |
 
 ## Limits
 
+- **An older `formatgate`,** from before rollbacks, can still use the folder, but doesn't record its writes, keep what it replaces or see a hold. Replace every copy before you rely on a rollback.
 - **Turns on two folders.** A program that has joined two gets turns only on the one that it joined last. To use the first, save `$FORMATGATE_PARTICIPANT` before the second `join`, and set it again for those turns: `FORMATGATE_PARTICIPANT=$first formatgate write a -- COMMAND`.
 - **Descriptors 3 to 10** don't reach a command, so socket activation and make's jobserver don't get through. Those above 10 do, so pass one up there and move it back inside, as in bash's `formatgate join … -- bash -c 'exec COMMAND 3<&11' 11<&3`. Leave 10 alone, since it's the lock.
 - **Piping a large `read` into a `write`** on the same folder hangs until `--wait` runs out, if there is one: the reader keeps its turn while the pipe is full, and the writer waits for that turn. A pipe of any size hangs if the writer's turn comes first. Run both commands in one `write`, or `read` into a file outside the folder and then `write` from that.
@@ -76,22 +103,25 @@ On SIGTERM, SIGINT or SIGHUP, an upgrade kills any running step, begins no other
 These are proved of each `formatgate` process, whatever its files and the system's calls return:
 - **Formats.** A set such as `1-3,5` is accepted just if it's well formed, and has just the formats that it names. A registration or a ticket reads back as it was written.
 - **Who is alive.** The roster lists the owner of every registration that it finds locked, and nobody else. One that can't be read is never skipped, and only unlocked ones are cleared away.
-- **Other people's files.** The gate clears away only registrations, tickets and copies that have names of its own making. `init` refuses a new folder that already has anything in participants/ or turns/, or a name like a copy's, and no other command works on a folder that isn't set up.
+- **Other people's files.** The gate clears away only registrations, tickets, marks of writes, copies and undone formats that have names of its own making. `init` refuses a new folder that already has anything in participants/ or turns/, or a name like a copy's or a kept format's, and no other command works on a folder that isn't set up.
 - **Joining.** A command is registered with the formats that its command line gave, and only if it can read the folder. The roster's lock is held from that check until it's registered.
 - **Upgrading.** A copy is swapped in only if everyone on the roster can read its format, and the roster's lock is held from that check until the swap. Those who block it are just those who can't.
-- **Newcomers.** Under `join`, a copy is swapped in only if, as the roster stands at the swap, everyone on it reads each format from that one up to one that the newcomer reads, and a step was found for each. Finding a step's file is only tested. A newcomer whose upgrade has read a signal doesn't join.
+- **Newcomers.** Under `join`, a copy is swapped in only if, as the roster stands at the swap, everyone on it reads each format from that one up to one that the newcomer reads, and a step was found for each. Finding a step's file, and that it can be run, is only tested. A newcomer whose upgrade has read a signal doesn't join.
 - **Turns.** A new ticket goes behind all that are in the queue. Its turn begins only once each of those has been seen to go, unless both only read. The turn is held while the command or the step runs, and that's started with a read-only copy of its lock.
 - **Transactions.** `write` asks for a write turn and `read` for a read turn. The command runs only if the living registration that `$FORMATGATE_PARTICIPANT` names can read the format that the folder has in that turn, and for a write, write it too.
 - **Steps.** Within one write turn, the format N is read, the data is copied, `N-to-N+1` runs once in that copy, and if it exits with 0 and leaves nothing running, the copy is checked, numbered N+1, synced and swapped in once. The format is read afresh for the next step, which never passes the goal.
-- **Waiting.** No single wait of `read`, `write` or `upgrade` for the roster's lock is given more than `--wait` and two seconds. That they add up to no more is only tested.
-- **Reports.** An upgrade's outcome has the format that it read last, and there is one unless the format can't be read.
+- **Keeping.** Before a step is published, the old data is synced, and is given a name that's made from its format and from whether it was written. A step begins only after leftovers were cleared away without a failure, and the folder was seen not to be held. Only `resume` calls the code that lifts a hold, and only `forget` gives up a kept format, one below `--before`. Reading those names back is only tested.
+- **Writes on record.** A write turn's command starts only once the mark that its format is unwritten has been removed and that's been synced, or a second mark says that an earlier turn did so. No read turn or refused turn does that.
+- **Rolling back.** A kept format is swapped in only in a write turn, only if it's the one that `--to` names, and only if everyone on the roster can read it, with the roster's lock held from that check until the swap. Without `--discard-writes`, the current format and each one between were also seen, in that turn, to be unwritten. That the hold comes with the swap is only tested.
+- **Waiting.** No single wait of a command that takes a turn, other than `join`, for the roster's lock is given more than `--wait` and two seconds. That they add up to no more is only tested.
+- **Reports.** An upgrade's or a rollback's outcome has the format that it read last, and there is one unless the format can't be read. An upgrade that's short of its goal always has an obstacle.
 - **Nothing else** in the gate swaps the data or saves a format, except `init` where there's none. This leaves out the code that copies, checks and removes folders, which is only tested.
 
-That **each step takes effect once and in order**, that everyone alive can read the folder, and that a write overlaps no other turn, are proved of a model, src/protocol.stet. In it any number of processes follow the rules above, in any order, and may die or lose power at any point. That the model's moves match those rules has been checked only by reading, so the real program is tested for these too.
+That **each step takes effect once and in order**, that everyone alive can read the folder, that a write overlaps no other turn, that a published step stays kept until it's undone or forgotten, that no step is published under a hold, and that **a rollback loses no write** unless it's told to, are proved of a model, src/protocol.stet. In it any number of processes follow the rules above, in any order, and may die or lose power at any point. That the model's moves match those rules has been checked only by reading, so the real program is tested for these too.
 
 Where the proofs stop:
 - They take it on trust that `flock` excludes and lasts as long as its holder, that the swap is atomic, that a listing is complete, and that nothing but the gate changes the folder outside the data.
 - They start from the parsed command line, and believe `$FORMATGATE_PARTICIPANT`, which anyone can set to another participant's ID.
 - They mostly say what can't happen. That a fair request succeeds, and that a turn comes at all, is only tested.
 
-Only tested: that the copy is faithful, that the check of a step's result refuses just what a copy would, the removal of old copies, what survives a power cut, the reports' words and the exit codes, refusing a turn inside a turn or on a folder that was moved, passing on signals, stopping an upgrade at one, and ending what a command leaves running. The tests run the whole program on a simulated machine, against a plain model of the spec, and with races, kills, power cuts and disk errors at its file operations. The scripts in test/ use real processes, locks and signals. No test has several users sharing a folder, beyond checking modes and owners, and mounts are only simulated. Nor can one make a swap fall inside the system call that opens the format's file, after which a read without the lock is tried again.
+Only tested: that the copy is faithful, that the check of a step's result refuses just what a copy would, the removal of old copies and forgotten formats, what survives a power cut, the reports' words and the exit codes, refusing a turn inside a turn or on a folder that was moved, passing on signals, stopping an upgrade or a rollback at one, and ending what a command leaves running. The tests run the whole program on a simulated machine, against a plain model of the spec, and with races, kills, power cuts and disk errors at its file operations. The scripts in test/ use real processes, locks and signals. No test has several users sharing a folder, beyond checking modes and owners, and mounts are only simulated. Nor can one make a swap fall inside the system call that opens the format's file, after which a read without the lock is tried again.
