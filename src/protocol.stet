@@ -42,14 +42,6 @@ spec fn can_go_back(current: Contents, kept: [Contents], first: Format, oldest: 
     and (kept.size == 0 or current.is_written or current.writes == kept[kept.size - 1].writes)
 }
 
-proof fn unwritten_formats_add_no_writes(kept: [Contents], from: Size, to: Size) {
-  require from <= to < kept.size
-  require every at in from + 1..=to { kept[at].writes == kept[at - 1].writes }
-  claim kept[to].writes == kept[from].writes
-
-  if from < to { unwritten_formats_add_no_writes(kept, from, to - 1) }
-}
-
 // `on_disk` and `kept_on_disk` are what a power cut would leave. Formats below `oldest` have been
 // forgotten.
 pub type World {
@@ -172,10 +164,8 @@ pub fn World.roll_back(edit self, at: Size, to: Format, discards_writes: Bool) {
   if not @has_quiet_turn(at) or not (@oldest <= to < @current.format) { return }
   if not @living.all(member => member.reads.has(to)) { return }
   place = to - @oldest
-  if not discards_writes {
-    if @current.is_written or @kept[place + 1..].any(later => later.is_written) { return }
-    proof unwritten_formats_add_no_writes(@kept, place, @kept.size - 1)
-  }
+  is_written_since = @current.is_written or @kept[place + 1..].any(later => later.is_written)
+  if is_written_since and not discards_writes { return }
 
   @current = Contents { ..@kept[place], is_held: true }
   @kept.truncate(place)
