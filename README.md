@@ -103,7 +103,7 @@ On SIGTERM, SIGINT or SIGHUP, an upgrade kills any running step, begins no other
 These are proved of each `formatgate` process, whatever its files and the system's calls return:
 - **Formats.** A set such as `1-3,5` is accepted just if it's well formed, and has just the formats that it names. A registration or a ticket reads back as it was written.
 - **Who is alive.** The roster lists the owner of every registration that it finds locked, and nobody else. One that can't be read is never skipped, and only unlocked ones are cleared away.
-- **Other people's files.** The gate clears away only registrations, tickets, marks of writes, copies and undone formats that have names of its own making. `init` refuses a new folder that already has anything in participants/ or turns/, or a name like a copy's or a kept format's, and no other command works on a folder that isn't set up.
+- **Other people's files.** The gate clears away only registrations, tickets, marks of writes, holds, copies, and undone or forgotten formats that have names of its own making. `init` refuses a new folder that already has anything in participants/ or turns/, or a name like a copy's or a kept format's, and no other command works on a folder that isn't set up.
 - **Joining.** A command is registered with the formats that its command line gave, and only if it can read the folder. The roster's lock is held from that check until it's registered.
 - **Upgrading.** A copy is swapped in only if everyone on the roster can read its format, and the roster's lock is held from that check until the swap. Those who block it are just those who can't.
 - **Newcomers.** Under `join`, a copy is swapped in only if, as the roster stands at the swap, everyone on it reads each format from that one up to one that the newcomer reads, and a step was found for each. Finding a step's file, and that it can be run, is only tested. A newcomer whose upgrade has read a signal doesn't join.
@@ -113,7 +113,7 @@ These are proved of each `formatgate` process, whatever its files and the system
 - **Keeping.** Before a step is published, the old data is synced, and is given a name that's made from its format and from whether it was written. A step begins only after leftovers were cleared away without a failure, and the folder was seen not to be held. Only `resume` calls the code that lifts a hold, and only `forget` gives up a kept format, one below `--before`. Reading those names back is only tested.
 - **Writes on record.** A write turn's command starts only once the mark that its format is unwritten has been removed and that's been synced, or a second mark says that an earlier turn did so. No read turn or refused turn does that.
 - **Rolling back.** A kept format is swapped in only in a write turn, only if it's the one that `--to` names, and only if everyone on the roster can read it, with the roster's lock held from that check until the swap. Without `--discard-writes`, the current format and each one between were also seen, in that turn, to be unwritten. That the hold comes with the swap is only tested.
-- **Waiting.** No single wait of a command that takes a turn, other than `join`, for the roster's lock is given more than `--wait` and two seconds. That they add up to no more is only tested.
+- **Waiting.** No single wait of `read`, `write`, `upgrade`, `rollback`, `resume` or `forget` for the roster's lock is given more than `--wait` and two seconds. That they add up to no more is only tested.
 - **Reports.** An upgrade's or a rollback's outcome has the format that it read last, and there is one unless the format can't be read. An upgrade that's short of its goal always has an obstacle.
 - **Nothing else** in the gate swaps the data or saves a format, except `init` where there's none. This leaves out the code that copies, checks and removes folders, which is only tested.
 

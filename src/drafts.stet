@@ -214,6 +214,8 @@ pub fn discard_all(turn: Turn) {
       and settle(turn.folder) returned _
   }
 
+  claim if succeeds { trees.remove never failed }
+
   // An upgrade that has been interrupted still removes its copy, however long that takes.
   tasks.uncanceled(forever, () => {
     folder = turn.folder

@@ -36,6 +36,8 @@ pub fn record_write(folder: SharedFolder, current: Format) {
     SharedFolder.make_empty_file,
   ]
 
+  claim before io.Folder.remove(_, path) { path == unwritten(current) }
+
   // A power cut can't take a write away by undoing the swap before it, or hide it by bringing the
   // mark back. Only once that's so does the other mark let later turns skip the work.
   claim if succeeds {
