@@ -1,5 +1,5 @@
 # Open questions
-- **Should a `formatgate` from before rollbacks be kept out of a folder that has kept formats?** It isn't, since nothing in the folder can stop it without also changing the format file. It doesn't record its write turns or see a hold, so the rules on rollbacks hold only once every process runs this gate.
+- **Does `--save-to` cover writes to a format that a rollback jumps over?** It's taken to: going from 3 to 1 saves format 3, which has the writes to format 2 as the step left them, and deletes the kept format 2 as any rollback does. If that step damaged them, only going back one format at a time saves them whole.
 
 # Rules that must always hold
 1. The folder never moves to a format that a living participant can't read, and nobody joins a folder that they can't read.
@@ -11,9 +11,12 @@
 7. The gate deletes nothing but its own files, the data that a rollback undoes, and kept formats that it's told to forget.
 8. A newcomer never moves the folder to a format that it can't read, when it could have seen that it would be stuck there.
 9. An upgrade or a rollback that's interrupted or gives up leaves one whole format, and its report truly says which.
-10. A rollback never loses a write turn without `--discard-writes`.
+10. A rollback never loses a write turn without `--discard-writes`. One that it saves isn't lost.
 11. Whatever dies, even the power, a published step can be undone until its format is forgotten, and a rollback has happened whole, with its hold, or not at all.
 12. A half-deleted format is never listed or put back.
+13. A saved folder has exactly the data that the rollback replaced. Whatever dies, even the power, a rollback with `--save-to` hasn't happened unless PATH has all of that, and PATH never has just a part.
+14. A refused rollback leaves nothing new at PATH, and no rollback changes what was there.
+15. Without `--save-to`, a rollback copies nothing, and touches nothing outside the folder.
 
 # Other rules
 - A participant that can read a format but not write it doesn't hold up the upgrade to it. The report names those who are left read-only.
@@ -44,3 +47,8 @@
 - `rollback`, `resume` and `forget` always wait for their turn before they judge anything, since an upgrade ahead of them may change the answer. A rollback that gets no turn still succeeds if the folder is at its goal.
 - An upgrade that a rollback undoes before it has reported says `failed: held by a rollback`.
 - `forget` goes on past a format that it can't delete. That one is no longer kept, but gets no `forgot` line, and the next `forget` tries it again.
+- A save is refused if PATH is in current/, participants/, turns/, a copy or a kept format, or would have such a name, since the gate may delete it there. Anywhere else in DIR will do. A bind mount of one of those parts isn't recognized.
+- A save refuses in the data what an upgrade would, such as a pipe or an absolute link. It also fails on a disk that refuses the data's links or attributes, or takes two of its names for one. A disk that quietly rounds times or ignores modes isn't noticed.
+- A save leaves out what a step has put beside the data. Links keep their text, so one such as `../format` then leads out of PATH.
+- A save needs to read PATH's parent as well as to write there. A link at PATH counts as existing, even if it leads nowhere.
+- A rollback that's blocked, gives up or is interrupted after it has begun to save removes its copy. If it can't, it names that on standard error.
