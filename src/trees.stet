@@ -73,9 +73,9 @@ fn Source.refusal(self, path: Str, why: Str) -> Refusal {
 }
 
 // Through a link that leads out, a step would change something that isn't the copy.
-fn Source.make_link_in(self, target: io.Folder, path: Str) {
+fn Source.make_link_in(self, target: io.Folder, at: Str, path: Str) {
   leads_to = system.decode_file_name(file_details.link_target_in(@top, path))
-  file_details.make_symlink_below(target, path, leads_to) catch io.Error {
+  file_details.make_symlink_below(target, at, leads_to) catch io.Error {
     reason: :invalid | :denied,
     ..,
   } {
@@ -108,13 +108,24 @@ fn Source.check_folder(self, folder: Str, from: io.Folder, new_file: io.File) {
       }
 
       // Its target is judged by the copy's own call, before that finds the name taken.
-      :link => @make_link_in(@top, path) catch io.Error { reason: :exists, .. } {}
+      :link => @make_link_in(@top, path, path) catch io.Error { reason: :exists, .. } {}
     }
   }
 }
 
-// `first_names` says where each file with several names was first copied to, by its inode.
-type Copier { source: Source, target: read io.Folder, first_names: Map<Int, Text> = Map() }
+// What's below `old_name` in the source goes below `new_name` in the target. `new_file` is on the
+// source's disk, in case the target isn't. `first_names` says where each file with several names
+// was first copied to, by its inode.
+type Copier {
+  source: Source,
+  target: read io.Folder,
+  old_name: Str = "",
+  new_name: Str = "",
+  new_file: read io.File? = none,
+  first_names: Map<Int, Text> = Map(),
+}
+
+fn Copier.target_path(self, path: Str) -> Text { "{@new_name}{path.trim_prefix(@old_name)}" }
 
 // Copies all of `source` into the empty folder `target`, and syncs nothing.
 pub fn copy_into(source: io.Folder, target: io.Folder) {
@@ -122,8 +133,32 @@ pub fn copy_into(source: io.Folder, target: io.Folder) {
     var copier = Copier { source: Source(source), target }
     copier.fill_folder("", source, target)
   } catch Refusal(refusal) {
-    fail Failure { kind: :broken, message: "can't copy {refusal.name}: {refusal.why}" }
+    fail refusal.failure()
   }
+}
+
+// Copies the folder `name` of `source` into the empty folder `new_name` of `target`, which may be
+// on another disk. It keeps and refuses just what `copy_into` would in that part of `source`.
+// `new_file` is any that has just been made on the source's disk.
+pub fn copy_part(
+  source: io.Folder,
+  name: Str,
+  target: io.Folder,
+  new_name: Str,
+  new_file: io.File,
+) {
+  {
+    var copier = Copier { source: Source(source), target, old_name: name, new_name, new_file }
+    (:folder(from), _) =
+      copier.source.admit(name, name, source) else fail source.error(name, :not_folder)
+    copier.fill_folder(name, from, target.subfolder(new_name))
+  } catch Refusal(refusal) {
+    fail refusal.failure()
+  }
+}
+
+fn Refusal.failure(self) -> Failure {
+  Failure { kind: :broken, message: "can't copy {@name}: {@why}" }
 }
 
 fn Copier.fill_folder(edit self, path: Str, from: io.Folder, to: io.Folder) {
@@ -138,6 +173,7 @@ fn Copier.copy_entry(edit self, path: Str, name: Str, from: io.Folder, to: io.Fo
   (entry, details) = @source.admit(path, name, from)
   match entry {
     :folder(inner) => {
+      if to.exists(name) { fail to.error(name, :exists) }  // Another disk may ignore case.
       to.make_folders(name, mode: 0o700, durable: false)
       @fill_folder(path, inner, to.subfolder(name))
     }
@@ -150,19 +186,19 @@ fn Copier.copy_entry(edit self, path: Str, name: Str, from: io.Folder, to: io.Fo
 fn Copier.link_to_earlier_name(edit self, path: Str, details: Metadata) -> Bool {
   if details.links <= 1 { return false }
   if @first_names.get(details.inode) is some(first) {
-    file_details.make_hard_link_in(@target, first, path)
+    file_details.make_hard_link_in(@target, first, @target_path(path))
     return true
   }
 
-  @first_names[details.inode] = path
+  @first_names[details.inode] = @target_path(path)
   false
 }
 
 fn Copier.copy_file(edit self, path: Str, from: io.File, details: Metadata) {
   if @link_to_earlier_name(path, details) { return }
 
-  to = @target.create_new(path, replacing: none, mode: 0o600)
-  @source.check_device(path, details, to)
+  to = @target.create_new(@target_path(path), replacing: none, mode: 0o600)
+  @source.check_device(path, details, @new_file else to)
   copy_bytes(from, to)
   keep_details(from.handle, to.handle, details, from.name)
   to.close()
@@ -171,16 +207,17 @@ fn Copier.copy_file(edit self, path: Str, from: io.File, details: Metadata) {
 fn Copier.copy_link(edit self, path: Str, details: Metadata) {
   if @link_to_earlier_name(path, details) { return }
 
-  @source.make_link_in(@target, path)
+  at = @target_path(path)
+  @source.make_link_in(@target, at, path)
 
   // Only root can keep another user's ownership, and only a member can keep a group. In a
   // container, an ID from outside it is invalid.
   {
-    file_details.set_metadata(@target, path, group: details.group)
-    file_details.set_metadata(@target, path, user: details.user)
+    file_details.set_metadata(@target, at, group: details.group)
+    file_details.set_metadata(@target, at, user: details.user)
   } catch io.Error { reason: :denied | :invalid, .. } {}
 
-  file_details.set_metadata(@target, path, modified: details.modified, accessed: details.accessed)
+  file_details.set_metadata(@target, at, modified: details.modified, accessed: details.accessed)
 }
 
 fn copy_bytes(from: io.File, to: io.File) {

@@ -108,3 +108,61 @@ test "whichever call fails, a copy that says it succeeded is whole" {
   expect io.is_same_file("b/first", "b/one/twin")
   expect file_details.link_target("b/one/link") == "../first".bytes
 }
+
+// Copies a/data to /tmp/saved, which is on another disk.
+fn copy_data(new_file: Path = "new") {
+  io.make_folders("/tmp/saved")
+  target = io.Folder.open_to_edit("/tmp")
+  copy_part(io.Folder.open_to_edit("a"), "data", target, "saved", io.open_to_write(new_file))
+}
+
+test "a part is copied under a new name, with its own mode and the links that a whole copy keeps" {
+  for path in ["a/format", "a/data/data/file"] { Fs.files[path] = copy "x".bytes }
+  file_details.make_hard_link("a/data/data/file", "a/data/twin")
+  file_details.make_symlink("../format", "a/data/link")
+  file_details.set_times("a/data", system.FileTime.from_seconds(5), system.FileTime.from_seconds(6))
+  file_details.chmod("a/data", 0o550)
+  Fs.supports_clones = each(true, false)
+  copy_data()
+
+  expect io.list_names("/tmp") == ["saved"]
+  expect io.list_names("/tmp/saved") == ["data", "link", "twin"]
+  expect details_of("/tmp/saved").mode == 0o550
+  expect details_of("/tmp/saved").modified == system.FileTime.from_seconds(5)
+  expect io.read_text("/tmp/saved/twin") == "x"
+  expect io.is_same_file("/tmp/saved/twin", "/tmp/saved/data/file")
+  expect file_details.link_target("/tmp/saved/link") == "../format".bytes
+}
+
+test "a part is refused for what a whole copy refuses" {
+  Fs.files["a/data/file"] = copy "x".bytes
+  match each(0..4) {
+    0 => file_details.make_symlink("../../a/data/file", "a/data/link")
+    1 => file_details.make_pipe("a/data/pipe", 0o600)
+    2 => Fs.mount("a/data/file")
+    else => Fs.mount("a/data")
+  }
+
+  message = refusal_to_copy()
+  expect message.starts_with("can't copy a/data")
+  copy_data() catch Failure(refusal) {
+    expect refusal.message == message
+    return
+  }
+
+  expect false
+}
+
+// On an overlay, a file has another device than its folder, and so does any new one there.
+test "a file isn't taken for a mount because its copy is on another disk" {
+  Fs.files["a/data/file"] = copy "x".bytes
+  Fs.mount("a/data/file")
+  copy_data(new_file: "a/data/file")
+  expect io.read_text("/tmp/saved/file") == "x"
+}
+
+test "two folders aren't merged by a disk that takes their names for one" {
+  for path in ["a/data/Notes/one", "a/data/notes/two"] { io.make_folders(system.any_path(path)) }
+  Fs.ignores_case = true
+  expect copy_data() fails io.Error { reason: :exists, .. }
+}
