@@ -2,6 +2,8 @@ stet 55 sha384:26ddffcae810c9e652173bd82c143449b901fbec22662ef3d37be99e9c436ea6b
 
 // All that this program may access. If its code needs more, stet check says what to add.
 limits src/main.stet
-  may edit args
+  // A save is made beside the path that --save-to gives, which `args` doesn't cover.
+  may edit anything
   may run anything
   only src/commands may use exec.any_program
+  only src/shared_folder, src/saves may use io.Folder.open_to_edit

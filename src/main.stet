@@ -19,6 +19,7 @@ import ./patience { Patience }
 import ./report
 import ./rollbacks
 import ./roster { Roster }
+import ./saves
 import ./shared_folder { SharedFolder }
 import ./turns
 import ./upgrades { Goal }
@@ -44,6 +45,9 @@ claim never uses files except [
   drafts.discard_all,
   history.lift_hold,
   marks.record_write,
+  saves.make,
+  saves.Save.put_in_place,
+  saves.Save.withdraw,
 ]
 
 // Closing a file would unlock it too, and doesn't count as a change.
@@ -56,6 +60,9 @@ claim never uses system.Disk.close except [
   drafts.give_up,
   drafts.Draft.discard,
   drafts.discard_all,
+  saves.make,
+  saves.Save.put_in_place,
+  saves.Save.withdraw,
 ]
 
 // Each of these has just the callers that are listed, whose claims say when it's safe.
@@ -150,6 +157,7 @@ data Upgrade {
 data Rollback {
   to: Format,                     // the format to go back to
   discard_writes: Bool,           // go back even if that loses write turns
+  save_to: cli.File?,             // first copy the data that's replaced to this new folder
   wait: Duration = upgrade_wait,  // give up if there's no quiet turn after this long
 }
 
@@ -165,7 +173,7 @@ data Forget {
 Request is cli.Cli
 Forget is cli.Cli
 Resume is cli.Cli
-Rollback is cli.Cli
+Rollback is cli.Cli { save_to as "--save-to PATH" }
 Upgrade is cli.Cli
 Transaction is cli.Cli
 Join is cli.Cli
@@ -280,11 +288,12 @@ fn roll_back(folder: SharedFolder, options: Rollback) -> u8 {
     format: options.to,
     wait: options.wait,
     discards_writes: options.discard_writes,
+    save_to: options.save_to?.setting(),
   }
 
   sockets.receive_signals(interruptions.signals, signals => {
     rolled = rollbacks.roll_back(folder, target, signals)
-    print_report(report.describe_rollback(rolled, target.format))
+    print_report(report.describe_rollback(rolled, target))
     rolled.outcome.exit_code()
   })
 }

@@ -1463,6 +1463,103 @@ test "a write that races with rollbacks, an upgrade and forget is never lost" wi
   })
 }
 
+fn save_to(path: Str) -> Text { "{roll_back_to(1)} --save-to {path}" }
+
+fn saved_to(path: Str) -> Text {
+  "rolled back from format 3 to 1\nsaved format 3 to {path}\nat format 1\n"
+}
+
+fn names_in(folder: Path) -> List<Text> { main_host().run_function(() => io.list_names(folder)) }
+
+// What the working folder has gained. A simulated machine starts with a data/ of its own.
+fn new_names() -> List<Text> {
+  names_in(".").filter(name => name is not "data" | "shared" | "steps")
+}
+
+test "a rollback saves the data that it replaces, written or not, wherever it's told"
+    with scenarios {
+  with_two_steps_taken(() => {
+    notes = if each(true, false) and append() == printed("") { "n23w" } else { "n23" }
+    member = start_member("--name viewer --reads 1-3 --writes 3")
+    (path, place) = each(
+      ("out", "out"),
+      ("./steps/../out/", "out"),
+      ("/tmp/out", "/tmp/out"),
+      ("shared/out", "shared/out"),
+    )
+
+    expect run_command("{save_to(path)}{each("", " --discard-writes")}")
+      == printed("{saved_to(path)}read-only: viewer (pid {pid(member)}) reads 1-3 and writes 3\n")
+    power_loss()
+    expect names_in(system.any_path(place)) == ["notes"] and read_file("{place}/notes") == notes
+    expect shown() == "1: n" and kept() == "format 1, held by a rollback"
+  })
+}
+
+test "a write that has been saved no longer counts" with scenarios {
+  with_two_steps_taken(() => {
+    _ = append()
+    expect run_command("{roll_back_to(2)} --save-to out").exit_code == 0
+    expect kept() == "format 2, held by a rollback, kept: format 1" and not has_drafts()
+    expect new_names() == ["out"]
+  })
+}
+
+test "a rollback that can't save stays where it is, and leaves what's there" with scenarios {
+  with_two_steps_taken(() => {
+    write_file("saves/full/notes", "mine")
+    main_host().run_function(() => {
+      io.make_folders("saves/vacant")
+      file_details.make_symlink("nowhere", "saves/link")
+    })
+
+    member = start_member("--name viewer --reads 1-3")
+    (path, reason) = each(
+      ("saves/full", "it exists already"),
+      ("saves/full/notes", "it exists already"),
+      ("saves/vacant/", "it exists already"),
+      ("saves/link", "it exists already"),
+      ("saves/.", "it exists already"),
+      ("saves/nowhere/out", "saves/nowhere: no such file or folder"),
+    )
+
+    read_only = "read-only: viewer (pid {pid(member)}) reads 1-3 and writes none"
+    expect run_command("{save_to(path)}{each("", " --discard-writes")}")
+      == stayed(125, "failed: can't save to {path}: {reason}\n{read_only}")
+    expect names_in("saves") == ["full", "link", "vacant"] and names_in("saves/vacant").is_empty()
+    expect read_file("saves/full/notes") == "mine"
+    expect shown() == "3: n23" and kept() == untouched and not has_drafts()
+  })
+}
+
+test "a save that fails halfway leaves nothing" with scenarios {
+  with_two_steps_taken(() => {
+    write_file("shared/current/data/photo", "x".repeat(50_000))
+    if each(true, false) {
+      main_host().edit_disk(disk => disk.free_bytes = 20_000)
+    } else {
+      main_host().run_function(() => make_entry("shared/current/data", "pipe"))
+    }
+
+    result = run_command("{save_to("out")} --discard-writes")
+    expect result.exit_code == 125 and result.stderr == ""
+    expect result.stdout.starts_with("stayed at format 3\nfailed: can't save to out: ")
+    expect new_names().is_empty() and shown() == "3: n23" and kept() == untouched
+  })
+}
+
+test "a rollback that's refused or has nothing to do ignores where it was to save" with scenarios {
+  with_two_steps_taken(() => {
+    member = start_member("--name new --reads 3 --writes 3")
+    option = "--save-to {each("out", "steps", "nowhere/out")}"
+    expect run_command("{roll_back_to(0)} {option}") == stayed(127, "failed: format 0 isn't kept")
+    expect run_command("{roll_back_to(2)} {option}")
+      == stayed(120, "blocked: new (pid {pid(member)}) reads 3 and writes 3")
+    expect run_command("{roll_back_to(3)} {option}") == printed("at format 3\n")
+    expect new_names().is_empty() and kept() == untouched
+  })
+}
+
 // Which of the formats 1, 2 and 3 a release can handle, so that every kind of gap comes up.
 type Abilities = [Bool; 3]
 type Target = Int where 1 <= it <= 3

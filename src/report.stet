@@ -5,7 +5,7 @@ import ./formats { Format }
 import ./history { History }
 import ./outcomes { Outcome }
 import ./participant { Pid }
-import ./rollbacks { RolledBack }
+import ./rollbacks { RolledBack, Target }
 import ./roster { Member }
 import ./tickets { Ticket }
 import ./upgrades { Upgraded }
@@ -60,10 +60,15 @@ pub fn describe_upgrade(upgraded: Upgraded, goal: Format) -> List<Text> {
 }
 
 // Says whether a rollback went back, what stopped it, and who can no longer write.
-pub fn describe_rollback(rolled: RolledBack, goal: Format) -> List<Text> {
+pub fn describe_rollback(rolled: RolledBack, target: Target) -> List<Text> {
+  goal = target.format
   outcome = rolled.outcome
   var lines = List<Text>()
-  if rolled.from is some(from) { lines.push("rolled back from format {from} to {goal}") }
+  if rolled.from is some(from) {
+    lines.push("rolled back from format {from} to {goal}")
+    if target.save_to is some(path) { lines.push("saved format {from} to {Str(path)}") }
+  }
+
   has_stayed = rolled.from is none and outcome.obstacle is not none and outcome.format != goal
   lines.push("{if has_stayed { "stayed at" } else { "at" }} format {outcome.format}")
   lines + describe_outcome(outcome)

@@ -1,6 +1,7 @@
 // Takes a folder back to a format that was kept, lifts the hold, and forgets kept formats.
 import io
 import sockets { SignalQueue }
+import system { Setting }
 import ./drafts { Sealed }
 import ./failure { Failure }
 import ./formats { Format }
@@ -10,11 +11,12 @@ import ./marks
 import ./outcomes { Outcome, check_readers }
 import ./patience { Patience }
 import ./roster { Roster }
+import ./saves { Save }
 import ./shared_folder { SharedFolder }
 import ./turns { Turn }
 
-// `wait` is as in --wait.
-pub data Target { format: Format, wait: Duration, discards_writes: Bool }
+// `wait` is as in --wait, and `save_to` as in --save-to.
+pub data Target { format: Format, wait: Duration, discards_writes: Bool, save_to: Setting? }
 
 // `from` is the format that this run took the folder back from, if it did.
 pub data RolledBack { from: Format?, outcome: Outcome }
@@ -50,7 +52,7 @@ fn retreat(folder: SharedFolder, target: Target, edit patience: Patience, edit f
   }
 
   turn = turns.obtain(folder, "rollback to format {target.format}", :writing, patience)
-  from = put_back(turn, target, patience) catch e {
+  from = put_back(turn, target, edit patience) catch e {
     drafts.try_to_discard_all(turn)
     fail e
   }
@@ -62,8 +64,8 @@ fn retreat(folder: SharedFolder, target: Target, edit patience: Patience, edit f
 }
 
 // Returns the format that it replaced, or none if the folder was at the target already. It borrows
-// the turn, so nobody writes between its checks and the swap.
-fn put_back(turn: Turn, target: Target, patience: Patience) -> Format? {
+// the turn, so nobody writes between its checks, its save and the swap.
+fn put_back(turn: Turn, target: Target, edit patience: Patience) -> Format? {
   // It's the format that was asked for, and everyone on the roster can read it.
   claim before Sealed.swap_in(sealed, locked) {
     locked.folder == turn.folder
@@ -95,16 +97,29 @@ fn put_back(turn: Turn, target: Target, patience: Patience) -> Format? {
     else fail Failure { kind: :not_found, message: "format {target.format} isn't kept" }
 
   check_readers(Roster.lock(folder, patience.for_roster()).living(), target.format)
-  if past.is_written_since(target.format) and not target.discards_writes {
+  var save: Save? = none
+  if target.save_to is some(path) {
+    patience.begin_step()  // Copying may take as long as a step does.
+    save = saves.make(turn, current, path)
+  } else if past.is_written_since(target.format) and not target.discards_writes {
     fail Failure { kind: :refused, message: "written since format {target.format} was kept" }
   }
 
-  // Someone may join during its syncs, so they're checked again under the lock that the swap has.
-  sealed = drafts.recall(folder, kept, current)
-  locked = Roster.lock(folder, patience.for_roster())
-  check_readers(locked.living(), target.format)
-  interruptions.check()
-  sealed.swap_in(locked)
+  {
+    // Someone may have joined by now, so they're checked again under the lock that the swap has.
+    sealed = drafts.recall(folder, kept, current)
+    locked = Roster.lock(folder, patience.for_roster())
+    check_readers(locked.living(), target.format)
+    interruptions.check()
+
+    // A save gets its name once nothing can refuse the rollback, but before the data is replaced.
+    if save is some(made) { made.put_in_place() }
+    sealed.swap_in(locked)
+  } catch e {
+    if save is some(made) { made.withdraw(turn) }
+    fail e
+  }
+
   current
 }
 

@@ -1,0 +1,97 @@
+// A save is a copy of the data that a rollback is about to replace, in a new folder that the user
+// has named. It's made under another name beside that, so the user's name never leads to a part.
+import file_details
+import io
+import system { Setting }
+import tasks
+import ./badges
+import ./failure { Failure }
+import ./formats { Format }
+import ./trees
+import ./turns { Turn }
+
+// A copy of the data in `format` that's on the disk in full, as `draft` in `parent`. It's going to
+// be `name` there, which the user typed as `path`.
+pub type Save {
+  path: Setting,
+  format: Format,
+  parent: io.Folder,
+  name: Text,
+  draft: Text,
+  contents: io.Folder,
+}
+
+// Runs `work`, and begins the message of any failure with `topic`.
+fn explain<T: Owned>(topic: Str, work: fn() -> T fails Failure | io.Error) -> T {
+  work() catch e {
+    reason = match e {
+      Failure(known) => known.message
+      io.Error(cause) => cause.unquoted()
+    }
+
+    fail Failure { kind: :broken, message: "{topic}: {reason}" }
+  }
+}
+
+fn cannot_save(path: Str) -> Text { "can't save to {path}" }
+
+fn taken() -> Failure { Failure { kind: :broken, message: "it exists already" } }
+
+// It borrows the turn, so nobody writes while it copies. The caller has to `withdraw` the result
+// unless the rollback happens.
+pub fn make(turn: Turn, format: Format, path: Setting) -> Save {
+  explain(cannot_save(path), () => {
+    parent = io.Folder.open_to_edit("{path.parent_folder()}")
+    whole: Path = "{path}"
+    name = system.decode_file_name((whole.name() else fail taken()).bytes)
+    if parent.exists(name) { fail taken() }
+
+    draft = "unfinished-save-{badges.new_id()}"
+    contents = copy_data(turn, parent, draft) catch e {
+      clean_up(path, () => trees.remove(parent, draft))
+      fail e
+    }
+
+    Save { path, format, parent, name, draft, contents }
+  })
+}
+
+fn copy_data(turn: Turn, parent: io.Folder, draft: Str) -> io.Folder {
+  parent.make_folders(draft, mode: 0o700, durable: false)
+  trees.copy_part(turn.folder.root.subfolder("current"), "data", parent, draft, turn.badge.file)
+  parent.sync_tree(draft)
+  parent.subfolder(draft)
+}
+
+// Gives it the user's name for good, unless someone has taken that meanwhile.
+pub fn Save.put_in_place(self) {
+  explain(cannot_save(@path), () => {
+    @parent.rename_new(@draft, @name) catch io.Error { reason: :exists, .. } { fail taken() }
+  })
+}
+
+// A rename that fails may still have happened, so this asks the disk.
+fn Save.is_in_place(self) -> Bool {
+  file_details.metadata_in(@parent, @name) is some(found)
+    and found.is_same_file(file_details.metadata_of(@contents))
+}
+
+// Removes it after the rollback has failed.
+pub fn Save.withdraw(self, turn: Turn) {
+  clean_up(@path, () => {
+    if @is_in_place() {
+      // A swap that fails may still have happened too, and then this is the only copy.
+      if turn.format() != @format { return }
+      @parent.rename_new(@name, @draft)
+    }
+
+    trees.remove(@parent, @draft)
+  })
+}
+
+// Runs `work` even after a signal. The report has something else to say, so a failure is logged.
+fn clean_up(path: Str, work: fn() fails Failure | io.Error) {
+  explain("the copy for {path} is left", () => tasks.uncanceled(forever, work)) catch problem {
+    Log.line("formatgate: {system.unquoted_line(problem.message)}")
+  }
+}
