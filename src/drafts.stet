@@ -16,7 +16,7 @@ import ./turns { Turn }
 
 const prefix = "draft-"
 
-fn is_draft(name: Str) -> Bool { name.strip_prefix(prefix) is some(id) and badges.is_id(id) }
+pub fn is_draft(name: Str) -> Bool { name.strip_prefix(prefix) is some(id) and badges.is_id(id) }
 
 // No name is used twice, so a stray process from a dead upgrade can't reach a later one's draft.
 fn new_name() -> Text { "{prefix}{badges.new_id()}" }

@@ -1532,6 +1532,43 @@ test "a rollback that can't save stays where it is, and leaves what's there" wit
   })
 }
 
+test "nothing is saved among the gate's own files, however the path is spelled" with scenarios {
+  with_two_steps_taken(() => {
+    main_host().run_function(() => file_details.make_symlink("shared/current/data", "link"))
+    path = each(
+      "shared/current/data/out",
+      "shared/current/out",
+      "link/out",
+      "/here/steps/../shared/current/data/out/",
+      "shared/{kept_name(1)}/data/out",
+      "shared/{kept_name(2)}/out",
+      "shared/kept-3-written-{some_id}",
+      "shared/draft-{some_id}",
+      "shared/participants/{some_id}",
+      "shared/turns/written-3",
+    )
+
+    expect run_command(save_to(path))
+      == stayed(125, "failed: can't save to {path}: it's among the gate's own files")
+    expect not main_host().run_function(() => io.exists(system.any_path(path)))
+    expect shown() == "3: n23" and kept() == untouched and not has_drafts()
+  })
+}
+
+test "a path that only looks like one of the gate's own will do" with scenarios {
+  with_two_steps_taken(() => {
+    main_host().run_function(() => io.make_folders("shared/saves/current"))
+    path = each("current", "shared/currently", "shared/kept-3", "shared/saves/current/data")
+    expect run_command(save_to(path)) == printed(saved_to(path))
+
+    for line in ["resume shared", upgrade_to(3), "forget shared --before 9"] {
+      expect run_command(line).exit_code == 0
+    }
+
+    expect read_file("{path}/notes") == "n23"
+  })
+}
+
 test "a save that fails halfway leaves nothing" with scenarios {
   with_two_steps_taken(() => {
     write_file("shared/current/data/photo", "x".repeat(50_000))

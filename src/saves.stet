@@ -41,10 +41,16 @@ fn taken() -> Failure { Failure { kind: :broken, message: "it exists already" } 
 // unless the rollback happens.
 pub fn make(turn: Turn, format: Format, path: Setting) -> Save {
   explain(cannot_save(path), () => {
-    parent = io.Folder.open_to_edit("{path.parent_folder()}")
+    above: Path = "{path.parent_folder()}"
+    parent = io.Folder.open_to_edit(above)
     whole: Path = "{path}"
     name = system.decode_file_name((whole.name() else fail taken()).bytes)
     if parent.exists(name) { fail taken() }
+
+    // There it could be deleted, be copied into itself, or change the data that's put back.
+    if turn.folder.is_in_layout("{io.real_path(above)}/{name}") {
+      fail Failure { kind: :broken, message: "it's among the gate's own files" }
+    }
 
     draft = "unfinished-save-{badges.new_id()}"
     contents = copy_data(turn, parent, draft) catch e {

@@ -171,6 +171,32 @@ pub fn SharedFolder.check_in_place(self) {
   fail Failure { kind: :broken, message: "{@root.name} was moved or replaced" }
 }
 
+fn is_part(name: Str) -> Bool {
+  name is "current" | "participants" | "turns"
+    or drafts.is_draft(name)
+    or history.parse_name(name) is not none
+}
+
+// Whether `full_path`, which has no links in it, is in a part of the layout or is named like one.
+// It goes by what the folders on the way are, since this one may be mounted in two places.
+pub fn SharedFolder.is_in_layout(self, full_path: Str) -> Bool {
+  claim never uses files except [files.read]
+
+  top = file_details.metadata_of(@root)
+  var parent = ""
+  for name in full_path.split('/') {
+    if is_part(name)
+        and file_details.metadata(system.any_path(parent), true) is some(found)
+        and found.is_same_file(top) {
+      return true
+    }
+
+    parent.add("{name}/")
+  }
+
+  false
+}
+
 // For a file whose name is all that matters. It takes no room on the disk, and isn't synced.
 pub fn SharedFolder.make_empty_file(self, path: Str) {
   claim never uses files except [files.read, io.Folder.create_new]
