@@ -1378,8 +1378,11 @@ test "whatever fails in forget, a format that's still listed is whole" with scen
 
 // Runs a rollback from 3 to 1 once for each of its file operations, with `event` just before that.
 // Returns none for the event if the rollback was over by then.
-fn during_rollback<T: Owned>(event: concurrent fn(HostProcess, Int) -> T) -> (HostProcess, T?) {
-  undoer = start_command("{roll_back_to(1)} --wait 3s")
+fn during_rollback<T: Owned>(
+  options: Str = "",
+  event: concurrent fn(HostProcess, Int) -> T,
+) -> (HostProcess, T?) {
+  undoer = start_command("{roll_back_to(1)} --wait 3s{options}")
   operation = each(1..=last_operation)
   (_, happened) = sim.pause_at_file_operation(
     operation,
@@ -1594,6 +1597,158 @@ test "a rollback that's refused or has nothing to do ignores where it was to sav
       == stayed(120, "blocked: new (pid {pid(member)}) reads 3 and writes 3")
     expect run_command("{roll_back_to(3)} {option}") == printed("at format 3\n")
     expect new_names().is_empty() and kept() == untouched
+  })
+}
+
+// The notes in out/, if that exists.
+fn saved_notes() -> Text? {
+  if not new_names().has("out") { return none }
+  expect names_in("out") == ["notes"]
+  read_file("out/notes")
+}
+
+// Checks that a rollback from 3 to 1 has saved and gone back, or done neither, and left nothing
+// else. Returns how its report has to begin.
+fn check_save_goes_with_rollback() -> Text {
+  expect not has_drafts()
+  if shown() == "1: n" {
+    expect new_names() == ["out"] and saved_notes() == "n23"
+    expect kept() == "format 1, held by a rollback"
+    return saved_to("out")
+  }
+
+  expect shown() == "3: n23" and new_names().is_empty() and kept() == untouched
+  "stayed at format 3\n"
+}
+
+test "whatever fails, the data is in the folder or saved, and a save is whole" with scenarios {
+  set_time_limit(300s)
+  with_two_steps_taken(() => {
+    _ = append()
+    result = simulate(() => run_command(save_to("out")))
+    expect saved_notes() == "n23w" or (saved_notes() is none and format_on_disk() == 3)
+
+    power_loss()  // It may undo a swap whose sync failed.
+    if shown() == "1: n" {
+      expect saved_notes() == "n23w" and kept() == "format 1, held by a rollback"
+      return
+    }
+
+    expect shown() == "3: n23w" and result.exit_code != 0
+    expect saved_notes() is none or saved_notes() == "n23w"
+    expect run_command(roll_back_to(1)).exit_code == 120
+    expect run_command(save_to("again")).exit_code == 0 and read_file("again/notes") == "n23w"
+  })
+}
+
+test "whichever change to the disk fails, a rollback that stays has saved nothing" with scenarios {
+  set_time_limit(300s)
+  with_two_steps_taken(() => {
+    changes = each(0..=100)
+    main_host().edit_disk(disk => disk.failing_changes = [changes])
+    result = run_command(save_to("out"))
+    if changes == 100 { expect result.exit_code == 0 }  // So no change was left out.
+    main_host().edit_disk(disk => disk.failing_changes = [])
+
+    expect run_command("forget shared --before 0") == printed("")  // It clears away what's undone.
+    expect result.stdout.starts_with(check_save_goes_with_rollback())
+  })
+}
+
+test "a save is taken back if the disk can't swap" with scenarios {
+  with_two_steps_taken(() => {
+    main_host().edit_disk(disk => disk.supports_swaps = false)
+    result = run_command(save_to("out"))
+    expect result == stayed(125, "failed: shared is on a disk that can't swap two folders")
+    expect check_save_goes_with_rollback() == "stayed at format 3\n"
+  })
+}
+
+test "wherever a join falls in a save, a rollback that it blocks leaves nothing" with scenarios {
+  set_time_limit(300s)
+  with_two_steps_taken(() => {
+    (undoer, some(member)) = during_rollback(" --save-to out", (_, _) => {
+      joiner = start_command("join shared --name new --reads 3 --writes 3 -- stay")
+      wait(1s)
+      joiner
+    }) else return
+
+    wait(1s)
+    report = check_save_goes_with_rollback()
+    if report == saved_to("out") {
+      expect undoer.exit_code() == 0 and undoer.stdout() == report and member.exit_code() == 120
+    } else {
+      expect undoer.exit_code() == 120 and member.exit_code() is none
+      expect undoer.stdout() == "{report}blocked: new (pid {pid(member)}) reads 3 and writes 3\n"
+    }
+  })
+}
+
+test "wherever a signal falls in a save, it goes with the rollback" with scenarios {
+  set_time_limit(300s)
+  with_two_steps_taken(() => {
+    (undoer, some((operation, format_then))) = during_rollback(
+      " --save-to out",
+      (process, count) => {
+        process.signal(:term)
+        (count, format_on_disk())
+      },
+    ) else return
+
+    report = check_save_goes_with_rollback()
+    if operation <= opening_operations {
+      expect undoer.exit_code() == 143 and undoer.stdout() == "" and report != saved_to("out")
+    } else if undoer.stdout() == saved_to("out") {
+      expect undoer.exit_code() == 0 and format_then == 1  // It was over by then.
+    } else {
+      expect undoer.exit_code() == 143 and undoer.stdout() == "{report}failed: ended by signal 15\n"
+    }
+  })
+}
+
+test "wherever the roster gets locked in a save, it goes with the rollback" with scenarios {
+  set_time_limit(300s)
+  with_two_steps_taken(() => {
+    (undoer, some(holder)) = during_rollback(" --save-to out", (_, _) => lock_roster()) else return
+    holder.signal(:kill)
+    report = check_save_goes_with_rollback()
+    expect (undoer.exit_code() == 121 and undoer.stdout() == "{report}failed: {locked_roster}\n")
+      or (undoer.exit_code() == 0 and undoer.stdout() == report and report == saved_to("out"))
+  })
+}
+
+test "whenever someone else makes the folder first, it's left to them" with scenarios {
+  set_time_limit(300s)
+  with_two_steps_taken(() => {
+    (undoer, some(is_theirs)) = during_rollback(" --save-to out", (_, _) => {
+      if new_names().has("out") { return false }
+      main_host().run_function(() => io.make_folders("out"))
+      true
+    }) else return
+
+    if not is_theirs {
+      expect undoer.exit_code() == 0 and check_save_goes_with_rollback() == saved_to("out")
+      return
+    }
+
+    expect undoer.exit_code() == 125
+    expect undoer.stdout() == "stayed at format 3\nfailed: can't save to out: it exists already\n"
+    expect new_names() == ["out"] and names_in("out").is_empty() and shown() == "3: n23"
+  })
+}
+
+test "each write that races with two saves is in one of them or in the folder" with scenarios {
+  set_time_limit(300s)
+  with_two_steps_taken(() => {
+    write = in_turn(any_release, "write", "append")
+    lines = [write, save_to("out"), write, save_to("again"), write]
+    results = simulate(only: [], () => tasks.map(lines, line => run_command(line)))
+    expect results.all(result => result.exit_code == 0)
+    [name] = new_names() else panic("just one of them has saved")
+    saved = read_file("{name}/notes") else panic("it has the notes")
+    expect results.count(result => result.stdout == saved_to(name)) == 1
+    expect saved.replace("w", "") == "n23" and shown().replace("w", "") == "1: n"
+    expect saved.count("w") + shown().count("w") == 3
   })
 }
 
