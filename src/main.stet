@@ -70,6 +70,9 @@ claim never uses io.Folder.swap except [drafts.Sealed.swap_in]
 claim never uses drafts.Sealed.swap_in except [upgrades.publish, rollbacks.put_back]
 claim never uses rollbacks.put_back except [rollbacks.retreat]
 claim never uses drafts.recall except [rollbacks.put_back]
+claim never uses saves.make except [rollbacks.put_back]
+claim never uses saves.Save.put_in_place except [rollbacks.put_back]
+claim never uses saves.Save.withdraw except [rollbacks.put_back]
 claim never uses upgrades.publish except [upgrades.take_step]
 
 claim never uses exec.Exec.spawn except [
@@ -371,6 +374,7 @@ fn run(request: Request) -> u8 {
     request is :rollback(_, options)
       and target.format == options.to
       and target.discards_writes == options.discard_writes
+      and target.save_to == options.save_to?.setting()
   }
 
   claim before history.lift_hold(_) { request is :resume(_, _) }

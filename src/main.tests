@@ -1756,6 +1756,8 @@ test "each write that races with two saves is in one of them or in the folder" w
 type Abilities = [Bool; 3]
 type Target = Int where 1 <= it <= 3
 
+type SavePath = no_save | new_path | taken_path
+
 type Event =
   | arrive(reads: Abilities)
   | kill_oldest
@@ -1763,7 +1765,7 @@ type Event =
   | read(reads: Abilities)
   | write(reads: Abilities, writes: Abilities)
   | cut_power
-  | roll_back(to: Target, discards_writes: Bool)
+  | roll_back(to: Target, discards_writes: Bool, save: SavePath)
   | resume
   | forget(before: Target)
 
@@ -1788,9 +1790,12 @@ const moves: List<Event> = [
   :upgrade(2),
   :upgrade(3),
   :write(all_formats, all_formats),
-  :roll_back(1, false),
-  :roll_back(2, false),
-  :roll_back(2, true),
+  :roll_back(1, false, :no_save),
+  :roll_back(2, false, :no_save),
+  :roll_back(2, true, :no_save),
+  :roll_back(1, false, :new_path),
+  :roll_back(2, false, :new_path),
+  :roll_back(2, true, :taken_path),
   :resume,
   :forget(2),
   :cut_power,
@@ -1808,7 +1813,7 @@ test "the gate agrees with it too as the format goes back and forth" (picks: Mov
 fn check_against_model(events: [Event]) {
   with_folder(() => {
     var format = 1, notes = "n", living = List<(HostProcess, Abilities)>()
-    var kept_notes = Map<Int, Text>(), is_held = false
+    var kept_notes = Map<Int, Text>(), is_held = false, saved = List<Text>()
     for event in events {
       match event {
         :arrive(reads) => {
@@ -1853,14 +1858,22 @@ fn check_against_model(events: [Event]) {
           power_loss()
           living.clear()
         }
-        :roll_back(to, discards_writes) => {
+        :roll_back(to, discards_writes, save) => {
           option = if discards_writes { " --discard-writes" } else { "" }
-          result = run_command("{roll_back_to(to)}{option}")
+          path = if save is :taken_path { "steps" } else { "out-{saved.size}" }
+          saving = if save is :no_save { "" } else { " --save-to {path}" }
+          result = run_command("{roll_back_to(to)}{option}{saving}")
           (exit_code, start) = match kept_notes.get(to) {
             _ if to == format => (0, "at format {to}\n")
             none => (127, "stayed at format {format}\nfailed: format {to} isn't kept\n")
             some(_) if living.any(((_, reads)) => not reads[to - 1]) =>
               (120, "stayed at format {format}\nblocked: ")
+            some(_) if save is :taken_path =>
+              (125, "stayed at format {format}\nfailed: can't save to {path}: ")
+            some(_) if save is :new_path => (
+              0,
+              "rolled back from format {format} to {to}\nsaved format {format} to {path}\nat format {to}\n",
+            )
             some(earlier) if earlier.count("w") < notes.count("w") and not discards_writes =>
               (120, "stayed at format {format}\nfailed: written since format {to} was kept\n")
             some(_) => (0, "rolled back from format {format} to {to}\nat format {to}\n")
@@ -1868,6 +1881,7 @@ fn check_against_model(events: [Event]) {
 
           expect result.exit_code == exit_code and result.stdout.starts_with(start)
           if exit_code == 0 and kept_notes.get(to) is some(earlier) {
+            if save is :new_path { saved.push(notes) }
             notes = copy earlier
             format = to
             is_held = true
@@ -1893,6 +1907,8 @@ fn check_against_model(events: [Event]) {
       }
 
       expect shown() == "{format}: {notes}" and kept() == listed and not has_drafts()
+      expect new_names().size == saved.size
+      for at, replaced in saved { expect read_file("out-{at}/notes") == replaced }
     }
   })
 }

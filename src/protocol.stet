@@ -12,7 +12,7 @@ import ./tickets { Ticket }
 // current/, a draft or a kept format. `steps` has the target of each step that has had its effect
 // on the data, and `writes` counts the write turns that have. The gate can't see either. It does
 // see `is_written`, which is what the marks say.
-data Contents {
+pub data Contents {
   format: Format,
   steps: List<Format>,
   writes: Size = 0,
@@ -20,7 +20,7 @@ data Contents {
   is_held: Bool = false,
 }
 
-type Stage = waiting | in_turn | chosen(to: Format) | drafted(Contents)
+type Stage = waiting | in_turn | chosen(to: Format) | drafted(Contents) | saved(Contents)
 
 data Holder { ticket: Ticket, stage: Stage }
 
@@ -74,7 +74,8 @@ pub type World {
     }
   }
 
-  // No newcomer is at work on a step that a rival has taken meanwhile, or on a held folder.
+  // No newcomer is at work on a step that a rival has taken meanwhile, or on a held folder, and
+  // no rollback has a save that's out of date.
   claim every holder in @queue {
     match holder.stage {
       :waiting | :in_turn => true
@@ -85,6 +86,7 @@ pub type World {
         and has_each_step_once(draft, @first)
         and draft.writes == @current.writes
         and not @current.is_held
+      :saved(save) => holder.ticket.access is :writing and save == @current
     }
   }
 
@@ -156,19 +158,31 @@ pub fn World.publish(edit self, at: Size) {
   }
 }
 
-// rollbacks.put_back and drafts.recall
-pub fn World.roll_back(edit self, at: Size, to: Format, discards_writes: Bool) {
-  claim discards_writes or @current.writes == old @current.writes
+// saves.make
+pub fn World.save(edit self, at: Size) {
+  if @has_quiet_turn(at) { @queue[at].stage = :saved(@current) }
+}
+
+// rollbacks.put_back and drafts.recall. Returns the save that it put in place, if it had made one.
+pub fn World.roll_back(edit self, at: Size, to: Format, discards_writes: Bool) -> Contents? {
+  claim discards_writes or @current.writes == old @current.writes or result is not none
   claim @current == old @current or (@current.format == to and @current.is_held)
 
-  if not @has_quiet_turn(at) or not (@oldest <= to < @current.format) { return }
-  if not @living.all(member => member.reads.has(to)) { return }
+  // A save has just what was replaced, and a rollback that's refused leaves none.
+  claim if result is some(save) { save == old @current and @current.format < save.format }
+
+  if at >= @queue.size or not (@oldest <= to < @current.format) { return none }
+  save: Contents? = if @queue[at].stage is :saved(made) { made } else { none }
+  if save is none and not @has_quiet_turn(at) { return none }
+  if not @living.all(member => member.reads.has(to)) { return none }
   place = to - @oldest
   is_written_since = @current.is_written or @kept[place + 1..].any(later => later.is_written)
-  if is_written_since and not discards_writes { return }
+  if is_written_since and not discards_writes and save is none { return none }
 
   @current = Contents { ..@kept[place], is_held: true }
   @kept.truncate(place)
+  @queue[at].stage = :in_turn
+  save
 }
 
 // rollbacks.resume

@@ -35,17 +35,30 @@ test "in the model, steps are undone, held back, taken again and forgotten" {
   world.enqueue(:writing)
   for _ in 0..2 { world.upgrade_once(0) }
   world.write(0)
-  world.roll_back(0, 2, discards_writes: false)
+  _ = world.roll_back(0, 2, discards_writes: false)
   expect world.current.format == 3
 
-  world.roll_back(0, 2, discards_writes: true)
-  world.roll_back(0, 1, discards_writes: false)
+  _ = world.roll_back(0, 2, discards_writes: true)
+  _ = world.roll_back(0, 1, discards_writes: false)
   world.upgrade_once(0)
   expect world.current == Contents { format: 1, steps: [], is_held: true }
 
   world.resume(0)
   world.upgrade_once(0)
   world.forget_oldest(0)
-  world.roll_back(0, 1, discards_writes: true)
+  _ = world.roll_back(0, 1, discards_writes: true)
   expect world.current == Contents { format: 2, steps: [2] }
+}
+
+test "in the model, a write is saved, and the next has to wait for the rollback" {
+  var world = World.new(1)
+  for _ in 0..2 { world.enqueue(:writing) }
+  world.upgrade_once(0)
+  world.write(0)
+  world.save(0)
+  world.begin_turn(1)
+  world.write(1)
+  expect world.roll_back(0, 1, discards_writes: false)
+    == Contents { format: 2, steps: [2], writes: 1, is_written: true }
+  expect world.current == Contents { format: 1, steps: [], is_held: true }
 }

@@ -75,13 +75,34 @@ fn put_back(turn: Turn, target: Target, edit patience: Patience) -> Format? {
       and every member in living { member.participant.reads.has(target.format) }
   }
 
-  // Unless the user has said to discard writes, each format that's undone was seen to have none.
+  // Unless the user has said to discard writes, or the data has been saved, each format that's
+  // undone was seen to have none.
   claim before Sealed.swap_in(_, _) {
     target.discards_writes
+      or Save.put_in_place returned _
       or (last Turn.format(turn) returned now
         and marks.is_written(turn.folder, now) returned false
         and last history.read(turn.folder, now) returned past
         and history.has_unwritten(past.kept, target.format + 1, now))
+  }
+
+  // A save that's asked for is made in this turn, and has its name before the swap.
+  claim before Sealed.swap_in(_, _) {
+    if target.save_to is some(path) {
+      last Turn.format(turn) returned now and any saves.make(held, format, to) returned save {
+        held == turn and format == now and to == path and Save.put_in_place(save) returned _
+      }
+    } else {
+      saves.make never called and Save.put_in_place never called
+    }
+  }
+
+  claim before saves.make(_, _, path) { target.save_to == path }
+
+  // A save is withdrawn just if the rollback doesn't happen.
+  claim before Save.withdraw(_, held) { held == turn and not (Sealed.swap_in returned _) }
+  claim if fails {
+    after saves.make(_, _, _) returned save { Save.withdraw(save) called }
   }
 
   // The report says that it went back just if it did.

@@ -40,6 +40,14 @@ fn taken() -> Failure { Failure { kind: :broken, message: "it exists already" } 
 // It borrows the turn, so nobody writes while it copies. The caller has to `withdraw` the result
 // unless the rollback happens.
 pub fn make(turn: Turn, format: Format, path: Setting) -> Save {
+  claim never uses files except [files.read, io.Folder.open_to_edit, copy_data, trees.remove]
+  claim if succeeds {
+    result.format == format and copy_data(turn, result.parent, result.draft) returned _
+  }
+
+  // It removes only a copy of its own that has failed.
+  claim before trees.remove(within, name) { copy_data(turn, within, name) failed _ }
+
   explain(cannot_save(path), () => {
     above: Path = "{path.parent_folder()}"
     parent = io.Folder.open_to_edit(above)
@@ -63,6 +71,22 @@ pub fn make(turn: Turn, format: Format, path: Setting) -> Save {
 }
 
 fn copy_data(turn: Turn, parent: io.Folder, draft: Str) -> io.Folder {
+  claim never uses files except [
+    files.read,
+    io.Folder.make_folders,
+    trees.copy_part,
+    io.Folder.sync_tree,
+  ]
+  claim if succeeds { io.Folder.sync_tree(parent, draft) returned _ }
+  claim before io.Folder.sync_tree(_, _) {
+    any trees.copy_part(source, name, target, new_name, _) returned _ {
+      turn.folder.has_opened("current", source)
+        and name == "data"
+        and target == parent
+        and new_name == draft
+    }
+  }
+
   parent.make_folders(draft, mode: 0o700, durable: false)
   trees.copy_part(turn.folder.root.subfolder("current"), "data", parent, draft, turn.badge.file)
   parent.sync_tree(draft)
@@ -71,6 +95,11 @@ fn copy_data(turn: Turn, parent: io.Folder, draft: Str) -> io.Folder {
 
 // Gives it the user's name for good, unless someone has taken that meanwhile.
 pub fn Save.put_in_place(self) {
+  claim never uses files except [io.Folder.rename_new]
+  claim if succeeds {
+    io.Folder.rename_new(@parent, @draft, @name, durable: true) returned _
+  }
+
   explain(cannot_save(@path), () => {
     @parent.rename_new(@draft, @name) catch io.Error { reason: :exists, .. } { fail taken() }
   })
@@ -84,6 +113,16 @@ fn Save.is_in_place(self) -> Bool {
 
 // Removes it after the rollback has failed.
 pub fn Save.withdraw(self, turn: Turn) {
+  claim never uses files except [files.read, io.Folder.rename_new, trees.remove]
+  claim before trees.remove(within, name) { within == @parent and name == @draft }
+
+  // What has the user's name is touched only if it's this copy, and the original is still there.
+  claim before io.Folder.rename_new(_, _, _) {
+    last Save.is_in_place(self) returned true
+      and last Turn.format(turn) returned now
+      and now == @format
+  }
+
   clean_up(@path, () => {
     if @is_in_place() {
       // A swap that fails may still have happened too, and then this is the only copy.
