@@ -1717,6 +1717,26 @@ test "wherever the roster gets locked in a save, it goes with the rollback" with
   })
 }
 
+test "however long a save takes to copy, it then waits for the roster afresh" with scenarios {
+  set_time_limit(300s)
+  with_two_steps_taken(() => {
+    undoer = start_command("{save_to("out")} --wait 3s")
+    (_, stalled) = sim.pause_at_file_operation(
+      each(1..=last_operation),
+      20s,
+      () => wait(12s),
+      _ => {
+        if new_names().is_empty() { return none }
+        wait(10s)
+        some(lock_roster())
+      },
+    )
+
+    if stalled is some(some(holder)) { holder.signal(:kill) }
+    expect undoer.wait_for_exit(1s) == 0 and check_save_goes_with_rollback() == saved_to("out")
+  })
+}
+
 test "whenever someone else makes the folder first, it's left to them" with scenarios {
   set_time_limit(300s)
   with_two_steps_taken(() => {
