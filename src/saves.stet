@@ -47,6 +47,9 @@ pub fn make(turn: Turn, format: Format, path: Setting) -> Save {
 
   // It removes only a copy of its own that has failed.
   claim before trees.remove(within, name) { copy_data(turn, within, name) failed _ }
+  claim before copy_data(_, _, name) {
+    any badges.new_id() returned id { name == "unfinished-save-" + id }
+  }
 
   explain(cannot_save(path), () => {
     above: Path = "{path.parent_folder()}"
