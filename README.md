@@ -32,14 +32,17 @@ kill $!; wait
 formatgate join shared --name "notes 3.0" --reads 3 --writes 3 --want 3 --steps steps -- \
   formatgate read shared -- cat shared/current/data/notes.md
 
-# Release 3.0 is withdrawn, so the folder goes back to format 2.
+# Release 3.0 is withdrawn, so the folder goes back to format 2, and its data is saved.
 formatgate status shared
 # format 3
 # kept: format 1
 # kept: format 2
-formatgate rollback shared --to 2
+formatgate rollback shared --to 2 --save-to withdrawn
 # rolled back from format 3 to 2
+# saved format 3 to withdrawn
 # at format 2
+cat withdrawn/notes.md
+# - milk
 
 # No newcomer can take that step again until you say so.
 formatgate upgrade shared --to 3 --steps steps
@@ -60,7 +63,7 @@ formatgate forget shared --before 2
 | `join DIR --name NAME --reads 1-3,5 [--writes 3] -- COMMAND` | Runs COMMAND as a participant, if it can read the folder. It lives until it and all that inherited its lock have ended. With `--want N --steps STEPS` it first tries an upgrade, and reports on standard error |
 | `read DIR -- COMMAND`, `write DIR -- COMMAND` | Under `join`, runs one transaction. Readers share a turn, a writer is alone, and turns come in the order asked for. `--wait 5s` limits the wait |
 | `upgrade DIR --to N --steps STEPS` | Waits for a quiet turn, for 30 s or `--wait`, and goes as far toward N as it can |
-| `rollback DIR --to N` | Puts back the kept format N in one move, deletes all that came after it, and holds the folder. It's refused if a living participant can't read N, or if a write turn would be lost. `--discard-writes` allows the second |
+| `rollback DIR --to N` | Puts back the kept format N in one move, deletes all that came after it, and holds the folder. It's refused if a living participant can't read N, or if a write turn would be lost. `--discard-writes` allows the second, and so does `--save-to PATH`, which first copies the data to the new folder PATH |
 | `resume DIR` | Lifts the hold, under which no upgrade takes a step |
 | `forget DIR --before N` | Deletes the kept formats below N |
 | `status DIR` | Shows the format, any hold, the kept formats, the living participants and the turns |
@@ -71,11 +74,15 @@ A step is a program called `1-to-2`, `2-to-3` and so on. It starts in a full cop
 
 The data that a step replaces is kept, in DIR/kept-N-…, until you `forget` it or roll back past it. `status` adds `(written since)` to a format if going back there would lose a write turn, even one whose command failed. `rollback`, `resume` and `forget` wait for a quiet turn as `upgrade` does.
 
-**What keeping costs.** Each kept format takes as much room as the data did then, so three steps leave four copies, unless the disk can clone files. Nothing expires. Keeping copies nothing more, but a step also syncs the old data. The first write turn after a step or a rollback makes one more sync, and later ones cost nothing extra. A rollback copies nothing, but turns wait while it or `forget` deletes: 0.5 s for 2 GB, and 6 s for 100,000 files.
+**What keeping costs.** Each kept format takes as much room as the data did then, so three steps leave four copies, unless the disk can clone files. Nothing expires. Keeping copies nothing more, but a step also syncs the old data. The first write turn after a step or a rollback makes one more sync, and later ones cost nothing extra. Without `--save-to` a rollback copies nothing, but turns wait while it or `forget` deletes: 0.5 s for 2 GB, and 6 s for 100,000 files.
+
+`rollback --save-to PATH` copies `$FORMATGATE_DATA` as an upgrade would, in the same turn as it goes back, so no write is missed. PATH may be on another disk. It mustn't exist, its parent must, and it can't be among the gate's own files. If the data can't be saved there, the folder stays where it is, even with `--discard-writes`: the report says `failed: can't save to PATH: ` and why, and the exit code is 125. Only the current format is saved, so to have one that a rollback would jump over, go back to that first.
+
+**What saving costs.** PATH's disk needs room for a full copy, unless it can clone the files, and the gate never deletes a finished save. Turns wait while the copy is made and synced, and `--wait` doesn't limit that. On one ext4 disk, a rollback that saved took 2.5 s for a file of 2 GB, and 13 s for 100,000 small ones. A slower disk keeps them waiting longer.
 
 `join --want` looks ahead, so that a newcomer doesn't leave the folder at a format that it can't read. It takes a step only if that leads on to a format that it reads, no further than the one wanted, with every step on the way a file that it may execute, and every format on the way read by all living participants. Otherwise it stops where it is, reports the first obstacle ahead, and joins if it can read the folder. It can't foresee a step that fails or someone who joins meanwhile, so those can still leave the folder partway.
 
-Every command locks the roster, the list of participants, for a moment, so one that's suspended just then holds up the rest. The commands that take a turn give up on that too, at most two seconds after `--wait` runs out. Once a step has begun, an upgrade that meets the lock waits as long as `--wait` again, or a second if that's more. Its report still gives the format. `init`, `join` and `status` go on waiting.
+Every command locks the roster, the list of participants, for a moment, so one that's suspended just then holds up the rest. The commands that take a turn give up on that too, at most two seconds after `--wait` runs out. Once a step or a save has begun, an upgrade or a rollback that meets the lock waits as long as `--wait` again, or a second if that's more. Its report still gives the format. `init`, `join` and `status` go on waiting.
 
 On SIGTERM, SIGINT or SIGHUP, an upgrade kills any running step, begins no other and removes its copy. It then prints its report, with `failed: ended by signal 15` or the like, and exits with 128 plus that number. Under `join --want`, the command isn't started. A rollback reports and exits in the same way, and has either gone back or not.
 
@@ -94,6 +101,7 @@ On SIGTERM, SIGINT or SIGHUP, an upgrade kills any running step, begins no other
 ## Limits
 
 - **An older `formatgate`,** from before rollbacks, can still use the folder, but doesn't record its writes, keep what it replaces or see a hold. Replace every copy before you rely on a rollback.
+- **A save that's killed,** by SIGKILL or a power cut, can leave its copy beside PATH as `unfinished-save-ID`, for you to delete. PATH itself is whole or absent. It appears just before the swap, so a kill between the two leaves a whole PATH though the folder hasn't gone back, and later writes aren't in it. `status` says where the folder is.
 - **Turns on two folders.** A program that has joined two gets turns only on the one that it joined last. To use the first, save `$FORMATGATE_PARTICIPANT` before the second `join`, and set it again for those turns: `FORMATGATE_PARTICIPANT=$first formatgate write a -- COMMAND`.
 - **Descriptors 3 to 10** don't reach a command, so socket activation and make's jobserver don't get through. Those above 10 do, so pass one up there and move it back inside, as in bash's `formatgate join … -- bash -c 'exec COMMAND 3<&11' 11<&3`. Leave 10 alone, since it's the lock.
 - **Piping a large `read` into a `write`** on the same folder hangs until `--wait` runs out, if there is one: the reader keeps its turn while the pipe is full, and the writer waits for that turn. A pipe of any size hangs if the writer's turn comes first. Run both commands in one `write`, or `read` into a file outside the folder and then `write` from that.
@@ -112,12 +120,13 @@ These are proved of each `formatgate` process, whatever its files and the system
 - **Steps.** Within one write turn, the format N is read, the data is copied, `N-to-N+1` runs once in that copy, and if it exits with 0 and leaves nothing running, the copy is checked, numbered N+1, synced and swapped in once. The format is read afresh for the next step, which never passes the goal.
 - **Keeping.** Before a step is published, the old data is synced, and is given a name that's made from its format and from whether it was written. A step begins only after leftovers were cleared away without a failure, and the folder was seen not to be held. Only `resume` calls the code that lifts a hold, and only `forget` gives up a kept format, one below `--before`. Reading those names back is only tested.
 - **Writes on record.** A write turn's command starts only once the mark that its format is unwritten has been removed and that's been synced, or a second mark says that an earlier turn did so. No read turn or refused turn does that.
-- **Rolling back.** A kept format is swapped in only in a write turn, only if it's the one that `--to` names, and only if everyone on the roster can read it, with the roster's lock held from that check until the swap. Without `--discard-writes`, the current format and each one between were also seen, in that turn, to be unwritten. That the hold comes with the swap is only tested.
+- **Rolling back.** A kept format is swapped in only in a write turn, only if it's the one that `--to` names, and only if everyone on the roster can read it, with the roster's lock held from that check until the swap. Without `--discard-writes` or `--save-to`, the current format and each one between were also seen, in that turn, to be unwritten. That the hold comes with the swap is only tested.
+- **Saving.** With `--save-to`, a rollback swaps only after it has copied current/data in that same turn, synced the copy, and renamed it durably without replacing anything. Without the option it makes no save. A rollback tries to remove a finished copy just if it fails before its swap has succeeded, and takes one back from its final name only if the folder still has the saved format. That the final name is PATH, that PATH is refused among the gate's own files, and that the removal leaves nothing, are only tested.
 - **Waiting.** No single wait of `read`, `write`, `upgrade`, `rollback`, `resume` or `forget` for the roster's lock is given more than `--wait` and two seconds. That they add up to no more is only tested.
 - **Reports.** An upgrade's or a rollback's outcome has the format that it read last, and there is one unless the format can't be read. An upgrade that's short of its goal always has an obstacle.
 - **Nothing else** in the gate swaps the data or saves a format, except `init` where there's none. This leaves out the code that copies, checks and removes folders, which is only tested.
 
-That **each step takes effect once and in order**, that everyone alive can read the folder, that a write overlaps no other turn, that a published step stays kept until it's undone or forgotten, that no step is published under a hold, and that **a rollback loses no write** unless it's told to, are proved of a model, src/protocol.stet. In it any number of processes follow the rules above, in any order, and may die or lose power at any point. That the model's moves match those rules has been checked only by reading, so the real program is tested for these too.
+That **each step takes effect once and in order**, that everyone alive can read the folder, that a write overlaps no other turn, that a published step stays kept until it's undone or forgotten, that no step is published under a hold, that **a rollback loses no write** unless it's told to, and that **a save has just the data that was replaced**, are proved of a model, src/protocol.stet. In it any number of processes follow the rules above, in any order, and may die or lose power at any point. That the model's moves match those rules has been checked only by reading, so the real program is tested for these too.
 
 Where the proofs stop:
 - They take it on trust that `flock` excludes and lasts as long as its holder, that the swap is atomic, that a listing is complete, and that nothing but the gate changes the folder outside the data.
