@@ -109,28 +109,46 @@ On SIGTERM, SIGINT or SIGHUP, an upgrade kills any running step, begins no other
 ## What's proved, and what's tested
 
 These are proved of each `formatgate` process, whatever its files and the system's calls return:
-- **Formats.** A set such as `1-3,5` is accepted just if it's well formed, and has just the formats that it names. A registration or a ticket reads back as it was written.
+- **Formats.** A set such as `1-3,5` is accepted just if it's well formed, and has just the formats that it names. A participant's registration, and a ticket in the queue for turns, read back as they were written.
 - **Who is alive.** The roster lists the owner of every registration that it finds locked, and nobody else. One that can't be read is never skipped, and only unlocked ones are cleared away.
-- **Other people's files.** The gate clears away only registrations, tickets, marks of writes, holds, copies, and undone or forgotten formats that have names of its own making. `init` refuses a new folder that already has anything in participants/ or turns/, or a name like a copy's or a kept format's, and no other command works on a folder that isn't set up.
-- **Joining.** A command is registered with the formats that its command line gave, and only if it can read the folder. The roster's lock is held from that check until it's registered.
-- **Upgrading.** A copy is swapped in only if everyone on the roster can read its format, and the roster's lock is held from that check until the swap. Those who block it are just those who can't.
-- **Newcomers.** Under `join`, a copy is swapped in only if, as the roster stands at the swap, everyone on it reads each format from that one up to one that the newcomer reads, and a step was found for each. Finding a step's file, and that it can be run, is only tested. A newcomer whose upgrade has read a signal doesn't join.
-- **Turns.** A new ticket goes behind all that are in the queue. Its turn begins only once each of those has been seen to go, unless both only read. The turn is held while the command or the step runs, and that's started with a read-only copy of its lock.
-- **Transactions.** `write` asks for a write turn and `read` for a read turn. The command runs only if the living registration that `$FORMATGATE_PARTICIPANT` names can read the format that the folder has in that turn, and for a write, write it too.
-- **Steps.** Within one write turn, the format N is read, the data is copied, `N-to-N+1` runs once in that copy, and if it exits with 0 and leaves nothing running, the copy is checked, numbered N+1, synced and swapped in once. The format is read afresh for the next step, which never passes the goal.
-- **Keeping.** Before a step is published, the old data is synced, and is given a name that's made from its format and from whether it was written. A step begins only after leftovers were cleared away without a failure, and the folder was seen not to be held. Only `resume` calls the code that lifts a hold, and only `forget` gives up a kept format, one below `--before`. Reading those names back is only tested.
-- **Writes on record.** A write turn's command starts only once the mark that its format is unwritten has been removed and that's been synced, or a second mark says that an earlier turn did so. No read turn or refused turn does that.
-- **Rolling back.** A kept format is swapped in only in a write turn, only if it's the one that `--to` names, and only if everyone on the roster can read it, with the roster's lock held from that check until the swap. Without `--discard-writes` or `--save-to`, the current format and each one between were also seen, in that turn, to be unwritten. That the hold comes with the swap is only tested.
-- **Saving.** With `--save-to`, a rollback swaps only after it has copied current/data in that same turn, synced the copy, and renamed it durably without replacing anything. Without the option it makes no save. A rollback tries to remove a finished copy just if it fails before its swap has succeeded, and takes one back from its final name only if the folder still has the saved format. That the final name is PATH, that PATH is refused among the gate's own files, and that the removal leaves nothing, are only tested.
-- **Waiting.** No single wait of `read`, `write`, `upgrade`, `rollback`, `resume` or `forget` for the roster's lock is given more than `--wait` and two seconds. That they add up to no more is only tested.
-- **Reports.** An upgrade's or a rollback's outcome has the format that it read last, and there is one unless the format can't be read. An upgrade that's short of its goal always has an obstacle.
-- **Nothing else** in the gate swaps the data or saves a format, except `init` where there's none. This leaves out the code that copies, checks and removes folders, which is only tested.
+- **Other people's files.** The gate clears away only files and folders whose names it takes for its own. `init` refuses a new folder that already has anything in participants/ or turns/, or a name like a copy's or a kept format's. No other command works on a folder that isn't set up.
+- **Joining.** A command is registered with the formats that its command line gave, and only if it can read the folder. The roster stays locked from that check until it's registered.
+- **Upgrading.** A copy is swapped in only if everyone on the roster can read its format, and the roster stays locked from that check until the swap. Those who block it are just those who can't.
+- **Newcomers.** Under `join`, a copy is swapped in only if the way is clear from it to a format that the newcomer reads: everyone on the roster reads each format on the way, and a step was found for each. A newcomer whose upgrade has noticed a signal doesn't join.
+- **Turns.** A new ticket goes behind all that are in the queue. Its turn begins only once each of those has been seen to go, unless both only read. The turn is held while the command or the step runs, and that inherits its lock.
+- **Transactions.** `write` asks for a write turn and `read` for a read turn. The command runs only if the living participant that `$FORMATGATE_PARTICIPANT` names can read the format that the folder has in that turn, and for a write, write it too.
+- **Steps.** In one write turn, the format N is read, the data is copied, and `N-to-N+1` runs once in that copy. The copy is swapped in at most once, and only if the step exited with 0 and left nothing running. By then it has been checked, numbered N+1 and synced. The format is read afresh for the next step, which never passes the goal.
+- **Keeping.** The data that a step replaces is synced first, and the swap keeps it. A step begins only after leftovers have been cleared away. `forget` picks only kept formats below `--before`.
+- **Holds.** A step begins only after a look for a hold has found none, and only `resume` calls the code that lifts one.
+- **Recording writes.** A write turn's command starts only once the gate has recorded on the disk that this format is written, or has found that recorded already. No read turn or refused turn records that.
+- **Rolling back.** A kept format is swapped in only in a write turn, only if it's the one that `--to` names, and only if everyone on the roster can read it. The roster stays locked from that check until the swap. Without `--discard-writes` or `--save-to`, the records in that turn must also show no write to any format that's undone.
+- **Saving.** With `--save-to`, a rollback swaps only after it has copied the data in that same turn, synced the copy and given it its final name, replacing nothing. Without the option it makes no save. It tries to remove a finished copy just if the rollback fails, and leaves one that has its final name if the format has changed all the same.
+- **Waiting.** No single wait of `read`, `write`, `upgrade`, `rollback`, `resume` or `forget` for the roster's lock is given more than `--wait` and two seconds.
+- **Reports.** An upgrade or a rollback always ends up with the format that it read last to report, unless the format can't be read. An upgrade that's short of its goal always has a reason to give.
+- **Nothing else** in the gate swaps the data or writes the format's number, except `init` where there's none. This leaves out the code that copies, checks and removes folders.
 
-That **each step takes effect once and in order**, that everyone alive can read the folder, that a write overlaps no other turn, that a published step stays kept until it's undone or forgotten, that no step is published under a hold, that **a rollback loses no write** unless it's told to, and that **a save has just the data that was replaced**, are proved of a model, src/protocol.stet. In it any number of processes follow the rules above, in any order, and may die or lose power at any point. That the model's moves match those rules has been checked only by reading, so the real program is tested for these too.
+The rules that span several processes are proved only of a model, src/protocol.stet, in which any number of them act in any order, and may die or lose power:
+- Each step takes effect once and in order, and none under a hold.
+- Everyone alive can read the folder, and a write overlaps no other turn.
+- A step can be undone until its old format is forgotten.
+- A rollback loses no write unless it's told to, and no write comes between a save and its rollback.
+
+That the program does what the model does has been checked only by reading, so the real program is tested for these too.
 
 Where the proofs stop:
-- They take it on trust that `flock` excludes and lasts as long as its holder, that the swap is atomic, that a listing is complete, and that nothing but the gate changes the folder outside the data.
+- **The gate's records are only tested.** It keeps them in the names of files, and the proofs say when it consults them, but not that they're right. So it's only tested that it tells a kept format from a leftover or someone else's file, that a rollback's hold is there and is found, and that the record of writes is right after the format has changed. The model takes all that as given.
+- **Copying is only tested:** that an upgrade's copy or a save is faithful, and that the check of a step's result refuses just what a copy would. In the model, every copy is perfect.
+- They take it on trust that `flock` excludes and lasts as long as its holder, that the swap is atomic, that a listing is complete, and that nothing but the gate changes the folder outside the current data. That includes the kept formats, so remove those only by `forget`.
 - They start from the parsed command line, and believe `$FORMATGATE_PARTICIPANT`, which anyone can set to another participant's ID.
 - They mostly say what can't happen. That a fair request succeeds, and that a turn comes at all, is only tested.
 
-Only tested: that the copy is faithful, that the check of a step's result refuses just what a copy would, the removal of old copies and forgotten formats, what survives a power cut, the reports' words and the exit codes, refusing a turn inside a turn or on a folder that was moved, passing on signals, stopping an upgrade or a rollback at one, and ending what a command leaves running. The tests run the whole program on a simulated machine, against a plain model of the spec, and with races, kills, power cuts and disk errors at its file operations. The scripts in test/ use real processes, locks and signals. No test has several users sharing a folder, beyond checking modes and owners, and mounts are only simulated. Nor can one make a swap fall inside the system call that opens the format's file, after which a read without the lock is tried again.
+Also only tested:
+- that a save ends up at PATH, and is refused among the gate's own files
+- removing copies and forgotten formats, and what survives a power cut
+- finding a step's file, and whether it can be run
+- that a command's waits together keep to `--wait`
+- the reports' words and the exit codes
+- refusing a turn inside a turn, or on a folder that was moved
+- passing on signals, stopping at one, and ending what a command leaves running
+
+The tests run the whole program on a simulated machine, against a plain model of the spec, and with races, kills, power cuts and disk errors at its file operations. The scripts in test/ use real processes, locks and signals. Mounts are only simulated. No test has several users sharing a folder, beyond checking modes and owners. None covers the retry that's made if a swap comes in the very instant that a command opens the format's file.
