@@ -1134,6 +1134,10 @@ fn kept_name(format: Int) -> Text {
   copy (names.first_where(name => name.starts_with("kept-{format}-")) else panic("it's kept"))
 }
 
+fn remove_by_hand(path: Str) {
+  main_host().run_function(() => io.remove_tree(system.any_path("shared/{path}")))
+}
+
 fn held_short_of(goal: Int) -> Text {
   "stopped at format 2, short of {goal}\nfailed: held by a rollback\n"
 }
@@ -1505,6 +1509,24 @@ test "a write that has been saved no longer counts" with scenarios {
     expect run_command("{roll_back_to(2)} --save-to out").exit_code == 0
     expect kept() == "format 2, held by a rollback, kept: format 1" and not has_drafts()
     expect new_names() == ["out"]
+  })
+}
+
+test "a save doesn't cover a format between that was written or removed by hand" with scenarios {
+  with_folder(() => {
+    is_removed = each(false, true)
+    _ = run_command(upgrade_to(2))
+    if not is_removed { _ = append() }
+    _ = run_command(upgrade_to(3))
+    if is_removed { remove_by_hand(kept_name(2)) }
+
+    before = kept()
+    expect run_command(save_to(each("out", "steps", "nowhere/out")))
+      == stayed(120, "failed: written since format 1 was kept")
+    expect new_names().is_empty() and kept() == before
+
+    expect run_command("{save_to("out")} --discard-writes") == printed(saved_to("out"))
+    expect saved_notes() == if is_removed { "n23" } else { "n2w3" }
   })
 }
 

@@ -253,6 +253,44 @@ def test_a_withdrawn_release_is_saved():
     assert said("status shared") == ["format 1", "held by a rollback"]
 
 
+def test_a_save_does_not_cover_a_write_to_a_format_that_is_jumped():
+    add_step(2, "echo two >> log")
+    add_step(3, "echo three > log")
+    write("echo milk >> log")
+    gate("upgrade shared --to 2 --steps steps")
+    write("echo precious >> log")
+    gate("upgrade shared --to 3 --steps steps")
+    write("echo late >> log")
+    os.mkdir("taken")
+    for path in ["out", "taken"]:
+        assert said(f"rollback shared --to 1 --save-to {path}", 120) == [
+            "stayed at format 3", "failed: written since format 1 was kept"
+        ]
+    assert sorted(os.listdir()) == ["shared", "steps", "taken"]
+    assert said("status shared") == ["format 3", "kept: format 1 (written since)", "kept: format 2 (written since)"]
+
+    def save(current, to, path, option=""):
+        assert said(f"rollback shared --to {to} --save-to {path} {option}") == [
+            f"rolled back from format {current} to {to}", f"saved format {current} to {path}", f"at format {to}"
+        ]
+        return Path(path, "log").read_text().split()
+
+    assert save(3, 2, "third") == ["three", "late"]
+    assert save(2, 1, "second") == ["milk", "two", "precious"] and log() == ["milk"]
+
+    gate("resume shared")
+    gate("upgrade shared --to 2 --steps steps")
+    write("echo eggs >> log")
+    gate("upgrade shared --to 3 --steps steps")
+    assert save(3, 1, "both", "--discard-writes") == ["three"]
+
+    gate("resume shared")
+    write("echo tea >> log")
+    gate("upgrade shared --to 3 --steps steps")
+    write("echo jam >> log")
+    assert save(3, 1, "last") == ["three", "jam"] and log() == ["milk", "tea"]
+
+
 def describe_tree(top):
     """All that a copy has to keep, by each entry's path below `top`."""
     found = {}
