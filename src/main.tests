@@ -1836,6 +1836,7 @@ const moves: List<Event> = [
   :roll_back(2, false, :no_save),
   :roll_back(2, true, :no_save),
   :roll_back(1, false, :new_path),
+  :roll_back(1, true, :new_path),
   :roll_back(2, false, :new_path),
   :roll_back(2, true, :taken_path),
   :resume,
@@ -1910,6 +1911,9 @@ fn check_against_model(events: [Event]) {
             none => (127, "stayed at format {format}\nfailed: format {to} isn't kept\n")
             some(_) if living.any(((_, reads)) => not reads[to - 1]) =>
               (120, "stayed at format {format}\nblocked: ")
+            some(earlier)
+              if earlier.count("w") < kept_notes[format - 1].count("w") and not discards_writes =>
+                (120, "stayed at format {format}\nfailed: written since format {to} was kept\n")
             some(_) if save is :taken_path =>
               (125, "stayed at format {format}\nfailed: can't save to {path}: ")
             some(_) if save is :new_path => (

@@ -168,6 +168,11 @@ pub fn World.roll_back(edit self, at: Size, to: Format, discards_writes: Bool) -
   claim discards_writes or @current.writes == old @current.writes or result is not none
   claim @current == old @current or (@current.format == to and @current.is_held)
 
+  // A later step may have damaged a write, so no save stands in for a kept format that has one.
+  claim discards_writes or every deleted in @kept.size..(old @kept).size {
+    (old @kept)[deleted].writes == @current.writes
+  }
+
   // A save has just what was replaced, and a rollback that's refused leaves none.
   claim if result is some(save) { save == old @current and @current.format < save.format }
 

@@ -75,13 +75,12 @@ fn put_back(turn: Turn, target: Target, edit patience: Patience) -> Format? {
       and every member in living { member.participant.reads.has(target.format) }
   }
 
-  // Unless the user has said to discard writes, or the data has been saved, each format that's
-  // undone was seen to have none.
+  // Unless the user has said to discard writes, each format that's undone was seen to have none, or
+  // is the one that has been saved.
   claim before Sealed.swap_in(_, _) {
     target.discards_writes
-      or Save.put_in_place returned _
       or (last Turn.format(turn) returned now
-        and marks.is_written(turn.folder, now) returned false
+        and (Save.put_in_place returned _ or marks.is_written(turn.folder, now) returned false)
         and last history.read(turn.folder, now) returned past
         and history.has_unwritten(past.kept, target.format + 1, now))
   }
