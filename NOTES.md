@@ -1,6 +1,3 @@
-# Open questions
-- **Does `--save-to` cover writes to a format that a rollback jumps over?** It's taken to: going from 3 to 1 saves format 3, which has the writes to format 2 as the step left them, and deletes the kept format 2 as any rollback does. If that step damaged them, only going back one format at a time saves them whole.
-
 # Rules that must always hold
 1. The folder never moves to a format that a living participant can't read, and nobody joins a folder that they can't read.
 2. A participant gets a write turn only if it can write the format that the folder has during that turn.
@@ -11,7 +8,7 @@
 7. The gate deletes nothing but its own files, the data that a rollback undoes, and kept formats that it's told to forget.
 8. A newcomer never moves the folder to a format that it can't read, when it could have seen that it would be stuck there.
 9. An upgrade or a rollback that's interrupted or gives up leaves one whole format, and its report truly says which.
-10. A rollback never loses a write turn without `--discard-writes`. One that it saves isn't lost.
+10. Without `--discard-writes`, a rollback never deletes a format that had a write turn, unless it has saved that format.
 11. Whatever dies, even the power, a published step can be undone until its format is forgotten, and a rollback has happened whole, with its hold, or not at all.
 12. A half-deleted format is never listed or put back.
 13. A saved folder has exactly the data that the rollback replaced. Whatever dies, even the power, a rollback with `--save-to` hasn't happened unless PATH has all of that, and PATH never has just a part.

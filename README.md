@@ -63,7 +63,7 @@ formatgate forget shared --before 2
 | `join DIR --name NAME --reads 1-3,5 [--writes 3] -- COMMAND` | Runs COMMAND as a participant, if it can read the folder. It lives until it and all that inherited its lock have ended. With `--want N --steps STEPS` it first tries an upgrade, and reports on standard error |
 | `read DIR -- COMMAND`, `write DIR -- COMMAND` | Under `join`, runs one transaction. Readers share a turn, a writer is alone, and turns come in the order asked for. `--wait 5s` limits the wait |
 | `upgrade DIR --to N --steps STEPS` | Waits for a quiet turn, for 30 s or `--wait`, and goes as far toward N as it can |
-| `rollback DIR --to N` | Puts back the kept format N in one move, deletes all that came after it, and holds the folder. It's refused if a living participant can't read N, or if a write turn would be lost. `--discard-writes` allows the second, and so does `--save-to PATH`, which first copies the data to the new folder PATH |
+| `rollback DIR --to N` | Puts back the kept format N in one move, deletes all that came after it, and holds the folder. It's refused if a living participant can't read N, or if a write turn would be lost. `--discard-writes` allows the second. `--save-to PATH` first copies the current data to the new folder PATH, so that writes to that format aren't lost |
 | `resume DIR` | Lifts the hold, under which no upgrade takes a step |
 | `forget DIR --before N` | Deletes the kept formats below N |
 | `status DIR` | Shows the format, any hold, the kept formats, the living participants and the turns |
@@ -76,7 +76,9 @@ The data that a step replaces is kept, in DIR/kept-N-…, until you `forget` it 
 
 **What keeping costs.** Each kept format takes as much room as the data did then, so three steps leave four copies, unless the disk can clone files. Nothing expires. Keeping copies nothing more, but a step also syncs the old data. The first write turn after a step or a rollback makes one more sync, and later ones cost nothing extra. Without `--save-to` a rollback copies nothing, but turns wait while it or `forget` deletes: 0.5 s for 2 GB, and 6 s for 100,000 files.
 
-`rollback --save-to PATH` copies `$FORMATGATE_DATA` as an upgrade would, in the same turn as it goes back, so no write is missed. PATH may be on another disk. It mustn't exist, its parent must, and it can't be among the gate's own files. If the data can't be saved there, the folder stays where it is, even with `--discard-writes`: the report says `failed: can't save to PATH: ` and why, and the exit code is 125. Only the current format is saved, so to have one that a rollback would jump over, go back to that first.
+`rollback --save-to PATH` copies `$FORMATGATE_DATA` as an upgrade would, in the same turn as it goes back, so no write is missed. PATH may be on another disk. It mustn't exist, its parent must, and it can't be among the gate's own files. If the data can't be saved there, the folder stays where it is, even with `--discard-writes`: the report says `failed: can't save to PATH: ` and why, and the exit code is 125.
+
+A save covers only writes to the current format. If a format that the rollback would jump over had a write turn, or was removed by hand, it's refused as it would be without the option, before PATH is looked at. Go back one format at a time and save each, or add `--discard-writes`.
 
 **What saving costs.** PATH's disk needs room for a full copy, unless it can clone the files, and the gate never deletes a finished save. Turns wait while the copy is made and synced, and `--wait` doesn't limit that. On one ext4 disk, a rollback that saved took 2.5 s for a file of 2 GB, and 13 s for 100,000 small ones. A slower disk keeps them waiting longer.
 
@@ -121,7 +123,7 @@ These are proved of each `formatgate` process, whatever its files and the system
 - **Keeping.** The data that a step replaces is synced first, and the swap keeps it. A step begins only after leftovers have been cleared away. `forget` picks only kept formats below `--before`.
 - **Holds.** A step begins only after a look for a hold has found none, and only `resume` calls the code that lifts one.
 - **Recording writes.** A write turn's command starts only once the gate has recorded on the disk that this format is written, or has found that recorded already. No read turn or refused turn records that.
-- **Rolling back.** A kept format is swapped in only in a write turn, only if it's the one that `--to` names, and only if everyone on the roster can read it. The roster stays locked from that check until the swap. Without `--discard-writes` or `--save-to`, the records in that turn must also show no write to any format that's undone.
+- **Rolling back.** A kept format is swapped in only in a write turn, only if it's the one that `--to` names, and only if everyone on the roster can read it. The roster stays locked from that check until the swap. Without `--discard-writes`, the records in that turn must also show no write to any format that's undone, except the current one if that has been saved.
 - **Saving.** With `--save-to`, a rollback swaps only after it has copied the data in that same turn, synced the copy and given it its final name, replacing nothing. Without the option it makes no save. It tries to remove a finished copy just if the rollback fails, and leaves one that has its final name if the format has changed all the same.
 - **Waiting.** No single wait of `read`, `write`, `upgrade`, `rollback`, `resume` or `forget` for the roster's lock is given more than `--wait` and two seconds.
 - **Reports.** An upgrade or a rollback always ends up with the format that it read last to report, unless the format can't be read. An upgrade that's short of its goal always has a reason to give.
@@ -131,7 +133,7 @@ The rules that span several processes are proved only of a model, src/protocol.s
 - Each step takes effect once and in order, and none under a hold.
 - Everyone alive can read the folder, and a write overlaps no other turn.
 - A step can be undone until its old format is forgotten.
-- A rollback loses no write unless it's told to, and no write comes between a save and its rollback.
+- Unless it's told to, a rollback deletes no written format but the one that it has saved, and no write comes between a save and its rollback.
 
 That the program does what the model does has been checked only by reading, so the real program is tested for these too.
 

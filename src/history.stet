@@ -28,10 +28,16 @@ pub fn exists(folder: SharedFolder) -> Bool {
   folder.root.list_names().any(name => parse_name(name) is not none)
 }
 
-// `kept` has the oldest first. Going back as far as `lossless_from` loses no write turn.
-pub data History { is_held: Bool, kept: List<Kept>, lossless_from: Format }
+// `kept` has the oldest first. `is_written` is about the current format. Going back as far as
+// `lossless_from` loses no write turn of any other.
+pub data History { is_held: Bool, is_written: Bool, kept: List<Kept>, lossless_from: Format }
 
-pub fn History.is_written_since(self, format: Format) -> Bool { format < @lossless_from }
+// Whether going back to this kept format would lose a write turn even if the current one is saved.
+pub fn History.is_written_between(self, format: Format) -> Bool { format < @lossless_from }
+
+pub fn History.is_written_since(self, format: Format) -> Bool {
+  @is_written or @is_written_between(format)
+}
 
 // Whether each format from `start` up to but not including `end` is kept, and was never written.
 pub spec fn has_unwritten(kept: [Kept], start: Int, end: Int) -> Bool {
@@ -46,8 +52,8 @@ pub fn read(folder: SharedFolder, format: Format) -> History {
     every entry in result.kept { entry.format < format }
   }
 
-  claim if succeeds and result.lossless_from < format {
-    marks.is_written(folder, format) returned false
+  claim if succeeds {
+    marks.is_written(folder, format) returned result.is_written
       and has_unwritten(result.kept, result.lossless_from + 1, format)
   }
 
@@ -55,8 +61,9 @@ pub fn read(folder: SharedFolder, format: Format) -> History {
     .filter_map(name => parse_name(name))
     .filter(entry => entry.format < format)
     .sorted_by(entry => entry.format)
-  lossless_from = if marks.is_written(folder, format) { format } else { reach_back(kept, format) }
-  History { is_held: is_held(folder), kept, lossless_from }
+  is_written = marks.is_written(folder, format)
+  lossless_from = reach_back(kept, format)
+  History { is_held: is_held(folder), is_written, kept, lossless_from }
 }
 
 // Returns the oldest format that has only unwritten ones between it and `current`. One that's

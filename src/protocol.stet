@@ -181,8 +181,9 @@ pub fn World.roll_back(edit self, at: Size, to: Format, discards_writes: Bool) -
   if save is none and not @has_quiet_turn(at) { return none }
   if not @living.all(member => member.reads.has(to)) { return none }
   place = to - @oldest
-  is_written_since = @current.is_written or @kept[place + 1..].any(later => later.is_written)
-  if is_written_since and not discards_writes and save is none { return none }
+  loses_writes =
+    @kept[place + 1..].any(later => later.is_written) or (@current.is_written and save is none)
+  if loses_writes and not discards_writes { return none }
 
   @current = Contents { ..@kept[place], is_held: true }
   @kept.truncate(place)

@@ -117,12 +117,16 @@ fn put_back(turn: Turn, target: Target, edit patience: Patience) -> Format? {
     else fail Failure { kind: :not_found, message: "format {target.format} isn't kept" }
 
   check_readers(Roster.lock(folder, patience.for_roster()).living(), target.format)
+  loses_writes =
+    past.is_written_between(target.format) or (past.is_written and target.save_to is none)
+  if loses_writes and not target.discards_writes {
+    fail Failure { kind: :refused, message: "written since format {target.format} was kept" }
+  }
+
   var save: Save? = none
   if target.save_to is some(path) {
     patience.begin_step()  // Copying may take as long as a step does.
     save = saves.make(turn, current, path)
-  } else if past.is_written_since(target.format) and not target.discards_writes {
-    fail Failure { kind: :refused, message: "written since format {target.format} was kept" }
   }
 
   {
