@@ -1,6 +1,7 @@
 #!/usr/bin/env python3
 """Participants as real processes: their arguments, streams, signals and locks."""
 import os
+import re
 import signal
 from pathlib import Path
 
@@ -43,6 +44,33 @@ def test_a_participant_lives_on_in_what_it_started_when_the_gate_is_killed():
     assert f"old (left running by pid {member.pid})" in gate("status shared").stdout
     release("up")
     until(lambda: gate("status shared").stdout == "format 1\n")
+
+
+def upgrade(folder, code=0):
+    Path("steps").mkdir(exist_ok=True)
+    Path("steps/1-to-2").write_text("#!/bin/sh\n")
+    Path("steps/1-to-2").chmod(0o755)
+    return gate(f"upgrade {folder} --to 2 --steps steps", code=code).stdout
+
+
+def test_a_program_that_joins_two_folders_and_goes_into_the_background_counts_on_both():
+    gate("init other --format 1")
+    turn = "FORMATGATE_PARTICIPANT=$first $GATE read shared -- true"
+    Path("worker").write_text(f"{hold('up')}; {turn}; touch granted")
+    inner = "$GATE join other --name old --reads 1 --writes 1 -- sh -c 'sh -e worker > /dev/null 2>&1 &'"
+    gate(JOIN, f"export first=$FORMATGATE_PARTICIPANT; exec {inner}")
+    until_exists("up")
+    for folder in ["shared", "other"]:
+        assert re.fullmatch(
+            r"stopped at format 1, short of 2\nblocked: old \(left running by pid \d+\) reads 1 and writes 1\n",
+            upgrade(folder, code=120),
+        )
+
+    release("up")
+    until_exists("granted")
+    for folder in ["shared", "other"]:
+        until(lambda: gate(f"status {folder}").stdout == "format 1\n")
+        upgrade(folder)
 
 
 def test_a_command_that_writes_to_descriptor_10_does_not_damage_its_lock():
