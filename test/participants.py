@@ -1,6 +1,8 @@
 #!/usr/bin/env python3
 """Participants as real processes: their arguments, streams, signals and locks."""
+import contextlib
 import os
+import random
 import re
 import signal
 from pathlib import Path
@@ -71,6 +73,54 @@ def test_a_program_that_joins_two_folders_and_goes_into_the_background_counts_on
     for folder in ["shared", "other"]:
         until(lambda: gate(f"status {folder}").stdout == "format 1\n")
         upgrade(folder)
+
+
+def on_rosters(pattern):
+    return {folder: set(re.findall(pattern, gate(f"status {folder}").stdout)) for folder in ["shared", "other"]}
+
+
+def has_ended(pid):
+    try:
+        return ") Z " in Path(f"/proc/{pid}/stat").read_text()
+    except (FileNotFoundError, ProcessLookupError):
+        return True
+
+
+# What may come after a join. None of them touches descriptor 10.
+WRAPPERS = [
+    "",
+    "env -i",
+    """sh -c '"$@" &' sh""",
+    """sh -c 'exec "$@" 3<&- 4<&- 5<&- 6<&- 7<&- 8<&- 9<&-' sh""",
+    """bash -c 'exec 11< /dev/null 12< .; exec "$@"' bash""",
+]
+
+
+def test_a_program_counts_on_all_that_it_has_joined_for_just_as_long_as_it_runs():
+    gate("init other --format 1")
+    Path("worker").write_text(hold("up"))
+    dice = random.Random(1)
+    for depth in [1, 2, 3, 4] * 10 + [100]:
+        joins, joined = [], {"shared": set(), "other": set()}
+        for n in range(depth):
+            folder = dice.choice(list(joined))
+            joined[folder].add(f"app-{n}")
+            joins.append(f"join {folder} --name app-{n} --reads 1 -- {dice.choice(WRAPPERS)}")
+
+        is_killed = dice.choice([True, False])
+        line = f" {PROGRAM} ".join(joins) + f" sh -c 'sh worker & {'wait' if is_killed else 'exit'}'"
+        outer = start(line)
+        until_exists("up")
+        gates = set.union(*on_rosters(r"\(pid (\d+)\)").values())
+        for pid in gates if is_killed else []:
+            with contextlib.suppress(ProcessLookupError):  # It may have died with its parent.
+                os.kill(int(pid), signal.SIGKILL)
+        outer.wait(PATIENCE)
+        until(lambda: all(has_ended(pid) for pid in gates))
+
+        assert on_rosters(r"app-\d+") == joined, line
+        release("up")
+        until(lambda: not any(on_rosters(r"app-\d+").values()))
 
 
 def test_a_command_that_writes_to_descriptor_10_does_not_damage_its_lock():
