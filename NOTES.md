@@ -1,5 +1,5 @@
 # Rules that must always hold
-1. The folder never moves to a format that a living participant can't read, and nobody joins a folder that they can't read.
+1. The folder never moves to a format that a living participant can't read, whatever else that has joined, and nobody joins a folder that they can't read.
 2. A participant gets a write turn only if it can write the format that the folder has during that turn.
 3. Each upgrade step takes effect once and in order, however many newcomers race or die. Only one that a rollback has undone is taken again, and not until `resume`.
 4. Nobody sees or loses data to half an upgrade: whatever fails, the folder has the old format and the old data, or the new format and the step's whole result.
@@ -22,6 +22,8 @@
 - A newcomer checks that it may execute each step on its way, including the first. `upgrade` doesn't, so there such a step fails with 122.
 - `init` refuses a folder that has no format, but has something in participants/ or turns/. Afterward, the gate ignores what others put beside its own files.
 - A command gets its lock as descriptor 10, which it can't write to. It inherits those above that.
+- Under a `join` inside another `join` or a turn, descriptor 10 is a socket that holds the outer locks as well. Writing to it raises SIGPIPE, and reading it lets go of them all. A command in a turn gets only the turn's lock, since it can't outlive its gate.
+- `join` takes the descriptor 10 that it's given for an outer lock if `$FORMATGATE_PARTICIPANT` is set, if /proc shows that it's like one, or if /proc can't be read. It then stays open for as long as the participant lives.
 - SIGTERM, SIGHUP, SIGINT, SIGQUIT, SIGUSR1 and SIGUSR2 are passed on to the command. At a terminal, `join` doesn't pass on SIGINT and SIGQUIT, since the terminal sends them to both.
 - A locked registration that can't be understood is an error, and isn't skipped. An upgrade that it stops still reports how far it got, and a newcomer who can read the folder still joins.
 - A command in a turn can't read from the terminal. What it leaves running is killed a second after it ends, and the turn then counts as failed. So does a step.

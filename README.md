@@ -60,7 +60,7 @@ formatgate forget shared --before 2
 | Command | What it does |
 |-|-|
 | `init DIR --format N` | Sets the folder up, or leaves it alone if that's been done. To share data that you already have, move it to DIR/current/data first |
-| `join DIR --name NAME --reads 1-3,5 [--writes 3] -- COMMAND` | Runs COMMAND as a participant, if it can read the folder. It lives until it and all that inherited its lock have ended. With `--want N --steps STEPS` it first tries an upgrade, and reports on standard error |
+| `join DIR --name NAME --reads 1-3,5 [--writes 3] -- COMMAND` | Runs COMMAND as a participant, if it can read the folder. It lives until it and all that inherited its lock have ended, whatever else it joins. With `--want N --steps STEPS` it first tries an upgrade, and reports on standard error |
 | `read DIR -- COMMAND`, `write DIR -- COMMAND` | Under `join`, runs one transaction. Readers share a turn, a writer is alone, and turns come in the order asked for. `--wait 5s` limits the wait |
 | `upgrade DIR --to N --steps STEPS` | Waits for a quiet turn, for 30 s or `--wait`, and goes as far toward N as it can |
 | `rollback DIR --to N` | Puts back the kept format N in one move, deletes all that came after it, and holds the folder. It's refused if a living participant can't read N, or if a write turn would be lost. `--discard-writes` allows the second. `--save-to PATH` first copies the current data to the new folder PATH, so that writes to that format aren't lost |
@@ -104,8 +104,8 @@ On SIGTERM, SIGINT or SIGHUP, an upgrade kills any running step, begins no other
 
 - **An older `formatgate`,** from before rollbacks, can still use the folder, but doesn't record its writes, keep what it replaces or see a hold. Replace every copy before you rely on a rollback.
 - **A save that's killed,** by SIGKILL or a power cut, can leave its copy beside PATH as `unfinished-save-ID`, for you to delete. PATH itself is whole or absent. It appears just before the swap, so a kill between the two leaves a whole PATH though the folder hasn't gone back, and later writes aren't in it. `status` says where the folder is.
-- **Turns on two folders.** A program that has joined two gets turns only on the one that it joined last. To use the first, save `$FORMATGATE_PARTICIPANT` before the second `join`, and set it again for those turns: `FORMATGATE_PARTICIPANT=$first formatgate write a -- COMMAND`.
-- **Descriptors 3 to 10** don't reach a command, so socket activation and make's jobserver don't get through. Those above 10 do, so pass one up there and move it back inside, as in bash's `formatgate join … -- bash -c 'exec COMMAND 3<&11' 11<&3`. Leave 10 alone, since it's the lock.
+- **Turns on two folders.** A program that has joined two counts on both, but gets turns only on the one that it joined last. To use the first, save `$FORMATGATE_PARTICIPANT` before the second `join`, and set it again for those turns: `FORMATGATE_PARTICIPANT=$first formatgate write a -- COMMAND`.
+- **Descriptors 3 to 10** don't reach a command, so socket activation and make's jobserver don't get through. Those above 10 do, so pass one up there and move it back inside, as in bash's `formatgate join … -- bash -c 'exec COMMAND 3<&11' 11<&3`. Leave 10 alone, and don't even read it, since it holds the lock of every `join` that the command runs under.
 - **Piping a large `read` into a `write`** on the same folder hangs until `--wait` runs out, if there is one: the reader keeps its turn while the pipe is full, and the writer waits for that turn. A pipe of any size hangs if the writer's turn comes first. Run both commands in one `write`, or `read` into a file outside the folder and then `write` from that.
 
 ## What's proved, and what's tested
@@ -114,7 +114,7 @@ These are proved of each `formatgate` process, whatever its files and the system
 - **Formats.** A set such as `1-3,5` is accepted just if it's well formed, and has just the formats that it names. A participant's registration, and a ticket in the queue for turns, read back as they were written.
 - **Who is alive.** The roster lists the owner of every registration that it finds locked, and nobody else. One that can't be read is never skipped, and only unlocked ones are cleared away.
 - **Other people's files.** The gate clears away only files and folders whose names it takes for its own. `init` refuses a new folder that already has anything in participants/ or turns/, or a name like a copy's or a kept format's. No other command works on a folder that isn't set up.
-- **Joining.** A command is registered with the formats that its command line gave, and only if it can read the folder. The roster stays locked from that check until it's registered.
+- **Joining.** A command is registered with the formats that its command line gave, and only if it can read the folder. The roster stays locked from that check until it's registered. The command is given its lock, together with any that `join` found it had inherited. Finding that one is only tested.
 - **Upgrading.** A copy is swapped in only if everyone on the roster can read its format, and the roster stays locked from that check until the swap. Those who block it are just those who can't.
 - **Newcomers.** Under `join`, a copy is swapped in only if the way is clear from it to a format that the newcomer reads: everyone on the roster reads each format on the way, and a step was found for each. A newcomer whose upgrade has noticed a signal doesn't join.
 - **Turns.** A new ticket goes behind all that are in the queue. Its turn begins only once each of those has been seen to go, unless both only read. The turn is held while the command or the step runs, and that inherits its lock.
@@ -140,7 +140,7 @@ That the program does what the model does has been checked only by reading, so t
 Where the proofs stop:
 - **The gate's records are only tested.** It keeps them in the names of files, and the proofs say when it consults them, but not that they're right. So it's only tested that it tells a kept format from a leftover or someone else's file, that a rollback's hold is there and is found, and that the record of writes is right after the format has changed. The model takes all that as given.
 - **Copying is only tested:** that an upgrade's copy or a save is faithful, and that the check of a step's result refuses just what a copy would. In the model, every copy is perfect.
-- They take it on trust that `flock` excludes and lasts as long as its holder, that the swap is atomic, that a listing is complete, and that nothing but the gate changes the folder outside the current data. That includes the kept formats, so remove those only by `forget`.
+- They take it on trust that `flock` excludes and lasts as long as its holder, or a socket that it was sent to, that the swap is atomic, that a listing is complete, and that nothing but the gate changes the folder outside the current data. That includes the kept formats, so remove those only by `forget`.
 - They start from the parsed command line, and believe `$FORMATGATE_PARTICIPANT`, which anyone can set to another participant's ID.
 - They mostly say what can't happen. That a fair request succeeds, and that a turn comes at all, is only tested.
 

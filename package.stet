@@ -6,4 +6,5 @@ limits src/main.stet
   may edit anything
   may run anything
   only src/commands may use exec.any_program
+  only src/locks may use exec.Exec.inherited, sockets.Sockets.send_descriptors
   only src/shared_folder, src/saves may use io.Folder.open_to_edit

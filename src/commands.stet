@@ -8,12 +8,9 @@ import tasks
 import unix { SignalKind, Stderr, Terminal }
 import ./badges { Badge }
 import ./failure { Failure }
+import ./locks
 
 pub type Words = List<Text> where it.size > 0, "a command is needed, after --"
-
-// Just above the descriptors that a shell script names, and could close by accident. A child gets
-// no inherited ones below this, so it's no higher: the shell's <(command) has to get through.
-const lock_descriptor = 10
 
 const passed_signals: List<SignalKind> = [:term, :hup, :int, :quit, :usr1, :usr2]
 
@@ -23,9 +20,7 @@ const leftover_time = 1s
 
 // Whether a child that's started with these options gets a copy of this badge.
 spec fn passes_on(options: exec.Start, badge: Badge) -> Bool {
-  any Exec.from_file(file, _) returned :ok(lent) {
-    file == badge.file.handle and options.extra_fds == [lent.id()]
-  }
+  options.extra_fds is [lent] and locks.holds_badge(lent, badge)
 }
 
 // Runs a participant as a shell would, and returns its exit code.
@@ -34,7 +29,18 @@ pub fn run_participant(words: Words, badge: Badge, variables: [exec.EnvVar]) -> 
     passes_on(options, badge) and options.settings == variables
   }
 
-  supervise(words, :inherit, badge, variables)
+  // It can outlive this gate and any that it runs under, so it holds their locks too.
+  claim before exec.start(_, options) {
+    last locks.inherited() returned found and match found {
+      some(outer) => options.extra_fds is [lent] and locks.holds(lent, outer)
+      none => true
+    }
+  }
+
+  outer = locks.inherited()
+  own = locks.lend(badge)
+  lent = if outer is some(lock) { locks.bundle(own, lock) } else { own }
+  supervise(words, :inherit, lent, variables)
 }
 
 // Returns the command's exit code, once it and all that it started have ended.
@@ -47,7 +53,7 @@ pub fn run_transaction(words: Words, badge: Badge, variables: [exec.EnvVar]) -> 
     last Exec.wait returned state and state is :exited(_) | :killed(_)
   }
 
-  supervise(words, :tree(leftover_time), badge, variables)
+  supervise(words, :tree(leftover_time), locks.lend(badge), variables)
 }
 
 // Standard error, for the output of steps. Make just one, since each keeps a descriptor open.
@@ -88,13 +94,13 @@ pub fn run_step(program: Str, data: Str, badge: Badge, variables: [exec.EnvVar],
     last exec.run_streaming returned ran and ran.status == :exited(0) and ran.complete
   }
 
-  lent = lend(badge)
+  lent = locks.lend(badge)
   options = exec.Start {
     error: :inherit,
     folder: system.any_path(data),
     group: :tree(leftover_time),
     extra_fds: [lent.id()],
-    first_extra_fd: lock_descriptor,
+    first_extra_fd: locks.descriptor,
     settings: variables,
   }
 
@@ -118,8 +124,12 @@ fn step_failure(program: Str, what: Str) -> Failure {
   Failure { kind: :cut_short, message: "the step {program} {what}" }
 }
 
-fn supervise(words: Words, group: exec.ProcessGroup, badge: Badge, variables: [exec.EnvVar]) -> u8 {
-  lent = lend(badge)
+fn supervise(
+  words: Words,
+  group: exec.ProcessGroup,
+  lent: net.Conn,
+  variables: [exec.EnvVar],
+) -> u8 {
   options = exec.Start {
     input: :inherit,
     output: :inherit,
@@ -127,7 +137,7 @@ fn supervise(words: Words, group: exec.ProcessGroup, badge: Badge, variables: [e
     group,
     passes_inherited_fds: true,
     extra_fds: [lent.id()],
-    first_extra_fd: lock_descriptor,
+    first_extra_fd: locks.descriptor,
     settings: variables,
   }
 
@@ -170,13 +180,6 @@ fn wait_for_exit(child: exec.Child, is_tree: Bool, signals: sockets.SignalQueue)
     if signal is some(kind) and not (shares_terminal and kind is :int | :quit) {
       _ = Exec.signal(child, kind, is_tree)  // If it has just ended, the next round sees that.
     }
-  }
-}
-
-fn lend(badge: Badge) -> net.Conn {
-  match Exec.from_file(badge.file.handle, 0) {
-    :ok(copied) => copied
-    :failed(cause) => fail Failure { kind: :broken, message: "can't pass on a lock: {cause}" }
   }
 }
 

@@ -5,6 +5,7 @@ import os
 import random
 import re
 import signal
+import subprocess
 from pathlib import Path
 
 from harness import PATIENCE, PROGRAM, gate, hold, release, run_tests, start, until, until_exists
@@ -121,6 +122,35 @@ def test_a_program_counts_on_all_that_it_has_joined_for_just_as_long_as_it_runs(
         assert on_rosters(r"app-\d+") == joined, line
         release("up")
         until(lambda: not any(on_rosters(r"app-\d+").values()))
+
+
+def test_a_second_join_holds_the_first_lock_for_a_command_that_closes_its_own():
+    Path("worker").write_text(f"exec 10<&-; {hold('up')}")
+    gate(JOIN, f"$GATE {JOIN} -- bash worker > /dev/null 2>&1 &")
+    until_exists("up")
+    assert gate("status shared").stdout.count("participant: old") == 2
+    release("up")
+    until(lambda: gate("status shared").stdout == "format 1\n")
+
+
+def test_descriptors_above_10_get_through_several_joins():
+    Path("passed").write_text("hello")
+    script = "cat <&11; [ /dev/fd/12 -ef /dev/null ]; [ /dev/fd/13 -ef . ]; [ ! -e /dev/fd/14 ]"
+    joins = f"$GATE {JOIN} -- " * 3
+    line = f"{joins} $GATE read shared -- bash -ec '{script}' 11< passed 12< /dev/null 13< ."
+    assert subprocess.check_output(["bash", "-ec", line], timeout=PATIENCE) == b"hello"
+
+
+def test_a_descriptor_10_of_the_callers_own_is_not_kept_open():
+    Path("worker").write_text(hold("up"))
+    join = f"exec $GATE {JOIN} -- sh -c 'sh worker > /dev/null 2>&1 &'"
+    for opening in ["exec 10>&1", "exec 10> mine; flock 10"]:
+        # This waits for the end of its output.
+        subprocess.run(["bash", "-ec", f"{opening}; {join}"], stdout=subprocess.PIPE, timeout=PATIENCE / 2, check=True)
+        until_exists("up")
+        subprocess.run(["flock", "--nonblock", "mine", "true"], check=True)
+        release("up")
+        until(lambda: gate("status shared").stdout == "format 1\n")
 
 
 def test_a_command_that_writes_to_descriptor_10_does_not_damage_its_lock():
