@@ -8,7 +8,7 @@ import tempfile
 import time
 from pathlib import Path
 from stat import S_ISDIR
-from subprocess import DEVNULL
+from subprocess import DEVNULL, check_call
 
 from harness import PATIENCE, gate, hold, release, run_tests, start, until_exists
 
@@ -121,6 +121,31 @@ def test_a_bad_step_is_undone_held_back_and_replaced():
     ]
     assert said("rollback shared --to 2") == ["rolled back from format 3 to 2", "at format 2"]
     assert said("status shared") == ["format 2", "held by a rollback"] and log() == ["one", "two"]
+
+
+def check_write_is_safe(folder, notes):
+    assert said(f"status {folder}") == ["format 2", "kept: format 1 (written since)"]
+    assert said(f"rollback {folder} --to 1", 120) == ["stayed at format 2", "failed: written since format 1 was kept"]
+    assert Path(folder, "current/data/log").read_text().split() == notes
+
+
+def test_a_write_counts_after_a_backup_is_unpacked_over_the_folder():
+    add_step(2, "echo two >> log")
+    gate("upgrade shared --to 2 --steps steps")
+    check_call("tar cf backup.tar shared".split())
+    write("echo eggs >> log")
+    check_call("tar xf backup.tar".split())
+    write("echo milk >> log")
+    check_write_is_safe("shared", ["two", "milk"])
+
+
+def test_a_write_counts_in_a_mirror_that_was_copied_before_it_and_after():
+    add_step(2, "echo two >> log")
+    gate("upgrade shared --to 2 --steps steps")
+    check_call("cp -a shared/. mirror".split())
+    write("echo tea >> log")
+    check_call("cp -a shared/. mirror".split())
+    check_write_is_safe("mirror", ["two", "tea"])
 
 
 def test_the_very_same_files_are_put_back():
