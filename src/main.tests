@@ -1122,6 +1122,73 @@ test "a write that's made while a rollback waits for its turn counts" with scena
   })
 }
 
+// Each file of the shared folder, with its contents.
+fn back_up() -> List<(Text, Text)> {
+  entries = main_host().run_function(() => io.walk("shared", _ => true))
+  entries
+    .filter(entry => entry.stat.kind is :file)
+    .map(entry => (copy entry.name, read_file("shared/{entry.name}") else panic("it was listed")))
+}
+
+// As tar and cp do, it leaves the files that the backup lacks.
+fn unpack(backup: [(Text, Text)]) {
+  for (path, text) in backup { write_file("shared/{path}", text) }
+}
+
+table Change | line: Str {
+  up_to_2    | "upgrade shared --steps steps --to 2"
+  up_to_3    | "upgrade shared --steps steps --to 3"
+  write      | "join shared --name any --reads 1-3 --writes 1-3 -- formatgate write shared -- append"
+  back_to_1  | "rollback shared --to 1 --discard-writes"
+  back_to_2  | "rollback shared --to 2 --discard-writes"
+}
+
+type Changes = List<Change> where it.size <= 4
+
+fn apply(changes: [Change]) {
+  for change in changes {
+    expect run_command(change.line).exit_code is 0 | 127
+    expect run_command("resume shared").exit_code == 0
+  }
+}
+
+test "whichever backup has been unpacked over the folder, a later write counts" (
+  earlier: Changes,
+  later: Changes,
+  is_upgraded: Bool,
+) with scenarios {
+  set_time_limit(300s)
+  with_folder(() => {
+    apply(earlier + [:up_to_2])
+    backup = back_up()
+    apply(later)
+    unpack(backup)
+
+    expect append() == printed("")
+    written = format_on_disk()
+    if is_upgraded { apply([:up_to_3]) }
+    for format in 1..written {
+      expect kept().contains("kept: format {format} (written since)")
+      expect run_command(roll_back_to(format)).exit_code == 120
+    }
+  })
+}
+
+test "a format that an unpacked backup has left kept twice counts as written since" with scenarios {
+  with_folder(() => {
+    apply([:up_to_3])
+    backup = back_up()
+    apply([:back_to_2, :write, :up_to_3])
+    unpack(backup)
+
+    // Whichever of the two went back, the other would be deleted.
+    for format in [1, 2] {
+      expect run_command("{roll_back_to(format)}{each("", " --save-to out")}")
+        == stayed(120, "failed: written since format {format} was kept")
+    }
+  })
+}
+
 test "a kept format whose number has been changed isn't put back" with scenarios {
   with_two_steps_taken(() => {
     write_file("shared/{kept_name(2)}/format", "7")

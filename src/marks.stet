@@ -19,8 +19,11 @@ fn format_of(name: Str) -> Format? {
 }
 
 pub fn is_written(folder: SharedFolder, current: Format) -> Bool {
+  // The marks that let a write turn start never pass for unwritten, whatever is beside them.
   claim if succeeds {
-    last io.Folder.exists(folder.root, unwritten(current)) returned found and result == not found
+    result
+      == not (io.Folder.exists(folder.root, unwritten(current)) returned true
+        and io.Folder.exists(folder.root, written(current)) returned false)
   }
 
   not folder.root.exists(unwritten(current))
