@@ -42,7 +42,7 @@
 - A report has no `read-only:` lines if the roster stayed locked, and the exit code is 121 even at the goal. If something else had stopped the upgrade first, that sets the exit code, and a second `failed:` line tells of the lock.
 - A report's pid is that of the `formatgate` process, which passes signals on. If that has ended and something still holds its lock, the report says "left running by" it.
 - A process that's suspended keeps its place in the queue.
-- A write turn counts from the moment that it's granted, even if its command can't be started or changes nothing. A kept format also counts as written since if a later one has been removed by hand.
+- A write turn counts from the moment that it's granted, even if its command can't be started or changes nothing. A kept format also counts as written since if a later one has been removed by hand, or if copying over the folder has left it or a later one kept twice.
 - `rollback`, `resume` and `forget` always wait for their turn before they judge anything, since an upgrade ahead of them may change the answer. A rollback that gets no turn still succeeds if the folder is at its goal.
 - An upgrade that a rollback undoes before it has reported says `failed: held by a rollback`.
 - `forget` goes on past a format that it can't delete. That one is no longer kept, but gets no `forgot` line, and the next `forget` tries it again.

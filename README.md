@@ -100,6 +100,23 @@ On SIGTERM, SIGINT or SIGHUP, an upgrade kills any running step, begins no other
 | 126, 127 | The command can't be run, or it, a step or a kept format is missing |
 | 129, 130, 143 | An upgrade or a rollback was ended by SIGHUP, SIGINT or SIGTERM |
 
+## Backing up and restoring
+
+Copy the whole folder in a read turn, so that no write, step or rollback comes halfway:
+
+```sh
+formatgate join shared --name backup --reads 0-999 -- formatgate read shared -- tar cSf backup.tar shared
+```
+
+tar may warn that something in participants/ or turns/ changed as it was read, which does no harm. To restore, stop every program that uses the folder, and unpack the backup where there's nothing:
+
+```sh
+mv shared shared.old
+tar xf backup.tar
+```
+
+Make a mirror in the same way, as a new folder each time. **Don't unpack or copy over an existing folder.** That leaves the files which the backup lacks, both in the data and among the gate's records, and the gate can't judge every such mixture. It still counts the write turns that come afterward. But it may miss earlier ones, or take later formats for leftovers and delete them.
+
 ## Limits
 
 - **An older `formatgate`,** from before rollbacks, can still use the folder, but doesn't record its writes, keep what it replaces or see a hold. Replace every copy before you rely on a rollback.

@@ -67,13 +67,13 @@ pub fn read(folder: SharedFolder, format: Format) -> History {
 }
 
 // Returns the oldest format that has only unwritten ones between it and `current`. One that's
-// missing may have been written.
+// missing may have been written, and so may the other copy of one that's there twice.
 fn reach_back(kept: [Kept], current: Format) -> Format {
   claim has_unwritten(kept, result + 1, current)
 
   var oldest = current
-  for entry in reverse kept {
-    if entry.format != oldest - 1 { break }
+  for at, entry in reverse kept {
+    if entry.format != oldest - 1 or kept.get(at - 1)?.format == entry.format { break }
     if entry.is_written { return entry.format }
     oldest = entry.format
   }

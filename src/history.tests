@@ -17,6 +17,7 @@ expect reach_back(kept_as("uwu"), 4) == 2
 expect reach_back(kept_as("uuw"), 4) == 3
 expect reach_back(kept_as("umu"), 4) == 3
 expect reach_back(kept_as("uum"), 4) == 4
+expect reach_back(kept_as("uu") + kept_as("mwu"), 4) == 3
 
 test "a kept format's name reads back" (format: Format, is_written: Bool) {
   name = new_name(format, is_written)

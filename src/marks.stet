@@ -4,7 +4,8 @@
 //   unwritten-N   is made before the swap to N, and the first write turn removes it for good
 //   written-N     says that this has been done and synced, so later turns needn't do anything
 //
-// Data with neither counts as written, so losing a mark can't lose a write.
+// Data with neither counts as written, so losing a mark can't lose a write. So does data with both,
+// as after a backup has been unpacked over the folder.
 import io
 import ./drafts
 import ./formats { Format }
@@ -20,13 +21,17 @@ fn format_of(name: Str) -> Format? {
 
 pub fn is_written(folder: SharedFolder, current: Format) -> Bool {
   // The marks that let a write turn start never pass for unwritten, whatever is beside them.
-  claim if succeeds {
-    result
-      == not (io.Folder.exists(folder.root, unwritten(current)) returned true
-        and io.Folder.exists(folder.root, written(current)) returned false)
+  claim if succeeds and not result {
+    io.Folder.exists(folder.root, unwritten(current)) returned true
+      and io.Folder.exists(folder.root, written(current)) returned false
   }
 
-  not folder.root.exists(unwritten(current))
+  claim if succeeds and result {
+    io.Folder.exists(folder.root, unwritten(current)) returned false
+      or io.Folder.exists(folder.root, written(current)) returned true
+  }
+
+  not folder.root.exists(unwritten(current)) or folder.root.exists(written(current))
 }
 
 // A write turn calls this before its command starts.

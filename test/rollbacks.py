@@ -148,6 +148,19 @@ def test_a_write_counts_in_a_mirror_that_was_copied_before_it_and_after():
     check_write_is_safe("mirror", ["two", "tea"])
 
 
+def test_a_backup_that_is_made_and_restored_as_in_the_readme_has_its_own_record_of_writes():
+    add_step(2, "echo two >> log")
+    gate("upgrade shared --to 2 --steps steps")
+    gate(ANY, "$GATE read shared -- tar cSf unwritten.tar shared")
+    write("echo milk >> log")
+    gate(ANY, "$GATE read shared -- tar cSf written.tar shared")
+
+    check_call("mv shared first; tar xf unwritten.tar", shell=True)
+    assert gate("status shared").stdout == "format 2\nkept: format 1\n" and log() == ["two"]
+    check_call("mv shared second; tar xf written.tar", shell=True)
+    check_write_is_safe("shared", ["two", "milk"])
+
+
 def test_the_very_same_files_are_put_back():
     (DATA / "locked").mkdir()
     (DATA / "locked/notes").write_text("old")
