@@ -123,6 +123,21 @@ def test_a_bad_step_is_undone_held_back_and_replaced():
     assert said("status shared") == ["format 2", "held by a rollback"] and log() == ["one", "two"]
 
 
+def test_a_kept_format_that_has_lost_its_data_or_its_number_is_not_kept():
+    add_step(2, "echo two >> log")
+    write("echo milk >> log")
+    for folder, part in [("shared", "data"), ("other", "format")]:
+        gate(f"init {folder} --format 1")
+        gate(f"upgrade {folder} --to 2 --steps steps")
+        check_call(f"rm -r {folder}/kept-1-*/{part}", shell=True)
+        assert said(f"status {folder}") == ["format 2"]
+        for options in ["", "--discard-writes --save-to unused"]:
+            assert said(f"rollback {folder} --to 1 {options}", 127) == ["stayed at format 2", "failed: format 1 isn't kept"]
+        assert not Path("unused").exists() and log() == ["milk", "two"]
+        assert said(f"forget {folder} --before 2") == ["forgot format 1"]
+        assert sorted(os.listdir(folder)) == ["current", "participants", "turns"]
+
+
 def check_write_is_safe(folder, notes):
     assert said(f"status {folder}") == ["format 2", "kept: format 1 (written since)"]
     assert said(f"rollback {folder} --to 1", 120) == ["stayed at format 2", "failed: written since format 1 was kept"]
