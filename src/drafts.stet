@@ -24,7 +24,7 @@ fn new_name() -> Text { "{prefix}{badges.new_id()}" }
 pub type Draft { name: Text }
 
 // A folder that's on the disk in full, and says that it has this format.
-pub type Sealed { name: Text, pub readonly format: Format }
+pub type Sealed { pub readonly name: Text, pub readonly format: Format }
 
 pub fn begin(folder: SharedFolder) -> Draft {
   claim never uses files except [files.read, io.Folder.make_folders, trees.copy_into]

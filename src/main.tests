@@ -1122,6 +1122,36 @@ test "a write that's made while a rollback waits for its turn counts" with scena
   })
 }
 
+test "a kept format that has lost a part counts as removed by hand" with scenarios {
+  with_two_steps_taken(() => {
+    name = kept_name(2)
+    part = each("{name}/data", "{name}/format", name)
+    main_host().run_function(() => {
+      path = system.any_path("shared/{part}")
+      io.rename(path, "moved")
+      match each(0..3) {
+        0 => {}
+        1 => file_details.make_symlink("/here/moved", path)
+        else => if part.ends_with("/format") { io.make_folders(path) } else { io.save(path, "") }
+      }
+    })
+
+    before = back_up().filter(((path, _)) => not path.starts_with("turns/"))
+    for option in ["", " --discard-writes", " --save-to out"] {
+      expect run_command("{roll_back_to(2)}{option}") == stayed(127, "failed: format 2 isn't kept")
+    }
+
+    expect run_command(save_to("out")) == stayed(120, "failed: written since format 1 was kept")
+    expect back_up().filter(((path, _)) => not path.starts_with("turns/")) == before
+    expect kept() == "format 3, kept: format 1 (written since)" and new_names() == ["moved"]
+
+    expect run_command(
+      each("forget shared --before 3", "{roll_back_to(1)} --discard-writes")
+    ).exit_code == 0
+    expect not names_in("shared").has(name) and not has_drafts()
+  })
+}
+
 // Each file of the shared folder, with its contents.
 fn back_up() -> List<(Text, Text)> {
   entries = main_host().run_function(() => io.walk("shared", _ => true))
@@ -1823,6 +1853,23 @@ test "however long a save takes to copy, it then waits for the roster afresh" wi
 
     if stalled is some(some(holder)) { holder.signal(:kill) }
     expect undoer.wait_for_exit(1s) == 0 and check_save_goes_with_rollback() == saved_to("out")
+  })
+}
+
+test "a kept format that loses its data during a rollback isn't put back" with scenarios {
+  set_time_limit(300s)
+  with_two_steps_taken(() => {
+    data = "{kept_name(1)}/data"
+    (undoer, some(true)) = during_rollback(each("", " --save-to out"), (_, _) => {
+      is_locked = start_command("status shared").wait_for_exit(100ms) is none
+      if is_locked or format_on_disk() == 1 { return false }  // That's too late to be noticed.
+      remove_by_hand(data)
+      true
+    }) else return
+
+    expect undoer.exit_code() == 127
+    expect undoer.stdout() == "stayed at format 3\nfailed: format 1 isn't kept\n"
+    expect shown() == "3: n23" and new_names().is_empty() and not has_drafts()
   })
 }
 

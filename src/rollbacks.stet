@@ -75,6 +75,15 @@ fn put_back(turn: Turn, target: Target, edit patience: Patience) -> Format? {
       and every member in living { member.participant.reads.has(target.format) }
   }
 
+  // The folder is never left without its data. That was still there after the last wait.
+  claim before Sealed.swap_in(sealed, _) {
+    after Roster.lock(_, _) returned _ {
+      any io.Folder.stat(within, path) returned some(found) {
+        within == turn.folder.root and path == sealed.name + "/data" and found.kind is :folder
+      }
+    }
+  }
+
   // Unless the user has said to discard writes, each format that's undone was seen to have none, or
   // is the one that has been saved.
   claim before Sealed.swap_in(_, _) {
