@@ -10,7 +10,7 @@
 9. An upgrade or a rollback that's interrupted or gives up leaves one whole format, and its report truly says which.
 10. Without `--discard-writes`, a rollback never deletes a format that had a write turn, unless it has saved that format.
 11. Whatever dies, even the power, a published step can be undone until its format is forgotten, and a rollback has happened whole, with its hold, or not at all.
-12. A half-deleted format is never listed or put back.
+12. A format that the gate has half deleted is never listed or put back, and a rollback never leaves a folder without its data.
 13. A saved folder has exactly the data that the rollback replaced. Whatever dies, even the power, a rollback with `--save-to` hasn't happened unless PATH has all of that, and PATH never has just a part.
 14. A refused rollback leaves nothing new at PATH, and no rollback changes what was there.
 15. Without `--save-to`, a rollback copies nothing, and touches nothing outside the folder.
@@ -43,6 +43,7 @@
 - A report's pid is that of the `formatgate` process, which passes signals on. If that has ended and something still holds its lock, the report says "left running by" it.
 - A process that's suspended keeps its place in the queue.
 - A write turn counts from the moment that it's granted, even if its command can't be started or changes nothing. A kept format also counts as written since if a later one has been removed by hand, or if copying over the folder has left it or a later one kept twice.
+- A link or the like in place of a kept format, its data folder or its format file counts as a removal by hand. `forget` prints `forgot format N` for what's left of such a format too.
 - `rollback`, `resume` and `forget` always wait for their turn before they judge anything, since an upgrade ahead of them may change the answer. A rollback that gets no turn still succeeds if the folder is at its goal.
 - An upgrade that a rollback undoes before it has reported says `failed: held by a rollback`.
 - `forget` goes on past a format that it can't delete. That one is no longer kept, but gets no `forgot` line, and the next `forget` tries it again.

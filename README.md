@@ -121,6 +121,7 @@ Make a mirror in the same way, as a new folder each time. **Don't unpack or copy
 
 - **An older `formatgate`,** from before rollbacks, can still use the folder, but doesn't record its writes, keep what it replaces or see a hold. Replace every copy before you rely on a rollback.
 - **A save that's killed,** by SIGKILL or a power cut, can leave its copy beside PATH as `unfinished-save-ID`, for you to delete. PATH itself is whole or absent. It appears just before the swap, so a kill between the two leaves a whole PATH though the folder hasn't gone back, and later writes aren't in it. `status` says where the folder is.
+- **Changing a kept format by hand.** One that has lost its data folder or its `format` file counts as removed: it isn't listed or put back, and `forget` deletes what's left. But files that are missing or changed inside its data aren't noticed, and a rollback puts it back as it is. To free the disk, use `forget`.
 - **Turns on two folders.** A program that has joined two counts on both, but gets turns only on the one that it joined last. To use the first, save `$FORMATGATE_PARTICIPANT` before the second `join`, and set it again for those turns: `FORMATGATE_PARTICIPANT=$first formatgate write a -- COMMAND`.
 - **Descriptors 3 to 10** don't reach a command, so socket activation and make's jobserver don't get through. Those above 10 do, so pass one up there and move it back inside, as in bash's `formatgate join … -- bash -c 'exec COMMAND 3<&11' 11<&3`. Leave 10 alone, and don't even read it, since it holds the lock of every `join` that the command runs under.
 - **Piping a large `read` into a `write`** on the same folder hangs until `--wait` runs out, if there is one: the reader keeps its turn while the pipe is full, and the writer waits for that turn. A pipe of any size hangs if the writer's turn comes first. Run both commands in one `write`, or `read` into a file outside the folder and then `write` from that.
@@ -140,7 +141,7 @@ These are proved of each `formatgate` process, whatever its files and the system
 - **Keeping.** The data that a step replaces is synced first, and the swap keeps it. A step begins only after leftovers have been cleared away. `forget` picks only kept formats below `--before`.
 - **Holds.** A step begins only after a look for a hold has found none, and only `resume` calls the code that lifts one.
 - **Recording writes.** A write turn's command starts only once the gate has recorded on the disk that this format is written, or has found that recorded already. No read turn or refused turn records that.
-- **Rolling back.** A kept format is swapped in only in a write turn, only if it's the one that `--to` names, and only if everyone on the roster can read it. The roster stays locked from that check until the swap. Without `--discard-writes`, the records in that turn must also show no write to any format that's undone, except the current one if that has been saved.
+- **Rolling back.** A kept format is swapped in only in a write turn, only if it's the one that `--to` names, and only if everyone on the roster can read it. The roster stays locked from that check until the swap, and under that lock its data folder has been seen to be there. Without `--discard-writes`, the records in that turn must also show no write to any format that's undone, except the current one if that has been saved.
 - **Saving.** With `--save-to`, a rollback swaps only after it has copied the data in that same turn, synced the copy and given it its final name, replacing nothing. Without the option it makes no save. It tries to remove a finished copy just if the rollback fails, and leaves one that has its final name if the format has changed all the same.
 - **Waiting.** No single wait of `read`, `write`, `upgrade`, `rollback`, `resume` or `forget` for the roster's lock is given more than `--wait` and two seconds.
 - **Reports.** An upgrade or a rollback always ends up with the format that it read last to report, unless the format can't be read. An upgrade that's short of its goal always has a reason to give.

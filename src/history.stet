@@ -46,6 +46,21 @@ pub spec fn has_unwritten(kept: [Kept], start: Int, end: Int) -> Bool {
   }
 }
 
+// All that has the name of a format below `current`, whatever is left of it, with the oldest first.
+pub fn list(folder: SharedFolder, current: Format) -> List<Kept> {
+  folder.root.list_names()
+    .filter_map(name => parse_name(name))
+    .filter(entry => entry.format < current)
+    .sorted_by(entry => entry.format)
+}
+
+// One that has lost its data folder or its number counts as removed by hand.
+pub fn is_whole(folder: SharedFolder, kept: Kept) -> Bool {
+  folder.root.stat(kept.name)?.kind == :folder
+    and folder.root.stat("{kept.name}/data")?.kind == :folder
+    and folder.root.stat("{kept.name}/format")?.kind == :file
+}
+
 // The caller has read `format` in a turn or under the roster's lock, and still has that.
 pub fn read(folder: SharedFolder, format: Format) -> History {
   claim if succeeds {
@@ -57,10 +72,11 @@ pub fn read(folder: SharedFolder, format: Format) -> History {
       and has_unwritten(result.kept, result.lossless_from + 1, format)
   }
 
-  kept = folder.root.list_names()
-    .filter_map(name => parse_name(name))
-    .filter(entry => entry.format < format)
-    .sorted_by(entry => entry.format)
+  // One that this user can't look into is taken at its name.
+  kept = list(folder, format).filter(entry => {
+    is_whole(folder, entry) catch io.Error { reason: :denied, .. } { true }
+  })
+
   is_written = marks.is_written(folder, format)
   lossless_from = reach_back(kept, format)
   History { is_held: is_held(folder), is_written, kept, lossless_from }

@@ -1152,6 +1152,14 @@ test "a kept format that has lost a part counts as removed by hand" with scenari
   })
 }
 
+test "a kept format that can't be looked into is listed, and isn't put back" with scenarios {
+  with_two_steps_taken(() => {
+    name = kept_name(2)
+    main_host().run_function(() => file_details.chmod("shared/{name}", 0))
+    expect run_command(roll_back_to(2)).exit_code == 125 and kept() == untouched
+  })
+}
+
 // Each file of the shared folder, with its contents.
 fn back_up() -> List<(Text, Text)> {
   entries = main_host().run_function(() => io.walk("shared", _ => true))

@@ -122,8 +122,8 @@ fn put_back(turn: Turn, target: Target, edit patience: Patience) -> Format? {
   if current == target.format { return none }
 
   past = history.read(folder, current)
-  kept = past.kept.first_where(entry => entry.format == target.format)
-    else fail Failure { kind: :not_found, message: "format {target.format} isn't kept" }
+  kept =
+    past.kept.first_where(entry => entry.format == target.format) else fail not_kept(target.format)
 
   check_readers(Roster.lock(folder, patience.for_roster()).living(), target.format)
   loses_writes =
@@ -139,9 +139,11 @@ fn put_back(turn: Turn, target: Target, edit patience: Patience) -> Format? {
   }
 
   {
-    // Someone may have joined by now, so they're checked again under the lock that the swap has.
+    // Someone may have joined by now, or deleted the kept data, so both are checked again under the
+    // lock that the swap has.
     sealed = drafts.recall(folder, kept, current)
     locked = Roster.lock(folder, patience.for_roster())
+    if not history.is_whole(folder, kept) { fail not_kept(target.format) }
     check_readers(locked.living(), target.format)
     interruptions.check()
 
@@ -154,6 +156,10 @@ fn put_back(turn: Turn, target: Target, edit patience: Patience) -> Format? {
   }
 
   current
+}
+
+fn not_kept(format: Format) -> Failure {
+  Failure { kind: :not_found, message: "format {format} isn't kept" }
 }
 
 // Lifts any hold, and returns the folder's format.
@@ -179,7 +185,7 @@ pub fn forget(folder: SharedFolder, limit: Format, wait: Duration, tell: fn(Form
 
   turn = turns.obtain(folder, "forget", :writing, Patience(wait))
   var is_all_deleted = true
-  for kept in history.read(folder, turn.format()).kept {
+  for kept in history.list(folder, turn.format()) {
     if kept.format >= limit { break }
     draft = drafts.give_up(folder, kept)
     var problem: io.Error? = none
