@@ -373,6 +373,25 @@ def check_faithful_save(parent):
     (path / "locked").chmod(0o755)
 
 
+def room(path):
+    """The bytes that a file takes, once the disk has settled that."""
+    with open(path) as file:
+        os.fsync(file)
+    return path.stat().st_blocks * 512
+
+
+def test_scattered_bytes_take_no_more_room_after_a_step_or_in_a_save():
+    with open(DATA / "db", "wb") as file:
+        for n in range(1024):
+            os.pwrite(file.fileno(), b"x", n << 16)
+    contents, before = (DATA / "db").read_bytes(), room(DATA / "db")
+    add_step(2, "true")
+    gate("upgrade shared --to 2 --steps steps")
+    assert (DATA / "db").read_bytes() == contents and room(DATA / "db") <= 1.1 * before
+    gate("rollback shared --to 1 --save-to out")
+    assert Path("out/db").read_bytes() == contents and room(Path("out/db")) <= 1.1 * before
+
+
 def test_a_save_is_faithful_on_another_disk():
     with tempfile.TemporaryDirectory(dir="/dev/shm") as parent:
         check_faithful_save(Path(parent))
