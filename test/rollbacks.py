@@ -392,6 +392,32 @@ def test_scattered_bytes_take_no_more_room_after_a_step_or_in_a_save():
     assert Path("out/db").read_bytes() == contents and room(Path("out/db")) <= 1.1 * before
 
 
+def test_however_its_holes_lie_a_copy_has_the_same_bytes_in_no_more_room():
+    dice = random.Random(1)
+
+    def length():
+        return max(dice.randint(0, 3) * dice.choice([1, 512, 4096, 65536]) + dice.randint(-1, 1), 0)
+
+    for n in range(200):
+        with open(DATA / f"file-{n}", "wb") as file:
+            for _ in range(dice.randint(0, 8)):
+                file.seek(length(), os.SEEK_CUR)
+                file.write(dice.choice([bytes, dice.randbytes])(length()))
+            file.truncate(file.tell() + length())
+    before = {path.name: (path.read_bytes(), room(path)) for path in DATA.iterdir()}
+
+    def check(folder):
+        for name, (contents, taken) in before.items():
+            assert (folder / name).read_bytes() == contents, name
+            assert room(folder / name) <= taken + 4096, name  # The disk may need a block to list the pieces.
+
+    add_step(2, "true")
+    gate("upgrade shared --to 2 --steps steps")
+    check(DATA)
+    gate("rollback shared --to 1 --save-to out")
+    check(Path("out"))
+
+
 def test_a_save_is_faithful_on_another_disk():
     with tempfile.TemporaryDirectory(dir="/dev/shm") as parent:
         check_faithful_save(Path(parent))
