@@ -31,7 +31,7 @@
 - A turn is refused if the folder was moved or replaced while it was waited for. A move during a turn isn't noticed.
 - An upgrade refuses data that has a pipe, a socket, a device or a mount in it, or a link that's absolute, climbs out of current/, or has `/./` or `..` after a name. Before Linux 5.8 it can't recognize a bind mount from the same disk, so there the data mustn't have one.
 - A step that leaves any of those, in the data or beside it, has failed, and so has one that leaves an entry which the upgrading user can't read. That includes a link such as `a/../b`, though it may stay inside. The `failed:` line names the entry as `data/PATH`.
-- The copy keeps modes, times, ACLs, `user.` attributes, hard links and holes. It keeps another user's ownership only if root upgrades. It drops file capabilities, security labels and `chattr` flags without a warning.
+- The copy keeps modes, times, ACLs, `user.` attributes, hard links and holes, and may turn other zeros into holes. It keeps another user's ownership only if root upgrades. It drops file capabilities, security labels and `chattr` flags without a warning.
 - An upgrade to a format that the folder has reached or passed succeeds, and changes no data. But if it finds a copy left over, it first waits for a turn to remove that, and fails if it's inside a turn or can't delete it. It also fails if it can't read the roster.
 - An interrupted upgrade ends its step by SIGKILL, with no time to clean up. Its report gives the signal in place of any other obstacle, even a locked roster, and a second signal doesn't cut short the removal of its copy.
 - SIGINT interrupts an upgrade even after a script's `&`, but SIGHUP doesn't under `nohup`. A signal that comes before the folder is open ends the gate without a report.

@@ -199,7 +199,7 @@ fn Copier.copy_file(edit self, path: Str, from: io.File, details: Metadata) {
 
   to = @target.create_new(@target_path(path), replacing: none, mode: 0o600)
   @source.check_device(path, details, @new_file else to)
-  copy_bytes(from, to)
+  copy_bytes(from, to, details)
   keep_details(from.handle, to.handle, details, from.name)
   to.close()
 }
@@ -220,7 +220,7 @@ fn Copier.copy_link(edit self, path: Str, details: Metadata) {
   file_details.set_metadata(@target, at, modified: details.modified, accessed: details.accessed)
 }
 
-fn copy_bytes(from: io.File, to: io.File) {
+fn copy_bytes(from: io.File, to: io.File, details: Metadata) {
   match FileControl.clone_file(from.handle, to.handle) {
     :done => return
     :failed(:unsupported | :cross_device) => {}
@@ -228,14 +228,39 @@ fn copy_bytes(from: io.File, to: io.File) {
     else => fail to.error(:busy)
   }
 
+  // Zeros are left as a hole. That goes block by block only if the original has holes, since small
+  // ones would scatter an ordinary file, and slow its copy. Some disks prefer to write more than
+  // their block at once.
+  has_holes = details.blocks < details.size / 512
+  block_size = details.block_size.clamp(512, 4096)
   var size = 0
   from.read_with(piece => {
     interruptions.check()
-    if piece.any(byte => byte != 0) { to.write_at(size, piece) }  // Zeros are left as a hole.
+    if has_holes {
+      write_blocks(to, size, piece, block_size)
+    } else if not is_zeros(piece) {
+      to.write_at(size, piece)
+    }
+
     size += piece.size
   })
 
   to.resize(size)
+}
+
+fn is_zeros(bytes: [u8]) -> Bool { bytes.all(byte => byte == 0) }
+
+// Writes each run of blocks in `piece` that aren't just zeros. The piece belongs at `offset`.
+fn write_blocks(to: io.File, offset: Size, piece: [u8], block_size: Size) {
+  var run_start = 0
+  for start in 0..piece.size by block_size {
+    end = min(start + block_size, piece.size)
+    if not is_zeros(piece[start..end]) { continue }
+    if run_start < start { to.write_at(offset + run_start, piece[run_start..start]) }
+    run_start = end
+  }
+
+  if run_start < piece.size { to.write_at(offset + run_start, piece[run_start..]) }
 }
 
 fn keep_details(from: system.OpenFile, to: system.OpenFile, details: Metadata, name: Str) {
