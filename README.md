@@ -123,7 +123,7 @@ Make a mirror in the same way, as a new folder each time. **Don't unpack or copy
 - **A save that's killed,** by SIGKILL or a power cut, can leave its copy beside PATH as `unfinished-save-ID`, for you to delete. PATH itself is whole or absent. It appears just before the swap, so a kill between the two leaves a whole PATH though the folder hasn't gone back, and later writes aren't in it. `status` says where the folder is.
 - **Changing a kept format by hand.** One that has lost its data folder or its `format` file counts as removed: it isn't listed or put back, and `forget` deletes what's left. But files that are missing or changed inside its data aren't noticed, and a rollback puts it back as it is. To free the disk, use `forget`.
 - **Turns on two folders.** A program that has joined two counts on both, but gets turns only on the one that it joined last. To use the first, save `$FORMATGATE_PARTICIPANT` before the second `join`, and set it again for those turns: `FORMATGATE_PARTICIPANT=$first formatgate write a -- COMMAND`.
-- **Descriptors 3 to 10** don't reach a command, so socket activation and make's jobserver don't get through. Those above 10 do, so pass one up there and move it back inside, as in bash's `formatgate join … -- bash -c 'exec COMMAND 3<&11' 11<&3`. Leave 10 alone, and don't even read it, since it holds the lock of every `join` that the command runs under.
+- **Descriptors 3 to 10** don't reach a command, so socket activation and make's jobserver don't get through. Those above 10 do, so pass one up there and move it back inside, as in bash's `formatgate join … -- bash -c 'exec COMMAND 3<&11' 11<&3`. Leave 10 alone, and don't even read it, since it's the lock, and after several joins it holds all of theirs.
 - **Piping a large `read` into a `write`** on the same folder hangs until `--wait` runs out, if there is one: the reader keeps its turn while the pipe is full, and the writer waits for that turn. A pipe of any size hangs if the writer's turn comes first. Run both commands in one `write`, or `read` into a file outside the folder and then `write` from that.
 
 ## What's proved, and what's tested
@@ -156,8 +156,8 @@ The rules that span several processes are proved only of a model, src/protocol.s
 That the program does what the model does has been checked only by reading, so the real program is tested for these too.
 
 Where the proofs stop:
-- **The gate's records are only tested.** It keeps them in the names of files, and the proofs say when it consults them, but not that they're right. So it's only tested that it tells a kept format from a leftover or someone else's file, that a rollback's hold is there and is found, and that the record of writes is right after the format has changed. The model takes all that as given.
-- **Copying is only tested:** that an upgrade's copy or a save is faithful, and that the check of a step's result refuses just what a copy would. In the model, every copy is perfect.
+- **The gate's records are only tested.** It keeps them in the names of files, and the proofs say when it consults them, but not that they're right. So it's only tested that it tells a kept format from a leftover, someone else's file or one that has lost a part, that it notices one that's kept twice, that a rollback's hold is there and is found, and that the record of writes is right after the format has changed. The model takes all that as given.
+- **Copying is only tested:** that an upgrade's copy or a save is faithful and keeps its holes, and that the check of a step's result refuses just what a copy would. In the model, every copy is perfect.
 - They take it on trust that `flock` excludes and lasts as long as its holder, or a socket that it was sent to, that the swap is atomic, that a listing is complete, and that nothing but the gate changes the folder outside the current data. That includes the kept formats, so remove those only by `forget`.
 - They start from the parsed command line, and believe `$FORMATGATE_PARTICIPANT`, which anyone can set to another participant's ID.
 - They mostly say what can't happen. That a fair request succeeds, and that a turn comes at all, is only tested.
