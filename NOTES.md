@@ -2,18 +2,15 @@
 1. The folder never moves to a format that a living participant can't read, whatever else that has joined, and nobody joins a folder that they can't read.
 2. A participant gets a write turn only if it can write the format that the folder has during that turn.
 3. Each upgrade step takes effect once and in order, however many newcomers race or die. Only one that a rollback has undone is taken again, and not until `resume`.
-4. Nobody sees or loses data to half an upgrade: whatever fails, the folder has the old format and the old data, or the new format and the step's whole result.
-5. A write or an upgrade never overlaps another turn.
-6. A dead participant holds nobody up, and an upgrade that stops short says where it got to and who or what stopped it.
-7. The gate deletes nothing but its own files, the data that a rollback undoes, and kept formats that it's told to forget.
-8. A newcomer never moves the folder to a format that it can't read, when it could have seen that it would be stuck there.
-9. An upgrade or a rollback that's interrupted or gives up leaves one whole format, and its report truly says which.
+4. Whatever fails, is interrupted or dies, even the power, a step or a rollback has happened whole or not at all. Nobody sees or loses data to half of one, the folder is never without its data, and a rollback comes with its hold.
+5. A write, an upgrade or a rollback never overlaps another turn.
+6. A dead participant holds nobody up.
+7. An upgrade or a rollback that stops short, is interrupted or gives up truly reports where the folder is, and who or what stopped it.
+8. The gate deletes nothing but its own files, the data that a rollback undoes, and kept formats that it's told to forget.
+9. A newcomer never moves the folder to a format that it can't read, when it could have seen that it would be stuck there.
 10. Without `--discard-writes`, a rollback never deletes a format that had a write turn, unless it has saved that format.
-11. Whatever dies, even the power, a published step can be undone until its format is forgotten, and a rollback has happened whole, with its hold, or not at all.
-12. A format that the gate has half deleted is never listed or put back, and a rollback never leaves a folder without its data.
-13. A saved folder has exactly the data that the rollback replaced. Whatever dies, even the power, a rollback with `--save-to` hasn't happened unless PATH has all of that, and PATH never has just a part.
-14. A refused rollback leaves nothing new at PATH, and no rollback changes what was there.
-15. Without `--save-to`, a rollback copies nothing, and touches nothing outside the folder.
+11. Whatever dies, even the power, a published step can be undone until its format is forgotten. A format that the gate has half deleted is never listed or put back.
+12. A rollback copies nothing, and touches nothing outside the folder, except to make the save that `--save-to PATH` asks for. Whatever dies, even the power, it hasn't then happened unless PATH has exactly the data that it replaced. PATH never has just a part, what was there is never changed, and a refused rollback leaves nothing new there.
 
 # Other rules
 - A participant that can read a format but not write it doesn't hold up the upgrade to it. The report names those who are left read-only.
