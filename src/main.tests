@@ -372,7 +372,7 @@ fn shown() -> Text {
 }
 
 // The lines of status that aren't about a process, between commas.
-fn kept() -> Text {
+fn folder_status() -> Text {
   lines = run_command("status shared").stdout.lines().map(line => copy line)
   lines.filter(line => not line.contains("pid ")).join(", ")
 }
@@ -382,8 +382,8 @@ fn format_on_disk() -> Int {
 }
 
 // Whether the folder has anything but its three parts and older formats.
-fn has_drafts() -> Bool {
-  var names = main_host().run_function(() => io.list_names("shared"))
+fn has_leftovers() -> Bool {
+  var names = names_in("shared")
   for format in 0..format_on_disk() {
     if names.find_where(name => name.starts_with("kept-{format}-")) is some(at) {
       _ = names.remove(at)
@@ -398,7 +398,7 @@ test "an upgrade takes each step once, and never goes back" with scenarios {
     expect run_command(upgrade_to(3))
       == printed("upgraded from format 1 to 2\nupgraded from format 2 to 3\nat format 3\n")
     expect run_command(upgrade_to(each(2, 3))) == printed("at format 3\n")
-    expect shown() == "3: n23" and not has_drafts()
+    expect shown() == "3: n23" and not has_leftovers()
   })
 }
 
@@ -409,8 +409,8 @@ test "each format that a step replaces is kept, and listed in order" with scenar
     for name in ["8-to-9", "9-to-10", "10-to-11"] { write_file("steps/{name}", "") }
     write_file("steps/11-to-12", "fail")
     expect run_command(upgrade_to(12)).exit_code == 122
-    expect kept() == "format 11, kept: format 8, kept: format 9, kept: format 10"
-    expect not has_drafts()
+    expect folder_status() == "format 11, kept: format 8, kept: format 9, kept: format 10"
+    expect not has_leftovers()
   })
 }
 
@@ -420,11 +420,11 @@ test "a write turn counts against the formats before its own" with scenarios {
   with_folder(() => {
     _ = append()
     _ = run_command(upgrade_to(2))
-    expect kept() == "format 2, kept: format 1"
+    expect folder_status() == "format 2, kept: format 1"
 
     _ = append()
     _ = run_command(upgrade_to(3))
-    expect kept() == "format 3, kept: format 1 (written since), kept: format 2"
+    expect folder_status() == "format 3, kept: format 1 (written since), kept: format 2"
   })
 }
 
@@ -440,12 +440,12 @@ test "a write turn counts even if its command fails or is killed, but not if it'
     wait(1s)
     expect run_command(in_turn(any_release, "write --wait 1s", "append")).exit_code == 121
     reader.signal(:kill)
-    expect kept() == "format 2, kept: format 1"
+    expect folder_status() == "format 2, kept: format 1"
 
     writer = start_command(in_turn(any_release, "write", each("exit-7", "stay")))
     wait(1s)
     if each(true, false) { power_loss() } else { writer.signal(:kill) }
-    expect kept() == "format 2, kept: format 1 (written since)"
+    expect folder_status() == "format 2, kept: format 1 (written since)"
   })
 }
 
@@ -454,11 +454,11 @@ test "whatever happened to the first writer, no power cut hides a write" with sc
   with_folder(() => {
     _ = run_command(upgrade_to(2))
     _ = simulate(() => append())
-    expect shown() == "2: n2" or kept() == "format 2, kept: format 1 (written since)"
+    expect shown() == "2: n2" or folder_status() == "format 2, kept: format 1 (written since)"
 
     expect append() == printed("")
     power_loss()
-    expect kept() == "format 2, kept: format 1 (written since)"
+    expect folder_status() == "format 2, kept: format 1 (written since)"
   })
 }
 
@@ -497,7 +497,7 @@ test "a step that fails or is missing leaves the format before it" with scenario
       stdout: "upgraded from format 1 to 2\nstopped at format 2, short of 4\nfailed: the step /here/steps/2-to-3 exited with 9\n",
     }
 
-    expect shown() == "2: n2" and not has_drafts()
+    expect shown() == "2: n2" and not has_leftovers()
 
     write_file("steps/2-to-3", "")
     expect run_command(upgrade_to(4)) == CommandResult {
@@ -523,7 +523,7 @@ test "a step's result is published just if a later upgrade could copy it" with s
 
     write_file("steps/1-to-2", "make {entry}")
     result = run_command(upgrade_to(3))
-    expect not has_drafts()
+    expect not has_leftovers()
     if trial.exit_code == 0 {
       expect result.exit_code == 0 and shown() == "3: n23"
       return
@@ -568,16 +568,16 @@ fn lock_roster() -> HostProcess {
 }
 
 // Joins a participant, and returns the start of a command line that takes a turn on its behalf.
-fn as_member() -> Text {
+fn start_member_for_turns() -> Text {
   _ = start_member(any_release)
-  "FORMATGATE_PARTICIPANT={main_host().run_function(() => io.list_names("shared/participants"))[0]}"
+  "FORMATGATE_PARTICIPANT={names_in("shared/participants")[0]}"
 }
 
 const locked_roster = "the roster is locked by another process, which may be suspended"
 
 test "a turn or an upgrade gives up on a locked roster soon after its wait" with scenarios {
   with_folder(() => {
-    member = as_member()
+    member = start_member_for_turns()
     _ = lock_roster()
     limit = each(0s, 5s)
     turn = start_command("{member} {each("read", "write")} shared --wait {limit} -- exit-7")
@@ -611,7 +611,7 @@ test "an upgrade that meets a locked roster after a step has begun waits as long
     expect upgrader.wait_for_exit(1500ms) == 121
     expect upgrader.stdout()
       == "upgraded from format 1 to 2\nstopped at format 2, short of 3\nfailed: {locked_roster}\n"
-    expect read_file("shared/current/data/notes") == "n2" and not has_drafts()
+    expect read_file("shared/current/data/notes") == "n2" and not has_leftovers()
   })
 }
 
@@ -656,7 +656,7 @@ test "wherever the roster gets locked, a wait is kept and a report is true" with
   set_time_limit(300s)
   with_folder(() => {
     is_upgrade = each(true, false)
-    line = if is_upgrade { upgrade_to(2) } else { "{as_member()} write shared" }
+    line = if is_upgrade { upgrade_to(2) } else { "{start_member_for_turns()} write shared" }
     is_behind_turn = each(true, false)
     if is_behind_turn {
       _ = start_command(in_turn(any_release, "read", "stay"))
@@ -683,7 +683,7 @@ test "wherever the roster gets locked, a wait is kept and a report is true" with
       expect said.contains(locked_roster) or (is_behind_turn and said.contains("no turn after 3s"))
     }
 
-    expect not has_drafts()
+    expect not has_leftovers()
     if not is_upgrade {
       expect shown() == if process.exit_code() == 0 { "1: nw" } else { "1: n" }
     } else if shown() == "2: n2" {
@@ -696,7 +696,7 @@ test "wherever the roster gets locked, a wait is kept and a report is true" with
 
 test "a roster that's locked for a moment makes nobody give up" with scenarios {
   with_folder(() => {
-    member = as_member()
+    member = start_member_for_turns()
     holder = lock_roster()
     hasty =
       start_command(each("{member} write shared --wait 0s -- append", "{upgrade_to(3)} --wait 0s"))
@@ -708,7 +708,7 @@ test "a roster that's locked for a moment makes nobody give up" with scenarios {
 
 test "without a limit, a locked roster is waited for" with scenarios {
   with_folder(() => {
-    member = as_member()
+    member = start_member_for_turns()
     holder = lock_roster()
     patient = start_command(
       each("{member} write shared -- append", "status shared", in_turn(any_release, "read", "show"))
@@ -724,16 +724,16 @@ test "an upgrade that's stopped by a damaged registration still says how far it 
   with_folder(() => {
     _ = start_member(any_release)
     write_file("steps/2-to-3", "slow")
-    newcomer = start_command(upgrade_to(3))
+    upgrader = start_command(upgrade_to(3))
     wait(1s)
-    id = main_host().run_function(() => io.list_names("shared/participants"))[0]
+    id = names_in("shared/participants")[0]
     main_host().run_function(() => io.open_to_write("shared/participants/{id}").resize(1))
 
-    expect newcomer.wait_for_exit(1m) == 125
-    expect newcomer.stdout().starts_with(
+    expect upgrader.wait_for_exit(1m) == 125
+    expect upgrader.stdout().starts_with(
       "upgraded from format 1 to 2\nstopped at format 2, short of 3\nfailed: shared/participants/{id} is in use, but damaged: "
     )
-    expect shown() == "2: n2" and not has_drafts()
+    expect shown() == "2: n2" and not has_leftovers()
 
     // Nor does it keep out a newcomer who can make do.
     patient = in_turn("--name new --reads 1-3 --want 3 --steps steps", "read", "show")
@@ -771,7 +771,7 @@ test "an interrupted newcomer reports, and doesn't start its command" with scena
       formatgate: read-only: old (pid {pid(old_one)}) reads 1-3 and writes 1
 
       """
-    expect shown() == "2: n2" and not has_drafts()
+    expect shown() == "2: n2" and not has_leftovers()
   })
 }
 
@@ -799,7 +799,7 @@ test "wherever a signal falls in an upgrade, it goes no further and says where i
 
     if operation == 2 * last_operation { expect format_then is none }  // So none was left out.
     earlier = format_then else return
-    expect process.exit_code() is not none and not has_drafts()
+    expect process.exit_code() is not none and not has_leftovers()
 
     // A swap that it was about to make may still be made.
     format = ["1: n", "2: n2", "3: n23"].find(shown()).map(at => at + 1) else panic("it's whole")
@@ -826,13 +826,13 @@ test "wherever a signal falls in an upgrade, it goes no further and says where i
 test "someone who joins while a step runs can still stop it" with scenarios {
   with_folder(() => {
     write_file("steps/1-to-2", "slow")
-    newcomer = start_command(upgrade_to(2))
+    upgrader = start_command(upgrade_to(2))
     wait(1s)
     late = start_member("--name late --reads 1 --writes 1")
-    expect newcomer.wait_for_exit(1m) == 120
-    expect newcomer.stdout()
+    expect upgrader.wait_for_exit(1m) == 120
+    expect upgrader.stdout()
       == "stopped at format 1, short of 2\nblocked: late (pid {pid(late)}) reads 1 and writes 1\n"
-    expect shown() == "1: n" and not has_drafts()
+    expect shown() == "1: n" and not has_leftovers()
   })
 }
 
@@ -917,7 +917,7 @@ test "whatever fails, later writes last, and the next newcomer finishes the job"
       else => before
     }
 
-    expect not has_drafts()
+    expect not has_leftovers()
   })
 }
 
@@ -1005,7 +1005,7 @@ test "a newcomer drops a step if someone who joined during it bars the way on" w
     late = start_member("--name late --reads 1-2 --writes 1")
     expect arriving.wait_for_exit(1m) == 120
     expect arriving.stderr().contains("blocked: late (pid {pid(late)})")
-    expect shown() == "1: n" and not has_drafts()
+    expect shown() == "1: n" and not has_leftovers()
   })
 }
 
@@ -1036,7 +1036,7 @@ test "newcomers who race take each step once, whichever process is killed and wh
     if results.any(result => result.exit_code == 0) { expect shown() == "3: n23" }
 
     expect run_command(upgrade_to(3)).exit_code == 0
-    expect shown() == "3: n23" and not has_drafts()
+    expect shown() == "3: n23" and not has_leftovers()
   })
 }
 
@@ -1067,14 +1067,16 @@ test "a rollback puts a format back in one move, whoever can read those between"
       stdout: "stayed at format 1\nfailed: format 3 isn't kept\n{read_only}",
     }
 
-    expect shown() == "1: n" and kept() == "format 1, held by a rollback" and not has_drafts()
+    expect shown() == "1: n"
+      and folder_status() == "format 1, held by a rollback"
+      and not has_leftovers()
   })
 }
 
 test "a rollback to where the folder is doesn't hold it" with scenarios {
   with_two_steps_taken(() => {
     expect run_command(roll_back_to(3)) == printed("at format 3\n")
-    expect kept() == untouched
+    expect folder_status() == untouched
   })
 }
 
@@ -1089,12 +1091,13 @@ test "a rollback gives the first reason that it can't go back" with scenarios {
     member.signal(:kill)
     wait(1s)
     expect run_command(roll_back_to(2)) == stayed(120, "failed: written since format 2 was kept")
-    expect kept() == "format 3, kept: format 1 (written since), kept: format 2 (written since)"
-    expect shown() == "3: n23w" and not has_drafts()
+    expect folder_status()
+      == "format 3, kept: format 1 (written since), kept: format 2 (written since)"
+    expect shown() == "3: n23w" and not has_leftovers()
 
     // A write that has been discarded no longer counts.
     expect run_command("{roll_back_to(2)} --discard-writes").exit_code == 0
-    expect shown() == "2: n2" and kept() == "format 2, held by a rollback, kept: format 1"
+    expect shown() == "2: n2" and folder_status() == "format 2, held by a rollback, kept: format 1"
   })
 }
 
@@ -1136,19 +1139,20 @@ test "a kept format that has lost a part counts as removed by hand" with scenari
       }
     })
 
-    before = back_up().filter(((path, _)) => not path.starts_with("turns/"))
+    before = files_of_folder().filter(((path, _)) => not path.starts_with("turns/"))
     for option in ["", " --discard-writes", " --save-to out"] {
       expect run_command("{roll_back_to(2)}{option}") == stayed(127, "failed: format 2 isn't kept")
     }
 
     expect run_command(save_to("out")) == stayed(120, "failed: written since format 1 was kept")
-    expect back_up().filter(((path, _)) => not path.starts_with("turns/")) == before
-    expect kept() == "format 3, kept: format 1 (written since)" and new_names() == ["moved"]
+    expect files_of_folder().filter(((path, _)) => not path.starts_with("turns/")) == before
+    expect folder_status() == "format 3, kept: format 1 (written since)"
+      and new_names() == ["moved"]
 
     expect run_command(
       each("forget shared --before 3", "{roll_back_to(1)} --discard-writes")
     ).exit_code == 0
-    expect not names_in("shared").has(name) and not has_drafts()
+    expect not names_in("shared").has(name) and not has_leftovers()
   })
 }
 
@@ -1156,12 +1160,12 @@ test "a kept format that can't be looked into is listed, and isn't put back" wit
   with_two_steps_taken(() => {
     name = kept_name(2)
     main_host().run_function(() => file_details.chmod("shared/{name}", 0))
-    expect run_command(roll_back_to(2)).exit_code == 125 and kept() == untouched
+    expect run_command(roll_back_to(2)).exit_code == 125 and folder_status() == untouched
   })
 }
 
 // Each file of the shared folder, with its contents.
-fn back_up() -> List<(Text, Text)> {
+fn files_of_folder() -> List<(Text, Text)> {
   entries = main_host().run_function(() => io.walk("shared", _ => true))
   entries
     .filter(entry => entry.stat.kind is :file)
@@ -1198,7 +1202,7 @@ test "whichever backup has been unpacked over the folder, a later write counts" 
   set_time_limit(300s)
   with_folder(() => {
     apply(earlier + [:up_to_2])
-    backup = back_up()
+    backup = files_of_folder()
     apply(later)
     unpack(backup)
 
@@ -1206,7 +1210,7 @@ test "whichever backup has been unpacked over the folder, a later write counts" 
     written = format_on_disk()
     if is_upgraded { apply([:up_to_3]) }
     for format in 1..written {
-      expect kept().contains("kept: format {format} (written since)")
+      expect folder_status().contains("kept: format {format} (written since)")
       expect run_command(roll_back_to(format)).exit_code == 120
     }
   })
@@ -1215,7 +1219,7 @@ test "whichever backup has been unpacked over the folder, a later write counts" 
 test "a format that an unpacked backup has left kept twice counts as written since" with scenarios {
   with_folder(() => {
     apply([:up_to_3])
-    backup = back_up()
+    backup = files_of_folder()
     apply([:back_to_2, :write, :up_to_3])
     unpack(backup)
 
@@ -1230,12 +1234,12 @@ test "a format that an unpacked backup has left kept twice counts as written sin
 test "a kept format whose number has been changed isn't put back" with scenarios {
   with_two_steps_taken(() => {
     write_file("shared/{kept_name(2)}/format", "7")
-    expect run_command(roll_back_to(2)).exit_code == 125 and kept() == untouched
+    expect run_command(roll_back_to(2)).exit_code == 125 and folder_status() == untouched
   })
 }
 
 fn kept_name(format: Int) -> Text {
-  names = main_host().run_function(() => io.list_names("shared"))
+  names = names_in("shared")
   copy (names.first_where(name => name.starts_with("kept-{format}-")) else panic("it's kept"))
 }
 
@@ -1266,7 +1270,7 @@ test "no upgrade takes a step from a rollback until resume" with scenarios {
 
     expect run_command(upgrade_to(3)) == printed("upgraded from format 2 to 3\nat format 3\n")
     expect shown() == "3: n2w3"
-    expect kept() == "format 3, kept: format 1 (written since), kept: format 2"
+    expect folder_status() == "format 3, kept: format 1 (written since), kept: format 2"
   })
 }
 
@@ -1317,14 +1321,14 @@ test "forget deletes the formats below its limit, and no others" with scenarios 
     if each(true, false) {
       expect run_command("forget shared --before 9")
         == printed("forgot format 1\nforgot format 2\n")
-      expect kept() == "format 3"
+      expect folder_status() == "format 3"
     } else {
       expect run_command("forget shared --before 2") == printed("forgot format 1\n")
-      expect kept() == "format 3, kept: format 2 (written since)"
+      expect folder_status() == "format 3, kept: format 2 (written since)"
     }
 
     expect run_command(roll_back_to(1)) == stayed(127, "failed: format 1 isn't kept")
-    expect shown() == "3: n23w" and not has_drafts()
+    expect shown() == "3: n23w" and not has_leftovers()
   })
 }
 
@@ -1341,9 +1345,9 @@ test "an older gate's leftover isn't taken for a kept format" with scenarios {
     write_file("shared/current/format", "2\n")
     write_file("shared/draft-{some_id}/format", "1\n")
     write_file("shared/draft-{some_id}/data/notes", "half deleted")
-    expect kept() == "format 2" and run_command(roll_back_to(1)).exit_code == 127
+    expect folder_status() == "format 2" and run_command(roll_back_to(1)).exit_code == 127
     expect append() == printed("") and run_command(upgrade_to(3)).exit_code == 0
-    expect kept() == "format 3, kept: format 2" and not has_drafts()
+    expect folder_status() == "format 3, kept: format 2" and not has_leftovers()
   })
 }
 
@@ -1364,7 +1368,7 @@ test "what forget can't delete is named, isn't kept, and doesn't stop a rollback
       "formatgate: format 1 is no longer kept, but can't be deleted: shared/draft-"
     )
     expect first.stderr.contains("/data/stuck")
-    expect kept() == "format 4, kept: format 3"
+    expect folder_status() == "format 4, kept: format 3"
     expect run_command(roll_back_to(1)).exit_code == 127
 
     second = run_command("forget shared --before 3")
@@ -1385,7 +1389,7 @@ test "what a rollback couldn't delete is never taken for a kept format" with sce
     expect run_command(roll_back_to(1)).exit_code == 0
     expect run_command("resume shared").exit_code == 0
     expect run_command(upgrade_to(3)).exit_code == 125
-    expect shown() == "1: n" and kept() == "format 1"
+    expect shown() == "1: n" and folder_status() == "format 1"
   })
 }
 
@@ -1408,7 +1412,7 @@ test "rollback, resume and forget wait for a quiet turn, and not inside one" wit
     late = run_command("{line}{option}")
     expect late.exit_code == 121
     expect "{late.stdout}{late.stderr}".contains("no turn after {limit}: any (pid ")
-    expect kept() == untouched
+    expect folder_status() == untouched
 
     waiting = start_command(line)
     wait(10s)
@@ -1441,10 +1445,10 @@ test "whatever fails in an upgrade, each step that was published can be undone" 
     _ = simulate(() => run_command(upgrade_to(3)))
     if each(true, false) { power_loss() }
     format = format_on_disk()
-    expect kept() == ["format 1", "format 2, kept: format 1", untouched][format - 1]
+    expect folder_status() == ["format 1", "format 2, kept: format 1", untouched][format - 1]
     for earlier in reverse 1..format {
       expect run_command(roll_back_to(earlier)).exit_code == 0
-      expect shown() == ["1: n", "2: n2"][earlier - 1] and not has_drafts()
+      expect shown() == ["1: n", "2: n2"][earlier - 1] and not has_leftovers()
     }
   })
 }
@@ -1471,7 +1475,7 @@ test "whatever fails in forget, a format that's still listed is whole" with scen
   with_two_steps_taken(() => {
     result = simulate(() => run_command("forget shared --before 3"))
     power_loss()
-    listed = kept()
+    listed = folder_status()
     expect listed == untouched or listed is "format 3, kept: format 2" | "format 3"
     if result.exit_code == 0 { expect listed == "format 3" }
 
@@ -1481,7 +1485,7 @@ test "whatever fails in forget, a format that's still listed is whole" with scen
       if is_listed { expect shown() == "{format}: {notes}" }
     }
 
-    expect run_command("forget shared --before 3") == printed("") and not has_drafts()
+    expect run_command("forget shared --before 3") == printed("") and not has_leftovers()
   })
 }
 
@@ -1518,7 +1522,7 @@ test "wherever a join falls in a rollback, exactly one of the two gives way" wit
     wait(1s)
     expect (undoer.exit_code(), member.exit_code(), shown()) is (some(0), some(120), "1: n")
       | (some(120), none, "3: n23")
-    expect not has_drafts()
+    expect not has_leftovers()
   })
 }
 
@@ -1528,9 +1532,10 @@ test "wherever the roster gets locked, a rollback keeps its wait and its report 
   with_two_steps_taken(() => {
     (undoer, some(holder)) = during_rollback((_, _) => lock_roster()) else return
     holder.signal(:kill)
-    expect not has_drafts()
+    expect not has_leftovers()
     report = if shown() == "1: n" { went_back } else { "stayed at format 3\n" }
-    expect kept() == if report == went_back { "format 1, held by a rollback" } else { untouched }
+    expect folder_status()
+      == if report == went_back { "format 1, held by a rollback" } else { untouched }
     expect (undoer.exit_code() == 121 and undoer.stdout() == "{report}failed: {locked_roster}\n")
       or (undoer.exit_code() == 0 and undoer.stdout() == went_back and report == went_back)
   })
@@ -1544,9 +1549,10 @@ test "wherever a signal falls in a rollback, it says where the folder is" with s
       (count, format_on_disk())
     }) else return
 
-    expect not has_drafts()
+    expect not has_leftovers()
     report = if shown() == "1: n" { went_back } else { "stayed at format 3\n" }
-    expect kept() == if report == went_back { "format 1, held by a rollback" } else { untouched }
+    expect folder_status()
+      == if report == went_back { "format 1, held by a rollback" } else { untouched }
     if operation <= opening_operations {
       expect undoer.exit_code() == 143 and undoer.stdout() == "" and report != went_back
     } else if undoer.stdout() == went_back {
@@ -1570,7 +1576,7 @@ test "a write that races with rollbacks, an upgrade and forget is never lost" wi
     ]
     results = simulate(only: [], () => tasks.map(lines, line => run_command(line)))
     expect results.all(result => result.exit_code is 0 | 120 | 127) and results[1] == printed("")
-    expect shown().count("w") == 1 and not has_drafts()
+    expect shown().count("w") == 1 and not has_leftovers()
     expect ["1: n", "2: n2", "3: n23", "4: n234"].has(shown().replace("w", ""))
   })
 }
@@ -1604,7 +1610,7 @@ test "a rollback saves the data that it replaces, written or not, wherever it's 
       == printed("{saved_to(path)}read-only: viewer (pid {pid(member)}) reads 1-3 and writes 3\n")
     power_loss()
     expect names_in(system.any_path(place)) == ["notes"] and read_file("{place}/notes") == notes
-    expect shown() == "1: n" and kept() == "format 1, held by a rollback"
+    expect shown() == "1: n" and folder_status() == "format 1, held by a rollback"
   })
 }
 
@@ -1612,7 +1618,7 @@ test "a write that has been saved no longer counts" with scenarios {
   with_two_steps_taken(() => {
     _ = append()
     expect run_command("{roll_back_to(2)} --save-to out").exit_code == 0
-    expect kept() == "format 2, held by a rollback, kept: format 1" and not has_drafts()
+    expect folder_status() == "format 2, held by a rollback, kept: format 1" and not has_leftovers()
     expect new_names() == ["out"]
   })
 }
@@ -1625,10 +1631,10 @@ test "a save doesn't cover a format between that was written or removed by hand"
     _ = run_command(upgrade_to(3))
     if is_removed { remove_by_hand(kept_name(2)) }
 
-    before = kept()
+    before = folder_status()
     expect run_command(save_to(each("out", "steps", "nowhere/out")))
       == stayed(120, "failed: written since format 1 was kept")
-    expect new_names().is_empty() and kept() == before
+    expect new_names().is_empty() and folder_status() == before
 
     expect run_command("{save_to("out")} --discard-writes") == printed(saved_to("out"))
     expect saved_notes() == if is_removed { "n23" } else { "n2w3" }
@@ -1658,7 +1664,7 @@ test "a rollback that can't save stays where it is, and leaves what's there" wit
       == stayed(125, "failed: can't save to {path}: {reason}\n{read_only}")
     expect names_in("saves") == ["full", "link", "vacant"] and names_in("saves/vacant").is_empty()
     expect read_file("saves/full/notes") == "mine"
-    expect shown() == "3: n23" and kept() == untouched and not has_drafts()
+    expect shown() == "3: n23" and folder_status() == untouched and not has_leftovers()
   })
 }
 
@@ -1681,7 +1687,7 @@ test "nothing is saved among the gate's own files, however the path is spelled" 
     expect run_command(save_to(path))
       == stayed(125, "failed: can't save to {path}: it's among the gate's own files")
     expect not main_host().run_function(() => io.exists(system.any_path(path)))
-    expect shown() == "3: n23" and kept() == untouched and not has_drafts()
+    expect shown() == "3: n23" and folder_status() == untouched and not has_leftovers()
   })
 }
 
@@ -1711,7 +1717,7 @@ test "a save that fails halfway leaves nothing" with scenarios {
     result = run_command("{save_to("out")} --discard-writes")
     expect result.exit_code == 125 and result.stderr == ""
     expect result.stdout.starts_with("stayed at format 3\nfailed: can't save to out: ")
-    expect new_names().is_empty() and shown() == "3: n23" and kept() == untouched
+    expect new_names().is_empty() and shown() == "3: n23" and folder_status() == untouched
   })
 }
 
@@ -1723,7 +1729,7 @@ test "a rollback that's refused or has nothing to do ignores where it was to sav
     expect run_command("{roll_back_to(2)} {option}")
       == stayed(120, "blocked: new (pid {pid(member)}) reads 3 and writes 3")
     expect run_command("{roll_back_to(3)} {option}") == printed("at format 3\n")
-    expect new_names().is_empty() and kept() == untouched
+    expect new_names().is_empty() and folder_status() == untouched
   })
 }
 
@@ -1737,14 +1743,14 @@ fn saved_notes() -> Text? {
 // Checks that a rollback from 3 to 1 has saved and gone back, or done neither, and left nothing
 // else. Returns how its report has to begin.
 fn check_save_goes_with_rollback() -> Text {
-  expect not has_drafts()
+  expect not has_leftovers()
   if shown() == "1: n" {
     expect new_names() == ["out"] and saved_notes() == "n23"
-    expect kept() == "format 1, held by a rollback"
+    expect folder_status() == "format 1, held by a rollback"
     return saved_to("out")
   }
 
-  expect shown() == "3: n23" and new_names().is_empty() and kept() == untouched
+  expect shown() == "3: n23" and new_names().is_empty() and folder_status() == untouched
   "stayed at format 3\n"
 }
 
@@ -1757,7 +1763,7 @@ test "whatever fails, the data is in the folder or saved, and a save is whole" w
 
     power_loss()  // It may undo a swap whose sync failed.
     if shown() == "1: n" {
-      expect saved_notes() == "n23w" and kept() == "format 1, held by a rollback"
+      expect saved_notes() == "n23w" and folder_status() == "format 1, held by a rollback"
       return
     }
 
@@ -1877,7 +1883,7 @@ test "a kept format that loses its data during a rollback isn't put back" with s
 
     expect undoer.exit_code() == 127
     expect undoer.stdout() == "stayed at format 3\nfailed: format 1 isn't kept\n"
-    expect shown() == "3: n23" and new_names().is_empty() and not has_drafts()
+    expect shown() == "3: n23" and new_names().is_empty() and not has_leftovers()
   })
 }
 
@@ -2074,7 +2080,7 @@ fn check_against_model(events: [Event]) {
         if earlier.count("w") < notes.count("w") { listed.add(" (written since)") }
       }
 
-      expect shown() == "{format}: {notes}" and kept() == listed and not has_drafts()
+      expect shown() == "{format}: {notes}" and folder_status() == listed and not has_leftovers()
       expect new_names().size == saved.size
       for at, replaced in saved { expect read_file("out-{at}/notes") == replaced }
     }
