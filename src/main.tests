@@ -88,10 +88,16 @@ fn in_turn(options: Str, turn: Str, program: Str) -> Text {
 
 const any_release = "--name any --reads 0-9 --writes 0-9"
 
+// Starts a command, and gives it a second to get going.
+fn launch(line: Str) -> HostProcess {
+  process = start_command(line)
+  wait(1s)
+  process
+}
+
 // Starts a participant that lives until it's killed.
 fn start_member(options: Str) -> HostProcess {
-  process = start_command("join shared {options} -- stay")
-  wait(1s)
+  process = launch("join shared {options} -- stay")
   expect process.exit_code() is none
   process
 }
@@ -264,12 +270,10 @@ test "a turn on another folder in between doesn't hide a turn inside a turn" wit
 
 test "readers share a turn, and don't overtake a writer who is waiting" with scenarios {
   with_folder(() => {
-    reader = start_command(in_turn("--name reader --reads 1", "read", "stay"))
-    wait(1s)
+    reader = launch(in_turn("--name reader --reads 1", "read", "stay"))
     expect run_command(in_turn(any_release, "read --wait 0s", "show")) == printed("1: n\n")
 
-    writer = start_command(in_turn(any_release, "write", "append"))
-    wait(1s)
+    writer = launch(in_turn(any_release, "write", "append"))
     late = run_command(in_turn(any_release, "read --wait 2s", "show"))
     expect late.exit_code == 121
     expect late.stderr.starts_with("formatgate: no turn after 2s: reader (pid ")
@@ -286,12 +290,9 @@ test "when one who is waiting gives up or dies, the next still waits for the tur
     with scenarios {
   with_folder(() => {
     (held, wanted) = each(("write", "read"), ("read", "write"), ("write", "write"))
-    holder = start_command(in_turn("--name holder --reads 1 --writes 1", held, "stay"))
-    wait(1s)
-    quitter = start_command(in_turn(any_release, "write --wait 3s", "append"))
-    wait(1s)
-    next = start_command(in_turn(any_release, wanted, "exit-7"))
-    wait(1s)
+    holder = launch(in_turn("--name holder --reads 1 --writes 1", held, "stay"))
+    quitter = launch(in_turn(any_release, "write --wait 3s", "append"))
+    next = launch(in_turn(any_release, wanted, "exit-7"))
     if each(true, false) { quitter.signal(:term) }
     wait(10s)
     expect quitter.exit_code() is not none and next.exit_code() is none
@@ -304,8 +305,7 @@ test "when one who is waiting gives up or dies, the next still waits for the tur
 
 test "nobody who waited for a turn uses it once the folder has left its path" with scenarios {
   with_folder(() => {
-    holder = start_command(in_turn(any_release, "write", "stay"))
-    wait(1s)
+    holder = launch(in_turn(any_release, "write", "stay"))
     old_one = "--name old --reads 1 --writes 1"
     waiter = start_command(
       each(in_turn(old_one, "write", "append"), in_turn(old_one, "read", "show"), upgrade_to(2))
@@ -329,8 +329,7 @@ test "nobody who waited for a turn uses it once the folder has left its path" wi
 test "a turn is listed for as long as its command or its step runs" with scenarios {
   with_folder(() => {
     write_file("steps/1-to-2", "slow")
-    upgrader = start_command(upgrade_to(2))
-    wait(1s)
+    upgrader = launch(upgrade_to(2))
     writer = start_command(in_turn(any_release, "write", "stay"))
     wait(8s)
     expect listed_turns() == ["upgrade to format 2 is writing", "any is waiting to start writing"]
@@ -436,14 +435,12 @@ test "a write turn counts even if its command fails or is killed, but not if it'
       == 120
     expect run_command(in_turn(any_release, "read", "formatgate write shared -- append")).exit_code
       == 120
-    reader = start_command(in_turn(any_release, "read", "stay"))
-    wait(1s)
+    reader = launch(in_turn(any_release, "read", "stay"))
     expect run_command(in_turn(any_release, "write --wait 1s", "append")).exit_code == 121
     reader.signal(:kill)
     expect folder_status() == "format 2, kept: format 1"
 
-    writer = start_command(in_turn(any_release, "write", each("exit-7", "stay")))
-    wait(1s)
+    writer = launch(in_turn(any_release, "write", each("exit-7", "stay")))
     if each(true, false) { power_loss() } else { writer.signal(:kill) }
     expect folder_status() == "format 2, kept: format 1 (written since)"
   })
@@ -549,8 +546,7 @@ test "a step is missing too if its whole folder is" with scenarios {
 
 test "an upgrade that gets no quiet turn says who has it" with scenarios {
   with_folder(() => {
-    _ = start_command(in_turn("--name reader --reads 1-3 --writes 1", "read", "stay"))
-    wait(1s)
+    _ = launch(in_turn("--name reader --reads 1-3 --writes 1", "read", "stay"))
     result = run_command(upgrade_to(3))
     expect result.exit_code == 121
     expect result.stdout.starts_with(
@@ -596,8 +592,7 @@ test "an upgrade that meets a locked roster after a step has begun waits as long
     with scenarios {
   with_folder(() => {
     write_file("steps/2-to-3", "slow")
-    upgrader = start_command("{upgrade_to(3)} --wait 5s")
-    wait(1s)
+    upgrader = launch("{upgrade_to(3)} --wait 5s")
     holder = lock_roster()
     wait(13s)  // The step has been over for 4 s.
     expect upgrader.exit_code() is none
@@ -618,8 +613,7 @@ test "an upgrade that meets a locked roster after a step has begun waits as long
 test "a report that a locked roster leaves incomplete says so" with scenarios {
   with_folder(() => {
     write_file("steps/1-to-2", "slow")
-    upgrader = start_command("{upgrade_to(2)} --wait 5s")
-    wait(1s)
+    upgrader = launch("{upgrade_to(2)} --wait 5s")
     _ = lock_roster()
     main_host().run_function(() => {
       for name in io.list_names("shared") {
@@ -638,15 +632,13 @@ test "a report that a locked roster leaves incomplete says so" with scenarios {
 test "wherever an upgrade falls in a command's first look at the format, it finds one"
     with scenarios {
   with_folder(() => {
-    operation = each(1..=40)
-    (listed, upgraded) = sim.pause_at_file_operation(
-      operation,
+    (listed, _) = at_each_operation(
       5s,
       () => run_command("status shared"),
       _ => run_command(upgrade_to(3)),
+      last: 40,
     )
 
-    if operation == 40 { expect upgraded is none }  // So no operation was left out.
     expect listed.exit_code == 0
       and listed.stdout.lines()[0] is "format 1" | "format 2" | "format 3"
   })
@@ -658,14 +650,9 @@ test "wherever the roster gets locked, a wait is kept and a report is true" with
     is_upgrade = each(true, false)
     line = if is_upgrade { upgrade_to(2) } else { "{start_member_for_turns()} write shared" }
     is_behind_turn = each(true, false)
-    if is_behind_turn {
-      _ = start_command(in_turn(any_release, "read", "stay"))
-      wait(1s)
-    }
+    if is_behind_turn { _ = launch(in_turn(any_release, "read", "stay")) }
 
-    operation = each(1..=last_operation)
-    (process, holder) = sim.pause_at_file_operation(
-      operation,
+    (process, holder) = at_each_operation(
       200ms,
       () => {
         started = start_command("{line} --wait 3s{if is_upgrade { "" } else { " -- append" }}")
@@ -673,9 +660,9 @@ test "wherever the roster gets locked, a wait is kept and a report is true" with
         started
       },
       _ => lock_roster(),
+      polls: is_behind_turn,
     )
 
-    if operation == last_operation and not is_behind_turn { expect holder is none }
     if holder is some(stuck) { stuck.signal(:kill) }
     said = "{process.stdout()}{process.stderr()}"
     if process.exit_code() != 0 {
@@ -724,8 +711,7 @@ test "an upgrade that's stopped by a damaged registration still says how far it 
   with_folder(() => {
     _ = start_member(any_release)
     write_file("steps/2-to-3", "slow")
-    upgrader = start_command(upgrade_to(3))
-    wait(1s)
+    upgrader = launch(upgrade_to(3))
     id = names_in("shared/participants")[0]
     main_host().run_function(() => io.open_to_write("shared/participants/{id}").resize(1))
 
@@ -743,11 +729,9 @@ test "an upgrade that's stopped by a damaged registration still says how far it 
 
 test "an upgrade that's interrupted as it waits says so at once" with scenarios {
   with_folder(() => {
-    _ = start_command(in_turn(any_release, "read", "stay"))
-    wait(1s)
+    _ = launch(in_turn(any_release, "read", "stay"))
     if each(true, false) { _ = lock_roster() }
-    upgrader = start_command(upgrade_to(3))
-    wait(1s)
+    upgrader = launch(upgrade_to(3))
     (kind, number) = each((unix.SignalKind.term, 15), (:int, 2), (:hup, 1))
     upgrader.signal(kind)
     expect upgrader.wait_for_exit(1s) == 128 + number
@@ -760,8 +744,7 @@ test "an interrupted newcomer reports, and doesn't start its command" with scena
   with_folder(() => {
     old_one = start_member("--name old --reads 1-3 --writes 1")
     write_file("steps/2-to-3", "slow")
-    arriving = start_command(newcomer("1-3", 3))
-    wait(1s)
+    arriving = launch(newcomer("1-3", 3))
     arriving.signal(:term)
     expect arriving.wait_for_exit(2s) == 143
     expect arriving.stderr() == """
@@ -779,6 +762,12 @@ test "an interrupted newcomer reports, and doesn't start its command" with scena
 // program.
 const opening_operations = 6
 
+// Returns the operation that the signal came before, and the format at that moment.
+fn terminate(process: HostProcess, operation: Int) -> (Int, Int) {
+  process.signal(:term)
+  (operation, format_on_disk())
+}
+
 test "wherever a signal falls in an upgrade, it goes no further and says where it is"
     with scenarios {
   set_time_limit(300s)
@@ -786,19 +775,13 @@ test "wherever a signal falls in an upgrade, it goes no further and says where i
     is_join = each(true, false)
     joining = "join shared --name new --reads 1-3 --want 3 --steps steps -- stay"
     process = start_command(if is_join { joining } else { upgrade_to(3) })
-    operation = each(1..=2 * last_operation)
-    (_, format_then) = sim.pause_at_file_operation(
-      operation,
+    (_, some((operation, earlier))) = at_each_operation(
       1s,
       () => wait(5s),
-      _ => {
-        process.signal(:term)
-        format_on_disk()
-      },
-    )
+      count => terminate(process, count),
+      last: 2 * last_operation,
+    ) else return
 
-    if operation == 2 * last_operation { expect format_then is none }  // So none was left out.
-    earlier = format_then else return
     expect process.exit_code() is not none and not has_leftovers()
 
     // A swap that it was about to make may still be made.
@@ -826,8 +809,7 @@ test "wherever a signal falls in an upgrade, it goes no further and says where i
 test "someone who joins while a step runs can still stop it" with scenarios {
   with_folder(() => {
     write_file("steps/1-to-2", "slow")
-    upgrader = start_command(upgrade_to(2))
-    wait(1s)
+    upgrader = launch(upgrade_to(2))
     late = start_member("--name late --reads 1 --writes 1")
     expect upgrader.wait_for_exit(1m) == 120
     expect upgrader.stdout()
@@ -838,33 +820,41 @@ test "someone who joins while a step runs can still stop it" with scenarios {
 
 test "wherever a join falls in an upgrade, exactly one of the two gives way" with scenarios {
   with_folder(() => {
-    operation = each(1..=last_operation)
-    (upgraded, joined) = sim.pause_at_file_operation(
-      operation,
+    (upgraded, some(member)) = at_each_operation(
       2s,
       () => run_command(upgrade_to(2)),
-      _ => {
-        member = start_command("join shared --name old --reads 1 -- stay")
-        wait(1s)
-        member
-      },
-    )
+      _ => launch("join shared --name old --reads 1 -- stay"),
+    ) else return
 
-    if operation == last_operation { expect joined is none }  // So no operation was left out.
-    member = joined else return
     wait(1s)
     expect (upgraded.exit_code, member.exit_code(), shown()) is (0, some(120), "2: n2")
       | (120, none, "1: n")
   })
 }
 
+// More file operations than a step or a rollback makes.
 const last_operation = 300
+
+// Runs the test once for each file operation that's made during `work`, with `event` just before
+// that one. The processes pause for the event, for `pause` at most. Its result is none if the work
+// was over by then, as it has to be by the `last` unless it `polls` for a lock.
+fn at_each_operation<A: Owned, B: Owned>(
+  pause: Duration,
+  work: concurrent fn() -> A,
+  event: concurrent fn(Int) -> B,
+  last: Int = last_operation,
+  polls: Bool = false,
+) -> (A, B?) {
+  operation = each(1..=last)
+  results = sim.pause_at_file_operation(operation, pause, work, _ => event(operation))
+  if operation == last and not polls { expect results.1 is none }  // So none was left out.
+  results
+}
 
 test "a write that waited behind an upgrade is judged by the new format" with scenarios {
   with_folder(() => {
     write_file("steps/1-to-2", "slow")
-    _ = start_command(upgrade_to(2))
-    wait(1s)
+    _ = launch(upgrade_to(2))
     expect run_command(in_turn("--name old --reads 1-2 --writes 1", "write", "append"))
       == failed(120, "old reads 1-2 and writes 1, and the folder is at format 2")
     expect shown() == "2: n2"
@@ -874,8 +864,7 @@ test "a write that waited behind an upgrade is judged by the new format" with sc
 test "a newcomer needn't wait out a rival who has passed its goal" with scenarios {
   with_folder(() => {
     write_file("steps/2-to-3", "slow")
-    _ = start_command(upgrade_to(3))
-    wait(1s)
+    _ = launch(upgrade_to(3))
     expect run_command("{upgrade_to(2)} --wait 1s") == printed("at format 2\n")
   })
 }
@@ -1000,8 +989,7 @@ test "a newcomer goes as far as the last format that it reads and can reach" wit
 test "a newcomer drops a step if someone who joined during it bars the way on" with scenarios {
   with_folder(() => {
     write_file("steps/1-to-2", "slow")
-    arriving = start_command(newcomer("3", 3))
-    wait(1s)
+    arriving = launch(newcomer("3", 3))
     late = start_member("--name late --reads 1-2 --writes 1")
     expect arriving.wait_for_exit(1m) == 120
     expect arriving.stderr().contains("blocked: late (pid {pid(late)})")
@@ -1114,12 +1102,9 @@ test "a write that a rollback puts back still counts" with scenarios {
 
 test "a write that's made while a rollback waits for its turn counts" with scenarios {
   with_two_steps_taken(() => {
-    reader = start_command(in_turn(any_release, "read", "stay"))
-    wait(1s)
-    _ = start_command(in_turn(any_release, "write", "append"))
-    wait(1s)
-    undoer = start_command(roll_back_to(2))
-    wait(1s)
+    reader = launch(in_turn(any_release, "read", "stay"))
+    _ = launch(in_turn(any_release, "write", "append"))
+    undoer = launch(roll_back_to(2))
     reader.signal(:term)
     expect undoer.wait_for_exit(1m) == 120 and shown() == "3: n23w"
   })
@@ -1277,12 +1262,9 @@ test "no upgrade takes a step from a rollback until resume" with scenarios {
 test "the hold stops an upgrade that was already waiting" with scenarios {
   with_two_steps_taken(() => {
     write_file("steps/3-to-4", "")
-    reader = start_command(in_turn(any_release, "read", "stay"))
-    wait(1s)
-    undoer = start_command(roll_back_to(2))
-    wait(1s)
-    upgrader = start_command(upgrade_to(4))
-    wait(1s)
+    reader = launch(in_turn(any_release, "read", "stay"))
+    undoer = launch(roll_back_to(2))
+    upgrader = launch(upgrade_to(4))
     reader.signal(:term)
     expect undoer.wait_for_exit(1m) == 0 and upgrader.wait_for_exit(1m) == 120
     expect upgrader.stdout() == held_short_of(4) and shown() == "2: n2"
@@ -1293,15 +1275,12 @@ test "wherever a rollback falls in an upgrade, that doesn't succeed short of its
     with scenarios {
   set_time_limit(300s)
   with_folder(() => {
-    operation = each(1..=last_operation)
-    (upgraded, undone) = sim.pause_at_file_operation(
-      operation,
+    (upgraded, undone) = at_each_operation(
       5s,
       () => run_command(upgrade_to(2)),
       _ => run_command("{roll_back_to(1)} --wait 0s"),
     )
 
-    if operation == last_operation { expect undone is none }  // So no operation was left out.
     is_undone = undone is some(result) and result.stdout.starts_with("rolled back")
     expect shown() == if is_undone { "1: n" } else { "2: n2" }
     if upgraded != printed("upgraded from format 1 to 2\nat format 2\n") {
@@ -1406,8 +1385,7 @@ test "rollback, resume and forget wait for a quiet turn, and not inside one" wit
     expect inside.exit_code == 120
     expect "{inside.stdout}{inside.stderr}".contains("a turn inside a turn")
 
-    reader = start_command(in_turn(any_release, "read", "stay"))
-    wait(1s)
+    reader = launch(in_turn(any_release, "read", "stay"))
     (option, limit) = each(("", 30s), (" --wait 5s", 5s))
     late = run_command("{line}{option}")
     expect late.exit_code == 121
@@ -1496,15 +1474,12 @@ fn during_rollback<T: Owned>(
   event: concurrent fn(HostProcess, Int) -> T,
 ) -> (HostProcess, T?) {
   undoer = start_command("{roll_back_to(1)} --wait 3s{options}")
-  operation = each(1..=last_operation)
-  (_, happened) = sim.pause_at_file_operation(
-    operation,
+  (_, happened) = at_each_operation(
     2s,
     () => { expect undoer.wait_for_exit(5s) is not none },
-    _ => event(undoer, operation),
+    operation => event(undoer, operation),
   )
 
-  if operation == last_operation { expect happened is none }  // So no operation was left out.
   (undoer, happened)
 }
 
@@ -1514,8 +1489,7 @@ test "wherever a join falls in a rollback, exactly one of the two gives way" wit
   set_time_limit(300s)
   with_two_steps_taken(() => {
     (undoer, some(member)) = during_rollback((_, _) => {
-      joiner = start_command("join shared --name new --reads 3 -- stay")
-      wait(1s)
+      joiner = launch("join shared --name new --reads 3 -- stay")
       joiner
     }) else return
 
@@ -1801,8 +1775,7 @@ test "wherever a join falls in a save, a rollback that it blocks leaves nothing"
   set_time_limit(300s)
   with_two_steps_taken(() => {
     (undoer, some(member)) = during_rollback(" --save-to out", (_, _) => {
-      joiner = start_command("join shared --name new --reads 3 --writes 3 -- stay")
-      wait(1s)
+      joiner = launch("join shared --name new --reads 3 --writes 3 -- stay")
       joiner
     }) else return
 
@@ -1854,8 +1827,7 @@ test "however long a save takes to copy, it then waits for the roster afresh" wi
   set_time_limit(300s)
   with_two_steps_taken(() => {
     undoer = start_command("{save_to("out")} --wait 3s")
-    (_, stalled) = sim.pause_at_file_operation(
-      each(1..=last_operation),
+    (_, stalled) = at_each_operation(
       20s,
       () => wait(12s),
       _ => {
@@ -1988,8 +1960,7 @@ fn check_against_model(events: [Event]) {
     for event in events {
       match event {
         :arrive(reads) => {
-          process = start_command("join shared --name member --reads {spelled(reads)} -- stay")
-          wait(1s)
+          process = launch("join shared --name member --reads {spelled(reads)} -- stay")
           expect process.exit_code() == if reads[format - 1] { none } else { 120 }
           if reads[format - 1] { living.push((process, reads)) }
         }
