@@ -1467,13 +1467,37 @@ test "whatever fails in forget, a format that's still listed is whole" with scen
   })
 }
 
-// Runs a rollback from 3 to 1 once for each of its file operations, with `event` just before that.
-// Returns none for the event if the rollback was over by then.
+// A rollback from 3 to 1, and how its report begins if it goes back.
+table Retreat | option: Str      | went_back: Str {
+  plain       | ""               | "rolled back from format 3 to 1\nat format 1\n"
+  saving      | " --save-to out" | "rolled back from format 3 to 1\nsaved format 3 to out\nat format 1\n"
+}
+
+// Checks that it has gone back, with its hold and any save, or done none of that, and has left
+// nothing else. Returns how its report has to begin.
+fn Retreat.check_done_or_not(self) -> Text {
+  expect not has_leftovers()
+  if shown() != "1: n" {
+    expect shown() == "3: n23" and new_names().is_empty() and folder_status() == untouched
+    return "stayed at format 3\n"
+  }
+
+  expect folder_status() == "format 1, held by a rollback"
+  match self {
+    :plain => expect new_names().is_empty()
+    :saving => expect new_names() == ["out"] and saved_notes() == "n23"
+  }
+
+  @went_back
+}
+
+// Runs a rollback once for each of its file operations, with `event` just before that. Returns none
+// for the event if the rollback was over by then.
 fn during_rollback<T: Owned>(
-  options: Str = "",
+  retreat: Retreat,
   event: concurrent fn(HostProcess, Int) -> T,
 ) -> (HostProcess, T?) {
-  undoer = start_command("{roll_back_to(1)} --wait 3s{options}")
+  undoer = start_command("{roll_back_to(1)} --wait 3s{retreat.option}")
   (_, happened) = at_each_operation(
     2s,
     () => { expect undoer.wait_for_exit(5s) is not none },
@@ -1483,58 +1507,81 @@ fn during_rollback<T: Owned>(
   (undoer, happened)
 }
 
-const went_back = "rolled back from format 3 to 1\nat format 1\n"
-
-test "wherever a join falls in a rollback, exactly one of the two gives way" with scenarios {
-  set_time_limit(300s)
+fn check_join_during(retreat: Retreat, writes: Str) {
   with_two_steps_taken(() => {
-    (undoer, some(member)) = during_rollback((_, _) => {
-      joiner = launch("join shared --name new --reads 3 -- stay")
-      joiner
+    (undoer, some(member)) = during_rollback(retreat, (_, _) => {
+      launch("join shared --name new --reads 3 --writes {writes} -- stay")
     }) else return
 
     wait(1s)
-    expect (undoer.exit_code(), member.exit_code(), shown()) is (some(0), some(120), "1: n")
-      | (some(120), none, "3: n23")
-    expect not has_leftovers()
+    report = retreat.check_done_or_not()
+    if report == retreat.went_back {
+      expect undoer.exit_code() == 0 and undoer.stdout() == report and member.exit_code() == 120
+      return
+    }
+
+    who = "new (pid {pid(member)}) reads 3 and writes {writes}\n"
+    read_only = if writes == "none" { "read-only: {who}" } else { "" }
+    expect undoer.exit_code() == 120 and member.exit_code() is none
+    expect undoer.stdout() == "{report}blocked: {who}{read_only}"
+  })
+}
+
+test "wherever a join falls in a rollback, exactly one of the two gives way" with scenarios {
+  set_time_limit(300s)
+  check_join_during(:plain, writes: "none")
+}
+
+test "wherever a join falls in a save, a rollback that it blocks leaves nothing" with scenarios {
+  set_time_limit(300s)
+  check_join_during(:saving, writes: "3")
+}
+
+fn check_locked_roster_during(retreat: Retreat) {
+  with_two_steps_taken(() => {
+    (undoer, some(holder)) = during_rollback(retreat, (_, _) => lock_roster()) else return
+    holder.signal(:kill)
+    report = retreat.check_done_or_not()
+    expect (undoer.exit_code() == 121 and undoer.stdout() == "{report}failed: {locked_roster}\n")
+      or (undoer.exit_code() == 0 and undoer.stdout() == report and report == retreat.went_back)
   })
 }
 
 test "wherever the roster gets locked, a rollback keeps its wait and its report is true"
     with scenarios {
   set_time_limit(300s)
-  with_two_steps_taken(() => {
-    (undoer, some(holder)) = during_rollback((_, _) => lock_roster()) else return
-    holder.signal(:kill)
-    expect not has_leftovers()
-    report = if shown() == "1: n" { went_back } else { "stayed at format 3\n" }
-    expect folder_status()
-      == if report == went_back { "format 1, held by a rollback" } else { untouched }
-    expect (undoer.exit_code() == 121 and undoer.stdout() == "{report}failed: {locked_roster}\n")
-      or (undoer.exit_code() == 0 and undoer.stdout() == went_back and report == went_back)
-  })
+  check_locked_roster_during(:plain)
 }
 
-test "wherever a signal falls in a rollback, it says where the folder is" with scenarios {
+test "wherever the roster gets locked in a save, it goes with the rollback" with scenarios {
   set_time_limit(300s)
-  with_two_steps_taken(() => {
-    (undoer, some((operation, format_then))) = during_rollback((process, count) => {
-      process.signal(:term)
-      (count, format_on_disk())
-    }) else return
+  check_locked_roster_during(:saving)
+}
 
-    expect not has_leftovers()
-    report = if shown() == "1: n" { went_back } else { "stayed at format 3\n" }
-    expect folder_status()
-      == if report == went_back { "format 1, held by a rollback" } else { untouched }
+fn check_signal_during(retreat: Retreat) {
+  with_two_steps_taken(() => {
+    (undoer, some((operation, format_then))) =
+      during_rollback(retreat, (process, count) => terminate(process, count)) else return
+
+    report = retreat.check_done_or_not()
     if operation <= opening_operations {
-      expect undoer.exit_code() == 143 and undoer.stdout() == "" and report != went_back
-    } else if undoer.stdout() == went_back {
+      expect undoer.exit_code() == 143 and undoer.stdout() == "" and report != retreat.went_back
+    } else if undoer.stdout() == retreat.went_back {
       expect undoer.exit_code() == 0 and format_then == 1  // It was over by then.
     } else {
       expect undoer.exit_code() == 143 and undoer.stdout() == "{report}failed: ended by signal 15\n"
     }
   })
+}
+
+test "wherever a signal falls in a rollback, it says where the folder is" with scenarios {
+  set_time_limit(300s)
+  check_signal_during(:plain)
+}
+
+test "wherever a signal falls in a save, it goes with the rollback" with scenarios {
+  set_time_limit(300s)
+  check_signal_during(:saving)
 }
 
 test "a write that races with rollbacks, an upgrade and forget is never lost" with scenarios {
@@ -1714,20 +1761,6 @@ fn saved_notes() -> Text? {
   read_file("out/notes")
 }
 
-// Checks that a rollback from 3 to 1 has saved and gone back, or done neither, and left nothing
-// else. Returns how its report has to begin.
-fn check_save_goes_with_rollback() -> Text {
-  expect not has_leftovers()
-  if shown() == "1: n" {
-    expect new_names() == ["out"] and saved_notes() == "n23"
-    expect folder_status() == "format 1, held by a rollback"
-    return saved_to("out")
-  }
-
-  expect shown() == "3: n23" and new_names().is_empty() and folder_status() == untouched
-  "stayed at format 3\n"
-}
-
 test "whatever fails, the data is in the folder or saved, and a save is whole" with scenarios {
   set_time_limit(300s)
   with_two_steps_taken(() => {
@@ -1758,7 +1791,7 @@ test "whichever change to the disk fails, a rollback that stays has saved nothin
     main_host().edit_disk(disk => disk.failing_changes = [])
 
     expect run_command("forget shared --before 0") == printed("")  // It clears away what's undone.
-    expect result.stdout.starts_with(check_save_goes_with_rollback())
+    expect result.stdout.starts_with(Retreat.saving.check_done_or_not())
   })
 }
 
@@ -1767,59 +1800,7 @@ test "a save is taken back if the disk can't swap" with scenarios {
     main_host().edit_disk(disk => disk.supports_swaps = false)
     result = run_command(save_to("out"))
     expect result == stayed(125, "failed: shared is on a disk that can't swap two folders")
-    expect check_save_goes_with_rollback() == "stayed at format 3\n"
-  })
-}
-
-test "wherever a join falls in a save, a rollback that it blocks leaves nothing" with scenarios {
-  set_time_limit(300s)
-  with_two_steps_taken(() => {
-    (undoer, some(member)) = during_rollback(" --save-to out", (_, _) => {
-      joiner = launch("join shared --name new --reads 3 --writes 3 -- stay")
-      joiner
-    }) else return
-
-    wait(1s)
-    report = check_save_goes_with_rollback()
-    if report == saved_to("out") {
-      expect undoer.exit_code() == 0 and undoer.stdout() == report and member.exit_code() == 120
-    } else {
-      expect undoer.exit_code() == 120 and member.exit_code() is none
-      expect undoer.stdout() == "{report}blocked: new (pid {pid(member)}) reads 3 and writes 3\n"
-    }
-  })
-}
-
-test "wherever a signal falls in a save, it goes with the rollback" with scenarios {
-  set_time_limit(300s)
-  with_two_steps_taken(() => {
-    (undoer, some((operation, format_then))) = during_rollback(
-      " --save-to out",
-      (process, count) => {
-        process.signal(:term)
-        (count, format_on_disk())
-      },
-    ) else return
-
-    report = check_save_goes_with_rollback()
-    if operation <= opening_operations {
-      expect undoer.exit_code() == 143 and undoer.stdout() == "" and report != saved_to("out")
-    } else if undoer.stdout() == saved_to("out") {
-      expect undoer.exit_code() == 0 and format_then == 1  // It was over by then.
-    } else {
-      expect undoer.exit_code() == 143 and undoer.stdout() == "{report}failed: ended by signal 15\n"
-    }
-  })
-}
-
-test "wherever the roster gets locked in a save, it goes with the rollback" with scenarios {
-  set_time_limit(300s)
-  with_two_steps_taken(() => {
-    (undoer, some(holder)) = during_rollback(" --save-to out", (_, _) => lock_roster()) else return
-    holder.signal(:kill)
-    report = check_save_goes_with_rollback()
-    expect (undoer.exit_code() == 121 and undoer.stdout() == "{report}failed: {locked_roster}\n")
-      or (undoer.exit_code() == 0 and undoer.stdout() == report and report == saved_to("out"))
+    expect Retreat.saving.check_done_or_not() == "stayed at format 3\n"
   })
 }
 
@@ -1838,7 +1819,7 @@ test "however long a save takes to copy, it then waits for the roster afresh" wi
     )
 
     if stalled is some(some(holder)) { holder.signal(:kill) }
-    expect undoer.wait_for_exit(1s) == 0 and check_save_goes_with_rollback() == saved_to("out")
+    expect undoer.wait_for_exit(1s) == 0 and Retreat.saving.check_done_or_not() == saved_to("out")
   })
 }
 
@@ -1846,7 +1827,7 @@ test "a kept format that loses its data during a rollback isn't put back" with s
   set_time_limit(300s)
   with_two_steps_taken(() => {
     data = "{kept_name(1)}/data"
-    (undoer, some(true)) = during_rollback(each("", " --save-to out"), (_, _) => {
+    (undoer, some(true)) = during_rollback(each(Retreat.all), (_, _) => {
       is_locked = start_command("status shared").wait_for_exit(100ms) is none
       if is_locked or format_on_disk() == 1 { return false }  // That's too late to be noticed.
       remove_by_hand(data)
@@ -1862,14 +1843,14 @@ test "a kept format that loses its data during a rollback isn't put back" with s
 test "whenever someone else makes the folder first, it's left to them" with scenarios {
   set_time_limit(300s)
   with_two_steps_taken(() => {
-    (undoer, some(is_theirs)) = during_rollback(" --save-to out", (_, _) => {
+    (undoer, some(is_theirs)) = during_rollback(:saving, (_, _) => {
       if new_names().has("out") { return false }
       main_host().run_function(() => io.make_folders("out"))
       true
     }) else return
 
     if not is_theirs {
-      expect undoer.exit_code() == 0 and check_save_goes_with_rollback() == saved_to("out")
+      expect undoer.exit_code() == 0 and Retreat.saving.check_done_or_not() == saved_to("out")
       return
     }
 
