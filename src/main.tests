@@ -4,8 +4,14 @@ import sim
 import tasks
 import unix
 import server/scenarios {
-  CommandResult, HostProcess, start_command, wait, check_all_or_nothing, check_concurrent,
-  main_host, power_loss, read_file, run_command, write_file,
+  CommandResult, HostProcess, check_all_or_nothing, check_concurrent, main_host, power_loss,
+  read_file, run_command, start_command, wait, write_file,
+}
+import ./scenes/helpers {
+  any_release, append, failed, files_of_folder, folder_status, format_on_disk, has_leftovers,
+  in_turn, kept_name, launch, locked_roster, names_in, new_names, newcomer, pid, printed,
+  remove_by_hand, roll_back_to, save_to, saved_notes, saved_to, shown, some_id, spelled,
+  start_member, stayed, untouched, upgrade_to, with_folder, with_two_steps_taken,
 }
 
 fn variable(name: Literal) -> Text { copy Str(Env.get(name) else panic("{name} isn't set")) }
@@ -39,7 +45,7 @@ fn step(program: Str) -> u8 {
 }
 
 // Makes a pipe, or for "PATH -> TARGET" a link, in the folder `data` or beside it.
-fn make_entry(data: Str, entry: Str) {
+pub fn make_entry(data: Str, entry: Str) {
   (path, target) = entry.cut_text(" -> ")
   io.make_folders(system.any_path("{data}/deep"))
   at = system.any_path("{data}/{path}")
@@ -66,46 +72,8 @@ fn user_program(name: Str) -> u8 {
   0
 }
 
-fn on_machine(scene: fn()) {
+pub fn on_machine(scene: fn()) {
   scenarios.run(main, autostart: false, other_programs: user_program, scene)
-}
-
-fn with_folder(scene: fn()) {
-  on_machine(() => {
-    expect run_command("init shared --format 1").exit_code == 0
-    write_file("shared/current/data/notes", "n")
-    for name in ["1-to-2", "2-to-3"] { write_file("steps/{name}", "") }
-    scene()
-  })
-}
-
-fn pid(process: HostProcess) -> Int { 4_000_000 + process.n }  // As the simulator numbers them.
-
-// The command line of a participant that takes one turn.
-fn in_turn(options: Str, turn: Str, program: Str) -> Text {
-  "join shared {options} -- formatgate {turn} shared -- {program}"
-}
-
-const any_release = "--name any --reads 0-9 --writes 0-9"
-
-// Starts a command, and gives it a second to get going.
-fn launch(line: Str) -> HostProcess {
-  process = start_command(line)
-  wait(1s)
-  process
-}
-
-// Starts a participant that lives until it's killed.
-fn start_member(options: Str) -> HostProcess {
-  process = launch("join shared {options} -- stay")
-  expect process.exit_code() is none
-  process
-}
-
-fn printed(stdout: Str) -> CommandResult { CommandResult { stdout } }
-
-fn failed(exit_code: Int, message: Str) -> CommandResult {
-  CommandResult { exit_code, stderr: "formatgate: {message}\n" }
 }
 
 test "a second init leaves the format alone" with scenarios {
@@ -130,8 +98,6 @@ test "init takes existing data only from current/data" with scenarios {
     },
   )
 }
-
-const some_id = "733dede8-2536-4196-a1e4-359c380bf600"
 
 test "a folder of someone's own, that looks like a shared one, is left alone" with scenarios {
   on_machine(() => {
@@ -363,35 +329,6 @@ test "writers at the same time lose nothing" with scenarios {
   })
 }
 
-fn upgrade_to(format: Int) -> Text { "upgrade shared --steps steps --to {format}" }
-
-// The format and the notes, as a participant sees them.
-fn shown() -> Text {
-  copy run_command(in_turn(any_release, "read", "show")).stdout.trim()
-}
-
-// The lines of status that aren't about a process, between commas.
-fn folder_status() -> Text {
-  lines = run_command("status shared").stdout.lines().map(line => copy line)
-  lines.filter(line => not line.contains("pid ")).join(", ")
-}
-
-fn format_on_disk() -> Int {
-  (read_file("shared/current/format") else "").trim().to_int() else panic("it has a format")
-}
-
-// Whether the folder has anything but its three parts and older formats.
-fn has_leftovers() -> Bool {
-  var names = names_in("shared")
-  for format in 0..format_on_disk() {
-    if names.find_where(name => name.starts_with("kept-{format}-")) is some(at) {
-      _ = names.remove(at)
-    }
-  }
-
-  names != ["current", "participants", "turns"]
-}
-
 test "an upgrade takes each step once, and never goes back" with scenarios {
   with_folder(() => {
     expect run_command(upgrade_to(3))
@@ -412,8 +349,6 @@ test "each format that a step replaces is kept, and listed in order" with scenar
     expect not has_leftovers()
   })
 }
-
-fn append() -> CommandResult { run_command(in_turn(any_release, "write", "append")) }
 
 test "a write turn counts against the formats before its own" with scenarios {
   with_folder(() => {
@@ -568,8 +503,6 @@ fn start_member_for_turns() -> Text {
   _ = start_member(any_release)
   "FORMATGATE_PARTICIPANT={names_in("shared/participants")[0]}"
 }
-
-const locked_roster = "the roster is locked by another process, which may be suspended"
 
 test "a turn or an upgrade gives up on a locked roster soon after its wait" with scenarios {
   with_folder(() => {
@@ -930,10 +863,6 @@ test "a newcomer upgrades as it joins, and makes do with an older format if it c
   })
 }
 
-fn newcomer(reads: Str, want: Int) -> Text {
-  "join shared --name new --reads {reads} --writes {reads} --want {want} --steps steps -- exit-7"
-}
-
 test "a newcomer who would be stuck halfway leaves the folder to those who write it"
     with scenarios {
   with_folder(() => {
@@ -1026,21 +955,6 @@ test "newcomers who race take each step once, whichever process is killed and wh
     expect run_command(upgrade_to(3)).exit_code == 0
     expect shown() == "3: n23" and not has_leftovers()
   })
-}
-
-fn roll_back_to(format: Int) -> Text { "rollback shared --to {format}" }
-
-fn with_two_steps_taken(scene: fn()) {
-  with_folder(() => {
-    expect run_command(upgrade_to(3)).exit_code == 0
-    scene()
-  })
-}
-
-const untouched = "format 3, kept: format 1, kept: format 2"
-
-fn stayed(exit_code: Int, lines: Str) -> CommandResult {
-  CommandResult { exit_code, stdout: "stayed at format 3\n{lines}\n" }
 }
 
 test "a rollback puts a format back in one move, whoever can read those between" with scenarios {
@@ -1149,14 +1063,6 @@ test "a kept format that can't be looked into is listed, and isn't put back" wit
   })
 }
 
-// Each file of the shared folder, with its contents.
-fn files_of_folder() -> List<(Text, Text)> {
-  entries = main_host().run_function(() => io.walk("shared", _ => true))
-  entries
-    .filter(entry => entry.stat.kind is :file)
-    .map(entry => (copy entry.name, read_file("shared/{entry.name}") else panic("it was listed")))
-}
-
 // As tar and cp do, it leaves the files that the backup lacks.
 fn unpack(backup: [(Text, Text)]) {
   for (path, text) in backup { write_file("shared/{path}", text) }
@@ -1221,15 +1127,6 @@ test "a kept format whose number has been changed isn't put back" with scenarios
     write_file("shared/{kept_name(2)}/format", "7")
     expect run_command(roll_back_to(2)).exit_code == 125 and folder_status() == untouched
   })
-}
-
-fn kept_name(format: Int) -> Text {
-  names = names_in("shared")
-  copy (names.first_where(name => name.starts_with("kept-{format}-")) else panic("it's kept"))
-}
-
-fn remove_by_hand(path: Str) {
-  main_host().run_function(() => io.remove_tree(system.any_path("shared/{path}")))
 }
 
 fn held_short_of(goal: Int) -> Text {
@@ -1602,19 +1499,6 @@ test "a write that races with rollbacks, an upgrade and forget is never lost" wi
   })
 }
 
-fn save_to(path: Str) -> Text { "{roll_back_to(1)} --save-to {path}" }
-
-fn saved_to(path: Str) -> Text {
-  "rolled back from format 3 to 1\nsaved format 3 to {path}\nat format 1\n"
-}
-
-fn names_in(folder: Path) -> List<Text> { main_host().run_function(() => io.list_names(folder)) }
-
-// What the working folder has gained. A simulated machine starts with a data/ of its own.
-fn new_names() -> List<Text> {
-  names_in(".").filter(name => name is not "data" | "shared" | "steps")
-}
-
 test "a rollback saves the data that it replaces, written or not, wherever it's told"
     with scenarios {
   with_two_steps_taken(() => {
@@ -1754,13 +1638,6 @@ test "a rollback that's refused or has nothing to do ignores where it was to sav
   })
 }
 
-// The notes in out/, if that exists.
-fn saved_notes() -> Text? {
-  if not new_names().has("out") { return none }
-  expect names_in("out") == ["notes"]
-  read_file("out/notes")
-}
-
 test "whatever fails, the data is in the folder or saved, and a save is whole" with scenarios {
   set_time_limit(300s)
   with_two_steps_taken(() => {
@@ -1893,14 +1770,6 @@ type Event =
   | forget(before: Target)
 
 type Events = List<Event> where it.size <= 12
-
-fn spelled(abilities: [Bool]) -> Text {
-  listed = List
-    .filled_by(abilities.size, at => at + 1)
-    .filter(format => abilities[format - 1])
-    .map(format => "{format}")
-  if listed.is_empty() { "none" } else { listed.join(",") }
-}
 
 test "the gate agrees with a plain reading of the spec" (events: Events) with scenarios {
   set_time_limit(300s)
