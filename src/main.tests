@@ -1,11 +1,14 @@
 // These tests run the real main, as several processes, on a simulated machine.
 import file_details
-import sim
 import tasks
 import unix
 import server/scenarios {
   CommandResult, HostProcess, check_all_or_nothing, check_concurrent, main_host, power_loss,
   read_file, run_command, start_command, wait, write_file,
+}
+import ./scenes/sweeps {
+  Retreat, Retreat, at_each_operation, during_rollback, last_operation, opening_operations,
+  terminate,
 }
 import ./scenes/helpers {
   any_release, append, failed, files_of_folder, folder_status, format_on_disk, has_leftovers,
@@ -74,94 +77,6 @@ fn user_program(name: Str) -> u8 {
 
 pub fn on_machine(scene: fn()) {
   scenarios.run(main, autostart: false, other_programs: user_program, scene)
-}
-
-test "a second init leaves the format alone" with scenarios {
-  on_machine(() => {
-    expect run_command("init shared --format 1") == printed("set up at format 1\n")
-    expect run_command("init shared --format 2") == printed("already set up, and at format 1\n")
-    expect run_command("status shared") == printed("format 1\n")
-  })
-}
-
-test "init takes existing data only from current/data" with scenarios {
-  scenarios.run(
-    main,
-    autostart: false,
-    files: [("a/notes", "x"), ("b/current/data/notes", "x")],
-    () => {
-      expect run_command("init a --format 1")
-        == failed(125, "a isn't empty. To share data that's there, move it to current/data first")
-      expect run_command("status a") == failed(125, "a isn't set up. Run formatgate init first")
-      expect run_command("init b --format 4") == printed("set up at format 4\n")
-      expect read_file("b/current/data/notes") == "x"
-    },
-  )
-}
-
-test "a folder of someone's own, that looks like a shared one, is left alone" with scenarios {
-  on_machine(() => {
-    name = each(
-      "participants/alice.csv",
-      "participants/{some_id}",
-      "turns/{some_id}",
-      "draft-{some_id}/chapter",
-      "kept-1-written-{some_id}/chapter",
-    )
-    write_file("shared/{name}", "mine")
-    main_host().run_function(() => {
-      io.make_folders("shared/participants")
-      io.make_folders("shared/turns")
-    })
-
-    expect run_command(upgrade_to(2))
-      == failed(125, "shared isn't set up. Run formatgate init first")
-    expect run_command("init shared --format 1") == failed(
-      125,
-      "shared isn't empty. To share data that's there, move it to current/data first",
-    )
-    expect run_command(in_turn(any_release, "read", "exit-7")).exit_code == 125
-    expect read_file("shared/{name}") == "mine"
-  })
-}
-
-test "what someone has put beside the gate's files isn't cleared away with them" with scenarios {
-  with_folder(() => {
-    name = each(
-      "draft-notes.txt",
-      "draft-plan/a",
-      "kept-2/a",
-      "kept-2-old/a",
-      "participants/README",
-      "turns/old/1.json",
-    )
-    write_file("shared/{name}", "mine")
-    expect run_command(upgrade_to(2)).exit_code == 0
-    expect shown() == "2: n2"
-    expect read_file("shared/{name}") == "mine"
-  })
-}
-
-test "a damaged format isn't guessed at" with scenarios {
-  on_machine(() => {
-    _ = run_command("init shared --format 1")
-    write_file("shared/current/format", each("", "-1", "two"))
-    expect run_command("status shared")
-      == failed(125, "shared/current/format isn't a format number")
-  })
-}
-
-test "of two inits at once, one sets the format" with scenarios {
-  on_machine(() => {
-    check_concurrent("init shared --format 1", "init shared --format 2", reads: ["status shared"])
-  })
-}
-
-test "whatever fails, a folder is set up or it isn't" with scenarios {
-  on_machine(() => {
-    main_host().run_function(() => io.make_folders("shared"))
-    check_all_or_nothing("init shared --format 1", reads: ["status shared"])
-  })
 }
 
 test "a participant is listed until it ends, however it ends" with scenarios {
@@ -691,16 +606,6 @@ test "an interrupted newcomer reports, and doesn't start its command" with scena
   })
 }
 
-// Until it has opened the folder, which never waits, a signal ends the gate as it would any
-// program.
-const opening_operations = 6
-
-// Returns the operation that the signal came before, and the format at that moment.
-fn terminate(process: HostProcess, operation: Int) -> (Int, Int) {
-  process.signal(:term)
-  (operation, format_on_disk())
-}
-
 test "wherever a signal falls in an upgrade, it goes no further and says where it is"
     with scenarios {
   set_time_limit(300s)
@@ -763,25 +668,6 @@ test "wherever a join falls in an upgrade, exactly one of the two gives way" wit
     expect (upgraded.exit_code, member.exit_code(), shown()) is (0, some(120), "2: n2")
       | (120, none, "1: n")
   })
-}
-
-// More file operations than a step or a rollback makes.
-const last_operation = 300
-
-// Runs the test once for each file operation that's made during `work`, with `event` just before
-// that one. The processes pause for the event, for `pause` at most. Its result is none if the work
-// was over by then, as it has to be by the `last` unless it `polls` for a lock.
-fn at_each_operation<A: Owned, B: Owned>(
-  pause: Duration,
-  work: concurrent fn() -> A,
-  event: concurrent fn(Int) -> B,
-  last: Int = last_operation,
-  polls: Bool = false,
-) -> (A, B?) {
-  operation = each(1..=last)
-  results = sim.pause_at_file_operation(operation, pause, work, _ => event(operation))
-  if operation == last and not polls { expect results.1 is none }  // So none was left out.
-  results
 }
 
 test "a write that waited behind an upgrade is judged by the new format" with scenarios {
@@ -1362,46 +1248,6 @@ test "whatever fails in forget, a format that's still listed is whole" with scen
 
     expect run_command("forget shared --before 3") == printed("") and not has_leftovers()
   })
-}
-
-// A rollback from 3 to 1, and how its report begins if it goes back.
-table Retreat | option: Str      | went_back: Str {
-  plain       | ""               | "rolled back from format 3 to 1\nat format 1\n"
-  saving      | " --save-to out" | "rolled back from format 3 to 1\nsaved format 3 to out\nat format 1\n"
-}
-
-// Checks that it has gone back, with its hold and any save, or done none of that, and has left
-// nothing else. Returns how its report has to begin.
-fn Retreat.check_done_or_not(self) -> Text {
-  expect not has_leftovers()
-  if shown() != "1: n" {
-    expect shown() == "3: n23" and new_names().is_empty() and folder_status() == untouched
-    return "stayed at format 3\n"
-  }
-
-  expect folder_status() == "format 1, held by a rollback"
-  match self {
-    :plain => expect new_names().is_empty()
-    :saving => expect new_names() == ["out"] and saved_notes() == "n23"
-  }
-
-  @went_back
-}
-
-// Runs a rollback once for each of its file operations, with `event` just before that. Returns none
-// for the event if the rollback was over by then.
-fn during_rollback<T: Owned>(
-  retreat: Retreat,
-  event: concurrent fn(HostProcess, Int) -> T,
-) -> (HostProcess, T?) {
-  undoer = start_command("{roll_back_to(1)} --wait 3s{retreat.option}")
-  (_, happened) = at_each_operation(
-    2s,
-    () => { expect undoer.wait_for_exit(5s) is not none },
-    operation => event(undoer, operation),
-  )
-
-  (undoer, happened)
 }
 
 fn check_join_during(retreat: Retreat, writes: Str) {
