@@ -148,6 +148,13 @@ pub fn start_member(options: Str) -> HostProcess {
   process
 }
 
+// Holds the roster's lock until it's killed, as a gate that's suspended at the wrong moment would.
+pub fn lock_roster() -> HostProcess {
+  holder = start_command("", program: "lock-roster")
+  wait(100ms)
+  holder
+}
+
 pub fn append() -> CommandResult { run_command(in_turn(any_release, "write", "append")) }
 
 pub fn remove_by_hand(path: Str) {
