@@ -1,5 +1,7 @@
 """Helpers for the scripts that run the built program, $PROGRAM, in an empty folder."""
+import contextlib
 import os
+import re
 import shlex
 import signal
 import subprocess
@@ -9,6 +11,9 @@ from pathlib import Path
 PROGRAM = os.path.abspath(os.environ["PROGRAM"])
 os.environ["GATE"] = PROGRAM  # For the shell commands that the tests run under it.
 PATIENCE = 60
+DATA = Path("shared/current/data")
+ANY = "join shared --name any --reads 1-999 --writes 1-999"
+JOIN = "join shared --name old --reads 1 --writes 1"
 started = []
 
 
@@ -50,6 +55,39 @@ def hold(name):
 
 def release(name):
     os.remove(name)
+
+
+def add_step(to, shell, folder="steps", mode=0o755):
+    path = Path(f"{folder}/{to - 1}-to-{to}")
+    path.parent.mkdir(exist_ok=True)
+    path.write_text(f"#!/bin/sh -e\n{shell}\n")
+    path.chmod(mode)
+
+
+def said(arguments, code=0):
+    """The lines that the gate prints, without process IDs or status's participants."""
+    result = gate(arguments, code=code)
+    lines = re.sub(r" \(pid \d+\)", "", result.stdout + result.stderr).splitlines()
+    return [line for line in lines if not line.startswith("participant: ")]
+
+
+def write(shell, code=0):
+    """Runs this shell in the data, in a write turn."""
+    gate(f"{ANY} -- {PROGRAM} write shared", f'cd "$FORMATGATE_DATA"; {shell}', code)
+
+
+def log(folder=DATA):
+    return Path(folder, "log").read_text().split()
+
+
+@contextlib.contextmanager
+def beside(options):
+    """Keeps a participant with these options alive meanwhile."""
+    member = start(f"join shared {options}", hold("up"))
+    until_exists("up")
+    yield
+    release("up")
+    member.wait(PATIENCE)
 
 
 def run_tests(names):

@@ -8,9 +8,7 @@ import signal
 import subprocess
 from pathlib import Path
 
-from harness import PATIENCE, PROGRAM, gate, hold, release, run_tests, start, until, until_exists
-
-JOIN = "join shared --name old --reads 1 --writes 1"
+from harness import JOIN, PATIENCE, PROGRAM, add_step, gate, hold, release, run_tests, start, until, until_exists
 
 
 def test_the_command_runs_as_it_would_from_a_shell():
@@ -50,9 +48,7 @@ def test_a_participant_lives_on_in_what_it_started_when_the_gate_is_killed():
 
 
 def upgrade(folder, code=0):
-    Path("steps").mkdir(exist_ok=True)
-    Path("steps/1-to-2").write_text("#!/bin/sh\n")
-    Path("steps/1-to-2").chmod(0o755)
+    add_step(2, "true")
     return gate(f"upgrade {folder} --to 2 --steps steps", code=code).stdout
 
 

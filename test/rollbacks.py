@@ -10,41 +10,7 @@ from pathlib import Path
 from stat import S_ISDIR
 from subprocess import DEVNULL, check_call
 
-from harness import PATIENCE, gate, hold, release, run_tests, start, until_exists
-
-ANY = "join shared --name any --reads 1-999 --writes 1-999"
-DATA = Path("shared/current/data")
-
-
-def add_step(to, shell, folder="steps", mode=0o755):
-    path = Path(f"{folder}/{to - 1}-to-{to}")
-    path.parent.mkdir(exist_ok=True)
-    path.write_text(f"#!/bin/sh -e\n{shell}\n")
-    path.chmod(mode)
-
-
-def said(arguments, code=0):
-    """The lines that the gate prints, without process IDs or status's participants."""
-    result = gate(arguments, code=code)
-    lines = re.sub(r" \(pid \d+\)", "", result.stdout + result.stderr).splitlines()
-    return [line for line in lines if not line.startswith("participant: ")]
-
-
-def write(shell, code=0):
-    gate(f"{ANY} -- {os.environ['GATE']} write shared", f'cd "$FORMATGATE_DATA"; {shell}', code)
-
-
-def log():
-    return (DATA / "log").read_text().split()
-
-
-def beside(options, scene):
-    """Runs `scene` while a participant with these options is alive."""
-    member = start(f"join shared {options}", hold("up"))
-    until_exists("up")
-    scene()
-    release("up")
-    member.wait(PATIENCE)
+from harness import ANY, DATA, PATIENCE, add_step, beside, gate, log, run_tests, said, start, until_exists, write
 
 
 def test_a_bad_step_is_undone_held_back_and_replaced():
@@ -61,7 +27,7 @@ def test_a_bad_step_is_undone_held_back_and_replaced():
     gate(ANY, "$GATE read shared -- true")
     assert said("status shared") == both_kept and log() == []
 
-    def refused():
+    with beside("--name new --reads 3 --writes 3"):
         write("echo late >> log; exit 1", code=1)
         assert said("rollback shared --to 0", 127) == ["stayed at format 3", "failed: format 0 isn't kept"]
         for option in ["", "--discard-writes"]:
@@ -73,20 +39,16 @@ def test_a_bad_step_is_undone_held_back_and_replaced():
         ]
         assert log() == ["late"]
 
-    beside("--name new --reads 3 --writes 3", refused)
     assert said("rollback shared --to 2", 120) == ["stayed at format 3", "failed: written since format 2 was kept"]
 
     mixed = "--name mixed --reads 1-3 --writes 3"
-
-    def back():
+    with beside(mixed):
         assert said("rollback shared --to 2 --discard-writes") == [
             "rolled back from format 3 to 2", "at format 2", "read-only: mixed reads 1-3 and writes 3"
         ]
         gate(f"join shared {mixed}", "$GATE write shared -- true", code=120)
         assert said("status shared") == ["format 2", "held by a rollback", "kept: format 1"]
         assert log() == ["one", "two"]
-
-    beside(mixed, back)
 
     held = ["stopped at format 2, short of 3", "failed: held by a rollback"]
     assert said("upgrade shared --to 3 --steps steps", 120) == held
@@ -98,13 +60,11 @@ def test_a_bad_step_is_undone_held_back_and_replaced():
     assert said("upgrade shared --to 3 --steps steps") == upgraded[1:]
     assert said("status shared") == both_kept and log() == ["one", "two", "three"]
 
-    def jump():
+    with beside("--name gap --reads 1,3 --writes 1,3"):
         assert said("rollback shared --to 1") == ["rolled back from format 3 to 1", "at format 1"]
         assert said("rollback shared --to 1") == ["at format 1"]
         assert said("rollback shared --to 3", 127) == ["stayed at format 1", "failed: format 3 isn't kept"]
         assert said("status shared") == ["format 1", "held by a rollback"] and log() == ["one"]
-
-    beside("--name gap --reads 1,3 --writes 1,3", jump)
 
     assert said("resume shared") == ["resumed at format 1"]
     stopped, cause, _ = said("join shared --name new --reads 3 --writes 3 --want 3 --steps half -- echo ran", 120)
@@ -141,7 +101,7 @@ def test_a_kept_format_that_has_lost_its_data_or_its_number_is_not_kept():
 def check_write_is_safe(folder, notes):
     assert said(f"status {folder}") == ["format 2", "kept: format 1 (written since)"]
     assert said(f"rollback {folder} --to 1", 120) == ["stayed at format 2", "failed: written since format 1 was kept"]
-    assert Path(folder, "current/data/log").read_text().split() == notes
+    assert log(f"{folder}/current/data") == notes
 
 
 def test_a_write_counts_after_a_backup_is_unpacked_over_the_folder():
@@ -243,7 +203,7 @@ def test_a_withdrawn_release_is_saved():
         return [re.sub(r"^(failed: can't save to [^:]*): .+", r"\1", line) for line in said(f"rollback shared {options}", code)]
 
     def saved(path):
-        return Path(path, "log").read_text().split()
+        return log(path)
 
     write("echo milk >> log")
     gate("upgrade shared --to 2 --steps steps")
@@ -274,25 +234,22 @@ def test_a_withdrawn_release_is_saved():
         assert back(f"--to 1 --save-to {path} {option}", 125) == ["stayed at format 2", f"failed: can't save to {path}"]
     assert saved("out") == ["milk", "two", "eggs"] and log() == ["milk", "two", "jam"]
 
-    def refused():
+    with beside("--name new --reads 2-3 --writes 2-3"):
         assert back("--to 0 --save-to out", 127) == ["stayed at format 2", "failed: format 0 isn't kept"]
         for path in ["out", "fresh"]:
             assert back(f"--to 1 --save-to {path}", 120) == ["stayed at format 2", "blocked: new reads 2-3 and writes 2-3"]
             assert back(f"--to 2 --save-to {path}") == ["at format 2"]
 
-    beside("--name new --reads 2-3 --writes 2-3", refused)
     assert sorted(os.listdir()) == ["out", "saves", "shared", "steps", "vacant"] and os.listdir("vacant") == []
     assert said("status shared") == ["format 2", "kept: format 1 (written since)"]
 
-    def both():
+    with beside("--name viewer --reads 1-9 --writes 3"):
         read_only = "read-only: viewer reads 1-9 and writes 3"
         assert back("--to 1 --save-to out", 125) == ["stayed at format 2", "failed: can't save to out", read_only]
         assert back("--to 1 --discard-writes --save-to both") == [
             "rolled back from format 2 to 1", "saved format 2 to both", "at format 1", read_only
         ]
         assert saved("both") == ["milk", "two", "jam"] and log() == ["milk"]
-
-    beside("--name viewer --reads 1-9 --writes 3", both)
 
     gate("resume shared")
     gate("upgrade shared --to 3 --steps steps")
@@ -326,7 +283,7 @@ def test_a_save_does_not_cover_a_write_to_a_format_that_is_jumped():
         assert said(f"rollback shared --to {to} --save-to {path} {option}") == [
             f"rolled back from format {current} to {to}", f"saved format {current} to {path}", f"at format {to}"
         ]
-        return Path(path, "log").read_text().split()
+        return log(path)
 
     assert save(3, 2, "third") == ["three", "late"]
     assert save(2, 1, "second") == ["milk", "two", "precious"] and log() == ["milk"]
@@ -457,7 +414,7 @@ def test_no_note_is_missed_as_saves_die_beside_a_busy_writer():
 
     saves = list(Path().glob("saved-*"))
     assert len(saves) >= 10 and all(len(os.listdir(path)) == 101 for path in saves)
-    found = {note for path in [DATA, *saves] for note in (path / "log").read_text().split()}
+    found = {note for path in [DATA, *saves] for note in log(path)}
     assert found == set(Path("written").read_text().split())
 
 

@@ -6,11 +6,10 @@ import signal
 import subprocess
 from pathlib import Path
 
-from harness import PATIENCE, gate, hold, release, run_tests, start, until, until_exists, words
+from harness import DATA, JOIN, PATIENCE, PROGRAM, gate, hold, release, run_tests, start, until, until_exists, words
 
-JOIN = 'join shared --name old --reads 1 --writes 1'
-WRITE = f"{JOIN} -- {os.environ['GATE']} write shared"
-COUNT = Path("shared/current/data/count")
+WRITE = f"{JOIN} -- {PROGRAM} write shared"
+COUNT = DATA / "count"
 
 
 def test_writers_lose_nothing_and_readers_see_no_half_write():
@@ -50,7 +49,7 @@ def test_a_signal_lets_a_transaction_finish_inside_its_turn():
 def test_a_transaction_that_asks_the_terminal_gives_up_its_turn():
     pid, terminal = pty.fork()
     if pid == 0:
-        os.execv(os.environ["GATE"], words(WRITE, "read answer"))
+        os.execv(PROGRAM, words(WRITE, "read answer"))
     assert os.waitstatus_to_exitcode(os.waitpid(pid, 0)[1]) == 122
     assert b"terminal" in os.read(terminal, 1000)
     until(lambda: gate("status shared").stdout == "format 1\n")

@@ -11,18 +11,9 @@ import time
 from pathlib import Path
 from subprocess import DEVNULL, PIPE
 
-from harness import PATIENCE, gate, hold, release, run_tests, start, until, until_exists
+from harness import ANY, DATA, PATIENCE, add_step, gate, hold, release, run_tests, start, until, until_exists
 
 UPGRADE = "upgrade shared --steps steps --to"
-ANY = "join shared --name any --reads 1-99 --writes 1-99"
-DATA = Path("shared/current/data")
-
-
-def add_step(to, shell):
-    path = Path(f"steps/{to - 1}-to-{to}")
-    path.parent.mkdir(exist_ok=True)
-    path.write_text(f"#!/bin/sh -e\n{shell}\n")
-    path.chmod(0o755)
 
 
 def test_a_step_runs_in_a_copy_and_its_output_stays_out_of_the_report():
