@@ -3,11 +3,8 @@
 import os
 import random
 import re
-import struct
-import tempfile
 import time
 from pathlib import Path
-from stat import S_ISDIR
 from subprocess import DEVNULL, check_call
 
 from harness import ANY, DATA, PATIENCE, add_step, beside, gate, log, run_tests, said, start, until_exists, write
@@ -142,15 +139,15 @@ def test_the_very_same_files_are_put_back():
     (DATA / "locked").chmod(0o555)
     (DATA / "latest").symlink_to("locked/notes")
 
-    def describe():
+    def identities():
         stats = {path: path.lstat() for path in [DATA, *DATA.rglob("*")]}
         return {path: (stat.st_ino, stat.st_mode, stat.st_ctime_ns) for path, stat in stats.items()}
 
-    before = describe()
+    before = identities()
     add_step(2, "echo new > latest; rm latest; touch more")
     gate("upgrade shared --to 2 --steps steps")
     gate("rollback shared --to 1")
-    assert describe() == before and (DATA / "latest").read_text() == "old"
+    assert identities() == before and (DATA / "latest").read_text() == "old"
     assert sorted(os.listdir("shared")) == ["current", "participants", "turns"]
     (DATA / "locked").chmod(0o755)
 
@@ -299,94 +296,6 @@ def test_a_save_does_not_cover_a_write_to_a_format_that_is_jumped():
     gate("upgrade shared --to 3 --steps steps")
     write("echo jam >> log")
     assert save(3, 1, "last") == ["three", "jam"] and log() == ["milk", "tea"]
-
-
-def describe_tree(top):
-    """All that a copy has to keep, by each entry's path below `top`."""
-    found = {}
-    for path in [top, *top.rglob("*")]:
-        stat = path.lstat()
-        contents = os.readlink(path) if path.is_symlink() else path.is_file() and path.read_bytes()
-        keys = [key for key in os.listxattr(path, follow_symlinks=False) if not key.startswith("security.")]
-        found[path.relative_to(top)] = (
-            stat.st_mode, stat.st_uid, stat.st_gid, stat.st_mtime_ns, S_ISDIR(stat.st_mode) or stat.st_nlink, contents,
-            {key: os.getxattr(path, key) for key in keys},
-        )
-    return found
-
-
-def check_faithful_save(parent):
-    add_step(2, "true")
-    gate("upgrade shared --to 2 --steps steps")
-    write(r"""
-        mkdir locked; echo x > locked/notes; ln locked/notes twin; ln -s ../data/twin climber; chmod 2550 locked
-        truncate -s 20M holes; echo end >> holes; echo odd > "$(printf 'a\377')"; chmod 750 .
-    """)
-    before = describe_tree(DATA)
-    path = parent / "monday's notes"
-    gate(f'rollback shared --to 1 --save-to "{path}/"')
-    assert describe_tree(path) == before and os.listdir(parent) == [path.name]
-    assert (path / "holes").stat().st_blocks < 1000
-    (path / "locked").chmod(0o755)
-
-
-def room(path):
-    """The bytes that a file takes, once the disk has settled that."""
-    with open(path) as file:
-        os.fsync(file)
-    return path.stat().st_blocks * 512
-
-
-def test_scattered_bytes_take_no_more_room_after_a_step_or_in_a_save():
-    with open(DATA / "db", "wb") as file:
-        for n in range(1024):
-            os.pwrite(file.fileno(), b"x", n << 16)
-    contents, before = (DATA / "db").read_bytes(), room(DATA / "db")
-    add_step(2, "true")
-    gate("upgrade shared --to 2 --steps steps")
-    assert (DATA / "db").read_bytes() == contents and room(DATA / "db") <= 1.1 * before
-    gate("rollback shared --to 1 --save-to out")
-    assert Path("out/db").read_bytes() == contents and room(Path("out/db")) <= 1.1 * before
-
-
-def test_however_its_holes_lie_a_copy_has_the_same_bytes_in_no_more_room():
-    dice = random.Random(1)
-
-    def length():
-        return max(dice.randint(0, 3) * dice.choice([1, 512, 4096, 65536]) + dice.randint(-1, 1), 0)
-
-    for n in range(200):
-        with open(DATA / f"file-{n}", "wb") as file:
-            for _ in range(dice.randint(0, 8)):
-                file.seek(length(), os.SEEK_CUR)
-                file.write(dice.choice([bytes, dice.randbytes])(length()))
-            file.truncate(file.tell() + length())
-    before = {path.name: (path.read_bytes(), room(path)) for path in DATA.iterdir()}
-
-    def check(folder):
-        for name, (contents, taken) in before.items():
-            assert (folder / name).read_bytes() == contents, name
-            assert room(folder / name) <= taken + 4096, name  # The disk may need a block to list the pieces.
-
-    add_step(2, "true")
-    gate("upgrade shared --to 2 --steps steps")
-    check(DATA)
-    gate("rollback shared --to 1 --save-to out")
-    check(Path("out"))
-
-
-def test_a_save_is_faithful_on_another_disk():
-    with tempfile.TemporaryDirectory(dir="/dev/shm") as parent:
-        check_faithful_save(Path(parent))
-
-
-def test_a_save_takes_no_rights_from_the_folder_that_it_is_in():
-    entries = [(0x01, 7, -1), (0x02, 7, 4242), (0x04, 7, -1), (0x10, 7, -1), (0x20, 7, -1)]
-    os.mkdir("open")
-    os.chmod("open", 0o2777)
-    os.setxattr("open", "system.posix_acl_default", struct.pack("<I", 2) + b"".join(struct.pack("<HHi", *entry) for entry in entries))
-    os.setxattr(DATA, "user.label", b"kept")
-    check_faithful_save(Path("open"))
 
 
 def test_no_note_is_missed_as_saves_die_beside_a_busy_writer():

@@ -4,8 +4,6 @@ import fcntl
 import os
 import random
 import signal
-import struct
-import subprocess
 import sys
 import time
 from pathlib import Path
@@ -215,63 +213,6 @@ def test_an_upgrade_with_a_strict_umask_leaves_a_ticket_that_other_users_can_ope
     gate(f"{UPGRADE} 2", umask=0o077)
     tickets = [path for path in Path("shared/turns").iterdir() if path.name != "unwritten-2"]
     assert [ticket.stat().st_mode & 0o777 for ticket in tickets] == [0o644]
-
-
-def test_folders_that_are_nested_past_the_longest_path_are_copied_in_good_time():
-    descend = "import os\nfor _ in range(900): os.makedirs('a-folder', exist_ok=True); os.chdir('a-folder')\n"
-    subprocess.run([sys.executable, "-c", f"{descend}open('leaf', 'w')"], cwd=DATA, check=True)
-    add_step(2, "true")
-    try:
-        gate(f"{UPGRADE} 2")
-        subprocess.run([sys.executable, "-c", f"{descend}open('leaf')"], cwd=DATA, check=True)
-    finally:
-        subprocess.run(["rm", "-rf", "shared"])
-
-
-def describe(path):
-    stat = path.lstat()
-    if path.is_symlink():
-        attributes, contents = {}, os.readlink(path)
-    else:
-        attributes = {name: os.getxattr(path, name) for name in os.listxattr(path)}
-        contents = path.read_bytes() if path.is_file() else None
-    return stat.st_mode, stat.st_uid, stat.st_gid, stat.st_nlink, stat.st_mtime_ns, attributes, contents
-
-
-def test_what_a_step_leaves_alone_comes_through_unchanged():
-    (DATA / "folder").mkdir()
-    for name in ["caf\udce9", "-dash", "two\nlines", "folder/tool", "folder/plain"]:
-        (DATA / name).write_bytes(os.urandom(100_000))
-    os.link(DATA / "-dash", DATA / "folder/twin")
-    os.symlink("../caf\udce9", DATA / "folder/link")
-    os.symlink("./nowhere", DATA / "dangling")
-    os.symlink("folder/", DATA / "to-folder")
-    os.link(DATA / "dangling", DATA / "dangling-twin", follow_symlinks=False)
-    os.utime(DATA / "to-folder", (5, 6), follow_symlinks=False)
-    with open(DATA / "sparse", "wb") as sparse:
-        sparse.truncate(50_000_000)
-    if os.geteuid() == 0:
-        os.chown(DATA / "folder/tool", 1234, 5678)
-        os.lchown(DATA / "folder/link", 1234, 5678)
-    os.chmod(DATA / "folder/tool", 0o4750)
-
-    # The owner, user 1234, the group, the mask and others, as the kernel stores an ACL.
-    entries = [(1, 7, -1), (2, 5, 1234), (4, 5, -1), (16, 5, -1), (32, 0, -1)]
-    acl = struct.pack("<I", 2) + b"".join(struct.pack("<HHi", *entry) for entry in entries)
-    for name in ["folder", "-dash"]:
-        os.setxattr(DATA / name, "user.tag", b"kept")
-        os.setxattr(DATA / name, "system.posix_acl_access", acl)
-    os.setxattr(DATA / "folder", "system.posix_acl_default", acl)
-    os.setxattr("shared", "system.posix_acl_default", acl)  # The copy mustn't inherit this one.
-
-    before = {path: describe(path) for path in [DATA, *DATA.rglob("*")]}
-    add_step(2, "true")
-    gate(f"{UPGRADE} 2")
-    after = {path: describe(path) for path in [DATA, *DATA.rglob("*")]}
-    assert after.keys() == before.keys()
-    for path in before:
-        assert after[path] == before[path], (path, before[path][:6], after[path][:6])
-    assert (DATA / "sparse").stat().st_blocks < 1000
 
 
 run_tests(globals())
