@@ -57,11 +57,11 @@ def release(name):
     os.remove(name)
 
 
-def add_step(to, shell, folder="steps", mode=0o755):
+def add_step(to, shell, folder="steps"):
     path = Path(f"{folder}/{to - 1}-to-{to}")
     path.parent.mkdir(exist_ok=True)
     path.write_text(f"#!/bin/sh -e\n{shell}\n")
-    path.chmod(mode)
+    path.chmod(0o755)
 
 
 def said(arguments, code=0):

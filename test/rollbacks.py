@@ -9,21 +9,58 @@ from subprocess import DEVNULL, check_call
 
 from harness import ANY, DATA, PATIENCE, add_step, beside, gate, log, run_tests, said, start, until_exists, write
 
+BOTH_KEPT = ["format 3", "kept: format 1", "kept: format 2"]
+BOTH_WRITTEN = ["format 3", "kept: format 1 (written since)", "kept: format 2 (written since)"]
+HELD = ["stopped at format 2, short of 3", "failed: held by a rollback"]
 
-def test_a_bad_step_is_undone_held_back_and_replaced():
-    for folder in ["steps", "bad", "half"]:
+
+def take_two_steps(steps="steps"):
+    """Writes "one" at format 1, and goes on to 3. The second step in bad/ empties the log."""
+    for folder, second in [("steps", "echo three >> log"), ("bad", ": > log")]:
         add_step(2, "echo two >> log", folder)
-    add_step(3, "echo three >> log")
-    add_step(3, ": > log", "bad")
-    add_step(3, "echo three >> log", "half", mode=0o644)
-    upgraded = ["upgraded from format 1 to 2", "upgraded from format 2 to 3", "at format 3"]
-    both_kept = ["format 3", "kept: format 1", "kept: format 2"]
-
+        add_step(3, second, folder)
     write("echo one >> log")
-    assert said("upgrade shared --to 3 --steps bad") == upgraded
-    gate(ANY, "$GATE read shared -- true")
-    assert said("status shared") == both_kept and log() == []
+    assert said(f"upgrade shared --to 3 --steps {steps}") == [
+        "upgraded from format 1 to 2", "upgraded from format 2 to 3", "at format 3"
+    ]
 
+
+def write_between_two_steps():
+    """Leaves the folder at 3, on its second way up, with a write turn at 2 and none since."""
+    take_two_steps()
+    gate("rollback shared --to 1")
+    gate("resume shared")
+    gate("upgrade shared --to 2 --steps steps")
+    write("true")
+    gate("upgrade shared --to 3 --steps steps")
+
+
+def undo_a_bad_step():
+    take_two_steps("bad")
+    write("echo late >> log")
+    gate("rollback shared --to 2 --discard-writes")
+
+
+def test_what_a_step_replaces_is_kept_and_a_read_turn_does_not_count_as_a_write():
+    take_two_steps("bad")
+    gate(ANY, "$GATE read shared -- true")
+    assert said("status shared") == BOTH_KEPT and log() == []
+
+
+def test_a_write_turn_counts_against_a_rollback_though_its_command_fails():
+    take_two_steps("bad")
+    write("echo late >> log; exit 1", code=1)
+    assert said("status shared") == BOTH_WRITTEN
+    assert said("rollback shared --to 2", 120) == ["stayed at format 3", "failed: written since format 2 was kept"]
+
+
+def test_a_write_counts_only_against_the_formats_before_its_own():
+    write_between_two_steps()
+    assert said("status shared") == ["format 3", "kept: format 1 (written since)", "kept: format 2"]
+
+
+def test_a_rollback_is_refused_first_for_a_format_that_is_not_kept_and_then_for_a_participant():
+    take_two_steps("bad")
     with beside("--name new --reads 3 --writes 3"):
         write("echo late >> log; exit 1", code=1)
         assert said("rollback shared --to 0", 127) == ["stayed at format 3", "failed: format 0 isn't kept"]
@@ -31,13 +68,12 @@ def test_a_bad_step_is_undone_held_back_and_replaced():
             assert said(f"rollback shared --to 2 {option}", 120) == [
                 "stayed at format 3", "blocked: new reads 3 and writes 3"
             ]
-        assert said("status shared") == [
-            "format 3", "kept: format 1 (written since)", "kept: format 2 (written since)"
-        ]
-        assert log() == ["late"]
+        assert said("status shared") == BOTH_WRITTEN and log() == ["late"]
 
-    assert said("rollback shared --to 2", 120) == ["stayed at format 3", "failed: written since format 2 was kept"]
 
+def test_a_rollback_may_discard_writes_and_leave_a_participant_read_only():
+    take_two_steps("bad")
+    write("echo late >> log")
     mixed = "--name mixed --reads 1-3 --writes 3"
     with beside(mixed):
         assert said("rollback shared --to 2 --discard-writes") == [
@@ -47,30 +83,45 @@ def test_a_bad_step_is_undone_held_back_and_replaced():
         assert said("status shared") == ["format 2", "held by a rollback", "kept: format 1"]
         assert log() == ["one", "two"]
 
-    held = ["stopped at format 2, short of 3", "failed: held by a rollback"]
-    assert said("upgrade shared --to 3 --steps steps", 120) == held
+
+def test_the_hold_stops_the_steps_of_an_upgrade_and_of_a_newcomer():
+    undo_a_bad_step()
+    assert said("upgrade shared --to 3 --steps steps", 120) == HELD
     assert said("join shared --name new --reads 2-3 --writes 2-3 --want 3 --steps bad -- echo ran") == [
-        "ran", *(f"formatgate: {line}" for line in held)
+        "ran", *(f"formatgate: {line}" for line in HELD)
     ]
     assert said("upgrade shared --to 2 --steps steps") == ["at format 2"]
-    assert said("resume shared") == ["resumed at format 2"]
-    assert said("upgrade shared --to 3 --steps steps") == upgraded[1:]
-    assert said("status shared") == both_kept and log() == ["one", "two", "three"]
 
+
+def test_after_resume_a_mended_step_takes_the_place_of_a_bad_one():
+    undo_a_bad_step()
+    assert said("resume shared") == ["resumed at format 2"]
+    assert said("upgrade shared --to 3 --steps steps") == ["upgraded from format 2 to 3", "at format 3"]
+    assert said("status shared") == BOTH_KEPT and log() == ["one", "two", "three"]
+    gate("rollback shared --to 1")  # The write that was discarded no longer counts.
+
+
+def test_a_rollback_jumps_a_format_that_a_participant_cannot_read():
+    take_two_steps()
     with beside("--name gap --reads 1,3 --writes 1,3"):
         assert said("rollback shared --to 1") == ["rolled back from format 3 to 1", "at format 1"]
         assert said("rollback shared --to 1") == ["at format 1"]
         assert said("rollback shared --to 3", 127) == ["stayed at format 1", "failed: format 3 isn't kept"]
         assert said("status shared") == ["format 1", "held by a rollback"] and log() == ["one"]
 
+
+def test_after_resume_a_newcomer_still_looks_ahead():
+    take_two_steps()
+    gate("rollback shared --to 1")
     assert said("resume shared") == ["resumed at format 1"]
-    stopped, cause, _ = said("join shared --name new --reads 3 --writes 3 --want 3 --steps half -- echo ran", 120)
+    os.chmod("steps/2-to-3", 0o644)
+    stopped, cause, _ = said("join shared --name new --reads 3 --writes 3 --want 3 --steps steps -- echo ran", 120)
     assert stopped == "formatgate: stopped at format 1, short of 3"
     assert re.match("formatgate: failed: .*2-to-3", cause)
-    gate("upgrade shared --to 2 --steps steps")
-    write("true")
-    gate("upgrade shared --to 3 --steps steps")
-    assert said("status shared") == ["format 3", "kept: format 1 (written since)", "kept: format 2"]
+
+
+def test_a_forgotten_format_cannot_be_put_back_but_a_later_one_can():
+    write_between_two_steps()
     assert said("forget shared --before 2") == ["forgot format 1"]
     assert said("forget shared --before 2") == []
     assert said("rollback shared --to 1 --discard-writes", 127) == [
