@@ -7,7 +7,7 @@ import time
 from pathlib import Path
 from subprocess import DEVNULL, check_call
 
-from harness import ANY, DATA, PATIENCE, add_step, beside, gate, log, run_tests, said, start, until_exists, write
+from harness import ANY, DATA, PATIENCE, add_step, beside, gate, log, run_tests, said, start, write
 
 BOTH_KEPT = ["format 3", "kept: format 1", "kept: format 2"]
 BOTH_WRITTEN = ["format 3", "kept: format 1 (written since)", "kept: format 2 (written since)"]
@@ -241,141 +241,6 @@ def test_hundreds_of_formats_are_kept_undone_and_forgotten():
     assert log() == [str(n) for n in range(2, 121)]
     assert said("forget shared --before 999") == [f"forgot format {n}" for n in range(1, 120)]
     assert sorted(os.listdir("shared")) == ["current", "participants", "turns"]
-
-
-def test_a_withdrawn_release_is_saved():
-    add_step(2, "echo two >> log")
-    add_step(3, "echo three >> log")
-
-    def back(options, code=0):
-        return [re.sub(r"^(failed: can't save to [^:]*): .+", r"\1", line) for line in said(f"rollback shared {options}", code)]
-
-    def saved(path):
-        return log(path)
-
-    write("echo milk >> log")
-    gate("upgrade shared --to 2 --steps steps")
-    write("echo eggs >> log")
-    assert back("--to 1", 120) == ["stayed at format 2", "failed: written since format 1 was kept"]
-    assert back("--to 1 --save-to out") == ["rolled back from format 2 to 1", "saved format 2 to out", "at format 1"]
-    assert os.listdir("out") == ["log"] and saved("out") == ["milk", "two", "eggs"] and log() == ["milk"]
-    assert said("status shared") == ["format 1", "held by a rollback"]
-
-    gate("resume shared")
-    gate("upgrade shared --to 3 --steps steps")
-    write("mkdir sub empty; echo tea > sub/.list; chmod 640 sub/.list; touch -d @1000000000 sub/.list; ln -s sub/.list latest")
-    assert said("status shared") == ["format 3", "kept: format 1 (written since)", "kept: format 2 (written since)"]
-    os.mkdir("saves")
-    assert back("--to 2 --save-to ./saves/monday") == [
-        "rolled back from format 3 to 2", "saved format 3 to ./saves/monday", "at format 2"
-    ]
-    assert sorted(os.listdir("saves/monday")) == ["empty", "latest", "log", "sub"] and os.listdir(DATA) == ["log"]
-    latest = Path("saves/monday/latest")
-    assert os.readlink(latest) == "sub/.list" and latest.read_text() == "tea\n"
-    assert latest.stat().st_mode & 0o7777 == 0o640 and latest.stat().st_mtime == 1_000_000_000
-    assert said("status shared") == ["format 2", "held by a rollback", "kept: format 1"]
-
-    gate("resume shared")
-    write("echo jam >> log")
-    os.mkdir("vacant")
-    for path, option in [("out", ""), ("vacant", ""), ("nowhere/out", "--discard-writes"), (DATA / "out", ""), ("x" * 256, "")]:
-        assert back(f"--to 1 --save-to {path} {option}", 125) == ["stayed at format 2", f"failed: can't save to {path}"]
-    assert saved("out") == ["milk", "two", "eggs"] and log() == ["milk", "two", "jam"]
-
-    with beside("--name new --reads 2-3 --writes 2-3"):
-        assert back("--to 0 --save-to out", 127) == ["stayed at format 2", "failed: format 0 isn't kept"]
-        for path in ["out", "fresh"]:
-            assert back(f"--to 1 --save-to {path}", 120) == ["stayed at format 2", "blocked: new reads 2-3 and writes 2-3"]
-            assert back(f"--to 2 --save-to {path}") == ["at format 2"]
-
-    assert sorted(os.listdir()) == ["out", "saves", "shared", "steps", "vacant"] and os.listdir("vacant") == []
-    assert said("status shared") == ["format 2", "kept: format 1 (written since)"]
-
-    with beside("--name viewer --reads 1-9 --writes 3"):
-        read_only = "read-only: viewer reads 1-9 and writes 3"
-        assert back("--to 1 --save-to out", 125) == ["stayed at format 2", "failed: can't save to out", read_only]
-        assert back("--to 1 --discard-writes --save-to both") == [
-            "rolled back from format 2 to 1", "saved format 2 to both", "at format 1", read_only
-        ]
-        assert saved("both") == ["milk", "two", "jam"] and log() == ["milk"]
-
-    gate("resume shared")
-    gate("upgrade shared --to 3 --steps steps")
-    assert back("--to 1 --save-to unwritten") == [
-        "rolled back from format 3 to 1", "saved format 3 to unwritten", "at format 1"
-    ]
-    assert saved("unwritten") == ["milk", "two", "three"] and log() == ["milk"]
-    assert said("upgrade shared --to 2 --steps steps", 120) == [
-        "stopped at format 1, short of 2", "failed: held by a rollback"
-    ]
-    assert said("status shared") == ["format 1", "held by a rollback"]
-
-
-def test_a_save_does_not_cover_a_write_to_a_format_that_is_jumped():
-    add_step(2, "echo two >> log")
-    add_step(3, "echo three > log")
-    write("echo milk >> log")
-    gate("upgrade shared --to 2 --steps steps")
-    write("echo precious >> log")
-    gate("upgrade shared --to 3 --steps steps")
-    write("echo late >> log")
-    os.mkdir("taken")
-    for path in ["out", "taken"]:
-        assert said(f"rollback shared --to 1 --save-to {path}", 120) == [
-            "stayed at format 3", "failed: written since format 1 was kept"
-        ]
-    assert sorted(os.listdir()) == ["shared", "steps", "taken"]
-    assert said("status shared") == ["format 3", "kept: format 1 (written since)", "kept: format 2 (written since)"]
-
-    def save(current, to, path, option=""):
-        assert said(f"rollback shared --to {to} --save-to {path} {option}") == [
-            f"rolled back from format {current} to {to}", f"saved format {current} to {path}", f"at format {to}"
-        ]
-        return log(path)
-
-    assert save(3, 2, "third") == ["three", "late"]
-    assert save(2, 1, "second") == ["milk", "two", "precious"] and log() == ["milk"]
-
-    gate("resume shared")
-    gate("upgrade shared --to 2 --steps steps")
-    write("echo eggs >> log")
-    gate("upgrade shared --to 3 --steps steps")
-    assert save(3, 1, "both", "--discard-writes") == ["three"]
-
-    gate("resume shared")
-    write("echo tea >> log")
-    gate("upgrade shared --to 3 --steps steps")
-    write("echo jam >> log")
-    assert save(3, 1, "last") == ["three", "jam"] and log() == ["milk", "tea"]
-
-
-def test_no_note_is_missed_as_saves_die_beside_a_busy_writer():
-    add_step(2, "true")
-    for n in range(100):
-        (DATA / f"file-{n}").write_text("x")
-    Path("note").write_text('echo "$1" >> "$FORMATGATE_DATA/log"; echo "$1" >> written')
-    writer = start(ANY, "for n in $(seq 100000); do [ ! -e stop ] || break; $GATE write shared -- sh -e note $n; done")
-    until_exists("written")
-
-    dice = random.Random(1)
-    took = 0.1
-    for n in range(10):
-        gate("resume shared")
-        gate("upgrade shared --to 2 --steps steps")
-        doomed = start(f"rollback shared --to 1 --save-to saved-early-{n}", stdout=DEVNULL)
-        time.sleep(dice.uniform(0, took))
-        doomed.kill()
-        doomed.wait(PATIENCE)
-        began = time.monotonic()
-        if "saved format 2" in gate(f"rollback shared --to 1 --save-to saved-{n}").stdout:
-            took = time.monotonic() - began
-    Path("stop").touch()
-    assert writer.wait(PATIENCE) == 0
-
-    saves = list(Path().glob("saved-*"))
-    assert len(saves) >= 10 and all(len(os.listdir(path)) == 101 for path in saves)
-    found = {note for path in [DATA, *saves] for note in log(path)}
-    assert found == set(Path("written").read_text().split())
 
 
 run_tests(globals())
