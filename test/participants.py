@@ -72,6 +72,23 @@ def test_a_program_that_joins_two_folders_and_goes_into_the_background_counts_on
         upgrade(folder)
 
 
+def test_a_program_that_joins_a_folder_again_still_counts_as_it_first_did():
+    gate("init other --format 1")
+    Path("worker").write_text(hold("up"))
+    joins = [
+        "join shared --name first --reads 1 --",
+        "join other --name second --reads 1 --",
+        "join shared --name third --reads 1-2 --writes 1-2",
+    ]
+    gate(f" {PROGRAM} ".join(joins), "sh worker > /dev/null 2>&1 &")
+    until_exists("up")
+    for folder, name in [("shared", "first"), ("other", "second")]:
+        who = rf"{name} \(left running by pid \d+\) reads 1 and writes none"
+        assert re.fullmatch(f"stopped at format 1, short of 2\nblocked: {who}\nread-only: {who}\n", upgrade(folder, code=120))
+    release("up")
+    until(lambda: gate("status shared").stdout == "format 1\n")
+
+
 def on_rosters(pattern):
     return {folder: set(re.findall(pattern, gate(f"status {folder}").stdout)) for folder in ["shared", "other"]}
 

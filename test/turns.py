@@ -6,10 +6,31 @@ import signal
 import subprocess
 from pathlib import Path
 
-from harness import DATA, JOIN, PATIENCE, PROGRAM, gate, hold, release, run_tests, start, until, until_exists, words
+from harness import (
+    ANY, DATA, JOIN, PATIENCE, PROGRAM, gate, hold, release, run_tests, said, start, until, until_exists, words
+)
 
 WRITE = f"{JOIN} -- {PROGRAM} write shared"
 COUNT = DATA / "count"
+
+
+def test_a_transaction_is_told_the_format_and_the_full_path_of_the_data():
+    result = gate(f"{JOIN} -- {PROGRAM} read shared", 'echo "$FORMATGATE_FORMAT $FORMATGATE_DATA"; exit 7', code=7)
+    assert result.stdout == f"1 {DATA.resolve()}\n"
+
+
+def test_a_late_reader_is_told_of_the_reader_and_the_writer_ahead_of_it():
+    reader = start(f"join shared --name reader --reads 1 -- {PROGRAM} read shared", hold("up"))
+    until_exists("up")
+    gate(ANY, "$GATE read shared --wait 0s -- true")
+    writer = start(f"{WRITE} -- true")
+    until(lambda: len(said("status shared")) == 3)
+    assert said("status shared") == ["format 1", "turn: reader is reading", "turn: old is waiting to start writing"]
+    assert said(f"{ANY} -- {PROGRAM} read shared --wait 0s -- echo ran", 121) == [
+        "formatgate: no turn after 0s: reader is reading, old is waiting to start writing"
+    ]
+    release("up")
+    assert reader.wait(PATIENCE) == writer.wait(PATIENCE) == 0
 
 
 def test_writers_lose_nothing_and_readers_see_no_half_write():

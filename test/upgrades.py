@@ -9,7 +9,7 @@ import time
 from pathlib import Path
 from subprocess import DEVNULL, PIPE
 
-from harness import ANY, DATA, PATIENCE, add_step, gate, hold, release, run_tests, start, until, until_exists
+from harness import ANY, DATA, PATIENCE, add_step, gate, hold, log, release, run_tests, said, start, until, until_exists
 
 UPGRADE = "upgrade shared --steps steps --to"
 
@@ -91,6 +91,23 @@ def test_the_step_of_a_killed_newcomer_is_gone_before_the_next_one_runs():
 
 def drafts():
     return list(Path("shared").glob("draft-*"))
+
+
+def test_forget_clears_away_the_copy_of_a_killed_upgrade_and_nobody_elses_files():
+    add_step(2, "echo two >> log")
+    add_step(3, f"echo spoiled > log; {hold('up')}")
+    gate(f"{UPGRADE} 2")
+    upgrader = start(f"{UPGRADE} 3")
+    until_exists("up")
+    upgrader.kill()
+    upgrader.wait()
+    assert len(drafts()) == 1
+    for name in ["draft-plan", "kept-1-old"]:
+        os.mkdir(f"shared/{name}")
+
+    assert said("forget shared --before 0") == [] and drafts() == [Path("shared/draft-plan")]
+    assert said("forget shared --before 9") == ["forgot format 1"] and log() == ["two"]
+    assert sorted(os.listdir("shared")) == ["current", "draft-plan", "kept-1-old", "participants", "turns"]
 
 
 def interrupt(process, sign):

@@ -11,7 +11,7 @@ import ./helpers {
   upgrade_to, with_folder, with_two_steps_taken,
 }
 
-// Gives a kept format a part that can't be deleted.
+// Gives a folder in shared/ a part that can't be deleted.
 fn jam(name: Str) {
   write_file("shared/{name}/data/stuck/file", "x")
   main_host().edit_disk(disk => disk.mount("shared/{name}/data/stuck"))
@@ -171,6 +171,16 @@ test "what forget can't delete is named, isn't kept, and doesn't stop a rollback
     expect undone.exit_code == 0
       and undone.stdout == "rolled back from format 4 to 3\nat format 3\n"
     expect shown() == "3: n23"
+  })
+}
+
+test "a rollback only warns of a leftover that it can't delete, however it ends" with scenarios {
+  with_two_steps_taken(() => {
+    jam("draft-{some_id}")
+    (to, exit_code) = each((0, 127), (2, 0), (3, 0))
+    result = run_command(roll_back_to(to))
+    expect result.exit_code == exit_code and result.stderr.lines().size == 1
+    expect result.stderr.starts_with("formatgate: a draft is left: \"shared/draft-{some_id}/data/")
   })
 }
 

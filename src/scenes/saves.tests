@@ -128,6 +128,15 @@ test "whenever someone else makes the folder first, it's left to them" with scen
   })
 }
 
+test "data that can't be copied stops a save, which names the entry" with scenarios {
+  with_two_steps_taken(() => {
+    main_host().run_function(() => make_entry("shared/current/data", "pipe"))
+    reason = "can't copy shared/current/data/pipe: it isn't a file, a folder or a link"
+    expect run_command(save_to("out")) == stayed(125, "failed: can't save to out: {reason}")
+    expect new_names().is_empty()
+  })
+}
+
 test "a save that fails halfway leaves nothing" with scenarios {
   with_two_steps_taken(() => {
     write_file("shared/current/data/photo", "x".repeat(50_000))

@@ -6,8 +6,8 @@ import ./sweeps {
   terminate,
 }
 import ./helpers {
-  any_release, has_leftovers, in_turn, launch, lock_roster, shown, upgrade_to, with_folder,
-  with_two_steps_taken,
+  any_release, folder_status, has_leftovers, in_turn, launch, lock_roster, new_names, save_to,
+  shown, untouched, upgrade_to, with_folder, with_two_steps_taken,
 }
 
 fn check_signal_during(retreat: Retreat) {
@@ -36,6 +36,17 @@ test "an upgrade that's interrupted as it waits says so at once" with scenarios 
     expect upgrader.wait_for_exit(1s) == 128 + number
     expect upgrader.stdout()
       == "stopped at format 1, short of 3\nfailed: ended by signal {number}\n"
+  })
+}
+
+test "a rollback that's interrupted as it waits says so, and saves nothing" with scenarios {
+  with_two_steps_taken(() => {
+    _ = launch(in_turn(any_release, "read", "stay"))
+    undoer = launch(save_to("out"))
+    undoer.signal(:term)
+    expect undoer.wait_for_exit(1s) == 143
+    expect undoer.stdout() == "stayed at format 3\nfailed: ended by signal 15\n"
+    expect new_names().is_empty() and folder_status() == untouched
   })
 }
 

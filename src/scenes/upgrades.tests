@@ -77,6 +77,18 @@ test "a step's result is published just if a later upgrade could copy it" with s
   })
 }
 
+test "data that can't be copied stops an upgrade, which names the entry" with scenarios {
+  with_folder(() => {
+    main_host().run_function(() => make_entry("shared/current/data", "pipe"))
+    expect run_command(upgrade_to(2)) == CommandResult {
+      exit_code: 125,
+      stdout: "stopped at format 1, short of 2\nfailed: can't copy shared/current/data/pipe: it isn't a file, a folder or a link\n",
+    }
+
+    expect shown() == "1: n" and not has_leftovers()
+  })
+}
+
 test "whatever fails, a step has happened or it hasn't" with scenarios {
   set_time_limit(300s)
   with_folder(() => {

@@ -6,7 +6,7 @@ import server/scenarios {
 import ./sweeps { Retreat, Retreat, at_each_operation, during_rollback }
 import ./helpers {
   any_release, folder_status, has_leftovers, in_turn, launch, lock_roster, locked_roster, names_in,
-  new_names, save_to, saved_to, shown, start_member, untouched, upgrade_to, with_folder,
+  new_names, save_to, saved_to, shown, start_member, stayed, untouched, upgrade_to, with_folder,
   with_two_steps_taken,
 }
 
@@ -104,6 +104,14 @@ test "a turn or an upgrade gives up on a locked roster soon after its wait" with
     expect turn.exit_code() == 121 and turn.stderr() == "formatgate: {locked_roster}\n"
     expect upgrader.exit_code() == 121
     expect upgrader.stdout() == "stopped at format 1, short of 2\nfailed: {locked_roster}\n"
+  })
+}
+
+test "a rollback that gives up on a locked roster says so once, and saves nothing" with scenarios {
+  with_two_steps_taken(() => {
+    _ = lock_roster()
+    expect run_command("{save_to("out")} --wait 0s") == stayed(121, "failed: {locked_roster}")
+    expect new_names().is_empty()
   })
 }
 
