@@ -1,25 +1,17 @@
 // A draft is a copy of current/, on which one upgrade step runs. The format's number is inside it,
 // so one swap of two names changes the data and its format together. Until then the step has had no
 // effect. The copy is first given the name under which the old data is to be kept, so the same swap
-// keeps that. A draft that's found at the start of a turn is of no use to anyone.
+// keeps that.
 import io
-import tasks
 import ./badges { Badge }
 import ./failure { Failure }
 import ./formats { Format }
 import ./history { Kept }
 import ./marks
 import ./roster { Roster }
+import ./scratch
 import ./shared_folder { SharedFolder }
 import ./trees
-import ./turns { Turn }
-
-const prefix = "draft-"
-
-pub fn is_draft(name: Str) -> Bool { name.strip_prefix(prefix) is some(id) and badges.is_id(id) }
-
-// No name is used twice, so a stray process from a dead upgrade can't reach a later one's draft.
-fn new_name() -> Text { "{prefix}{badges.new_id()}" }
 
 pub type Draft { name: Text }
 
@@ -29,12 +21,12 @@ pub type Sealed { pub readonly name: Text, pub readonly format: Format }
 pub fn begin(folder: SharedFolder) -> Draft {
   claim never uses files except [files.read, io.Folder.make_folders, trees.copy_into]
   claim if succeeds {
-    is_draft(result.name) and any trees.copy_into(source, target) returned _ {
+    scratch.is_name(result.name) and any trees.copy_into(source, target) returned _ {
       folder.has_opened("current", source) and folder.has_opened(result.name, target)
     }
   }
 
-  name = new_name()
+  name = scratch.new_name()
   folder.root.make_folders(name, mode: 0o700)
   trees.copy_into(folder.root.subfolder("current"), folder.root.subfolder(name))
   Draft { name }
@@ -140,7 +132,7 @@ fn prepare_swap(folder: SharedFolder, current: Format, next: Format, is_next_wri
   marks.prepare(folder, current, next, is_next_written)
 
   // A name like a draft's tells whoever comes next to `settle`, if this process dies first.
-  folder.make_empty_file(new_name())
+  folder.make_empty_file(scratch.new_name())
 }
 
 // The caller has to `settle` before it relies on this.
@@ -158,12 +150,6 @@ pub fn Sealed.swap_in(self, locked: Roster) {
   }
 }
 
-fn names(folder: SharedFolder) -> List<Text> {
-  folder.root.list_names().filter(name => is_draft(name))
-}
-
-pub fn exist(folder: SharedFolder) -> Bool { not names(folder).is_empty() }
-
 // Makes the last swap durable. If its upgrade died first, a power cut could undo it, along with all
 // that has been written since. A draft is only removed after this, so with none there's no need.
 pub fn settle(folder: SharedFolder) {
@@ -171,22 +157,22 @@ pub fn settle(folder: SharedFolder) {
   claim if succeeds {
     io.Folder.sync(folder.root, "") returned _
       or last io.Folder.list_names(folder.root, "") returned found
-        and every name in found { not is_draft(name) }
+        and every name in found { not scratch.is_name(name) }
   }
 
-  if exist(folder) { folder.root.sync() }
+  if scratch.exists(folder) { folder.root.sync() }
 }
 
 // Turns a kept format into a draft for good, so that it's never listed once a part of it has gone.
 pub fn give_up(folder: SharedFolder, kept: Kept) -> Draft {
   claim never uses files except [files.read, settle, io.Folder.rename_new]
   claim if succeeds {
-    is_draft(result.name)
+    scratch.is_name(result.name)
       and io.Folder.rename_new(folder.root, kept.name, result.name, durable: true) returned _
   }
 
   settle(folder)
-  name = new_name()
+  name = scratch.new_name()
   folder.root.rename_new(kept.name, name)
   Draft { name }
 }
@@ -196,52 +182,4 @@ pub fn Draft.discard(self, folder: SharedFolder) {
   claim before trees.remove(_, name) { name == @name }
 
   trees.remove(folder.root, @name)
-}
-
-// Whether the gate made this, and has no more use for it while the folder is at `format`.
-fn is_left_over(name: Str, format: Format) -> Bool { is_draft(name) or is_undone(name, format) }
-
-fn is_undone(name: Str, format: Format) -> Bool {
-  history.parse_name(name) is some(entry) and entry.format >= format
-}
-
-// Only for the holder of a write turn, since otherwise a draft may be in use.
-pub fn discard_all(turn: Turn) {
-  claim never uses files except [files.read, settle, trees.remove]
-  claim before trees.remove(_, name) {
-    last Turn.format(turn) returned now
-      and is_left_over(name, now)
-      and settle(turn.folder) returned _
-  }
-
-  claim if succeeds { trees.remove never failed }
-
-  // An upgrade that has been interrupted still removes its copy, however long that takes.
-  tasks.uncanceled(forever, () => {
-    folder = turn.folder
-    format = turn.format()
-    settle(folder)
-
-    // The drafts go last, since they're the sign that there's something to clear away.
-    left = folder.root.list_names().filter(name => is_left_over(name, format))
-    var first_problem: io.Error? = none
-    for name in left.sorted_by(name => is_draft(name)) {
-      trees.remove(folder.root, name) catch cause { first_problem = first_problem else cause }
-    }
-
-    if first_problem is some(cause) { fail cause }
-  })
-}
-
-// For when the report has something else to say.
-pub fn try_to_discard_all(turn: Turn) {
-  discard_all(turn) catch cause { Log.line("formatgate: a draft is left: {cause}") }
-}
-
-// Fails only if undone data is left, since a draft that's stuck is no part of a rollback's job.
-pub fn discard_after_rollback(turn: Turn, format: Format) {
-  discard_all(turn) catch cause {
-    if turn.folder.root.list_names().any(name => is_undone(name, format)) { fail cause }
-    Log.line("formatgate: a draft is left: {cause}")
-  }
 }

@@ -1,6 +1,8 @@
 import system { FakeDisk }
 import unix { FileControl, FileInfo, Process }
+import ./leftovers
 import ./patience { Patience }
+import ./turns
 
 with Fs, Disk, FileInfo, FileControl = FakeDisk.new()
 
@@ -16,7 +18,7 @@ fn publish_new_notes(folder: SharedFolder) {
   draft = begin(folder)
   folder.root.save("{draft.name}/data/notes", "new", durable: false)
   draft.seal(folder, 2).swap_in(Roster.lock(folder, forever))
-  discard_all(turn)
+  leftovers.clear(turn)
 }
 
 // The format and the notes, and then the same for each kept format.

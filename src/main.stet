@@ -8,10 +8,12 @@ import system
 import unix { SignalKind }
 import ./badges
 import ./commands { Words }
+import ./drafts
 import ./failure { Failure }
 import ./formats { Format, Formats }
 import ./history
 import ./interruptions
+import ./leftovers
 import ./marks
 import ./outcomes
 import ./participant { Access, Name, Participant }
@@ -23,7 +25,6 @@ import ./saves
 import ./shared_folder { SharedFolder }
 import ./turns
 import ./upgrades { Goal }
-import ./drafts
 
 // Nothing else in the gate changes a file or a lock, so nothing else moves the format or unlocks.
 claim never uses files except [
@@ -42,7 +43,7 @@ claim never uses files except [
   drafts.settle,
   drafts.give_up,
   drafts.Draft.discard,
-  drafts.discard_all,
+  leftovers.clear,
   history.lift_hold,
   marks.record_write,
   saves.make,
@@ -59,7 +60,7 @@ claim never uses system.Disk.close except [
   drafts.Draft.seal,
   drafts.give_up,
   drafts.Draft.discard,
-  drafts.discard_all,
+  leftovers.clear,
   saves.make,
   saves.Save.put_in_place,
   saves.Save.withdraw,
@@ -86,11 +87,7 @@ claim never uses commands.run_step except [upgrades.take_step]
 claim never uses upgrades.take_step except [upgrades.take_steps]
 claim never uses upgrades.take_steps except [upgrades.advance]
 
-claim never uses drafts.discard_all except [
-  upgrades.take_steps,
-  rollbacks.retreat,
-  rollbacks.forget,
-]
+claim never uses leftovers.clear except [upgrades.take_steps, rollbacks.retreat, rollbacks.forget]
 
 claim never uses drafts.give_up except [rollbacks.forget]
 claim never uses drafts.Draft.discard except [rollbacks.forget]

@@ -7,6 +7,7 @@ import ./failure { Failure }
 import ./formats { Format }
 import ./history
 import ./interruptions
+import ./leftovers
 import ./marks
 import ./outcomes { Outcome, check_readers }
 import ./patience { Patience }
@@ -53,14 +54,14 @@ fn retreat(folder: SharedFolder, target: Target, edit patience: Patience, edit f
 
   turn = turns.obtain(folder, "rollback to format {target.format}", :writing, patience)
   from = put_back(turn, target, edit patience) catch e {
-    drafts.try_to_discard_all(turn)
+    leftovers.clear_or_warn(turn)
     fail e
   }
 
-  if from is none { return drafts.try_to_discard_all(turn) }
+  if from is none { return leftovers.clear_or_warn(turn) }
 
   patience.begin_step()  // Deleting may take as long as a step does.
-  drafts.discard_after_rollback(turn, target.format)
+  leftovers.clear_or_warn(turn, rolled_back_to: target.format)
 }
 
 // Returns the format that it replaced, or none if the folder was at the target already. It borrows
@@ -195,5 +196,5 @@ pub fn forget(folder: SharedFolder, limit: Format, wait: Duration, tell: fn(Form
   }
 
   // An earlier run may have died or failed halfway.
-  if is_all_deleted { drafts.discard_all(turn) }
+  if is_all_deleted { leftovers.clear(turn) }
 }

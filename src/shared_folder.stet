@@ -4,15 +4,15 @@
 //   current/data/    the participants' own files
 //   participants/    a badge for each participant. A lock on this folder is the roster's lock
 //   turns/           a badge for each process that has a turn, or is waiting for one, and the marks
-//   draft-ID/        an upgrade's copy of current/
-//   kept-N-…-ID/     what current/ was when it left format N
+//   draft-ID/        a step's copy, a forgotten format or an empty file, for one turn (scratch.stet)
+//   kept-N-…-ID/     what current/ was when it left format N, or a leftover if N isn't below its format
 import file_details
 import io
 import system
-import ./drafts
 import ./failure { Failure }
 import ./formats { Format }
 import ./history
+import ./scratch
 
 pub type SharedFolder { pub readonly root: io.Folder, pub readonly full_path: Text }
 
@@ -65,7 +65,7 @@ fn SharedFolder.set_first_format(self, _held: io.Lock, format: Format) -> Format
   claim before io.Folder.save(_, _, _) {
     @saw_empty("participants")
       and @saw_empty("turns")
-      and drafts.exist(self) returned false
+      and scratch.exists(self) returned false
       and history.exists(self) returned false
   }
 
@@ -76,7 +76,7 @@ fn SharedFolder.set_first_format(self, _held: io.Lock, format: Format) -> Format
 
   if not @root.list_names("participants").is_empty()
       or not @root.list_names("turns").is_empty()
-      or drafts.exist(self)
+      or scratch.exists(self)
       or history.exists(self) {
     fail @not_empty()
   }
@@ -173,7 +173,7 @@ pub fn SharedFolder.check_in_place(self) {
 
 fn is_part(name: Str) -> Bool {
   name is "current" | "participants" | "turns"
-    or drafts.is_draft(name)
+    or scratch.is_name(name)
     or history.parse_name(name) is not none
 }
 

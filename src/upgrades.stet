@@ -7,9 +7,11 @@ import ./failure { Failure }
 import ./formats { Format, Formats }
 import ./history
 import ./interruptions
+import ./leftovers
 import ./outcomes { Outcome, check_readers }
 import ./patience { Patience }
 import ./roster { Member, Roster }
+import ./scratch
 import ./shared_folder { SharedFolder }
 import ./turns { Turn }
 
@@ -79,7 +81,7 @@ fn advance(folder: SharedFolder, goal: Goal, edit patience: Patience, edit made:
   claim before Sealed.swap_in(sealed, locked) { saw_way_on(goal, locked, sealed.format) }
 
   // Nobody is made to pause if there's nothing to do, or if the first step is bound to be refused.
-  if not drafts.exist(folder) and next_step(folder, goal, patience) is none { return }
+  if not scratch.exists(folder) and next_step(folder, goal, patience) is none { return }
 
   turn = turns.obtain(folder, "upgrade to format {goal.format}", :writing, patience)
   take_steps(turn, goal, edit patience, edit made)
@@ -99,23 +101,23 @@ fn take_steps(turn: Turn, goal: Goal, edit patience: Patience, edit made: List<F
   claim before Sealed.swap_in(sealed, locked) { saw_way_on(goal, locked, sealed.format) }
 
   // What's left of undone data has gone before a step, which could make it look kept.
-  claim before take_step(_, _, _, _, _, _) { last drafts.discard_all(turn) returned _ }
-  claim before drafts.discard_all(held) { held == turn }
+  claim before take_step(_, _, _, _, _, _) { last leftovers.clear(turn) returned _ }
+  claim before leftovers.clear(held) { held == turn }
 
   // It stops without a failure only at the goal.
   claim if succeeds { last next_step returned none }
 
   folder = turn.folder
   relay = Relay()
-  drafts.discard_all(turn)
+  leftovers.clear(turn)
   while next_step(folder, goal, patience) is some(step) {
     patience.begin_step()
     take_step(turn, step, goal, patience, relay, edit made) catch e {
-      drafts.try_to_discard_all(turn)
+      leftovers.clear_or_warn(turn)
       fail e
     }
 
-    drafts.discard_all(turn)
+    leftovers.clear(turn)
   }
 }
 
