@@ -162,24 +162,3 @@ pub fn settle(folder: SharedFolder) {
 
   if scratch.exists(folder) { folder.root.sync() }
 }
-
-// Turns a kept format into a draft for good, so that it's never listed once a part of it has gone.
-pub fn give_up(folder: SharedFolder, kept: Kept) -> Draft {
-  claim never uses files except [files.read, settle, io.Folder.rename_new]
-  claim if succeeds {
-    scratch.is_name(result.name)
-      and io.Folder.rename_new(folder.root, kept.name, result.name, durable: true) returned _
-  }
-
-  settle(folder)
-  name = scratch.new_name()
-  folder.root.rename_new(kept.name, name)
-  Draft { name }
-}
-
-pub fn Draft.discard(self, folder: SharedFolder) {
-  claim never uses files except [trees.remove]
-  claim before trees.remove(_, name) { name == @name }
-
-  trees.remove(folder.root, @name)
-}

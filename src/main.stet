@@ -10,6 +10,7 @@ import ./badges
 import ./commands { Words }
 import ./drafts
 import ./failure { Failure }
+import ./forgetting
 import ./formats { Format, Formats }
 import ./history
 import ./interruptions
@@ -41,8 +42,8 @@ claim never uses files except [
   drafts.recall,
   drafts.Sealed.swap_in,
   drafts.settle,
-  drafts.give_up,
-  drafts.Draft.discard,
+  forgetting.give_up,
+  forgetting.Forgotten.delete,
   leftovers.clear,
   history.lift_hold,
   marks.record_write,
@@ -58,8 +59,8 @@ claim never uses system.Disk.close except [
   io.Folder.swap,
   drafts.begin,
   drafts.Draft.seal,
-  drafts.give_up,
-  drafts.Draft.discard,
+  forgetting.give_up,
+  forgetting.Forgotten.delete,
   leftovers.clear,
   saves.make,
   saves.Save.put_in_place,
@@ -87,10 +88,10 @@ claim never uses commands.run_step except [upgrades.take_step]
 claim never uses upgrades.take_step except [upgrades.take_steps]
 claim never uses upgrades.take_steps except [upgrades.advance]
 
-claim never uses leftovers.clear except [upgrades.take_steps, rollbacks.retreat, rollbacks.forget]
+claim never uses leftovers.clear except [upgrades.take_steps, rollbacks.retreat, forgetting.forget]
 
-claim never uses drafts.give_up except [rollbacks.forget]
-claim never uses drafts.Draft.discard except [rollbacks.forget]
+claim never uses forgetting.give_up except [forgetting.forget]
+claim never uses forgetting.Forgotten.delete except [forgetting.forget]
 claim never uses history.lift_hold except [rollbacks.resume]
 claim never uses marks.record_write except [turns.transact]
 claim never uses roster.Roster.enroll except [roster.join]
@@ -310,7 +311,7 @@ fn resume(folder: SharedFolder, options: Resume) -> u8 {
 
 fn forget(folder: SharedFolder, options: Forget) -> u8 {
   var exit_code: u8 = 0
-  rollbacks.forget(folder, options.before, options.wait, (format, problem) => match problem {
+  forgetting.forget(folder, options.before, options.wait, (format, problem) => match problem {
     none => Console.print("forgot format {format}")
     some(cause) => {
       message = "format {format} is no longer kept, but can't be deleted: {cause.unquoted()}"
@@ -376,7 +377,7 @@ fn run(request: Request) -> u8 {
 
   claim before history.lift_hold(_) { request is :resume(_, _) }
 
-  claim before drafts.give_up(_, kept) {
+  claim before forgetting.give_up(_, kept) {
     request is :forget(_, options) and kept.format < options.before
   }
 

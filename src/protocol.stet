@@ -196,7 +196,7 @@ pub fn World.resume(edit self, at: Size) {
   if @has_quiet_turn(at) { @current.is_held = false }
 }
 
-// drafts.give_up
+// forgetting.give_up
 pub fn World.forget_oldest(edit self, at: Size) {
   if not @has_quiet_turn(at) or @kept.is_empty() { return }
   _ = @kept.remove(0)

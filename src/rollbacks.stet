@@ -1,4 +1,4 @@
-// Takes a folder back to a format that was kept, lifts the hold, and forgets kept formats.
+// Takes a folder back to a format that was kept, and lifts the hold that follows.
 import io
 import sockets { SignalQueue }
 import system { Setting }
@@ -173,28 +173,4 @@ pub fn resume(folder: SharedFolder, wait: Duration) -> Format {
   drafts.settle(folder)
   history.lift_hold(folder)
   turn.format()
-}
-
-// Deletes the kept formats below `limit`. It calls `tell` for each, with what couldn't be deleted
-// if anything couldn't.
-pub fn forget(folder: SharedFolder, limit: Format, wait: Duration, tell: fn(Format, io.Error?)) {
-  claim before drafts.give_up(_, kept) {
-    kept.format < limit and any turns.obtain(_, _, _, _) returned turn {
-      turn.folder == folder and turn.access is :writing
-    }
-  } except [tell]
-
-  turn = turns.obtain(folder, "forget", :writing, Patience(wait))
-  var is_all_deleted = true
-  for kept in history.list(folder, turn.format()) {
-    if kept.format >= limit { break }
-    draft = drafts.give_up(folder, kept)
-    var problem: io.Error? = none
-    draft.discard(folder) catch cause { problem = cause }
-    if problem is not none { is_all_deleted = false }
-    tell(kept.format, problem)
-  }
-
-  // An earlier run may have died or failed halfway.
-  if is_all_deleted { leftovers.clear(turn) }
 }

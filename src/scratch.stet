@@ -1,7 +1,7 @@
 // Names for what the holder of a write turn needs only during that turn. There are three kinds:
 //
 //   a step's copy of current/, until it's sealed (drafts.stet)
-//   a forgotten format, while it's being deleted
+//   a forgotten format, while it's being deleted (forgetting.stet)
 //   an empty file, which says that a swap may not be on the disk yet
 //
 // On the disk all three are called draft-ID. Nobody has to tell them apart, since one that's found
