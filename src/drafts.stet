@@ -1,22 +1,18 @@
-// A draft is a copy of current/, on which one upgrade step runs. The format's number is inside it,
-// so one swap of two names changes the data and its format together. Until then the step has had no
-// effect. The copy is first given the name under which the old data is to be kept, so the same swap
-// keeps that.
+// A draft is a copy of current/, on which one upgrade step runs. Until it's swapped in, the step
+// has had no effect. Sealing gives it the name under which the old data is to be kept, so the same
+// swap keeps that.
 import io
 import ./badges { Badge }
 import ./failure { Failure }
 import ./formats { Format }
-import ./history { Kept }
+import ./history
 import ./marks
-import ./roster { Roster }
 import ./scratch
 import ./shared_folder { SharedFolder }
+import ./swaps { Sealed }
 import ./trees
 
 pub type Draft { name: Text }
-
-// A folder that's on the disk in full, and says that it has this format.
-pub type Sealed { pub readonly name: Text, pub readonly format: Format }
 
 pub fn begin(folder: SharedFolder) -> Draft {
   claim never uses files except [files.read, io.Folder.make_folders, trees.copy_into]
@@ -65,7 +61,7 @@ pub fn Draft.seal(self, folder: SharedFolder, format: Format) -> Sealed {
     io.Folder.save,
     io.Folder.sync_tree,
     io.Folder.rename_new,
-    prepare_swap,
+    swaps.prepare,
   ]
   claim before io.Folder.save(within, path, text) {
     within == folder.root and path == @name + "/format" and shared_folder.format_in(text) == format
@@ -96,69 +92,6 @@ pub fn Draft.seal(self, folder: SharedFolder, format: Format) -> Sealed {
   folder.root.sync_tree("current")
 
   current = format - 1
-  prepare_swap(folder, current, format, is_next_written: false)
-  name = history.new_name(current, marks.is_written(folder, current))
-  folder.root.rename_new(@name, name)
-  Sealed { name, format }
-}
-
-// Gets a kept format ready to be swapped back in. Its hold goes inside it, so that comes with it.
-pub fn recall(folder: SharedFolder, kept: Kept, current: Format) -> Sealed {
-  claim never uses files except [files.read, settle, history.put_hold, prepare_swap]
-  claim if succeeds {
-    result.name == kept.name
-      and result.format == kept.format
-      and history.put_hold(folder, kept) returned _
-      and marks.prepare(folder, current, kept.format, kept.is_written) returned _
-      and any io.Folder.read_text(within, path) returned text {
-        within == folder.root
-          and path == kept.name + "/format"
-          and shared_folder.format_in(text) == kept.format
-      }
-  }
-
-  path = "{kept.name}/format"
-  if formats.parse_format(folder.root.read_text(path).trim()) != kept.format {
-    fail Failure { kind: :broken, message: "{folder.root.name_of(path)} doesn't say {kept.format}" }
-  }
-
-  settle(folder)
-  history.put_hold(folder, kept)
-  prepare_swap(folder, current, kept.format, kept.is_written)
-  Sealed { name: kept.name, format: kept.format }
-}
-
-fn prepare_swap(folder: SharedFolder, current: Format, next: Format, is_next_written: Bool) {
-  marks.prepare(folder, current, next, is_next_written)
-
-  // A name like a draft's tells whoever comes next to `settle`, if this process dies first.
-  folder.make_empty_file(scratch.new_name())
-}
-
-// The caller has to `settle` before it relies on this.
-pub fn Sealed.swap_in(self, locked: Roster) {
-  claim never uses files except [io.Folder.swap]
-  claim io.Folder.swap.calls.size <= 1
-  claim succeeds == io.Folder.swap(locked.folder.root, @name, "current") returned true
-
-  folder = locked.folder
-  if not folder.root.swap(@name, "current", durable: false) {
-    fail Failure {
-      kind: :broken,
-      message: "{folder.root.name} is on a disk that can't swap two folders",
-    }
-  }
-}
-
-// Makes the last swap durable. If its upgrade died first, a power cut could undo it, along with all
-// that has been written since. A draft is only removed after this, so with none there's no need.
-pub fn settle(folder: SharedFolder) {
-  claim never uses files except [files.read, io.Folder.sync]
-  claim if succeeds {
-    io.Folder.sync(folder.root, "") returned _
-      or last io.Folder.list_names(folder.root, "") returned found
-        and every name in found { not scratch.is_name(name) }
-  }
-
-  if scratch.exists(folder) { folder.root.sync() }
+  sealed = swaps.prepare(folder, @name, current, format, is_next_written: false)
+  sealed.rename(folder, history.new_name(current, marks.is_written(folder, current)))
 }

@@ -2,6 +2,7 @@ import system { FakeDisk }
 import unix { FileControl, FileInfo, Process }
 import ./leftovers
 import ./patience { Patience }
+import ./roster { Roster }
 import ./turns
 
 with Fs, Disk, FileInfo, FileControl = FakeDisk.new()

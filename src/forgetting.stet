@@ -1,12 +1,12 @@
 // Deletes kept formats, to free the disk.
 import io
-import ./drafts
 import ./formats { Format }
 import ./history { Kept }
 import ./leftovers
 import ./patience { Patience }
 import ./scratch
 import ./shared_folder { SharedFolder }
+import ./swaps
 import ./trees
 import ./turns
 
@@ -39,13 +39,13 @@ type Forgotten { name: Text }
 
 // Gives a kept format a scratch name for good, so that it's never listed once a part has gone.
 fn give_up(folder: SharedFolder, kept: Kept) -> Forgotten {
-  claim never uses files except [files.read, drafts.settle, io.Folder.rename_new]
+  claim never uses files except [files.read, swaps.settle, io.Folder.rename_new]
   claim if succeeds {
     scratch.is_name(result.name)
       and io.Folder.rename_new(folder.root, kept.name, result.name, durable: true) returned _
   }
 
-  drafts.settle(folder)
+  swaps.settle(folder)
   name = scratch.new_name()
   folder.root.rename_new(kept.name, name)
   Forgotten { name }

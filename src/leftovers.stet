@@ -3,10 +3,10 @@
 // those.
 import io
 import tasks
-import ./drafts
 import ./formats { Format }
 import ./history
 import ./scratch
+import ./swaps
 import ./trees
 import ./turns { Turn }
 
@@ -20,11 +20,11 @@ fn is_undone(name: Str, current: Format) -> Bool {
 
 // Only for the holder of a write turn, since otherwise they may be in use.
 pub fn clear(turn: Turn) {
-  claim never uses files except [files.read, drafts.settle, trees.remove]
+  claim never uses files except [files.read, swaps.settle, trees.remove]
   claim before trees.remove(_, name) {
     last Turn.format(turn) returned now
       and is_left_over(name, now)
-      and drafts.settle(turn.folder) returned _
+      and swaps.settle(turn.folder) returned _
   }
 
   claim if succeeds { trees.remove never failed }
@@ -33,7 +33,7 @@ pub fn clear(turn: Turn) {
   tasks.uncanceled(forever, () => {
     folder = turn.folder
     format = turn.format()
-    drafts.settle(folder)
+    swaps.settle(folder)
 
     // The scratch names go last, since they're the sign that there's something to clear away.
     left = folder.root.list_names().filter(name => is_left_over(name, format))

@@ -24,6 +24,7 @@ import ./rollbacks
 import ./roster { Roster }
 import ./saves
 import ./shared_folder { SharedFolder }
+import ./swaps
 import ./turns
 import ./upgrades { Goal }
 
@@ -39,9 +40,9 @@ claim never uses files except [
   drafts.begin,
   drafts.Draft.check_result,
   drafts.Draft.seal,
-  drafts.recall,
-  drafts.Sealed.swap_in,
-  drafts.settle,
+  rollbacks.recall,
+  swaps.Sealed.swap_in,
+  swaps.settle,
   forgetting.give_up,
   forgetting.Forgotten.delete,
   leftovers.clear,
@@ -68,10 +69,10 @@ claim never uses system.Disk.close except [
 ]
 
 // Each of these has just the callers that are listed, whose claims say when it's safe.
-claim never uses io.Folder.swap except [drafts.Sealed.swap_in]
-claim never uses drafts.Sealed.swap_in except [upgrades.publish, rollbacks.put_back]
+claim never uses io.Folder.swap except [swaps.Sealed.swap_in]
+claim never uses swaps.Sealed.swap_in except [upgrades.publish, rollbacks.put_back]
 claim never uses rollbacks.put_back except [rollbacks.retreat]
-claim never uses drafts.recall except [rollbacks.put_back]
+claim never uses rollbacks.recall except [rollbacks.put_back]
 claim never uses saves.make except [rollbacks.put_back]
 claim never uses saves.Save.put_in_place except [rollbacks.put_back]
 claim never uses saves.Save.withdraw except [rollbacks.put_back]
@@ -210,7 +211,7 @@ fn join(folder: SharedFolder, command: Words, options: Join) -> u8 {
   }
 
   // A newcomer moves the folder only toward a format that it reads, by a way that nobody bars.
-  claim before drafts.Sealed.swap_in(sealed, locked) {
+  claim before swaps.Sealed.swap_in(sealed, locked) {
     last Roster.living(locked) returned living and any landing: Format {
       options.reads.has(landing)
         and sealed.format <= landing

@@ -7,9 +7,9 @@
 // Data with neither counts as written, so losing a mark can't lose a write. So does data with both,
 // as after a backup has been unpacked over the folder.
 import io
-import ./drafts
 import ./formats { Format }
 import ./shared_folder { SharedFolder }
+import ./swaps
 
 fn unwritten(format: Format) -> Text { "turns/unwritten-{format}" }
 fn written(format: Format) -> Text { "turns/written-{format}" }
@@ -38,7 +38,7 @@ pub fn is_written(folder: SharedFolder, current: Format) -> Bool {
 pub fn record_write(folder: SharedFolder, current: Format) {
   claim never uses files except [
     files.read,
-    drafts.settle,
+    swaps.settle,
     io.Folder.remove,
     io.Folder.sync,
     SharedFolder.make_empty_file,
@@ -54,7 +54,7 @@ pub fn record_write(folder: SharedFolder, current: Format) {
   }
 
   claim before SharedFolder.make_empty_file(_, _) {
-    drafts.settle(folder) returned _
+    swaps.settle(folder) returned _
       and io.Folder.remove(folder.root, unwritten(current)) returned _
       and after io.Folder.remove(_, _) returned _ {
         io.Folder.sync(folder.root, "turns") returned _
@@ -63,7 +63,7 @@ pub fn record_write(folder: SharedFolder, current: Format) {
 
   if folder.root.exists(written(current)) { return }
 
-  drafts.settle(folder)
+  swaps.settle(folder)
   folder.root.remove(unwritten(current), durable: false)
   folder.root.sync("turns")  // Even if the mark had gone, whoever removed it may have died here.
   folder.make_empty_file(written(current))

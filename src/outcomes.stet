@@ -3,12 +3,12 @@ import io
 import sockets { SignalQueue }
 import tasks
 import unix { SignalKind }
-import ./drafts
 import ./failure { Failure }
 import ./formats { Format }
 import ./patience { Patience }
 import ./roster { Member, Roster }
 import ./shared_folder { SharedFolder }
+import ./swaps
 
 pub data Blocked { format: Format, by: List<Member> }
 
@@ -102,7 +102,7 @@ fn conclude(
 ) -> Outcome {
   var setback = roll.setback
   format = folder.peek_format()
-  drafts.settle(folder) catch cause { setback = setback else failure.of(cause) }
+  swaps.settle(folder) catch cause { setback = setback else failure.of(cause) }
 
   // A rival may have done the work while we waited, and then kept the turn to go further.
   var obstacle = met

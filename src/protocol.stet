@@ -163,7 +163,8 @@ pub fn World.save(edit self, at: Size) {
   if @has_quiet_turn(at) { @queue[at].stage = :saved(@current) }
 }
 
-// rollbacks.put_back and drafts.recall. Returns the save that it put in place, if it had made one.
+// rollbacks.put_back and rollbacks.recall. Returns the save that it put in place, if it had made
+// one.
 pub fn World.roll_back(edit self, at: Size, to: Format, discards_writes: Bool) -> Contents? {
   claim discards_writes or @current.writes == old @current.writes or result is not none
   claim @current == old @current or (@current.format == to and @current.is_held)
@@ -210,7 +211,7 @@ pub fn World.leave_queue(edit self, at: Size) {
   if at < @queue.size { _ = @queue.remove(at) }
 }
 
-// drafts.settle, or the kernel in its own time.
+// swaps.settle, or the kernel in its own time.
 pub fn World.sync(edit self) {
   @on_disk = @current
   @kept_on_disk = @kept

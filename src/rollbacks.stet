@@ -2,10 +2,9 @@
 import io
 import sockets { SignalQueue }
 import system { Setting }
-import ./drafts { Sealed }
 import ./failure { Failure }
 import ./formats { Format }
-import ./history
+import ./history { Kept }
 import ./interruptions
 import ./leftovers
 import ./marks
@@ -14,6 +13,7 @@ import ./patience { Patience }
 import ./roster { Roster }
 import ./saves { Save }
 import ./shared_folder { SharedFolder }
+import ./swaps { Sealed }
 import ./turns { Turn }
 
 // `wait` is as in --wait, and `save_to` as in --save-to.
@@ -71,7 +71,7 @@ fn put_back(turn: Turn, target: Target, edit patience: Patience) -> Format? {
   claim before Sealed.swap_in(sealed, locked) {
     locked.folder == turn.folder
       and sealed.format == target.format
-      and drafts.recall returned sealed
+      and recall returned sealed
       and last Roster.living(locked) returned living
       and every member in living { member.participant.reads.has(target.format) }
   }
@@ -142,7 +142,7 @@ fn put_back(turn: Turn, target: Target, edit patience: Patience) -> Format? {
   {
     // Someone may have joined by now, or deleted the kept data, so both are checked again under the
     // lock that the swap has.
-    sealed = drafts.recall(folder, kept, current)
+    sealed = recall(folder, kept, current)
     locked = Roster.lock(folder, patience.for_roster())
     if not history.is_whole(folder, kept) { fail not_kept(target.format) }
     check_readers(locked.living(), target.format)
@@ -159,6 +159,31 @@ fn put_back(turn: Turn, target: Target, edit patience: Patience) -> Format? {
   current
 }
 
+// Gets a kept format ready to be swapped back in. Its hold goes inside it, so that comes with it.
+fn recall(folder: SharedFolder, kept: Kept, current: Format) -> Sealed {
+  claim never uses files except [files.read, swaps.settle, history.put_hold, swaps.prepare]
+  claim if succeeds {
+    result.name == kept.name
+      and result.format == kept.format
+      and history.put_hold(folder, kept) returned _
+      and marks.prepare(folder, current, kept.format, kept.is_written) returned _
+      and any io.Folder.read_text(within, path) returned text {
+        within == folder.root
+          and path == kept.name + "/format"
+          and shared_folder.format_in(text) == kept.format
+      }
+  }
+
+  path = "{kept.name}/format"
+  if formats.parse_format(folder.root.read_text(path).trim()) != kept.format {
+    fail Failure { kind: :broken, message: "{folder.root.name_of(path)} doesn't say {kept.format}" }
+  }
+
+  swaps.settle(folder)
+  history.put_hold(folder, kept)
+  swaps.prepare(folder, kept.name, current, kept.format, kept.is_written)
+}
+
 fn not_kept(format: Format) -> Failure {
   Failure { kind: :not_found, message: "format {format} isn't kept" }
 }
@@ -170,7 +195,7 @@ pub fn resume(folder: SharedFolder, wait: Duration) -> Format {
   }
 
   turn = turns.obtain(folder, "resume", :writing, Patience(wait))
-  drafts.settle(folder)
+  swaps.settle(folder)
   history.lift_hold(folder)
   turn.format()
 }

@@ -2,7 +2,7 @@
 //
 //   a step's copy of current/, until it's sealed (drafts.stet)
 //   a forgotten format, while it's being deleted (forgetting.stet)
-//   an empty file, which says that a swap may not be on the disk yet
+//   an empty file, which says that a swap may not be on the disk yet (swaps.stet)
 //
 // On the disk all three are called draft-ID. Nobody has to tell them apart, since one that's found
 // at the start of a turn is just a leftover.

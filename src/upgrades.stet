@@ -2,7 +2,7 @@
 import io
 import sockets { SignalQueue }
 import ./commands { Relay }
-import ./drafts { Draft, Sealed }
+import ./drafts { Draft }
 import ./failure { Failure }
 import ./formats { Format, Formats }
 import ./history
@@ -13,6 +13,7 @@ import ./patience { Patience }
 import ./roster { Member, Roster }
 import ./scratch
 import ./shared_folder { SharedFolder }
+import ./swaps { Sealed }
 import ./turns { Turn }
 
 // `steps` is a folder of programs with names such as 1-to-2. `wait` is as in --wait.
