@@ -26,7 +26,7 @@ fn publish_new_notes(folder: SharedFolder) {
 fn state() -> Text {
   folder = SharedFolder.open("shared")
   var text = "{folder.format()} {io.read_text("shared/current/data/notes")}"
-  for entry in history.read(folder, folder.format()).kept {
+  for entry in history.read(folder, folder.format()).whole {
     text.add(", {entry.format} {folder.root.read_text("{entry.name}/data/notes")}")
   }
 

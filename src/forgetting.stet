@@ -21,7 +21,7 @@ pub fn forget(folder: SharedFolder, limit: Format, wait: Duration, tell: fn(Form
 
   turn = turns.obtain(folder, "forget", :writing, Patience(wait))
   var is_all_deleted = true
-  for kept in history.list(folder, turn.format()) {
+  for kept in history.list_whole_or_damaged(folder, turn.format()) {
     if kept.format >= limit { break }
     forgotten = give_up(folder, kept)
     var problem: io.Error? = none

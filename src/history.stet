@@ -28,15 +28,27 @@ pub fn exists(folder: SharedFolder) -> Bool {
   folder.root.list_names().any(name => parse_name(name) is not none)
 }
 
-// `kept` has the oldest first. `is_written` is about the current format. Going back as far as
-// `lossless_from` loses no write turn of any other.
-pub data History { is_held: Bool, is_written: Bool, kept: List<Kept>, lossless_from: Format }
+// `whole` has the kept formats that aren't damaged, with the oldest first.
+pub data History { current: Format, is_current_written: Bool, is_held: Bool, whole: List<Kept> }
 
-// Whether going back to this kept format would lose a write turn even if the current one is saved.
-pub fn History.is_written_between(self, format: Format) -> Bool { format < @lossless_from }
+// The rule for lost writes. Returns the oldest format that a rollback can go back to without losing
+// a write turn, which may be just the current one.
+pub fn History.oldest_lossless(self, is_current_saved: Bool) -> Format {
+  claim result == @current or is_current_saved or not @is_current_written
+  claim has_unwritten(@whole, result + 1, @current)
 
-pub fn History.is_written_since(self, format: Format) -> Bool {
-  @is_written or @is_written_between(format)
+  if @is_current_written and not is_current_saved { return @current }
+
+  // A save covers none of the formats between, so they all have to be unwritten. One that's missing
+  // may have been written, and so may the other copy of one that's there twice.
+  var oldest = @current
+  for at, entry in reverse @whole {
+    if entry.format != oldest - 1 or @whole.get(at - 1)?.format == entry.format { break }
+    if entry.is_written { return entry.format }
+    oldest = entry.format
+  }
+
+  oldest
 }
 
 // Whether each format from `start` up to but not including `end` is kept, and was never written.
@@ -47,14 +59,14 @@ pub spec fn has_unwritten(kept: [Kept], start: Int, end: Int) -> Bool {
 }
 
 // All that has the name of a format below `current`, whatever is left of it, with the oldest first.
-pub fn list(folder: SharedFolder, current: Format) -> List<Kept> {
+pub fn list_whole_or_damaged(folder: SharedFolder, current: Format) -> List<Kept> {
   folder.root.list_names()
     .filter_map(name => parse_name(name))
     .filter(entry => entry.format < current)
     .sorted_by(entry => entry.format)
 }
 
-// One that has lost its data folder or its number counts as removed by hand.
+// One that has lost its data folder or its number is damaged, and counts as removed by hand.
 pub fn is_whole(folder: SharedFolder, kept: Kept) -> Bool {
   folder.root.stat(kept.name)?.kind == :folder
     and folder.root.stat("{kept.name}/data")?.kind == :folder
@@ -64,37 +76,18 @@ pub fn is_whole(folder: SharedFolder, kept: Kept) -> Bool {
 // The caller has read `format` in a turn or under the roster's lock, and still has that.
 pub fn read(folder: SharedFolder, format: Format) -> History {
   claim if succeeds {
-    every entry in result.kept { entry.format < format }
-  }
-
-  claim if succeeds {
-    marks.is_written(folder, format) returned result.is_written
-      and has_unwritten(result.kept, result.lossless_from + 1, format)
+    result.current == format
+      and marks.is_written(folder, format) returned result.is_current_written
+      and every entry in result.whole { entry.format < format }
   }
 
   // One that this user can't look into is taken at its name.
-  kept = list(folder, format).filter(entry => {
+  whole = list_whole_or_damaged(folder, format).filter(entry => {
     is_whole(folder, entry) catch io.Error { reason: :denied, .. } { true }
   })
 
-  is_written = marks.is_written(folder, format)
-  lossless_from = reach_back(kept, format)
-  History { is_held: is_held(folder), is_written, kept, lossless_from }
-}
-
-// Returns the oldest format that has only unwritten ones between it and `current`. One that's
-// missing may have been written, and so may the other copy of one that's there twice.
-fn reach_back(kept: [Kept], current: Format) -> Format {
-  claim has_unwritten(kept, result + 1, current)
-
-  var oldest = current
-  for at, entry in reverse kept {
-    if entry.format != oldest - 1 or kept.get(at - 1)?.format == entry.format { break }
-    if entry.is_written { return entry.format }
-    oldest = entry.format
-  }
-
-  oldest
+  is_current_written = marks.is_written(folder, format)
+  History { current: format, is_current_written, is_held: is_held(folder), whole }
 }
 
 // The folder is held while current/ has a file of this name. In a kept format it means nothing.

@@ -10,6 +10,17 @@ fn kept_as(letters: Str) -> List<Kept> {
   kept
 }
 
+// How far back a rollback can go, if the current format's writes don't count.
+fn reach_back(whole: [Kept], current: Format) -> Format {
+  unwritten = History { current, is_current_written: false, is_held: false, whole }
+  written = History { ..unwritten, is_current_written: true }
+  oldest = unwritten.oldest_lossless(is_current_saved: false)
+  expect unwritten.oldest_lossless(is_current_saved: true) == oldest
+  expect written.oldest_lossless(is_current_saved: true) == oldest
+  expect written.oldest_lossless(is_current_saved: false) == current
+  oldest
+}
+
 expect reach_back(kept_as(""), 1) == 1
 expect reach_back(kept_as("uuu"), 4) == 1
 expect reach_back(kept_as("wuu"), 4) == 1

@@ -36,8 +36,9 @@ pub fn describe_wait(ticket: Ticket, queue: [Ticket]) -> Text {
 pub fn describe_history(past: History) -> List<Text> {
   var lines = List<Text>()
   if past.is_held { lines.push("held by a rollback") }
-  for entry in past.kept {
-    warning = if past.is_written_since(entry.format) { " (written since)" } else { "" }
+  oldest_lossless = past.oldest_lossless(is_current_saved: false)
+  for entry in past.whole {
+    warning = if entry.format < oldest_lossless { " (written since)" } else { "" }
     lines.push("kept: format {entry.format}{warning}")
   }
 

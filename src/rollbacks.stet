@@ -92,7 +92,7 @@ fn put_back(turn: Turn, target: Target, edit patience: Patience) -> Format? {
       or (last Turn.format(turn) returned now
         and (Save.put_in_place returned _ or marks.is_written(turn.folder, now) returned false)
         and last history.read(turn.folder, now) returned past
-        and history.has_unwritten(past.kept, target.format + 1, now))
+        and history.has_unwritten(past.whole, target.format + 1, now))
   }
 
   // A save that's asked for is made in this turn, and has its name before the swap.
@@ -124,12 +124,11 @@ fn put_back(turn: Turn, target: Target, edit patience: Patience) -> Format? {
 
   past = history.read(folder, current)
   kept =
-    past.kept.first_where(entry => entry.format == target.format) else fail not_kept(target.format)
+    past.whole.first_where(entry => entry.format == target.format) else fail not_kept(target.format)
 
   check_readers(Roster.lock(folder, patience.for_roster()).living(), target.format)
-  loses_writes =
-    past.is_written_between(target.format) or (past.is_written and target.save_to is none)
-  if loses_writes and not target.discards_writes {
+  if not target.discards_writes
+      and target.format < past.oldest_lossless(is_current_saved: target.save_to is not none) {
     fail Failure { kind: :refused, message: "written since format {target.format} was kept" }
   }
 
