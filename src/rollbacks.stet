@@ -118,10 +118,20 @@ fn put_back(turn: Turn, target: Target, edit patience: Patience) -> Format? {
   claim Sealed.swap_in.calls.size <= 1
   claim (succeeds and result is not none) == Sealed.swap_in returned _
 
-  folder = turn.folder
   current = turn.format()
   if current == target.format { return none }
 
+  kept = judge(turn.folder, current, target, patience)
+  match target.save_to {
+    some(path) => save_and_swap_back(turn, current, kept, path, edit patience)
+    none => swap_back(turn.folder, current, kept, patience)
+  }
+
+  current
+}
+
+// Returns the kept format to put back, or fails with the first reason that it can't be.
+fn judge(folder: SharedFolder, current: Format, target: Target, patience: Patience) -> Kept {
   past = history.read(folder, current)
   kept =
     past.whole.first_where(entry => entry.format == target.format) else fail not_kept(target.format)
@@ -132,30 +142,42 @@ fn put_back(turn: Turn, target: Target, edit patience: Patience) -> Format? {
     fail Failure { kind: :refused, message: "written since format {target.format} was kept" }
   }
 
-  var save: Save? = none
-  if target.save_to is some(path) {
-    patience.begin_step()  // Copying may take as long as a step does.
-    save = saves.make(turn, current, path)
-  }
+  kept
+}
 
-  {
-    // Someone may have joined by now, or deleted the kept data, so both are checked again under the
-    // lock that the swap has.
-    sealed = recall(folder, kept, current)
-    locked = Roster.lock(folder, patience.for_roster())
-    if not history.is_whole(folder, kept) { fail not_kept(target.format) }
-    check_readers(locked.living(), target.format)
-    interruptions.check()
-
-    // A save gets its name once nothing can refuse the rollback, but before the data is replaced.
-    if save is some(made) { made.put_in_place() }
-    sealed.swap_in(locked)
-  } catch e {
-    if save is some(made) { made.withdraw(turn) }
+fn save_and_swap_back(
+  turn: Turn,
+  current: Format,
+  kept: Kept,
+  path: Setting,
+  edit patience: Patience,
+) {
+  patience.begin_step()  // Copying may take as long as a step does.
+  save = saves.make(turn, current, path)
+  swap_back(turn.folder, current, kept, patience, save) catch e {
+    save.withdraw(turn)
     fail e
   }
+}
 
-  current
+// Someone may have joined since the request was judged, or deleted the kept data, so both are
+// checked again, and nobody can join between that and the swap.
+fn swap_back(
+  folder: SharedFolder,
+  current: Format,
+  kept: Kept,
+  patience: Patience,
+  save: read Save? = none,
+) {
+  sealed = recall(folder, kept, current)
+  locked = Roster.lock(folder, patience.for_roster())
+  if not history.is_whole(folder, kept) { fail not_kept(kept.format) }
+  check_readers(locked.living(), kept.format)
+  interruptions.check()
+
+  // A save gets its name once nothing can refuse the rollback, but before the data is replaced.
+  if save is some(made) { made.put_in_place() }
+  sealed.swap_in(locked)
 }
 
 // Gets a kept format ready to be swapped back in. Its hold goes inside it, so that comes with it.
