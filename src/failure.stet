@@ -1,5 +1,6 @@
 // The ways in which the gate itself gives up.
 import io
+import ./stderr
 
 // The gate passes on the exit code of a command that it runs, so its own are ones that few use.
 pub table Kind | exit_code: u8 {
@@ -14,6 +15,12 @@ pub table Kind | exit_code: u8 {
 
 pub data Failure { kind: Kind, message: Text }
 
+// Prints the message, and returns the exit code.
+pub fn Failure.report(self) -> u8 {
+  stderr.print(@message)
+  @kind.exit_code
+}
+
 pub fn locked_roster() -> Failure {
   Failure {
     kind: :locked,
@@ -23,4 +30,7 @@ pub fn locked_roster() -> Failure {
 
 pub fn held() -> Failure { Failure { kind: :refused, message: "held by a rollback" } }
 
-pub fn of(cause: io.Error) -> Failure { Failure { kind: :broken, message: cause.unquoted() } }
+// Runs `work`, and turns an error of the disk's into a Failure, so that there's one kind to catch.
+pub fn unify<T: Owned, E>(work: fn() -> T fails Failure | io.Error | E) -> T {
+  work() catch io.Error(cause) { fail Failure { kind: :broken, message: cause.unquoted() } }
+}

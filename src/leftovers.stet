@@ -6,6 +6,7 @@ import tasks
 import ./formats { Format }
 import ./history
 import ./scratch
+import ./stderr
 import ./swaps
 import ./trees
 import ./turns { Turn }
@@ -55,6 +56,6 @@ pub fn clear_or_warn(turn: Turn, rolled_back_to: Format? = none) {
       fail cause
     }
 
-    Log.line("formatgate: a draft is left: {cause}")
+    stderr.print_line("a draft is left: {cause}")
   }
 }

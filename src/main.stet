@@ -24,6 +24,7 @@ import ./rollbacks
 import ./roster { Roster }
 import ./saves
 import ./shared_folder { SharedFolder }
+import ./stderr
 import ./swaps
 import ./turns
 import ./upgrades { Goal }
@@ -240,9 +241,7 @@ fn upgrade_for_newcomer(folder: SharedFolder, goal: Goal) -> SignalKind? {
     upgraded = upgrades.upgrade(folder, goal, signals)
     outcome = upgraded.outcome
     if not upgraded.made.is_empty() or outcome.obstacle is not none {
-      for line in report.describe_upgrade(upgraded, goal.format) {
-        Log.line("formatgate: {system.unquoted_line(line)}")
-      }
+      for line in report.describe_upgrade(upgraded, goal.format) { stderr.print(line) }
     }
 
     if outcome.obstacle is some(:interrupted(signal)) {
@@ -316,8 +315,7 @@ fn forget(folder: SharedFolder, options: Forget) -> u8 {
     none => Console.print("forgot format {format}")
     some(cause) => {
       message = "format {format} is no longer kept, but can't be deleted: {cause.unquoted()}"
-      exit_code =
-        io.report(failure.Kind.broken.exit_code, "formatgate: {system.unquoted_line(message)}")
+      exit_code = Failure { kind: :broken, message }.report()
     }
   })
 
@@ -423,12 +421,5 @@ fn main() -> u8 {
   }
 
   request = cli.read<Request>("formatgate") catch e { return cli.report(e) }
-  run(request) catch e {
-    problem = match e {
-      Failure(known) => known
-      io.Error(cause) => failure.of(cause)
-    }
-
-    io.report(problem.kind.exit_code, "formatgate: {system.unquoted_line(problem.message)}")
-  }
+  failure.unify(() => run(request)) catch problem { problem.report() }
 }

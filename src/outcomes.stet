@@ -67,11 +67,10 @@ fn attempt(
 ) -> (Obstacle?, Roll) {
   var patience = Patience(wait)
   var obstacle: Obstacle? = none
-  work(edit patience) catch e {
+  failure.unify(() => work(edit patience)) catch e {
     obstacle = match e {
       Blocked(blocked) => :blocked(blocked)
       Failure(known) => :failed(known)
-      io.Error(cause) => :failed(failure.of(cause))
     }
   }
 
@@ -83,13 +82,8 @@ fn attempt(
 data Roll { living: List<Member> = [], setback: Failure? = none }
 
 fn call_roll(folder: SharedFolder, wait: Duration) -> Roll {
-  (Roll { living: Roster.lock(folder, wait).living() }) catch e {
-    Roll {
-      setback: match e {
-        Failure(known) => known
-        io.Error(cause) => failure.of(cause)
-      },
-    }
+  failure.unify(() => Roll { living: Roster.lock(folder, wait).living() }) catch setback {
+    Roll { setback }
   }
 }
 
@@ -102,7 +96,7 @@ fn conclude(
 ) -> Outcome {
   var setback = roll.setback
   format = folder.peek_format()
-  swaps.settle(folder) catch cause { setback = setback else failure.of(cause) }
+  failure.unify(() => swaps.settle(folder)) catch problem { setback = setback else problem }
 
   // A rival may have done the work while we waited, and then kept the turn to go further.
   var obstacle = met

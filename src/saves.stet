@@ -7,6 +7,7 @@ import tasks
 import ./badges
 import ./failure { Failure }
 import ./formats { Format }
+import ./stderr
 import ./trees
 import ./turns { Turn }
 
@@ -23,13 +24,8 @@ pub type Save {
 
 // Runs `work`, and begins the message of any failure with `topic`.
 fn explain<T: Owned>(topic: Str, work: fn() -> T fails Failure | io.Error) -> T {
-  work() catch e {
-    reason = match e {
-      Failure(known) => known.message
-      io.Error(cause) => cause.unquoted()
-    }
-
-    fail Failure { kind: :broken, message: "{topic}: {reason}" }
+  failure.unify(work) catch problem {
+    fail Failure { kind: :broken, message: "{topic}: {problem.message}" }
   }
 }
 
@@ -140,6 +136,6 @@ pub fn Save.withdraw(self, turn: Turn) {
 // Runs `work` even after a signal. The report has something else to say, so a failure is logged.
 fn clean_up(path: Str, work: fn() fails Failure | io.Error) {
   explain("the copy for {path} is left", () => tasks.uncanceled(forever, work)) catch problem {
-    Log.line("formatgate: {system.unquoted_line(problem.message)}")
+    stderr.print(problem.message)
   }
 }
