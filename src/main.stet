@@ -240,11 +240,11 @@ fn upgrade_for_newcomer(folder: SharedFolder, goal: Goal) -> SignalKind? {
   sockets.receive_signals(interruptions.signals, signals => {
     upgraded = upgrades.upgrade(folder, goal, signals)
     outcome = upgraded.outcome
-    if not upgraded.made.is_empty() or outcome.obstacle is not none {
+    if not upgraded.made.is_empty() or not outcome.obstacles.is_empty() {
       for line in report.describe_upgrade(upgraded, goal.format) { stderr.print(line) }
     }
 
-    if outcome.obstacle is some(:interrupted(signal)) {
+    if outcome.obstacles is [:interrupted(signal), ..] {
       some(signal)
     } else {
       signals.next(wait: 0s)

@@ -25,22 +25,38 @@ pub fn check_readers(living: [Member], format: Format) {
 
 pub type Obstacle = blocked(Blocked) | failed(Failure) | interrupted(SignalKind)
 
-// `format` is where the folder is now. `is_roster_locked` says that it gave up waiting to see who
-// is read-only.
-pub data Outcome {
-  format: Format,
-  obstacle: Obstacle?,
-  read_only: List<Member>,
-  is_roster_locked: Bool,
-}
+fn Obstacle.is_locked_roster(self) -> Bool { self is :failed(Failure { kind: :locked, .. }) }
+
+// `format` is where the folder is now. `obstacles` has those that the report tells of, and the
+// first of them is what stopped the work.
+pub data Outcome { format: Format, obstacles: List<Obstacle>, read_only: List<Member> }
 
 pub fn Outcome.exit_code(self) -> u8 {
-  match @obstacle {
+  match @obstacles.first() {
     some(:blocked(_)) => failure.Kind.refused.exit_code
     some(:failed(problem)) => problem.kind.exit_code
     some(:interrupted(signal)) => signal.exit_code()
     none => 0
   }
+}
+
+// Every obstacle so far, in the order that they were met, and who was alive after the work.
+type Findings { met: List<Obstacle> = [], living: List<Member> = [] }
+
+// Runs `work`, and notes whatever stops it.
+fn Findings.note(edit self, work: fn() fails Blocked | Failure | io.Error) {
+  failure.unify(work) catch e {
+    @met.push(match e {
+      Blocked(blocked) => :blocked(blocked)
+      Failure(problem) => :failed(problem)
+    })
+  }
+}
+
+fn Findings.call_roll(edit self, folder: SharedFolder, wait: Duration) {
+  var living = List<Member>()
+  @note(() => living = Roster.lock(folder, wait).living())
+  @living = living
 }
 
 // Runs `work` until it ends, or the first of `signals` comes. `wait` is as in --wait.
@@ -51,58 +67,45 @@ pub fn pursue(
   is_goal: fn(Format) -> Bool,
   work: fn(edit Patience) fails Blocked | Failure | io.Error,
 ) -> Outcome {
-  ((obstacle, roll), signal) = tasks.race(() => attempt(folder, wait, work), () => signals.next())
+  var (findings, signal) = tasks.race(() => attempt(folder, wait, work), () => signals.next())
   if (signal else signals.next(wait: 0s)) is some(kind) {
-    return conclude(folder, is_goal, :interrupted(kind), call_roll(folder, patience.moment))
+    findings = Findings { met: [:interrupted(kind)] }
+    findings.call_roll(folder, patience.moment)
   }
 
-  conclude(folder, is_goal, obstacle, roll)
+  conclude(folder, is_goal, findings)
 }
 
-// Returns what stopped it, if anything did, and who was alive afterward.
 fn attempt(
   folder: SharedFolder,
   wait: Duration,
   work: fn(edit Patience) fails Blocked | Failure | io.Error,
-) -> (Obstacle?, Roll) {
-  var patience = Patience(wait)
-  var obstacle: Obstacle? = none
-  failure.unify(() => work(edit patience)) catch e {
-    obstacle = match e {
-      Blocked(blocked) => :blocked(blocked)
-      Failure(known) => :failed(known)
-    }
-  }
-
-  has_given_up = obstacle is some(:failed(Failure { kind: :locked, .. }))
-  (obstacle, call_roll(folder, if has_given_up { 0s } else { patience.for_roster() }))
-}
-
-// Who is alive, or why that isn't known.
-data Roll { living: List<Member> = [], setback: Failure? = none }
-
-fn call_roll(folder: SharedFolder, wait: Duration) -> Roll {
-  failure.unify(() => Roll { living: Roster.lock(folder, wait).living() }) catch setback {
-    Roll { setback }
-  }
+) -> Findings {
+  var patience = Patience(wait), findings = Findings {}
+  findings.note(() => work(edit patience))
+  has_given_up = findings.met.any(obstacle => obstacle.is_locked_roster())
+  findings.call_roll(folder, if has_given_up { 0s } else { patience.for_roster() })
+  findings
 }
 
 // Sees where the work has left the folder. Whatever else fails now, the report has to say that.
-fn conclude(
-  folder: SharedFolder,
-  is_goal: fn(Format) -> Bool,
-  take met: Obstacle?,
-  roll: Roll,
-) -> Outcome {
-  var setback = roll.setback
+fn conclude(folder: SharedFolder, is_goal: fn(Format) -> Bool, take findings: Findings) -> Outcome {
   format = folder.peek_format()
-  failure.unify(() => swaps.settle(folder)) catch problem { setback = setback else problem }
+  findings.note(() => swaps.settle(folder))
 
   // A rival may have done the work while we waited, and then kept the turn to go further.
-  var obstacle = met
-  if is_goal(format) and obstacle is some(:failed(Failure { kind: :busy, .. })) { obstacle = none }
+  if is_goal(format) {
+    findings.met.retain(obstacle => obstacle is not :failed(Failure { kind: :busy, .. }))
+  }
 
-  if obstacle is none and setback is some(problem) { obstacle = :failed(problem) }
-  read_only = roll.living.filter(member => not member.participant.may(:writing, format))
-  Outcome { format, obstacle, read_only, is_roster_locked: setback?.kind == :locked }
+  read_only = findings.living.filter(member => not member.participant.may(:writing, format))
+  Outcome { format, obstacles: worth_reporting(findings.met), read_only }
+}
+
+// A report gives the first obstacle. Unless that's a signal, it also tells of a locked roster,
+// which is why it can't say who is read-only.
+fn worth_reporting(met: [Obstacle]) -> List<Obstacle> {
+  first = met.first() else return []
+  if first is :interrupted(_) or first.is_locked_roster() { return [first] }
+  [first] + met.filter(obstacle => obstacle.is_locked_roster())
 }

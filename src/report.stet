@@ -1,6 +1,5 @@
 // The words of the gate's reports.
 import unix { Process }
-import ./failure { Failure }
 import ./formats { Format }
 import ./history { History }
 import ./outcomes { Outcome }
@@ -70,7 +69,7 @@ pub fn describe_rollback(rolled: RolledBack, target: Target) -> List<Text> {
     if target.save_to is some(path) { lines.push("saved format {from} to {Str(path)}") }
   }
 
-  has_stayed = rolled.from is none and outcome.obstacle is not none and outcome.format != goal
+  has_stayed = rolled.from is none and not outcome.obstacles.is_empty() and outcome.format != goal
   lines.push("{if has_stayed { "stayed at" } else { "at" }} format {outcome.format}")
   lines + describe_outcome(outcome)
 }
@@ -78,18 +77,14 @@ pub fn describe_rollback(rolled: RolledBack, target: Target) -> List<Text> {
 // The lines that follow a report's format.
 fn describe_outcome(outcome: Outcome) -> List<Text> {
   var lines = List<Text>()
-  match outcome.obstacle {
-    some(:blocked(blocked)) => for member in blocked.by {
-      lines.push("blocked: {describe_member(member)}")
+  for obstacle in outcome.obstacles {
+    match obstacle {
+      :blocked(blocked) => for member in blocked.by {
+        lines.push("blocked: {describe_member(member)}")
+      }
+      :failed(problem) => lines.push("failed: {problem.message}")
+      :interrupted(signal) => lines.push("failed: ended by signal {signal.number}")
     }
-    some(:failed(problem)) => lines.push("failed: {problem.message}")
-    some(:interrupted(signal)) => lines.push("failed: ended by signal {signal.number}")
-    none => {}
-  }
-
-  if outcome.is_roster_locked
-      and outcome.obstacle is not some(:failed(Failure { kind: :locked, .. }) | :interrupted(_)) {
-    lines.push("failed: {failure.locked_roster().message}")
   }
 
   for member in outcome.read_only { lines.push("read-only: {describe_member(member)}") }

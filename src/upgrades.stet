@@ -47,7 +47,7 @@ pub fn upgrade(folder: SharedFolder, goal: Goal, signals: SignalQueue) -> Upgrad
     last SharedFolder.format(folder) returned now and result.outcome.format == now
   }
 
-  claim if succeeds and result.outcome.obstacle is none { result.outcome.format >= goal.format }
+  claim if succeeds and result.outcome.obstacles.is_empty() { result.outcome.format >= goal.format }
 
   claim if fails { SharedFolder.peek_format failed _ }
 
@@ -63,8 +63,8 @@ pub fn upgrade(folder: SharedFolder, goal: Goal, signals: SignalQueue) -> Upgrad
   )
 
   // A rollback that was next in the queue may have undone the work already.
-  if outcome.obstacle is none and outcome.format < goal.format {
-    outcome.obstacle = :failed(failure.held())
+  if outcome.obstacles.is_empty() and outcome.format < goal.format {
+    outcome.obstacles.push(:failed(failure.held()))
   }
 
   Upgraded { made, outcome }
