@@ -14,17 +14,20 @@ import ./trees
 
 pub type Draft { name: Text }
 
-pub fn begin(folder: SharedFolder) -> Draft {
+// The turn's `ticket` serves as a file that's new on this disk.
+pub fn begin(folder: SharedFolder, ticket: Badge) -> Draft {
   claim never uses files except [files.read, io.Folder.make_folders, trees.copy_into]
   claim if succeeds {
-    scratch.is_name(result.name) and any trees.copy_into(source, target) returned _ {
-      folder.has_opened("current", source) and folder.has_opened(result.name, target)
+    scratch.is_name(result.name) and any trees.copy_into(source, target, _, folders) returned _ {
+      folder.has_opened("current", source)
+        and folder.has_opened(result.name, target)
+        and folders.from == ""
     }
   }
 
   name = scratch.new_name()
   folder.root.make_folders(name, mode: 0o700)
-  trees.copy_into(folder.root.subfolder("current"), folder.root.subfolder(name))
+  trees.copy_into(folder.root.subfolder("current"), folder.root.subfolder(name), ticket.file)
   Draft { name }
 }
 
@@ -39,7 +42,6 @@ fn no_data() -> Failure {
 }
 
 // Fails unless a later upgrade could copy what the step `program` has left in the draft.
-// The turn's `ticket` serves as a file that's new on this disk.
 pub fn Draft.check_result(self, folder: SharedFolder, program: Str, ticket: Badge) {
   claim never uses files except [files.read, trees.check_copyable]
   claim if succeeds {

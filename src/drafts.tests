@@ -16,7 +16,7 @@ fn folder_with_notes() -> SharedFolder {
 fn publish_new_notes(folder: SharedFolder) {
   Process.pid.answer_next(1)
   turn = turns.obtain(folder, "test", :writing, Patience(forever))
-  draft = begin(folder)
+  draft = begin(folder, turn.badge)
   folder.root.save("{draft.name}/data/notes", "new", durable: false)
   draft.seal(folder, 2).swap_in(Roster.lock(folder, forever))
   leftovers.clear(turn)
@@ -67,7 +67,7 @@ test "a disk that can't swap is left as it was" {
 
 test "a draft without its data can't be sealed" {
   folder = folder_with_notes()
-  draft = begin(folder)
+  draft = begin(folder, badges.issue(folder.root.subfolder("turns"), ""))
   folder.root.remove_tree("{draft.name}/data")
   expect draft.seal(folder, 2) fails Failure { kind: :cut_short, .. }
 }

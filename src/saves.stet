@@ -11,14 +11,14 @@ import ./stderr
 import ./trees
 import ./turns { Turn }
 
-// A copy of the data in `format` that's on the disk in full, as `draft` in `parent`. It's going to
-// be `name` there, which the user typed as `path`.
+// A copy of the data in `format` that's on the disk in full, as `interim_name` in `parent`. It's
+// going to be `name` there, which the user typed as `path`.
 pub type Save {
   path: Setting,
   format: Format,
   parent: io.Folder,
   name: Text,
-  draft: Text,
+  interim_name: Text,
   contents: io.Folder,
 }
 
@@ -38,7 +38,7 @@ fn taken() -> Failure { Failure { kind: :broken, message: "it exists already" } 
 pub fn make(turn: Turn, format: Format, path: Setting) -> Save {
   claim never uses files except [files.read, io.Folder.open_to_edit, copy_data, trees.remove]
   claim if succeeds {
-    result.format == format and copy_data(turn, result.parent, result.draft) returned _
+    result.format == format and copy_data(turn, result.parent, result.interim_name) returned _
   }
 
   // It removes only a copy of its own that has failed.
@@ -59,48 +59,49 @@ pub fn make(turn: Turn, format: Format, path: Setting) -> Save {
       fail Failure { kind: :broken, message: "it's among the gate's own files" }
     }
 
-    draft = "unfinished-save-{badges.new_id()}"
-    contents = copy_data(turn, parent, draft) catch e {
-      clean_up(path, () => trees.remove(parent, draft))
+    interim_name = "unfinished-save-{badges.new_id()}"
+    contents = copy_data(turn, parent, interim_name) catch e {
+      clean_up(path, () => trees.remove(parent, interim_name))
       fail e
     }
 
-    Save { path, format, parent, name, draft, contents }
+    Save { path, format, parent, name, interim_name, contents }
   })
 }
 
-fn copy_data(turn: Turn, parent: io.Folder, draft: Str) -> io.Folder {
+fn copy_data(turn: Turn, parent: io.Folder, interim_name: Str) -> io.Folder {
   claim never uses files except [
     files.read,
     io.Folder.make_folders,
-    trees.copy_part,
+    trees.copy_into,
     io.Folder.sync_tree,
   ]
-  claim if succeeds { io.Folder.sync_tree(parent, draft) returned _ }
+  claim if succeeds { io.Folder.sync_tree(parent, interim_name) returned _ }
   claim before io.Folder.sync_tree(_, _) {
-    any trees.copy_part(source, name, target, new_name, _) returned _ {
+    any trees.copy_into(source, target, _, folders) returned _ {
       turn.folder.has_opened("current", source)
-        and name == "data"
+        and folders.from == "data"
         and target == parent
-        and new_name == draft
+        and folders.to == interim_name
     }
   }
 
-  parent.make_folders(draft, mode: 0o700, durable: false)
-  trees.copy_part(turn.folder.root.subfolder("current"), "data", parent, draft, turn.badge.file)
-  parent.sync_tree(draft)
-  parent.subfolder(draft)
+  parent.make_folders(interim_name, mode: 0o700, durable: false)
+  folders = trees.Paths { from: "data", to: interim_name }
+  trees.copy_into(turn.folder.root.subfolder("current"), parent, turn.badge.file, folders)
+  parent.sync_tree(interim_name)
+  parent.subfolder(interim_name)
 }
 
 // Gives it the user's name for good, unless someone has taken that meanwhile.
 pub fn Save.put_in_place(self) {
   claim never uses files except [io.Folder.rename_new]
   claim if succeeds {
-    io.Folder.rename_new(@parent, @draft, @name, durable: true) returned _
+    io.Folder.rename_new(@parent, @interim_name, @name, durable: true) returned _
   }
 
   explain(cannot_save(@path), () => {
-    @parent.rename_new(@draft, @name) catch io.Error { reason: :exists, .. } { fail taken() }
+    @parent.rename_new(@interim_name, @name) catch io.Error { reason: :exists, .. } { fail taken() }
   })
 }
 
@@ -113,7 +114,7 @@ fn Save.is_in_place(self) -> Bool {
 // Removes it after the rollback has failed.
 pub fn Save.withdraw(self, turn: Turn) {
   claim never uses files except [files.read, io.Folder.rename_new, trees.remove]
-  claim before trees.remove(within, name) { within == @parent and name == @draft }
+  claim before trees.remove(within, name) { within == @parent and name == @interim_name }
 
   // What has the user's name is touched only if it's this copy, and the original is still there.
   claim before io.Folder.rename_new(_, _, _) {
@@ -126,10 +127,10 @@ pub fn Save.withdraw(self, turn: Turn) {
     if @is_in_place() {
       // A swap that fails may still have happened too, and then this is the only copy.
       if turn.format() != @format { return }
-      @parent.rename_new(@name, @draft)
+      @parent.rename_new(@name, @interim_name)
     }
 
-    trees.remove(@parent, @draft)
+    trees.remove(@parent, @interim_name)
   })
 }
 

@@ -1,5 +1,6 @@
-// Copying and removing whole folders. The copy is going to replace the original, so it keeps modes,
-// owners, times, attributes, links and holes, and refuses what it can't keep.
+// Copying and removing whole folders. A step's copy or a save may end up as the only one of the
+// data, so a copy keeps modes, owners, times, attributes, links and holes, and refuses what it
+// can't keep.
 import file_details
 import io
 import system
@@ -12,12 +13,14 @@ const mounted = "something is mounted there"
 // An entry that a copy can't keep, by its full name.
 pub data Refusal { name: Text, why: Text }
 
-// A folder that's being copied, or checked for whether it could be.
-type Source { top: read io.Folder, device: Int, mount: Int? }
+// A folder that's being copied, or checked for whether it could be. `new_file` is any that has just
+// been made on the same disk.
+type Source { top: read io.Folder, new_file: read io.File, device: Int, mount: Int? }
 
-fn Source.new(top: io.Folder) -> Source {
+fn Source.new(top: io.Folder, new_file: io.File) -> Source {
   Source {
     top,
+    new_file,
     device: file_details.metadata_of(top).device,
     mount: mount_of(top.handle, top.name),
   }
@@ -39,6 +42,7 @@ fn Source.admit(self, path: Str, name: Str, from: io.Folder) -> (Entry, Metadata
     :file => {
       file = from.open(name)
       @check_mount(path, file.handle)
+      @check_file_device(path, details)
       (:file(file), details)
     }
     :link => (:link, details)
@@ -48,8 +52,8 @@ fn Source.admit(self, path: Str, name: Str, from: io.Folder) -> (Entry, Metadata
 }
 
 // On an overlay, files may have another device than their folders, but then so does a new one.
-fn Source.check_device(self, path: Str, details: Metadata, new_file: io.File) {
-  if details.device != @device and details.device != file_details.metadata_of(new_file).device {
+fn Source.check_file_device(self, path: Str, details: Metadata) {
+  if details.device != @device and details.device != file_details.metadata_of(@new_file).device {
     fail @refusal(path, mounted)
   }
 }
@@ -72,7 +76,7 @@ fn Source.refusal(self, path: Str, why: Str) -> Refusal {
   Refusal { name: @top.name_of(path), why }
 }
 
-// Through a link that leads out, a step would change something that isn't the copy.
+// Through a link that leads out, whoever uses the copy would reach something that isn't in it.
 fn Source.make_link_in(self, target: io.Folder, at: Str, path: Str) {
   leads_to = system.decode_file_name(file_details.link_target_in(@top, path))
   file_details.make_symlink_below(target, at, leads_to) catch io.Error {
@@ -90,22 +94,19 @@ fn path_of(folder: Str, name: Str) -> Text {
 // Fails with a Refusal at the first entry that `copy_into` would refuse, and changes nothing.
 // `new_file` is any that has just been made on the same disk.
 pub fn check_copyable(top: io.Folder, new_file: io.File) {
-  Source(top).check_folder("", top, new_file) catch io.Error { reason: :denied, path, .. } {
+  Source(top, new_file).check_folder("", top) catch io.Error { reason: :denied, path, .. } {
     fail Refusal { name: path, why: "it can't be read" }
   }
 }
 
-fn Source.check_folder(self, folder: Str, from: io.Folder, new_file: io.File) {
+fn Source.check_folder(self, folder: Str, from: io.Folder) {
   _ = attributes_to_keep(from.handle, from.name)
   for name in from.list_names() {
     path = path_of(folder, name)
     (entry, details) = @admit(path, name, from)
     match entry {
-      :folder(inner) => @check_folder(path, inner, new_file)
-      :file(file) => {
-        @check_device(path, details, new_file)
-        _ = attributes_to_keep(file.handle, file.name)
-      }
+      :folder(inner) => @check_folder(path, inner)
+      :file(file) => _ = attributes_to_keep(file.handle, file.name)
 
       // Its target is judged by the copy's own call, before that finds the name taken.
       :link => @make_link_in(@top, path, path) catch io.Error { reason: :exists, .. } {}
@@ -113,101 +114,82 @@ fn Source.check_folder(self, folder: Str, from: io.Folder, new_file: io.File) {
   }
 }
 
-// What's below `old_name` in the source goes below `new_name` in the target. `new_file` is on the
-// source's disk, in case the target isn't. `first_names` says where each file with several names
-// was first copied to, by its inode.
-type Copier {
-  source: Source,
-  target: read io.Folder,
-  old_name: Str = "",
-  new_name: Str = "",
-  new_file: read io.File? = none,
-  first_names: Map<Int, Text> = Map(),
+// An entry's path in the source, and its copy's in the target. "" is the top of either.
+pub data Paths { from: Text = "", to: Text = "" }
+
+fn Paths.below(self, name: Str) -> Paths {
+  Paths { from: path_of(@from, name), to: path_of(@to, name) }
 }
 
-fn Copier.target_path(self, path: Str) -> Text { "{@new_name}{path.trim_prefix(@old_name)}" }
+// `first_names` says where each file with several names was first copied to, by its inode.
+type Copier { source: Source, target: read io.Folder, first_names: Map<Int, Text> = Map() }
 
-// Copies all of `source` into the empty folder `target`, and syncs nothing.
-pub fn copy_into(source: io.Folder, target: io.Folder) {
-  {
-    var copier = Copier { source: Source(source), target }
-    copier.fill_folder("", source, target)
-  } catch Refusal(refusal) {
-    fail refusal.failure()
-  }
-}
-
-// Copies the folder `name` of `source` into the empty folder `new_name` of `target`, which may be
-// on another disk. It keeps and refuses just what `copy_into` would in that part of `source`.
-// `new_file` is any that has just been made on the source's disk.
-pub fn copy_part(
+// Copies a folder of `source` into an empty one of `target`, and syncs nothing. `folders` names the
+// two, which are either the tops or directly in them. Links may lead anywhere below the top.
+// The target may be on another disk. `new_file` is any that has just been made on the source's.
+pub fn copy_into(
   source: io.Folder,
-  name: Str,
   target: io.Folder,
-  new_name: Str,
   new_file: io.File,
+  folders: Paths = Paths {},
 ) {
   {
-    var copier = Copier { source: Source(source), target, old_name: name, new_name, new_file }
-    (:folder(from), _) =
-      copier.source.admit(name, name, source) else fail source.error(name, :not_folder)
-    copier.fill_folder(name, from, target.subfolder(new_name))
+    var copier = Copier { source: Source(source, new_file), target }
+    if folders.from == "" { return copier.fill_folder(folders, source, target) }
+
+    (:folder(from), _) = copier.source.admit(folders.from, folders.from, source)
+      else fail source.error(folders.from, :not_folder)
+    copier.fill_folder(folders, from, target.subfolder(folders.to))
   } catch Refusal(refusal) {
-    fail refusal.failure()
+    fail Failure { kind: :broken, message: "can't copy {refusal.name}: {refusal.why}" }
   }
 }
 
-fn Refusal.failure(self) -> Failure {
-  Failure { kind: :broken, message: "can't copy {@name}: {@why}" }
-}
-
-fn Copier.fill_folder(edit self, path: Str, from: io.Folder, to: io.Folder) {
+fn Copier.fill_folder(edit self, paths: Paths, from: io.Folder, to: io.Folder) {
   details = file_details.metadata_of(from)
-  for name in from.list_names() { @copy_entry(path_of(path, name), name, from, to) }
+  for name in from.list_names() { @copy_entry(paths.below(name), name, from, to) }
 
   // This comes last, since the folder may be read-only, and filling it changes its time.
   keep_details(from.handle, to.handle, details, from.name)
 }
 
-fn Copier.copy_entry(edit self, path: Str, name: Str, from: io.Folder, to: io.Folder) {
-  (entry, details) = @source.admit(path, name, from)
+fn Copier.copy_entry(edit self, paths: Paths, name: Str, from: io.Folder, to: io.Folder) {
+  (entry, details) = @source.admit(paths.from, name, from)
   match entry {
     :folder(inner) => {
       if to.exists(name) { fail to.error(name, :exists) }  // Another disk may ignore case.
       to.make_folders(name, mode: 0o700, durable: false)
-      @fill_folder(path, inner, to.subfolder(name))
+      @fill_folder(paths, inner, to.subfolder(name))
     }
-    :file(file) => @copy_file(path, file, details)
-    :link => @copy_link(path, details)
+    :file(file) => @copy_file(file, paths.to, details)
+    :link => @copy_link(paths.from, paths.to, details)
   }
 }
 
 // Returns false if this is the first of the file's names to be copied.
-fn Copier.link_to_earlier_name(edit self, path: Str, details: Metadata) -> Bool {
+fn Copier.link_to_earlier_name(edit self, at: Str, details: Metadata) -> Bool {
   if details.links <= 1 { return false }
   if @first_names.get(details.inode) is some(first) {
-    file_details.make_hard_link_in(@target, first, @target_path(path))
+    file_details.make_hard_link_in(@target, first, at)
     return true
   }
 
-  @first_names[details.inode] = @target_path(path)
+  @first_names[details.inode] = at
   false
 }
 
-fn Copier.copy_file(edit self, path: Str, from: io.File, details: Metadata) {
-  if @link_to_earlier_name(path, details) { return }
+fn Copier.copy_file(edit self, from: io.File, at: Str, details: Metadata) {
+  if @link_to_earlier_name(at, details) { return }
 
-  to = @target.create_new(@target_path(path), replacing: none, mode: 0o600)
-  @source.check_device(path, details, @new_file else to)
+  to = @target.create_new(at, replacing: none, mode: 0o600)
   copy_bytes(from, to, details)
   keep_details(from.handle, to.handle, details, from.name)
   to.close()
 }
 
-fn Copier.copy_link(edit self, path: Str, details: Metadata) {
-  if @link_to_earlier_name(path, details) { return }
+fn Copier.copy_link(edit self, path: Str, at: Str, details: Metadata) {
+  if @link_to_earlier_name(at, details) { return }
 
-  at = @target_path(path)
   @source.make_link_in(@target, at, path)
 
   // Only root can keep another user's ownership, and only a member can keep a group. In a

@@ -3,7 +3,7 @@ import system { FakeDisk }
 with Fs, Disk, FileInfo, FileControl = FakeDisk.new()
 
 fn copy_a_to_b() {
-  copy_into(io.Folder.open_or_create("a"), io.Folder.open_or_create("b"))
+  copy_into(io.Folder.open_or_create("a"), io.Folder.open_or_create("b"), io.open_to_write("new"))
 }
 
 fn refusal_to_copy() -> Text {
@@ -83,7 +83,7 @@ test "a folder or a file that's mounted from the same disk is refused" {
   expect refusal_to_copy() == "can't copy {mounted}: something is mounted there"
 }
 
-// The original is deleted once its copy is published, so a part that's skipped is lost.
+// A step's copy takes the original's place, and a save outlives it, so what's skipped is lost.
 test "whichever call fails, a copy that says it succeeded is whole" {
   paths = ["first", "one/inner", "one/two/deep", "one/z-last", "z-last"]
   for path in paths { Fs.files["a/{path}"] = copy "{path}".repeat(9000).bytes }
@@ -113,7 +113,8 @@ test "whichever call fails, a copy that says it succeeded is whole" {
 fn copy_data(new_file: Path = "new") {
   io.make_folders("/tmp/saved")
   target = io.Folder.open_to_edit("/tmp")
-  copy_part(io.Folder.open_to_edit("a"), "data", target, "saved", io.open_to_write(new_file))
+  folders = Paths { from: "data", to: "saved" }
+  copy_into(io.Folder.open_to_edit("a"), target, io.open_to_write(new_file), folders)
 }
 
 test "a part is copied under a new name, with its own mode and the links that a whole copy keeps" {

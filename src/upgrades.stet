@@ -236,7 +236,7 @@ fn take_step(
   claim made == if succeeds { old made + [step.to] } else { old made }
 
   folder = turn.folder
-  draft = drafts.begin(folder)
+  draft = drafts.begin(folder, turn.badge)
   data = draft.data_path(folder)
   interruptions.check()
   commands.run_step(step.program, data, turn.badge, turn.variables(data, step.from), relay)
