@@ -117,8 +117,8 @@ claim never uses commands.run_participant except [join]
 claim never uses roster.Roster.enqueue except [turns.obtain]
 claim never uses badges.issue except [roster.Roster.enroll, roster.Roster.enqueue]
 
-// Turns queue up behind an upgrade that's waiting, so by default it doesn't wait for long.
-const upgrade_wait = 30s
+// Turns queue up behind a command that waits for a quiet one, so by default it doesn't for long.
+const quiet_turn_wait = 30s
 
 // Lets old and new programs share a data folder, and upgrades its format when all can read it.
 type Request =
@@ -142,7 +142,7 @@ data Join {
   writes: Formats = Formats.empty(),  // the formats that it can write
   want: Format?,                      // first upgrade toward this format
   steps: cli.File?,                   // the steps for that, as for upgrade
-  wait: Duration = upgrade_wait,      // how long that waits for a quiet turn
+  wait: Duration = quiet_turn_wait,   // how long that waits for a quiet turn
 }
   where (want is none) == (steps is none), "--want and --steps go together",
     if want is some(format) { reads.has(format) } else { true }, "--want isn't among --reads"
@@ -152,25 +152,25 @@ data Transaction {
 }
 
 data Upgrade {
-  to: Format,                     // the format to reach
-  steps: cli.File,                // a folder of programs called 1-to-2, 2-to-3 and so on
-  wait: Duration = upgrade_wait,  // give up if there's no quiet turn after this long
+  to: Format,                        // the format to reach
+  steps: cli.File,                   // a folder of programs called 1-to-2, 2-to-3 and so on
+  wait: Duration = quiet_turn_wait,  // give up if there's no quiet turn after this long
 }
 
 data Rollback {
-  to: Format,                     // the format to go back to
-  discard_writes: Bool,           // go back even if that loses write turns
-  save_to: cli.File?,             // first copy the data that's replaced to this new folder
-  wait: Duration = upgrade_wait,  // give up if there's no quiet turn after this long
+  to: Format,                        // the format to go back to
+  discard_writes: Bool,              // go back even if that loses write turns
+  save_to: cli.File?,                // first copy the data that's replaced to this new folder
+  wait: Duration = quiet_turn_wait,  // give up if there's no quiet turn after this long
 }
 
 data Resume {
-  wait: Duration = upgrade_wait,  // give up if there's no quiet turn after this long
+  wait: Duration = quiet_turn_wait,  // give up if there's no quiet turn after this long
 }
 
 data Forget {
-  before: Format,                 // delete the kept formats below this one
-  wait: Duration = upgrade_wait,  // give up if there's no quiet turn after this long
+  before: Format,                    // delete the kept formats below this one
+  wait: Duration = quiet_turn_wait,  // give up if there's no quiet turn after this long
 }
 
 Request is cli.Cli

@@ -60,7 +60,7 @@ fn retreat(folder: SharedFolder, target: Target, edit patience: Patience, edit f
 
   if from is none { return leftovers.clear_or_warn(turn) }
 
-  patience.begin_step()  // Deleting may take as long as a step does.
+  patience.begin_long_work()
   leftovers.clear_or_warn(turn, rolled_back_to: target.format)
 }
 
@@ -152,7 +152,7 @@ fn save_and_swap_back(
   path: Setting,
   edit patience: Patience,
 ) {
-  patience.begin_step()  // Copying may take as long as a step does.
+  patience.begin_long_work()
   save = saves.make(turn, current, path)
   swap_back(turn.folder, current, kept, patience, save) catch e {
     save.withdraw(turn)

@@ -156,7 +156,7 @@ pub fn SharedFolder.peek_format(self) -> Format {
     }
 
     return @format() catch e {
-      // If an upgrade has swapped that folder out, it may have removed it as it was being read.
+      // If that folder has been swapped out, a rollback or forget may have deleted it meanwhile.
       later = @root.subfolder("current")
       if file_details.metadata_of(later).is_same_file(file_details.metadata_of(earlier)) { fail e }
       continue

@@ -122,7 +122,7 @@ pub fn transact(
   patience: Patience,
 ) -> u8 {
   // The command runs in the turn that was asked for, and it's in that same turn that the format is
-  // read, since an upgrade may come first in the queue.
+  // read, since an upgrade or a rollback may come first in the queue.
   claim before commands.run_transaction(words, badge, _) {
     words == command and any obtain(_, _, _, _) returned turn {
       turn.badge == badge

@@ -112,7 +112,7 @@ fn take_steps(turn: Turn, goal: Goal, edit patience: Patience, edit made: List<F
   relay = Relay()
   leftovers.clear(turn)
   while next_step(folder, goal, patience) is some(step) {
-    patience.begin_step()
+    patience.begin_long_work()
     take_step(turn, step, goal, patience, relay, edit made) catch e {
       leftovers.clear_or_warn(turn)
       fail e
