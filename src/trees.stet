@@ -103,7 +103,7 @@ fn Source.check_folder(self, folder: Str, from: io.Folder) {
   _ = attributes_to_keep(from.handle, from.name)
   for name in from.list_names() {
     path = path_of(folder, name)
-    (entry, details) = @admit(path, name, from)
+    (entry, _) = @admit(path, name, from)
     match entry {
       :folder(inner) => @check_folder(path, inner)
       :file(file) => _ = attributes_to_keep(file.handle, file.name)
