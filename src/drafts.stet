@@ -22,6 +22,7 @@ pub fn begin(folder: SharedFolder, ticket: Badge) -> Draft {
       folder.has_opened("current", source)
         and folder.has_opened(result.name, target)
         and folders.from == ""
+        and folders.to == ""
     }
   }
 

@@ -5,7 +5,7 @@
 //   participants/    a badge for each participant. A lock on this folder is the roster's lock
 //   turns/           a badge for each process that has a turn, or is waiting for one, and the marks
 //   draft-ID/        a step's copy, a forgotten format or an empty file, for one turn (scratch.stet)
-//   kept-N-…-ID/     what current/ was when it left format N, or a leftover if N isn't below its format
+//   kept-N-…-ID/     what current/ was when it left format N. It's a leftover unless N is older
 import file_details
 import io
 import system
