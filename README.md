@@ -1,12 +1,21 @@
 # formatgate
 
-Lets old and new releases of a tool share a data folder on Linux, and upgrades the folder's format only when every running participant can read the result.
+formatgate lets old and new releases of a tool share one data folder on Linux. During a gradual rollout, a new release may want the data in a newer format while an old one is still running. formatgate, or the gate for short, upgrades the folder only when every running release can read the result. If an upgrade turns out to be a mistake, it can take the folder back.
 
-    stet release -o out/formatgate
+The gate doesn't interpret your data. A format is just a number that you choose, and you supply the programs that convert from one to the next. There's no server, since the gate's commands find each other through files and locks in the folder.
 
-## Try it
+## The ideas
 
-With out/ on your PATH, in an empty folder:
+- A **participant** is a running program that has joined the folder, and has said which formats it can read and which it can write. It counts until it ends, however it ends. The list of living participants is the *roster*, and a participant that asks for a newer format as it joins is a *newcomer*.
+- A **turn** is a participant's time at the data, in which it runs one command, called a *transaction*. Readers can share a turn, but a writer is alone. An upgrade or a rollback waits for a *quiet* turn, which it has to itself.
+- A **step** is a program of yours that converts the data from one format to the next. The gate runs it on a copy, and puts the copy in place only if the step succeeds, so nobody sees half an upgrade.
+- A **kept format** is the data as it was just before a step. The gate keeps it so that a rollback can put it back. A rollback also puts a *hold* on the folder, which stops upgrades until you lift it.
+
+## Running a rollout
+
+Build the gate with `stet release -o out/formatgate`, and put out/ on your PATH. Then run these commands in one shell, starting in an empty folder. They print what's shown, apart from the process ID.
+
+First set up a shared folder for a notes tool, and write two steps. Format 2 puts a dash before each note, and format 3 renames the file.
 
 ```sh
 formatgate init shared --format 1
@@ -14,45 +23,72 @@ mkdir steps
 printf '#!/bin/sh\nsed -i "s/^/- /" notes\n' > steps/1-to-2
 printf '#!/bin/sh\nmv notes notes.md\n' > steps/2-to-3
 chmod +x steps/*
+```
+```text
+set up at format 1
+```
 
-# An old release writes a note, and keeps running.
+Release 1.0 joins, writes a note in a write turn, and keeps running. It can read formats 1 and 2, so an upgrade to 3 stops at 2 and says who is in the way. That release can't write format 2, so from now on it gets only read turns.
+
+```sh
 formatgate join shared --name "notes 1.0" --reads 1-2 --writes 1 -- sh -c '
   formatgate write shared -- sh -c "echo milk > \$FORMATGATE_DATA/notes"
-  exec sleep 60' &
-sleep 1
-
+  exec sleep 3600' &
+until [ -s shared/current/data/notes ]; do sleep 0.1; done
 formatgate upgrade shared --to 3 --steps steps
-# upgraded from format 1 to 2
-# stopped at format 2, short of 3
-# blocked: notes 1.0 (pid 4242) reads 1-2 and writes 1
-# read-only: notes 1.0 (pid 4242) reads 1-2 and writes 1
+```
+```text
+upgraded from format 1 to 2
+stopped at format 2, short of 3
+blocked: notes 1.0 (pid 4242) reads 1-2 and writes 1
+read-only: notes 1.0 (pid 4242) reads 1-2 and writes 1
+```
 
-# Once it has gone, a new release finishes the upgrade as it joins, and prints "- milk".
+Once the old release has gone, release 3.0 finishes the upgrade as it joins, and adds a note.
+
+```sh
 kill $!; wait
 formatgate join shared --name "notes 3.0" --reads 3 --writes 3 --want 3 --steps steps -- \
-  formatgate read shared -- cat shared/current/data/notes.md
-
-# Release 3.0 is withdrawn, so the folder goes back to format 2, and its data is saved.
+  formatgate write shared -- sh -c 'echo "- eggs" >> "$FORMATGATE_DATA/notes.md"'
 formatgate status shared
-# format 3
-# kept: format 1
-# kept: format 2
+```
+```text
+formatgate: upgraded from format 2 to 3
+formatgate: at format 3
+format 3
+kept: format 1 (written since)
+kept: format 2 (written since)
+```
+
+Suppose that release 3.0 is withdrawn. The gate refuses a plain rollback, since that would lose the new note. It does go back if you give it somewhere to save the data.
+
+```sh
+formatgate rollback shared --to 2
 formatgate rollback shared --to 2 --save-to withdrawn
-# rolled back from format 3 to 2
-# saved format 3 to withdrawn
-# at format 2
 cat withdrawn/notes.md
-# - milk
+```
+```text
+stayed at format 3
+failed: written since format 2 was kept
+rolled back from format 3 to 2
+saved format 3 to withdrawn
+at format 2
+- milk
+- eggs
+```
 
-# No newcomer can take that step again until you say so.
+The folder is now held, so nobody can take that step again until you say so. When you no longer need to go back to a format, forget it to free the disk.
+
+```sh
 formatgate upgrade shared --to 3 --steps steps
-# stopped at format 2, short of 3
-# failed: held by a rollback
 formatgate resume shared
-# resumed at format 2
-
 formatgate forget shared --before 2
-# forgot format 1
+```
+```text
+stopped at format 2, short of 3
+failed: held by a rollback
+resumed at format 2
+forgot format 1
 ```
 
 ## Commands
@@ -60,33 +96,13 @@ formatgate forget shared --before 2
 | Command | What it does |
 |-|-|
 | `init DIR --format N` | Sets the folder up, or leaves it alone if that's been done. To share data that you already have, move it to DIR/current/data first |
-| `join DIR --name NAME --reads 1-3,5 [--writes 3] -- COMMAND` | Runs COMMAND as a participant, if it can read the folder. It lives until it and all that inherited its lock have ended, whatever else it joins. With `--want N --steps STEPS` it first tries an upgrade, and reports on standard error |
-| `read DIR -- COMMAND`, `write DIR -- COMMAND` | Under `join`, runs one transaction. Readers share a turn, a writer is alone, and turns come in the order asked for. `--wait 5s` limits the wait |
-| `upgrade DIR --to N --steps STEPS` | Waits for a quiet turn, for 30 s or `--wait`, and goes as far toward N as it can |
-| `rollback DIR --to N` | Puts back the kept format N in one move, deletes all that came after it, and holds the folder. It's refused if a living participant can't read N, or if a write turn would be lost. `--discard-writes` allows the second. `--save-to PATH` first copies the current data to the new folder PATH, so that writes to that format aren't lost |
-| `resume DIR` | Lifts the hold, under which no upgrade takes a step |
+| `join DIR --name NAME --reads 1-3,5 [--writes 3] -- COMMAND` | Runs COMMAND as a participant, if it can read the folder. With `--want N --steps STEPS` it first tries an upgrade, and reports on standard error |
+| `read DIR -- COMMAND`, `write DIR -- COMMAND` | Under `join`, runs COMMAND in a turn |
+| `upgrade DIR --to N --steps STEPS` | Goes as far toward format N as it can, and reports what stopped it |
+| `rollback DIR --to N [--save-to PATH] [--discard-writes]` | Puts back the kept format N, and holds the folder there |
+| `resume DIR` | Lifts the hold |
 | `forget DIR --before N` | Deletes the kept formats below N |
 | `status DIR` | Shows the format, any hold, the kept formats, the living participants and the turns |
-
-A transaction finds the data in `$FORMATGATE_DATA` and its format in `$FORMATGATE_FORMAT`. The gate relies on programs to touch the data only in a turn, to change it only in a write turn, and to open its files afresh in each, since an upgrade replaces them all. It doesn't undo a transaction that fails. `join` tells the turns who is asking by `$FORMATGATE_PARTICIPANT`.
-
-A step is a program called `1-to-2`, `2-to-3` and so on. It starts in a full copy of the data, with the same two variables. If it exits with 0, and leaves nothing that a later upgrade would refuse to copy, such as a pipe or an absolute link, the copy and the new format number replace the old ones in one atomic swap. Otherwise the copy is thrown away, so a step may run again, and should change nothing outside it. The copy's path is temporary, so a step mustn't put that in a link or a file. The folder needs room for that copy, and a local disk with `flock` and `RENAME_EXCHANGE`. Turns wait meanwhile: on one ext4 disk, a step cost 2 s for a file of 2 GB, and 9 s for 100,000 small ones.
-
-The data that a step replaces is kept, in DIR/kept-N-…, until you `forget` it or roll back past it. `status` adds `(written since)` to a format if going back there would lose a write turn, even one whose command failed. `rollback`, `resume` and `forget` wait for a quiet turn as `upgrade` does.
-
-**What keeping costs.** Each kept format takes as much room as the data did then, so three steps leave four copies, unless the disk can clone files. Nothing expires. Keeping copies nothing more, but a step also syncs the old data. The first write turn after a step or a rollback makes one more sync, and later ones cost nothing extra. Without `--save-to` a rollback copies nothing, but turns wait while it or `forget` deletes: 0.5 s for 2 GB, and 6 s for 100,000 files.
-
-`rollback --save-to PATH` copies `$FORMATGATE_DATA` as an upgrade would, in the same turn as it goes back, so no write is missed. PATH may be on another disk. It mustn't exist, its parent must, and it can't be among the gate's own files. If the data can't be saved there, the folder stays where it is, even with `--discard-writes`: the report says `failed: can't save to PATH: ` and why, and the exit code is 125.
-
-A save covers only writes to the current format. If a format that the rollback would jump over had a write turn, or was removed by hand, it's refused as it would be without the option, before PATH is looked at. Go back one format at a time and save each, or add `--discard-writes`.
-
-**What saving costs.** PATH's disk needs room for a full copy, unless it can clone the files, and the gate never deletes a finished save. Turns wait while the copy is made and synced, and `--wait` doesn't limit that. On one ext4 disk, a rollback that saved took 2.5 s for a file of 2 GB, and 13 s for 100,000 small ones. A slower disk keeps them waiting longer.
-
-`join --want` looks ahead, so that a newcomer doesn't leave the folder at a format that it can't read. It takes a step only if that leads on to a format that it reads, no further than the one wanted, with every step on the way a file that it may execute, and every format on the way read by all living participants. Otherwise it stops where it is, reports the first obstacle ahead, and joins if it can read the folder. It can't foresee a step that fails or someone who joins meanwhile, so those can still leave the folder partway.
-
-Every command locks the roster, the list of participants, for a moment, so one that's suspended just then holds up the rest. The commands that take a turn give up on that too, at most two seconds after `--wait` runs out. Once a step or a save has begun, an upgrade or a rollback that meets the lock waits as long as `--wait` again, or a second if that's more. Its report still gives the format. `init`, `join` and `status` go on waiting.
-
-On SIGTERM, SIGINT or SIGHUP, an upgrade kills any running step, begins no other and removes its copy. It then prints its report, with `failed: ended by signal 15` or the like, and exits with 128 plus that number. Under `join --want`, the command isn't started. A rollback reports and exits in the same way, and has either gone back or not.
 
 `join`, `read` and `write` exit with their command's code. The gate's own are:
 
@@ -99,6 +115,62 @@ On SIGTERM, SIGINT or SIGHUP, an upgrade kills any running step, begins no other
 | 125 | The folder or its disk has a problem |
 | 126, 127 | The command can't be run, or it, a step or a kept format is missing |
 | 129, 130, 143 | An upgrade or a rollback was ended by SIGHUP, SIGINT or SIGTERM |
+
+## The rules
+
+### Participants and turns
+
+A participant lives until its command, and all that inherited its lock, have ended, whatever else it joins. `join` sets `$FORMATGATE_PARTICIPANT`, which tells `read` and `write` who is asking. Turns come in the order that they were asked for, and a write turn is refused unless the participant can write the folder's format.
+
+A transaction finds the data in `$FORMATGATE_DATA` and its format in `$FORMATGATE_FORMAT`. The gate relies on programs to touch the data only in a turn, and to change it only in a write turn. They also have to open its files afresh in each turn, since an upgrade replaces them all. The gate doesn't undo a transaction that fails.
+
+### Steps
+
+A step is a program called `1-to-2`, `2-to-3` and so on, in the folder that `--steps` names. The gate takes it only if every living participant can read the new format. One who can read it but not write it doesn't stop the step, and the report names it as `read-only`.
+
+The step starts in a full copy of the data, with the same two variables as a transaction. It has to exit with 0, and leave nothing that a later upgrade would refuse to copy, such as a pipe or an absolute link. The copy and the new format number then replace the old ones in one atomic swap. Otherwise the copy is thrown away, so a step may run again, and should change nothing outside it. The copy's path is temporary, so a step mustn't put that in a link or a file.
+
+The folder has to be on a local disk that supports `flock` and `RENAME_EXCHANGE`.
+
+### Newcomers
+
+`join --want` looks ahead, so that a newcomer doesn't leave the folder at a format that it can't read. It takes a step only if that leads on to a format that it reads, no further than the one wanted, with every step on the way a file that it may execute, and every format on the way read by all living participants. Otherwise it stops where it is, reports the first obstacle ahead, and joins if it can read the folder. It can't foresee a step that fails or someone who joins meanwhile, so those can still leave the folder partway.
+
+### Going back
+
+The data that a step replaces is kept, in DIR/kept-N-…, until you `forget` it or roll back past it. `rollback` puts a kept format back in one move, deletes all that came after it, and holds the folder. No upgrade takes a step under that hold.
+
+A rollback is refused if a living participant can't read that format. It's also refused if it would lose a write turn, even one whose command failed, and `status` marks such formats with `(written since)`. You can then save the data, or add `--discard-writes` to go back anyway.
+
+### Saving
+
+`rollback --save-to PATH` first copies the current data to the new folder PATH, as an upgrade would copy it. It does that in the same turn as it goes back, so no write is missed. PATH may be on another disk. It mustn't exist, its parent must, and it can't be among the gate's own files. If the data can't be saved there, the folder stays where it is, even with `--discard-writes`: the report says `failed: can't save to PATH: ` and why, and the exit code is 125.
+
+A save covers only writes to the current format. If a format that the rollback would jump over had a write turn, or was removed by hand, it's refused as it would be without the option, before PATH is looked at. Go back one format at a time and save each, or add `--discard-writes`.
+
+### Waiting
+
+`upgrade`, `rollback`, `resume`, `forget` and `join --want` wait up to 30 seconds for a quiet turn, and `read` and `write` wait for as long as it takes. An option such as `--wait 5s` sets another limit.
+
+Every command locks the roster for a moment, so one that's suspended just then holds up the rest. The commands that take a turn give up on that too, at most two seconds after `--wait` runs out. Once a step or a save has begun, an upgrade or a rollback that meets the lock waits as long as `--wait` again, or a second if that's more. Its report still gives the format. `init`, `join` and `status` go on waiting.
+
+### Signals
+
+On SIGTERM, SIGINT or SIGHUP, an upgrade kills any running step, begins no other and removes its copy. It then prints its report, with `failed: ended by signal 15` or the like, and exits with 128 plus that number. Under `join --want`, the command isn't started. A rollback reports and exits in the same way, and has either gone back or not.
+
+## What it costs
+
+**Room.** A step needs room for a full copy of the data. Each kept format then takes as much room as the data did, so three steps leave four copies, and nothing expires. A save needs room for a full copy on PATH's disk, and the gate never deletes a finished one. A disk that can clone files needs much less for all of these. Without `--save-to`, a rollback copies nothing.
+
+**Time.** Turns wait while the gate copies, syncs or deletes, and `--wait` doesn't limit how long that work takes. These times are from one ext4 disk, and a slower one keeps turns waiting longer.
+
+| | One file of 2 GB | 100,000 small files |
+|-|-|-|
+| A step | 2 s | 9 s |
+| A rollback, or `forget` | 0.5 s | 6 s |
+| A rollback that saves | 2.5 s | 13 s |
+
+A sparse file takes as long to copy as if it were full, unless the disk can clone it: 15 s for 20 GB of holes. Keeping a format copies nothing more, but a step also syncs the old data. The first write turn after a step or a rollback makes one more sync, and later ones cost nothing extra.
 
 ## Backing up and restoring
 
@@ -127,6 +199,8 @@ Make a mirror in the same way, as a new folder each time. **Don't unpack or copy
 - **Piping a large `read` into a `write`** on the same folder hangs until `--wait` runs out, if there is one: the reader keeps its turn while the pipe is full, and the writer waits for that turn. A pipe of any size hangs if the writer's turn comes first. Run both commands in one `write`, or `read` into a file outside the folder and then `write` from that.
 
 ## What's proved, and what's tested
+
+A proof covers every case of what it states, and a test covers only the cases that it tries. `stet prove` checks the proofs, and `stet test --scripts` runs the tests.
 
 These are proved of each `formatgate` process, whatever its files and the system's calls return:
 - **Formats.** A set such as `1-3,5` is accepted just if it's well formed, and has just the formats that it names. A participant's registration, and a ticket in the queue for turns, read back as they were written.
@@ -171,4 +245,4 @@ Also only tested:
 - refusing a turn inside a turn, or on a folder that was moved
 - passing on signals, stopping at one, and ending what a command leaves running
 
-The tests run the whole program on a simulated machine, against a plain model of the spec, and with races, kills, power cuts and disk errors at its file operations. The scripts in test/ use real processes, locks and signals. Mounts are only simulated. No test has several users sharing a folder, beyond checking modes and owners. None covers the retry that's made if a swap comes in the very instant that a command opens the format's file.
+The tests in src/scenes/ run the whole program on a simulated machine, against a plain model of the spec, and with races, kills, power cuts and disk errors at its file operations. The scripts in test/ use real processes, locks and signals, and one runs the rollout above. Mounts are only simulated. No test has several users sharing a folder, beyond checking modes and owners. None covers the retry that's made if a swap comes in the very instant that a command opens the format's file.
