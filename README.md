@@ -197,6 +197,13 @@ Make a mirror in the same way, as a new folder each time. **Don't unpack or copy
 - **Turns on two folders.** A program that has joined two counts on both, but gets turns only on the one that it joined last. To use the first, save `$FORMATGATE_PARTICIPANT` before the second `join`, and set it again for those turns: `FORMATGATE_PARTICIPANT=$first formatgate write a -- COMMAND`.
 - **Descriptors 3 to 10** don't reach a command, so socket activation and make's jobserver don't get through. Those above 10 do, so pass one up there and move it back inside, as in bash's `formatgate join … -- bash -c 'exec COMMAND 3<&11' 11<&3`. Leave 10 alone, and don't even read it, since it's the lock, and after several joins it holds all of theirs.
 - **Piping a large `read` into a `write`** on the same folder hangs until `--wait` runs out, if there is one: the reader keeps its turn while the pipe is full, and the writer waits for that turn. A pipe of any size hangs if the writer's turn comes first. Run both commands in one `write`, or `read` into a file outside the folder and then `write` from that.
+- **A rollback during a step doesn't stop that step.** If it gets no turn, it can say `at format 1` and exit with 0, since the folder is still there. The step is then published, with no hold.
+- **A newcomer can stop at a format that nobody living can write,** since it looks ahead only at who can read.
+- **A save misses what a link reaches beside the data,** such as `../blobs`, since it leaves out all that a step has put there. The link keeps its text and so leads out of PATH, and the rollback deletes what it led to.
+- **Several users get in each other's way.** Unless it's root's, one user's upgrade takes over the others' files. The copy that a killed one leaves can stop their upgrades. If participants/ or turns/ is sticky, what one user leaves there locks the others out.
+- **A shared folder inside another's data** forgets its participants when the outer one is upgraded, so it can then be upgraded past them.
+- **A turn ends early if its helper process,** `stet-exec`, is killed along with the gate. What the command started may then run on outside the turn.
+- **Two exit codes can mislead.** In a crowd, a command with `--wait 0s` can get 121 for a locked roster, though nobody is suspended. If standard output fails, as on a full disk, the gate exits with 101 after the work is done.
 
 ## What's proved, and what's tested
 
